@@ -1,0 +1,139 @@
+// Marks each required day as covered, uncovered or unknown.
+import ./calendar { Day, Span }
+
+// The days that a document is sure to cover, and all the days that it might cover.
+pub data Validity { sure: Span?, possible: Span }
+
+pub type Mark = covered | uncovered | unknown
+
+// Consecutive days that have the same mark.
+pub data Run { span: Span, mark: Mark }
+
+pub spec fn is_covered(validities: [Validity], day: Int) -> Bool {
+  any validity in validities {
+    validity.sure is some(span) and span.first <= day <= span.last
+  }
+}
+
+spec fn might_be_covered(validities: [Validity], day: Int) -> Bool {
+  any validity in validities { validity.possible.first <= day <= validity.possible.last }
+}
+
+spec fn is_in_any(spans: [Span], day: Int) -> Bool {
+  any span in spans { span.first <= day <= span.last }
+}
+
+// Returns the required days in order, as the longest runs that have one mark.
+pub fn mark_days(required: Span, validities: [Validity]) -> List<Run> {
+  // Every required day is marked exactly once, and no other day is marked.
+  claim every day: Int {
+    result.count(run => run.span.has(day)) == if required.has(day) { 1 } else { 0 }
+  }
+
+  claim every run in result {
+    every day in run.span.first..=run.span.last {
+      match run.mark {
+        :covered => is_covered(validities, day)
+        :unknown => not is_covered(validities, day) and might_be_covered(validities, day)
+        :uncovered => not is_covered(validities, day) and not might_be_covered(validities, day)
+      }
+    }
+  }
+
+  sure = validities.filter_map(validity => validity.sure).sorted_by(span => span.first)
+  possible = validities.map(validity => validity.possible).sorted_by(span => span.first)
+  sweep(required, sure, possible)
+}
+
+spec fn is_in_order(spans: [Span]) -> Bool {
+  every i in 0..spans.size {
+    every j in i..spans.size { spans[i].first <= spans[j].first }
+  }
+}
+
+spec fn mark_of(sure: [Span], possible: [Span], day: Int) -> Mark {
+  if is_in_any(sure, day) {
+    :covered
+  } else if is_in_any(possible, day) {
+    :unknown
+  } else {
+    :uncovered
+  }
+}
+
+fn sweep(required: Span, sure: [Span], possible: [Span]) -> List<Run> {
+  proved require is_in_order(sure), is_in_order(possible)
+  claim every day: Int {
+    result.count(run => run.span.has(day)) == if required.has(day) { 1 } else { 0 }
+  }
+
+  claim every run in result {
+    every day in run.span.first..=run.span.last { run.mark == mark_of(sure, possible, day) }
+  }
+
+  var runs = List<Run>(), first: Int = required.first
+  var sure_ended: Size = 0, possible_ended: Size = 0
+  while first <= required.last {
+    invariant required.first <= first <= required.last + 1
+    invariant have_ended(sure, sure_ended, first), have_ended(possible, possible_ended, first)
+    invariant if runs.last() is some(run) { run.span.last + 1 == first }
+    invariant every day: Int {
+      runs.count(run => run.span.has(day)) == if required.first <= day < first { 1 } else { 0 }
+    }
+
+    invariant every run in runs {
+      every day in run.span.first..=run.span.last { run.mark == mark_of(sure, possible, day) }
+    }
+
+    surely = stretch_from(first, sure, edit sure_ended)
+    possibly = stretch_from(first, possible, edit possible_ended)
+    mark: Mark = if surely.is_inside {
+      :covered
+    } else if possibly.is_inside {
+      :unknown
+    } else {
+      :uncovered
+    }
+
+    last = min(
+      required.last,
+      if surely.is_inside { surely.last } else { min(surely.last, possibly.last) },
+    )
+    if runs.last() is some(previous) and previous.mark == mark {
+      runs[runs.size - 1] = Run { span: Span { first: previous.span.first, last }, mark }
+    } else {
+      runs.push(Run { span: Span { first, last }, mark })
+    }
+
+    first = last + 1
+  }
+
+  runs
+}
+
+// Days up to `last` that are all inside some spans, or all outside them.
+data Stretch { is_inside: Bool, last: Day }
+
+spec fn have_ended(spans: [Span], count: Int, day: Int) -> Bool {
+  count <= spans.size and every i in 0..count { spans[i].last < day }
+}
+
+// `ended` counts the leading spans that are over, so that a sweep passes each of them only once.
+fn stretch_from(first: Day, spans: [Span], edit ended: Size) -> Stretch {
+  proved require is_in_order(spans), have_ended(spans, ended, first)
+  claim have_ended(spans, ended, first), first <= result.last
+  claim every day in first..=result.last { is_in_any(spans, day) == result.is_inside }
+
+  while ended < spans.size and spans[ended].last < first {
+    invariant have_ended(spans, ended, first)
+
+    ended += 1
+  }
+
+  next = spans.get(ended) else return Stretch { is_inside: false, last: calendar.all_time.last }
+  if next.first <= first {
+    Stretch { is_inside: true, last: next.last }
+  } else {
+    Stretch { is_inside: false, last: next.first - 1 }
+  }
+}

@@ -1,0 +1,36 @@
+// So few days make spans touch and overlap often.
+type NearDay = Int where 0 <= it <= 20
+
+fn between(a: Day, b: Day) -> Span { Span { first: min(a, b), last: max(a, b) } }
+
+test "with no documents, all of time is one gap" {
+  expect mark_days(calendar.all_time, []) == [Run { span: calendar.all_time, mark: :uncovered }]
+}
+
+test "a renewal on the next day leaves no gap, and one a day later does" {
+  spans = [between(11, 30), between(0, 4), between(5, 9)]
+  expect mark_days(between(2, 20), spans.map(span => Validity { sure: span, possible: span })) == [
+    Run { span: between(2, 9), mark: :covered },
+    Run { span: between(10, 10), mark: :uncovered },
+    Run { span: between(11, 20), mark: :covered },
+  ]
+}
+
+test "the runs match a calendar that's painted a day at a time" (
+  documents: List<(NearDay, NearDay, Bool)>,
+) {
+  var painted = List.filled(21, Mark.uncovered), validities = List<Validity>()
+  for (a, b, is_sure) in documents {
+    span = between(a, b)
+    validities.push(Validity { sure: if is_sure { span } else { none }, possible: span })
+    for day in span.first..=span.last {
+      if painted[day] != :covered {
+        painted[day] = if is_sure { :covered } else { :unknown }
+      }
+    }
+  }
+
+  runs = mark_days(between(3, 17), validities)
+  expect runs.flat_map(run => List.filled(run.span.day_count(), run.mark)) == painted[3..18]
+  for i in 1..runs.size { expect runs[i - 1].mark != runs[i].mark }
+}
