@@ -1,0 +1,52 @@
+// Splits a name into words, so that case and punctuation don't matter.
+import unicode
+
+// A run of letters, in lower case, or a run of digits. `separator` is what came just before it.
+pub data Word { text: Text, separator: Text }
+
+type Class = digit | upper | lower | separator
+
+fn class_of(c: Char) -> Class {
+  if c.is_digit() { return :digit }
+  if unicode.is_upper(c) { return :upper }
+  is_mark = unicode.category(c).label.starts_with("M")
+  if unicode.is_letter(c) or is_mark { :lower } else { :separator }
+}
+
+table continues_word(previous: Class, next: Class) -> Bool {
+  :digit | :digit           => true
+  :upper | :upper or :lower => true
+  :lower | :lower           => true
+  _      | _                => false
+}
+
+pub fn split(name: Str) -> List<Word> {
+  var found = List<Word>(), separator = "", previous = Class.separator
+  for c in name.chars {
+    class = class_of(c)
+    if class is :separator {
+      separator.push_char(c)
+    } else if continues_word(previous, class) {
+      found[found.size - 1].text.push_char(c)
+    } else {
+      found.push(Word { text: "{c}", separator: replace(edit separator, "") })
+    }
+
+    previous = class
+  }
+
+  for edit word in found { word.text = unicode.name_key(word.text) }
+
+  found
+}
+
+test "words end at punctuation, digits and capitals" {
+  expect split("GasSafety_CP12 (new).pdf").map(word => word.text).join(" ")
+    == "gas safety cp 12 new pdf"
+  expect split("a - 1.2").map(word => word.separator).join("|") == "| - |."
+  expect split(" -- ").is_empty()
+}
+
+test "an accent is the same whether it's typed as one character or two" {
+  expect split("Électricité") == split("e\u{301}lectricite\u{301}")
+}
