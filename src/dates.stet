@@ -1,0 +1,160 @@
+// Finds the dates that are written in a name.
+import time { Date }
+import ./calendar { Day, Span }
+import ./words { Word }
+
+// How to read a date such as 03-04-2025.
+pub type Order = either | day_first | month_first
+
+// The words from `start` up to `end` name one of `days`. That's several days if they give only a
+// month, or can be read in two orders.
+pub data WrittenDate { start: Size, end: Size, days: Span }
+
+// Words that have the shape of a date, and the real days that they could mean.
+data Candidate { start: Size, end: Size, meanings: List<Day> }
+
+fn Candidate.overlaps(self, other: Candidate) -> Bool { @start < other.end and other.start < @end }
+
+// Returns the dates in order, or none if one of them doesn't exist or they can't be told apart.
+pub fn find(name: [Word], order: Order) -> List<WrittenDate>? {
+  var found = try whole_dates(name, order)
+  for month in at_each_word(name, start => month_at(name, start)) {
+    if not found.any(date => date.overlaps(month)) { found.push(month) }
+  }
+
+  var written = List<WrittenDate>()
+  for date in found.sorted_by(each_date => each_date.start) {
+    days = Span { first: try date.meanings.min(), last: try date.meanings.max() }
+    written.push(WrittenDate { start: date.start, end: date.end, days })
+  }
+
+  written
+}
+
+// Returns the days from the first year that a name mentions through the last.
+pub fn years_mentioned(name: [Word]) -> Span? {
+  years = name.filter_map(word => year_of(word.text) else compact_year_of(word.text))
+  Span { first: try day_on(try years.min(), 1, 1), last: try day_on(try years.max(), 12, 31) }
+}
+
+fn whole_dates(name: [Word], order: Order) -> List<Candidate>? {
+  compact = at_each_word(name, start => compact_at(name, start))
+  year_first = at_each_word(name, start => year_first_at(name, start))
+  year_last = at_each_word(name, start => year_last_at(name, start, order))
+  if not year_first.any(one => year_last.any(other => one.overlaps(other))) {
+    return compact + year_first + year_last
+  }
+
+  // 01-03-2025-01-03-2026 has 2025-01-03 in its middle. The style that explains more dates wins.
+  if year_first.size == year_last.size { return none }
+  compact + if year_first.size > year_last.size { year_first } else { year_last }
+}
+
+fn at_each_word(name: [Word], read_at: fn(Size) -> Candidate?) -> List<Candidate> {
+  var found = List<Candidate>()
+  for start in 0..name.size {
+    if read_at(start) is some(candidate) { found.push(candidate) }
+  }
+
+  found
+}
+
+// 20250314
+fn compact_at(name: [Word], start: Size) -> Candidate? {
+  digits = name[start].text
+  year = try compact_year_of(digits)
+  month_and_day = (try small_number(digits[4..6]), try small_number(digits[6..]))
+  Candidate { start, end: start + 1, meanings: real_days(year, [month_and_day]) }
+}
+
+// 2025-03-14 or 2025 Mar 14
+fn year_first_at(name: [Word], start: Size) -> Candidate? {
+  [first, second, third, ..] = name[start..] else return none
+  year = try year_of(first.text)
+  if not are_evenly_separated(second, third) { return none }
+  month = try (small_number(second.text) else named_month(second.text))
+  Candidate {
+    start,
+    end: start + 3,
+    meanings: real_days(year, [(month, try small_number(third.text))]),
+  }
+}
+
+// 14-03-2025, 14 March 2025 or March 14, 2025
+fn year_last_at(name: [Word], start: Size, order: Order) -> Candidate? {
+  [first, second, third, ..] = name[start..] else return none
+  year = try year_of(third.text)
+  var months_and_days = List<(Int, Int)>()
+  if named_month(first.text) is some(month) {
+    months_and_days.push((month, try small_number(second.text)))
+  } else if named_month(second.text) is some(month) {
+    if start > 0 and is_label(name[start - 1].text) { return none }
+    months_and_days.push((month, try small_number(first.text)))
+  } else {
+    if not are_evenly_separated(second, third) { return none }
+    (left, right) = (try small_number(first.text), try small_number(second.text))
+    if order != :month_first { months_and_days.push((right, left)) }
+    if order != :day_first { months_and_days.push((left, right)) }
+  }
+
+  Candidate { start, end: start + 3, meanings: real_days(year, months_and_days) }
+}
+
+// March 2025 or 2025-03
+fn month_at(name: [Word], start: Size) -> Candidate? {
+  [first, second, ..] = name[start..] else return none
+  if named_month(first.text) is some(month) {
+    return whole_month(start, try year_of(second.text), month)
+  }
+
+  (year, number) = (try year_of(first.text), try small_number(second.text))
+  might_be_two_years = number == (year + 1) % 100  // As in 2011-12.
+  if second.separator != "-" or second.text.size != 2 or might_be_two_years { return none }
+  whole_month(start, year, number)
+}
+
+fn whole_month(start: Size, year: Int, month: Int) -> Candidate? {
+  first = try Date.of(year, month, 1)
+  Candidate {
+    start,
+    end: start + 2,
+    meanings: [first.day_number(), first.year_month().last_day().day_number()],
+  }
+}
+
+// In "unit 4 March 2025", the 4 may not be a day.
+fn is_label(word: Str) -> Bool {
+  word is "unit" | "suite" | "flat" | "shop" | "room" | "floor" | "level" | "block" | "building"
+    | "no"
+}
+
+fn are_evenly_separated(second: Word, third: Word) -> Bool {
+  second.separator == third.separator and second.separator is "-" | "_" | "." | " "
+}
+
+fn year_of(word: Str) -> Int? {
+  if word.size == 4 and word.to_int() is some(year) and 1900 <= year <= 2099 { year } else { none }
+}
+
+fn compact_year_of(word: Str) -> Int? {
+  if word.size == 8 { year_of(word.first_bytes(4)) } else { none }
+}
+
+fn small_number(word: Str) -> Int? {
+  if word.size <= 2 { word.to_int() } else { none }
+}
+
+fn named_month(word: Str) -> Int? {
+  if word == "sept" { return 9 }
+  index = try time.month_names.find_where(month => {
+    month.equals_no_case_ascii(word) or month[..3].equals_no_case_ascii(word)
+  })
+
+  index + 1
+}
+
+fn day_on(year: Int, month: Int, day: Int) -> Day? { Date.of(year, month, day)?.day_number() }
+
+fn real_days(year: Int, months_and_days: [(Int, Int)]) -> List<Day> {
+  months_and_days.filter_map(((month, day)) => day_on(year, month, day))
+}
