@@ -1,3 +1,6 @@
+import file_details
+import io
+import system
 import time
 import ./calendar { Day, Span, day_text }
 
@@ -13,3 +16,24 @@ pub fn span_text(span: Span) -> Text {
     "{day_text(span.first)}..{day_text(span.last)}"
   }
 }
+
+// Makes what each line describes in the folder "estate": "a/" is a folder, "a -> b" is a symbolic
+// link, "a = b" is a hard link, "a (empty)" is an empty file, and anything else is a document.
+pub fn make_estate(lines: [Str]) {
+  for line in lines {
+    io.make_folders(
+      system.any_path("estate/{line.cut_text(" -> ").0.cut_text(" = ").0}".cut_last('/').0)
+    )
+    if line.cut_text(" -> ") is (link, some(target)) {
+      file_details.make_symlink(system.any_path(target), in_estate(link))
+    } else if line.cut_text(" = ") is (link, some(original)) {
+      file_details.make_hard_link(in_estate(original), in_estate(link))
+    } else if line.strip_suffix(" (empty)") is some(path) {
+      io.save(in_estate(path), "")
+    } else if not line.ends_with("/") {
+      io.save(in_estate(line), "%PDF")
+    }
+  }
+}
+
+pub fn in_estate(path: Str) -> Path { system.any_path("estate/{path}") }

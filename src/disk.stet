@@ -1,0 +1,91 @@
+// Reads the folders into a Tree. It looks at names, sizes and links, and never opens a document.
+import io
+import system
+import ./tree { Entry, File, Folder, FolderId, Identity, Target, Tree }
+
+// Fails only if `top` can't be listed. Any failure below it is recorded in the tree.
+pub fn scan(top: Path) -> Tree {
+  var scanner = Scanner {}, next = 0
+  _ = scanner.folder_at(io.real_path(top))
+
+  // Listing a folder adds the ones that it leads to, so the list is also the queue.
+  while next < scanner.found.folders.size {
+    scanner.list(next) catch e {
+      if next == 0 { fail e }
+      scanner.found.folders[next].failure = e.reason
+    }
+
+    next += 1
+  }
+
+  scanner.found
+}
+
+type Scanner { found: Tree = Tree { folders: [] }, by_path: Map<Text, FolderId> = Map() }
+
+fn Scanner.folder_at(edit self, path: Str) -> FolderId {
+  if @by_path.get(path) is some(known) { return known }
+  @found.folders.push(Folder { path })
+  id = FolderId.at(@found.folders, @found.folders.size - 1)
+  @by_path[path] = id
+  id
+}
+
+fn Scanner.list(edit self, index: Int) {
+  var folder = Folder { path: @found.folders[index].path }
+  for name in io.list_names(on_disk(folder.path)) {
+    if is_housekeeping(name) { continue }
+    entry = @examine(folder, name) catch e {
+      Entry { name, is_link: false, target: :unreadable(e.reason) }
+    }
+
+    folder.entries.push(entry)
+  }
+
+  @found.folders[index] = folder
+}
+
+// A Mac's "._" files and Office's "~$" files carry a certificate's name, and can outlive it.
+fn is_housekeeping(name: Str) -> Bool {
+  name.starts_with(".") or name.starts_with("~$") or name == "lost+found"
+}
+
+fn Scanner.examine(edit self, folder: Folder, name: Str) -> Entry {
+  path = folder.path_of(name)
+
+  // A name that has gone since it was listed may have been renamed, so it can't just be left out.
+  stat = io.stat_no_follow(on_disk(path)) else fail io.error(on_disk(path), :changed)
+  is_link = stat.kind is :link
+  Entry {
+    name,
+    is_link,
+    target: if is_link { @follow(folder, path) } else { @target_at(path, stat) },
+  }
+}
+
+fn Scanner.follow(edit self, folder: Folder, link: Str) -> Target {
+  resolved = io.stat(on_disk(link)) catch io.Error { reason: :invalid, .. } { none }  // A loop.
+  stat = resolved else return :nothing
+  path = io.real_path(on_disk(link))
+  if folder.is_within(path) or @found.folders[0].is_within(path) { return :enclosing_folder }
+  @target_at(path, stat)
+}
+
+fn Scanner.target_at(edit self, path: Str, stat: io.Stat) -> Target {
+  if stat.kind is :folder { :folder(@folder_at(path)) } else { file_target(path, stat) }
+}
+
+fn file_target(path: Str, stat: io.Stat) -> Target {
+  claim (result is :file(_)) == (stat.kind is :file and stat.size != 0)
+
+  if stat.kind is not :file { return :special_file }
+  if stat.size == 0 { return :empty_file }
+  :file(File { path, identity: Identity { device: stat.device, inode: stat.inode } })
+}
+
+pub proof fn modification_time_is_ignored(path: Str, stat: io.Stat, modified: system.FileTime) {
+  claim file_target(path, io.Stat { ..stat, modified }) == file_target(path, stat)
+}
+
+// A link may lead anywhere, and the system has already resolved the folders in these paths.
+fn on_disk(path: Str) -> Path { system.any_path(path) }
