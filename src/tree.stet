@@ -35,3 +35,13 @@ pub fn Folder.path_of(self, name: Str) -> Text { "{@path.trim_suffix("/")}/{name
 pub fn Folder.is_within(self, path: Str) -> Bool {
   @path_of("").starts_with("{path.trim_suffix("/")}/")
 }
+
+pub fn Folder.link_path(self, entry: Entry) -> Text? {
+  if entry.is_link { @path_of(entry.name) } else { none }
+}
+
+// Shortens a path for people. One outside the surveyed folder stays absolute.
+pub fn Tree.relative(self, path: Str) -> Text {
+  top = @folders[0]
+  if path == top.path { "." } else { path.trim_prefix(top.path_of("")) }
+}

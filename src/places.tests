@@ -1,0 +1,63 @@
+import system { FakeDisk }
+import ./disk
+import ./helpers { make_estate }
+
+with Fs, Disk, FileInfo, FileControl = FakeDisk.new()
+
+fn unit_names(unit_depth: Size) -> Text {
+  plan = Plan(disk.scan("estate"), Layout { unit_depth, filing_names: ["certs"] })
+  plan.places.filter(place => place.is_unit).map(place => place.name).join(" ")
+}
+
+fn sources_of(name: Str) -> Text {
+  found = disk.scan("estate")
+  plan = Plan(found, Layout { unit_depth: 3, filing_names: ["certs"] })
+  place = plan.places.first_where(candidate => candidate.name == name) else panic("no such place")
+  plan.sources(found, place)
+    .map(source => {
+      path = found.relative(found.folders[source.folder].path)
+      if source.link is some(link) { "{path} by {found.relative(link)}" } else { path }
+    })
+    .join(", ")
+}
+
+test "a unit is at the given depth, or is a place that isn't divided" {
+  make_estate(["mill/1/a/old/", "mill/1/b/", "mill/2/", "mill/Certs/2025/", "shed/certs/"])
+  expect unit_names(3) == "mill/1/a mill/1/b mill/2 shed"
+  expect unit_names(1) == "mill shed"
+  expect unit_names(0) == "."
+}
+
+test "a unit has all of its folders, and a building only its filing folders" {
+  make_estate(["mill/1/a/old/gas/", "mill/certs/2025/"])
+  expect sources_of("mill/1/a") == "mill/1/a, mill/1/a/old, mill/1/a/old/gas"
+  expect sources_of("mill") == "mill, mill/certs, mill/certs/2025"
+}
+
+test "units can share folders, even in a circle" {
+  make_estate(["mill/1/a/see -> ../b", "mill/1/b/see -> ../a", "mill/1/b/old/"])
+  expect sources_of("mill/1/a")
+    == "mill/1/a, mill/1/b by mill/1/a/see, mill/1/b/old by mill/1/a/see"
+}
+
+test "a link to a floor doesn't share that floor's units" {
+  make_estate(["mill/1/a/see -> ../../2", "mill/2/b/", "mill/2/certs/"])
+  expect sources_of("mill/1/a") == "mill/1/a, mill/2 by mill/1/a/see, mill/2/certs by mill/1/a/see"
+}
+
+test "a link beside the units is another unit, and shares nothing with the floor" {
+  make_estate(["mill/1/a/", "mill/1/b -> a"])
+  expect unit_names(3) == "mill/1/a mill/1/b"
+  expect sources_of("mill/1") == "mill/1"
+  expect sources_of("mill/1/b") == "mill/1/a by mill/1/b"
+}
+
+test "a link to a unit from higher up takes nothing from that unit" {
+  make_estate(["mill/1/a/old/", "favorite -> mill/1/a"])
+  expect sources_of("mill/1/a") == "mill/1/a, mill/1/a/old"
+}
+
+test "places that link to each other end, at any depth" {
+  make_estate(["a/b -> ../b", "b/a -> ../a"])
+  expect unit_names(1000) == "a/b b/a"
+}
