@@ -1,0 +1,86 @@
+// Judges what each thing in a folder is worth as a certificate.
+import system { FsError }
+import ./calendar
+import ./names { Conventions, Cover, Reading }
+import ./timeline { Validity }
+import ./tree { Entry, File, Folder, Identity }
+
+// Anything that's filed in a folder. If it's filed as a `link`, `path` is where that leads.
+pub data Document {
+  path: Text,
+  reading: Reading,
+  link: Text? = none,
+  identity: Identity? = none,
+  failure: FsError? = none,
+}
+
+pub fn in_folder(folder: Folder, conventions: Conventions) -> List<Document> {
+  if folder.failure is some(failure) {
+    return [Document { path: folder.path, reading: might_be_anything(conventions), failure }]
+  }
+
+  folder.entries.filter_map(entry => judge(folder, entry, conventions))
+}
+
+fn judge(folder: Folder, entry: Entry, conventions: Conventions) -> Document? {
+  // An empty file or a dangling link covers nothing, and doesn't even put a day in doubt.
+  claim if entry.target is :empty_file | :nothing {
+    result is some(document) and document.reading.covers.is_empty()
+  }
+
+  // Nothing but a file that's really there is sure to cover a day.
+  claim if result is some(document) and entry.target is not :file(_) {
+    every cover in document.reading.covers { cover.validity.sure is none }
+  }
+
+  path = folder.path_of(entry.name)
+  match entry.target {
+    :folder(_) => none
+    :file(file) => Document {
+      path: file.path,
+      reading: read_file(file, entry.name, conventions),
+      link: folder.link_path(entry),
+      identity: file.identity,
+    }
+    :empty_file => Document { path, reading: Reading { remark: :empty_file } }
+    :special_file => Document { path, reading: Reading { remark: :special_file } }
+    :nothing => Document { path, reading: Reading { remark: :dangling_link } }
+    :enclosing_folder => Document { path, reading: Reading { remark: :circular_link } }
+    :unreadable(failure) => {
+      named = conventions.read(entry.name)
+      reading = if named.covers.is_empty() { might_be_anything(conventions) } else { named }
+      Document { path, reading: reading.doubted(:unreadable), failure }
+    }
+  }
+}
+
+// Renaming a link mustn't renew a certificate, so the file's own name counts if it names a kind.
+fn read_file(file: File, filed_as: Str, conventions: Conventions) -> Reading {
+  own_name = file.path.cut_last('/').1 else panic("a path in a tree is absolute")
+  var reading = conventions.read(own_name)
+  if filed_as != own_name {
+    by_link = conventions.read(filed_as)
+    if reading.covers.is_empty() {
+      reading = by_link
+    } else if reading.remark is none and by_link.remark is none and by_link != reading {
+      reading.remark = :misnamed_link
+    }
+  }
+
+  if is_foreign_shortcut(own_name) and not reading.covers.is_empty() {
+    reading.doubted(:foreign_shortcut)
+  } else {
+    reading
+  }
+}
+
+// To Linux these are ordinary files with something in them, whether or not they dangle.
+fn is_foreign_shortcut(name: Str) -> Bool {
+  [".lnk", ".url", ".webloc", ".desktop"].any(extension => name.lower_ascii().ends_with(extension))
+}
+
+fn might_be_anything(conventions: Conventions) -> Reading {
+  validity = Validity { sure: none, possible: calendar.all_time }
+  covers = List.filled_by(conventions.kinds.size, kind => Cover { kind, validity })
+  Reading { covers, remark: :unreadable }
+}
