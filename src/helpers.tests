@@ -3,6 +3,11 @@ import io
 import system
 import time
 import ./calendar { Day, Span, day_text }
+import ./disk
+import ./estate { Estate }
+import ./kinds
+import ./names { Conventions }
+import ./places { Layout }
 
 pub fn day(text: Str) -> Day {
   (time.Date.parse(text) else panic("not a date")).day_number()
@@ -37,3 +42,9 @@ pub fn make_estate(lines: [Str]) {
 }
 
 pub fn in_estate(path: Str) -> Path { system.any_path("estate/{path}") }
+
+// Reads the folder "estate", whose units are two levels down and need a gas certificate each year.
+pub fn read_estate() -> Estate {
+  conventions = Conventions { kinds: kinds.parse("gas: 1 year"), order: :either }
+  Estate(disk.scan("estate"), Layout { unit_depth: 2, filing_names: [] }, conventions)
+}

@@ -1,0 +1,82 @@
+import system { FakeDisk }
+import ./helpers { make_estate, read_estate }
+
+with Fs, Disk, FileInfo, FileControl = FakeDisk.new()
+
+test "a document is filed at a unit, inherited from above or shared by a link" {
+  make_estate([
+    "gas 1",
+    "mill/gas 2",
+    "mill/a/gas 3",
+    "mill/a/shared -> ../b/gas 4",
+    "mill/b/gas 4",
+    "shed/gas 5",
+  ])
+  estate = read_estate()
+  routes = estate.evidence(estate.duties()[0]).map(evidence => {
+    "{estate.document_name(evidence.document)}, {evidence.is_inherited}, {evidence.link else "-"}"
+  })
+
+  expect routes == [
+    "gas 1, true, -",
+    "mill/gas 2, true, -",
+    "mill/a/gas 3, false, -",
+    "mill/b/gas 4, false, /here/estate/mill/a/shared",
+  ]
+}
+
+table Unit | path: Str {
+  a        | "mill/a"
+  b        | "mill/ab"
+  c        | "shed/a"
+  d        | "shed/b"
+}
+
+// What a unit has under the name "gas", and which unit's folder it links to.
+type Filed = absent | document | empty | link_to(Unit)
+data Contents { filed: Filed, shares: Unit? }
+
+// The unit whose document this unit's "gas" really is.
+fn original(world: [Contents; 4], start: Unit) -> Unit? {
+  var unit = start
+  for _ in Unit.all {
+    match world[Int(unit)].filed {
+      :document => return unit
+      :link_to(next) => unit = next
+      :absent | :empty => return none
+    }
+  }
+
+  none
+}
+
+test "one unit's document covers another just when links that resolve lead to it" (
+  world: [Contents; 4],
+) {
+  for unit in Unit.all {
+    make_estate(["{unit.path}/"])
+    match world[Int(unit)].filed {
+      :absent => {}
+      :document => make_estate(["{unit.path}/gas"])
+      :empty => make_estate(["{unit.path}/gas (empty)"])
+      :link_to(other) => make_estate(["{unit.path}/gas -> ../../{other.path}/gas"])
+    }
+
+    if world[Int(unit)].shares is some(other) {
+      make_estate(["{unit.path}/see -> ../../{other.path}"])
+    }
+  }
+
+  estate = read_estate()
+  expect estate.unit_count() == 4
+  for unit in Unit.all {
+    var expected = Set<Text>(), reached = unit
+    for _ in Unit.all {
+      if original(world, reached) is some(owner) { expected.add("{owner.path}/gas") }
+      reached = world[Int(reached)].shares else break
+    }
+
+    evidence = estate.evidence(estate.duties()[Int(unit)])
+    expect Set.of(evidence.map(item => estate.document_name(item.document))) == expected
+  }
+}
