@@ -47,7 +47,8 @@ fn Plan.add(edit self, found: Tree, place: Place) {
     @places[position].is_unit = false
     @divided.add(place.folder)
     name = if position == 0 { entry.name } else { "{place.name}/{entry.name}" }
-    @add(found, Place { name, folder, link: found.folders[place.folder].link_path(entry), above })
+    link = found.folders[place.folder].link_path(entry)
+    @add(found, Place { name, folder, link, above: copy above })
   }
 }
 

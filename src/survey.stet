@@ -1,0 +1,29 @@
+// All that a survey finds.
+import ./calendar { Span }
+import ./estate { Duty, Estate }
+import ./timeline { Mark, Run }
+
+// The last required day is today.
+pub data Survey { estate: Estate, required: Span, histories: List<History> }
+
+// How one duty was met on each required day.
+pub data History { duty: Duty, runs: List<Run> }
+
+pub fn Survey.new(take estate: Estate, required: Span) -> Survey {
+  histories = estate.duties().map(duty => History { duty, runs: estate.mark_days(duty, required) })
+  Survey { estate, required, histories }
+}
+
+// Something that couldn't be examined may be a whole unit that's missing from the survey.
+pub fn Survey.is_all_clear(self) -> Bool {
+  @histories.all(history => history.mark_today() is :covered)
+    and @estate.documents.all(document => document.failure is none)
+}
+
+pub fn History.mark_today(self) -> Mark {
+  (@runs.last() else panic("today is a required day")).mark
+}
+
+pub fn History.day_count(self, mark: Mark) -> Int {
+  @runs.sum(run => if run.mark == mark { run.span.day_count() } else { 0 })
+}
