@@ -30,6 +30,7 @@ data Options {
   depth: u8 = 3,           // how many levels below FOLDER the units are
   filing: List<Text>,      // a folder with this name holds documents, and isn't a floor or a unit
   dates: Order = :either,  // how to read a date such as 03-04-2025
+  full: Bool,              // shorten no list, and show the documents that cover each unit
 }
 
 Options is cli.Cli {
@@ -87,7 +88,7 @@ fn report_error(exit_code: u8, message: Str) -> u8 {
 fn main() -> u8 {
   options = cli.read<Options>("certgaps") catch e { return cli.report(e) }
   findings = make_survey(options) catch refusal { return report_error(2, refusal.message) }
-  io.with_stdout(print => print(report.text(findings))) catch e {
+  io.with_stdout(print => print(report.text(findings, options.full))) catch e {
     return report_error(3, "the report is incomplete: {e}")
   }
 

@@ -1,5 +1,5 @@
 // These tests run the real main on a simulated machine.
-import server/scenarios { CommandResult, run_command, write_file }
+import server/scenarios { CommandResult, main_host, run_command, write_file }
 
 fn with_estate(scene: fn()) {
   scenarios.run(main, autostart: false, () => {
@@ -26,10 +26,43 @@ test "the whole report" with scenarios {
     mill/1/b  gas   unknown    2026-12-01  2026-12-30    30
     mill/1/b  gas   uncovered  2026-12-31  today          9
 
+    Files to check:
+    FILE                         REMARK
+    mill/1/b/gas 2025-12.pdf     partly in doubt: its date could be more than one day
+    mill/1/b/gas 2026-12-01.pdf  discounted: the file is empty
+
     """
   with_estate(() => {
     expect run_command("kinds estate --today 2027-01-08")
       == CommandResult { exit_code: 1, stdout: expected }
+  })
+}
+
+test "a full report shows the ignored files, and the documents that aren't too old to matter"
+    with scenarios {
+  expected = """
+    mill/lease.pdf               ignored: it names no required kind
+
+    Documents:
+    UNIT      KIND       COVERS                    DOCUMENT                                     ROUTE
+    mill/1/a  gas        2026-03-11 to 2027-03-10  mill/1/a/gas 2026-03-11.pdf                  filed here
+    mill/1/a  insurance  2025-01-01 to 2027-01-31  mill/insurance 2025-01-01 to 2027-01-31.pdf  inherited
+    """
+  with_estate(() => {
+    write_file("estate/mill/lease.pdf", "%PDF")
+    expect run_command("kinds estate").stdout.contains("Ignored 1 file that names no required kind")
+    expect run_command("kinds estate --since 2026-03-01 --full").stdout.contains(expected)
+  })
+}
+
+test "a floor that can't be examined is never all clear" with scenarios {
+  with_estate(() => {
+    write_file("estate/mill/2/c/gas 2026-01-01.pdf", "%PDF")
+    expect run_command("kinds estate --today 2026-11-30").exit_code == 0
+    main_host().edit_disk(disk => { disk.denied = ["estate/mill/2"] })
+    outcome = run_command("kinds estate --today 2026-11-30")
+    expect outcome.exit_code == 1
+    expect outcome.stdout.contains("in doubt: it can't be examined (access is denied)")
   })
 }
 

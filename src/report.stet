@@ -1,12 +1,22 @@
 // Writes a survey for people to read.
 import unicode { Align }
-import ./calendar { day_text }
+import ./calendar { Span, day_text }
+import ./estate { Estate, Evidence }
 import ./survey { Survey }
 import ./timeline { Mark }
 
 type Row = List<Text>
 
-pub fn text(findings: Survey) -> Text { [summary(findings), gaps(findings)].join("\n") }
+// A full report also lists each unit's documents, and the files that were ignored.
+pub fn text(findings: Survey, is_full: Bool) -> Text {
+  var sections: List<Text> = [
+    summary(findings),
+    gaps(findings),
+    files_to_check(findings.estate, is_full),
+  ]
+  if is_full { sections.push(documents_by_unit(findings)) }
+  sections.join("\n")
+}
 
 fn summary(findings: Survey) -> Text {
   Survey { estate, required, .. } = findings
@@ -23,7 +33,7 @@ fn summary(findings: Survey) -> Text {
   }
 
   units = estate.unit_count().with_noun("unit", "units")
-  title = "Survey of {units}, from {day_text(required.first)} to {day_text(required.last)}"
+  title = "Survey of {units}, from {span_text(required)}"
   section(title, [:kind, :covered_today, :covered_days, :uncovered_days, :unknown_days], rows)
 }
 
@@ -47,6 +57,51 @@ fn gaps(findings: Survey) -> Text {
   section("Gaps", [:unit, :kind, :mark, :from, :to, :days], rows)
 }
 
+fn files_to_check(estate: Estate, is_full: Bool) -> Text {
+  var rows = List<Row>(), left_out = 0
+  for document in estate.documents {
+    remark = document.reading.remark else continue
+    if remark is :unrelated and not is_full {
+      left_out += 1
+      continue
+    }
+
+    cause = if document.failure is some(failure) { " ({failure})" } else { "" }
+    rows.push([estate.relative(document.link else document.path), "{remark.message}{cause}"])
+  }
+
+  listing = section("Files to check", [:file, :remark], rows.sorted())
+  if left_out == 0 { return listing }
+  listing
+    + "Ignored {left_out.with_noun("file that names", "files that name")} no required kind (see --full).\n"
+}
+
+fn documents_by_unit(findings: Survey) -> Text {
+  estate = findings.estate
+  var rows = List<Row>()
+  for duty in estate.duties() {
+    for evidence in estate.evidence(duty).sorted_by(item => item.validity.possible.first) {
+      if evidence.validity.possible.last < findings.required.first { continue }
+      rows.push([
+        estate.unit_name(duty.unit),
+        estate.kinds[duty.kind].name,
+        if evidence.validity.sure is some(sure) { span_text(sure) } else { "unknown" },
+        estate.document_name(evidence.document),
+        route(estate, evidence),
+      ])
+    }
+  }
+
+  section("Documents", [:unit, :kind, :covers, :document, :route], rows)
+}
+
+fn route(estate: Estate, evidence: Evidence) -> Text {
+  link = evidence.link else return if evidence.is_inherited { "inherited" } else { "filed here" }
+  "{if evidence.is_inherited { "inherited" } else { "shared" }} by the link {estate.relative(link)}"
+}
+
+fn span_text(span: Span) -> Text { "{day_text(span.first)} to {day_text(span.last)}" }
+
 table Column     | heading: Str    | alignment: Align {
   unit           | "UNIT"          | :left
   kind           | "KIND"          | :left
@@ -54,6 +109,11 @@ table Column     | heading: Str    | alignment: Align {
   from           | "FROM"          | :left
   to             | "TO"            | :left
   days           | "DAYS"          | :right
+  file           | "FILE"          | :left
+  remark         | "REMARK"        | :left
+  covers         | "COVERS"        | :left
+  document       | "DOCUMENT"      | :left
+  route          | "ROUTE"         | :left
   covered_today  | "COVERED TODAY" | :right
   covered_days   | "DAYS COVERED"  | :right
   uncovered_days | "UNCOVERED"     | :right
