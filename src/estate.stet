@@ -1,5 +1,4 @@
 // Works out which documents apply to each unit, and by what route.
-import ./calendar { Span }
 import ./documents { Document }
 import ./kinds { Kind }
 import ./names { Conventions }
@@ -79,8 +78,8 @@ pub fn Estate.evidence(self, duty: Duty) -> List<Evidence> {
   evidence
 }
 
-pub fn Estate.mark_days(self, duty: Duty, required: Span) -> List<Run> {
-  timeline.mark_days(required, @evidence(duty).map(evidence => evidence.validity))
+pub fn Estate.validities(self, duty: Duty) -> List<Validity> {
+  @evidence(duty).map(evidence => evidence.validity)
 }
 
 pub fn Estate.unit_count(self) -> Int { @places.count(place => place.is_unit) }

@@ -6,7 +6,7 @@ import io
 import system
 import time { Date }
 import zone
-import ./calendar { Span }
+import ./calendar { Day, Span }
 import ./dates { Order }
 import ./disk
 import ./estate { Estate }
@@ -27,6 +27,7 @@ data Options {
   folder: cli.File,
   since: Date?,            // the first required day (default: a year before today)
   today: Date?,            // the last required day (default: the local date)
+  ahead: Size = 90,        // how many days to look ahead for expirations
   depth: u8 = 3,           // how many levels below FOLDER the units are
   filing: List<Text>,      // a folder with this name holds documents, and isn't a floor or a unit
   dates: Order = :either,  // how to read a date such as 03-04-2025
@@ -62,6 +63,11 @@ fn required_days(options: Options) -> Span {
   Span { first: since.day_number(), last: today.day_number() }
 }
 
+fn coming_days(today: Day, ahead: Size) -> Span {
+  last = Day.of(today + ahead) else fail Refusal { message: "--ahead goes past the year 9999" }
+  Span { first: today, last }
+}
+
 fn read_estate(options: Options) -> Estate {
   list = options.kinds.path()
   listed = kinds.parse(io.read_text(list)) catch kinds.ListError(e) {
@@ -77,8 +83,9 @@ fn read_estate(options: Options) -> Estate {
 
 fn make_survey(options: Options) -> Survey {
   required = required_days(options)
+  coming = coming_days(required.last, options.ahead)
   estate = read_estate(options) catch io.Error(e) { fail Refusal { message: e.unquoted() } }
-  Survey(estate, required)
+  Survey(estate, required, coming)
 }
 
 fn report_error(exit_code: u8, message: Str) -> u8 {

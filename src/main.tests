@@ -26,6 +26,11 @@ test "the whole report" with scenarios {
     mill/1/b  gas   unknown    2026-12-01  2026-12-30    30
     mill/1/b  gas   uncovered  2026-12-31  today          9
 
+    Expirations by 2027-04-08:
+    LAST DAY    KIND       DOCUMENT                                     UNITS  WHICH
+    2027-01-31  insurance  mill/insurance 2025-01-01 to 2027-01-31.pdf      2  mill/1/a, mill/1/b
+    2027-03-10  gas        mill/1/a/gas 2026-03-11.pdf                      1  mill/1/a
+
     Files to check:
     FILE                         REMARK
     mill/1/b/gas 2025-12.pdf     partly in doubt: its date could be more than one day
@@ -91,6 +96,7 @@ test "a survey that can't be made says why" with scenarios {
     expect run_command("kinds estate --today 0000-06-01") == refused("--today is too early")
     expect run_command("kinds estate --since 2027-01-09 --today 2027-01-08")
       == refused("--since is after 2027-01-08, the last day of the survey")
+    expect run_command("kinds estate --ahead 3000000") == refused("--ahead goes past the year 9999")
     write_file("kinds", "gas: 1 year\ngas: 2 years\n")
     expect run_command("kinds estate")
       == refused("kinds: line 2: an earlier kind has the same name")

@@ -2,16 +2,20 @@
 import unicode { Align }
 import ./calendar { Span, day_text }
 import ./estate { Estate, Evidence }
+import ./outlook { Certificate }
 import ./survey { Survey }
 import ./timeline { Mark }
 
+const max_units_named = 3
+
 type Row = List<Text>
 
-// A full report also lists each unit's documents, and the files that were ignored.
+// A full report shortens no list, and also shows each unit's documents.
 pub fn text(findings: Survey, is_full: Bool) -> Text {
   var sections: List<Text> = [
     summary(findings),
     gaps(findings),
+    expirations(findings, is_full),
     files_to_check(findings.estate, is_full),
   ]
   if is_full { sections.push(documents_by_unit(findings)) }
@@ -55,6 +59,37 @@ fn gaps(findings: Survey) -> Text {
   }
 
   section("Gaps", [:unit, :kind, :mark, :from, :to, :days], rows)
+}
+
+fn expirations(findings: Survey, is_full: Bool) -> Text {
+  title = "Expirations by {day_text(findings.coming.last)}"
+  certificate_section(title, findings.estate, findings.expirations, is_full)
+}
+
+fn certificate_section(
+  title: Str,
+  estate: Estate,
+  certificates: [Certificate],
+  is_full: Bool,
+) -> Text {
+  var rows = List<Row>()
+  for certificate in certificates {
+    rows.push([
+      day_text(certificate.last_day),
+      estate.kinds[certificate.kind].name,
+      estate.document_name(certificate.document),
+      "{certificate.units.size}",
+      unit_names(estate, certificate.units, is_full),
+    ])
+  }
+
+  section(title, [:last_day, :kind, :document, :unit_count, :unit_names], rows)
+}
+
+fn unit_names(estate: Estate, units: [Size], is_full: Bool) -> Text {
+  named = if is_full { units } else { units.first_items(max_units_named) }
+  names = named.map(unit => "{estate.unit_name(unit)}").join(", ")
+  if named.size == units.size { names } else { "{names} and {units.size - named.size} more" }
 }
 
 fn files_to_check(estate: Estate, is_full: Bool) -> Text {
@@ -114,6 +149,9 @@ table Column     | heading: Str    | alignment: Align {
   covers         | "COVERS"        | :left
   document       | "DOCUMENT"      | :left
   route          | "ROUTE"         | :left
+  last_day       | "LAST DAY"      | :left
+  unit_count     | "UNITS"         | :right
+  unit_names     | "WHICH"         | :left
   covered_today  | "COVERED TODAY" | :right
   covered_days   | "DAYS COVERED"  | :right
   uncovered_days | "UNCOVERED"     | :right

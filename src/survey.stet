@@ -1,17 +1,28 @@
 // All that a survey finds.
 import ./calendar { Span }
 import ./estate { Duty, Estate }
+import ./outlook { Certificate }
 import ./timeline { Mark, Run }
 
-// The last required day is today.
-pub data Survey { estate: Estate, required: Span, histories: List<History> }
+// Today is the last of the required days, and the first of the coming ones.
+pub data Survey {
+  estate: Estate,
+  required: Span,
+  coming: Span,
+  histories: List<History>,
+  expirations: List<Certificate>,
+}
 
 // How one duty was met on each required day.
 pub data History { duty: Duty, runs: List<Run> }
 
-pub fn Survey.new(take estate: Estate, required: Span) -> Survey {
-  histories = estate.duties().map(duty => History { duty, runs: estate.mark_days(duty, required) })
-  Survey { estate, required, histories }
+pub fn Survey.new(take estate: Estate, required: Span, coming: Span) -> Survey {
+  histories = estate.duties().map(duty => {
+    History { duty, runs: timeline.mark_days(required, estate.validities(duty)) }
+  })
+
+  expirations = outlook.expirations(estate, coming)
+  Survey { estate, required, coming, histories, expirations }
 }
 
 // Something that couldn't be examined may be a whole unit that's missing from the survey.

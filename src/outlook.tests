@@ -1,0 +1,43 @@
+import system { FakeDisk }
+import ./helpers { day, make_estate, read_estate }
+
+with Fs, Disk, FileInfo, FileControl = FakeDisk.new()
+
+fn june() -> Span { Span { first: day("2026-06-01"), last: day("2026-06-30") } }
+
+fn described(estate: Estate, certificates: [Certificate]) -> List<Text> {
+  certificates.map(certificate => {
+    units = certificate.units.map(unit => "{estate.unit_name(unit)}")
+    "{estate.document_name(certificate.document)}: {units.join(" ")}"
+  })
+}
+
+fn expiring() -> List<Text> {
+  estate = read_estate()
+  described(estate, expirations(estate, june()))
+}
+
+test "the coming days include their first and their last" {
+  make_estate([
+    "a/gas to 2026-07-01",
+    "b/gas to 2026-06-30",
+    "c/gas to 2026-06-01",
+    "d/gas to 2026-05-31",
+  ])
+  expect expiring() == ["c/gas to 2026-06-01: c", "b/gas to 2026-06-30: b"]
+}
+
+test "only sure cover on the very next day silences a warning" {
+  make_estate(["m/gas to 2026-06-10", "m/a/gas 2026-06-11", "m/b/gas 2026-06-12", "m/c/gas"])
+  expect expiring() == ["m/gas to 2026-06-10: m/b m/c"]
+}
+
+test "a certificate and a unit each count once, however they're linked" {
+  make_estate([
+    "m/gas to 2026-06-10",
+    "m/a/again -> ../gas to 2026-06-10",
+    "n/b/gas to 2026-06-10 = m/gas to 2026-06-10",
+    "n/c/gas to 2026-06-10",
+  ])
+  expect expiring() == ["m/gas to 2026-06-10: m/a n/b", "n/c/gas to 2026-06-10: n/c"]
+}
