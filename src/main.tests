@@ -31,6 +31,12 @@ test "the whole report" with scenarios {
     2027-01-31  insurance  mill/insurance 2025-01-01 to 2027-01-31.pdf      2  mill/1/a, mill/1/b
     2027-03-10  gas        mill/1/a/gas 2026-03-11.pdf                      1  mill/1/a
 
+    Renewals that would cover the most units:
+    LAST DAY    KIND       DOCUMENT                                     UNITS  WHICH
+    2027-01-31  insurance  mill/insurance 2025-01-01 to 2027-01-31.pdf      2  mill/1/a, mill/1/b
+    2026-11-30  gas        mill/1/b/gas 2025-12.pdf                         1  mill/1/b
+    2027-03-10  gas        mill/1/a/gas 2026-03-11.pdf                      1  mill/1/a
+
     Files to check:
     FILE                         REMARK
     mill/1/b/gas 2025-12.pdf     partly in doubt: its date could be more than one day
@@ -57,6 +63,19 @@ test "a full report shows the ignored files, and the documents that aren't too o
     write_file("estate/mill/lease.pdf", "%PDF")
     expect run_command("kinds estate").stdout.contains("Ignored 1 file that names no required kind")
     expect run_command("kinds estate --since 2026-03-01 --full").stdout.contains(expected)
+  })
+}
+
+test "a shortened list says how much it leaves out" with scenarios {
+  with_estate(() => {
+    for unit in 0..9 {
+      write_file("estate/mill/2/{unit}/gas 2020-01-01.pdf", "%PDF")
+    }
+
+    short = run_command("kinds estate --today 2027-01-08").stdout
+    expect short.contains("most units (10 of 12):") and short.contains("mill/2/0 and 8 more\n")
+    full = run_command("kinds estate --today 2027-01-08 --full").stdout
+    expect full.contains("most units:") and full.contains("mill/2/7, mill/2/8\n")
   })
 }
 

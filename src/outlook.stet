@@ -1,4 +1,4 @@
-// Looks ahead to the cover that's about to run out.
+// Looks ahead to the cover that's about to run out, and to the renewals that would help most.
 import ./calendar { Day, Span }
 import ./estate { DocumentId, Duty, Estate }
 import ./timeline { Validity, is_covered }
@@ -17,6 +17,34 @@ pub fn expirations(estate: Estate, coming: Span) -> List<Certificate> {
   }
 
   tally.certificates.values().sorted_by(certificate => certificate.last_day)
+}
+
+// Returns the certificates that are worth renewing, with the most units first. A renewal that's
+// filed and linked like the old one helps each unit that it reaches, if the unit lacks cover today
+// or is about to.
+pub fn renewals(estate: Estate, coming: Span) -> List<Certificate> {
+  var tally = Tally {}
+  for duty in estate.duties() {
+    needed_by = first_day_in_need(estate.validities(duty), coming) else continue
+    tally.add(estate, duty, last_day => last_day < needed_by)
+  }
+
+  // Of several that would help just the same units, the latest is the one to renew.
+  var latest = Map<(Size, List<Size>), Certificate>()
+  for _, certificate in tally.certificates {
+    edit kept = latest.get_or_insert((certificate.kind, certificate.units), certificate)
+    if certificate.last_day > kept.last_day { kept = copy certificate }
+  }
+
+  latest.values().sorted_by(certificate => (-certificate.units.size, certificate.last_day))
+}
+
+fn first_day_in_need(validities: [Validity], coming: Span) -> Int? {
+  // Nobody is told to renew for a day that's already covered.
+  claim if result is some(day) { not is_covered(validities, day) }
+
+  if not has_cover(validities, coming.first) { return coming.first }
+  (try ends_of_cover(validities, coming).min()) + 1
 }
 
 fn has_cover(validities: [Validity], day: Int) -> Bool {

@@ -41,3 +41,26 @@ test "a certificate and a unit each count once, however they're linked" {
   ])
   expect expiring() == ["m/gas to 2026-06-10: m/a n/b", "n/c/gas to 2026-06-10: n/c"]
 }
+
+fn to_renew() -> List<Text> {
+  estate = read_estate()
+  described(estate, renewals(estate, june()))
+}
+
+test "renewals are ranked by the units that need them, and not by the units that they reach" {
+  make_estate(["m/gas to 2026-01-01", "m/a/", "m/b/gas 2026-01-01", "m/c/gas 2026-01-01"])
+  make_estate(["n/d/gas to 2026-06-30", "n/e/shared -> ../d", "n/f/"])
+  expect to_renew() == ["n/d/gas to 2026-06-30: n/d n/e", "m/gas to 2026-01-01: m/a"]
+}
+
+test "only the latest of a series is worth renewing" {
+  make_estate(["m/gas 2023-01-01", "m/gas 2024-01-01", "m/old gas 2022-01-01", "m/a/", "m/b/"])
+  expect to_renew() == ["m/gas 2024-01-01: m/a m/b"]
+  make_estate(["m/gas 2026-06-01"])
+  expect to_renew().is_empty()
+}
+
+test "a certificate that hasn't begun can't be renewed to fill the gap before it" {
+  make_estate(["a/gas 2024-01-01", "a/gas 2026-06-10 to 2026-06-20"])
+  expect to_renew() == ["a/gas 2024-01-01: a"]
+}

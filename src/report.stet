@@ -7,6 +7,7 @@ import ./survey { Survey }
 import ./timeline { Mark }
 
 const max_units_named = 3
+const max_renewals_shown = 10
 
 type Row = List<Text>
 
@@ -16,6 +17,7 @@ pub fn text(findings: Survey, is_full: Bool) -> Text {
     summary(findings),
     gaps(findings),
     expirations(findings, is_full),
+    renewals(findings, is_full),
     files_to_check(findings.estate, is_full),
   ]
   if is_full { sections.push(documents_by_unit(findings)) }
@@ -64,6 +66,14 @@ fn gaps(findings: Survey) -> Text {
 fn expirations(findings: Survey, is_full: Bool) -> Text {
   title = "Expirations by {day_text(findings.coming.last)}"
   certificate_section(title, findings.estate, findings.expirations, is_full)
+}
+
+fn renewals(findings: Survey, is_full: Bool) -> Text {
+  count = findings.renewals.size
+  shown = findings.renewals.first_items(if is_full { count } else { max_renewals_shown })
+  var title = "Renewals that would cover the most units"
+  if shown.size < count { title += " ({shown.size} of {count})" }
+  certificate_section(title, findings.estate, shown, is_full)
 }
 
 fn certificate_section(

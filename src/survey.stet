@@ -11,6 +11,7 @@ pub data Survey {
   coming: Span,
   histories: List<History>,
   expirations: List<Certificate>,
+  renewals: List<Certificate>,
 }
 
 // How one duty was met on each required day.
@@ -22,7 +23,8 @@ pub fn Survey.new(take estate: Estate, required: Span, coming: Span) -> Survey {
   })
 
   expirations = outlook.expirations(estate, coming)
-  Survey { estate, required, coming, histories, expirations }
+  renewals = outlook.renewals(estate, coming)
+  Survey { estate, required, coming, histories, expirations, renewals }
 }
 
 // Something that couldn't be examined may be a whole unit that's missing from the survey.
