@@ -1,0 +1,124 @@
+#!/usr/bin/env python3
+"""Compares the built program with a day-by-day model, on random estates on the real disk."""
+import os
+import random
+import re
+import subprocess
+from collections import defaultdict
+from datetime import date, timedelta
+
+TERMS = {"gas": 20, "fire": 45}
+SINCE, TODAY, AHEAD = 20, 80, 15
+UNITS = [f"b{b}/f{f}/u{u}" for b in range(2) for f in range(2) for u in range(2)]
+
+
+def text(day):
+    return str(date(2024, 1, 1) + timedelta(day))
+
+
+def places_of(unit):
+    return [unit, unit[:5], unit[:2], "."]
+
+
+def make_estate(rng):
+    """Fills the current folder, and returns each document's kind and days, by its inode."""
+    facts, paths = {}, []
+    for unit in UNITS:
+        os.makedirs(f"{unit}/old")
+    for number in range(rng.randrange(50)):
+        unit, kind, first = rng.choice(UNITS), rng.choice(list(TERMS)), rng.randrange(100)
+        [folder] = rng.choices(places_of(unit) + [f"{unit}/old"], [12, 4, 2, 1, 4])
+        [sort] = rng.choices(["dated", "undated", "empty", "link", "shared"], [24, 1, 4, 10, 2])
+        path = f"{folder}/n{number} {kind} {'scan' if sort == 'undated' else text(first)}.pdf"
+        if sort == "link":
+            os.symlink(os.path.relpath(rng.choice(paths + ["gone", path]), folder), path)
+        elif sort == "shared":
+            os.symlink(os.path.abspath(rng.choice(UNITS)), f"{unit}/shared{number}")
+        else:
+            with open(path, "w") as file:
+                file.write("" if sort == "empty" else "%PDF")
+            os.utime(path, (0, rng.randrange(2**31)))
+            days = range(first, first + TERMS[kind]) if sort == "dated" else None
+            facts[os.stat(path).st_ino] = (kind, days)
+        paths.append(path)
+    return facts
+
+
+def documents_of(unit):
+    found, seen = set(), set()
+
+    def visit(folder, goes_down):
+        seen.add(os.path.realpath(folder))
+        for name in os.listdir(folder):
+            path = os.path.realpath(f"{folder}/{name}")
+            if os.path.isfile(path) and os.path.getsize(path) > 0:
+                found.add(os.path.relpath(path))
+            elif goes_down and os.path.isdir(path) and path not in seen:
+                visit(path, True)
+
+    for place in places_of(unit):
+        visit(place, place == unit)
+    return found
+
+
+def model(facts):
+    gaps, expirations, renewals = [], defaultdict(list), defaultdict(list)
+    for unit in UNITS:
+        held = {path: facts[os.stat(path).st_ino] for path in documents_of(unit)}
+        for kind in TERMS:
+            dated = {path: days for path, (of, days) in held.items() if of == kind and days}
+            covered = {day for days in dated.values() for day in days}
+            mark = "unknown" if (kind, None) in held.values() else "uncovered"
+            bare = [day for day in range(SINCE, TODAY + AHEAD + 2) if day not in covered]
+            gaps += [(unit, kind, mark, text(day)) for day in bare if day <= TODAY]
+            in_need = [day for day in bare if day >= TODAY]
+            for path, days in dated.items():
+                if days[-1] >= TODAY and days[-1] + 1 in bare:
+                    expirations[text(days[-1]), kind, path].append(unit)
+                if in_need and days[-1] < in_need[0]:
+                    renewals[text(days[-1]), kind, path].append(unit)
+    return gaps, expirations, renewals
+
+
+def rows(section):
+    return [re.split("  +", line) for line in section.splitlines()[2:]]
+
+
+def days_in(section):
+    return [
+        (unit, kind, mark, str(date.fromisoformat(first) + timedelta(offset)))
+        for unit, kind, mark, first, _, count in rows(section)
+        for offset in range(int(count))
+    ]
+
+
+def certificates_in(section):
+    return {(last, kind, path): units.split(", ") for last, kind, path, _, units in rows(section)}
+
+
+def check(seed):
+    gaps, expirations, renewals = model(make_estate(random.Random(seed)))
+    options = f"../kinds . --full --since {text(SINCE)} --today {text(TODAY)} --ahead {AHEAD}"
+    run = subprocess.run([os.environ["PROGRAM"], *options.split()], capture_output=True, text=True)
+    sections = run.stdout.split("\n\n")
+    assert run.returncode == any(day == text(TODAY) for *_, day in gaps), (seed, run.stderr)
+    assert days_in(sections[1]) == gaps, seed
+    assert certificates_in(sections[2]) == expirations, seed
+
+    ranked = certificates_in(sections[3])
+    counts = [len(units) for units in ranked.values()]
+    assert counts == sorted(counts, reverse=True), seed
+    assert all(renewals.get(key) == units for key, units in ranked.items()), seed
+    # A renewal is left out only for one that's no older, and helps the same units.
+    latest = {(kind, *units): last for (last, kind, _), units in ranked.items()}
+    for (last, kind, _), units in renewals.items():
+        assert latest[(kind, *units)] >= last, seed
+
+
+with open("kinds", "w") as kinds:
+    kinds.writelines(f"{kind}: {days} days\n" for kind, days in TERMS.items())
+for seed in range(300):
+    os.mkdir(str(seed))
+    os.chdir(str(seed))
+    check(seed)
+    os.chdir("..")
