@@ -30,9 +30,9 @@ fn summary(findings: Survey) -> Text {
   for position, kind in estate.kinds {
     histories = findings.histories.filter(history => history.duty.kind == position)
     covered_today = histories.count(history => history.mark_today() is :covered)
-    var row: Row = [kind.name, "{covered_today} of {histories.size}"]
+    var row: Row = [kind.name, "{covered_today.with_commas()} of {histories.size.with_commas()}"]
     for mark in Mark.all {
-      row.push("{histories.sum(history => history.day_count(mark))}")
+      row.push(histories.sum(history => history.day_count(mark)).with_commas())
     }
 
     rows.push(row)

@@ -1,0 +1,28 @@
+#!/usr/bin/env python3
+"""Surveys 10,000 units over ten years: 100,000 files of their own, and 52,000 that they inherit."""
+import os
+import subprocess
+from datetime import date, timedelta
+
+
+def document(path):
+    with open(path, "w") as file:
+        file.truncate(1)  # A sparse file takes no room.
+
+
+with open("kinds", "w") as kinds:
+    kinds.write("gas: 1 year\nalarm test: 1 week\n")
+for building in range(100):
+    for unit in range(100):
+        folder = f"estate/{building}/{unit // 10}/{unit}"
+        os.makedirs(folder)
+        for year in range(2017, 2027):
+            document(f"{folder}/gas {year}-01-{year - 2016:02}.pdf")  # Each is a day late.
+    for week in range(520):
+        document(f"estate/{building}/alarm test {date(2017, 1, 1) + timedelta(weeks=week)}.pdf")
+
+options = "kinds estate --since 2017-01-01 --today 2026-12-01".split()
+run = subprocess.run([os.environ["PROGRAM"], *options], capture_output=True, text=True, check=True)
+assert run.stdout.startswith("Survey of 10,000 units"), run.stdout[:400]
+assert run.stdout.count(" uncovered ") == 9 * 10_000
+assert "most units (10 of 10100)" in run.stdout
