@@ -15,12 +15,15 @@ data Candidate { start: Size, end: Size, meanings: List<Day> }
 
 fn Candidate.overlaps(self, other: Candidate) -> Bool { @start < other.end and other.start < @end }
 
-// Returns the dates in order, or none if one of them doesn't exist or they can't be told apart.
+// Returns the dates in order. It's none if one doesn't exist or is incomplete, or if they can't be
+// told apart.
 pub fn find(name: [Word], order: Order) -> List<WrittenDate>? {
   var found = try whole_dates(name, order)
   for month in at_each_word(name, start => month_at(name, start)) {
     if not found.any(date => date.overlaps(month)) { found.push(month) }
   }
+
+  if has_incomplete_date(name, found) { return none }
 
   var written = List<WrittenDate>()
   for date in found.sorted_by(each_date => each_date.start) {
@@ -48,6 +51,31 @@ fn whole_dates(name: [Word], order: Order) -> List<Candidate>? {
   // 01-03-2025-01-03-2026 has 2025-01-03 in its middle. The style that explains more dates wins.
   if year_first.size == year_last.size { return none }
   compact + if year_first.size > year_last.size { year_first } else { year_last }
+}
+
+// In "Jan-Dec 2025" or "01.01-31.12.2025", the one date that was found is only half of the period.
+fn has_incomplete_date(name: [Word], found: [Candidate]) -> Bool {
+  var rest = copy name
+  for date in found {
+    for at in date.start..date.end { rest[at].text.clear() }
+  }
+
+  if rest.any(word => named_month(word.text) is not none) { return true }
+
+  found.any(date => {
+    if date.end - date.start != 3 { return false }
+    last_word = name[date.end - 1]
+    ends_with_year = year_of(last_word.text) is not none
+    are_numbers_joined_by(rest[date.end..].first_items(2), last_word.separator)
+      or (ends_with_year
+        and are_numbers_joined_by(rest[..date.start].last_items(2), last_word.separator))
+  })
+}
+
+fn are_numbers_joined_by(pair: [Word], separator: Str) -> Bool {
+  pair is [_, second]
+    and second.separator == separator
+    and pair.all(word => small_number(word.text) is not none)
 }
 
 fn at_each_word(name: [Word], read_at: fn(Size) -> Candidate?) -> List<Candidate> {

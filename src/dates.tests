@@ -30,6 +30,11 @@ test "a day that doesn't exist spoils the whole name" {
   expect found(each("2025-02-29", "20250101-20251301", "31 April 2025")) == "unreadable"
 }
 
+test "half of a period isn't taken for the whole" {
+  name = each("Jan-Dec 2025", "1 Jan - 31 Dec 2025", "01.01-31.12.2025", "2025-01-01_25-06-30")
+  expect found(name) == "unreadable"
+}
+
 test "dates that run together are told apart if they can be" {
   expect found("2025-03-01-2026-03-01") == "2025-03-01 2026-03-01"
   expect found("01-03-2025-01-03-2026", :day_first) == "2025-03-01 2026-03-01"

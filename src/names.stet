@@ -43,11 +43,14 @@ pub fn Conventions.read(self, file_name: Str) -> Reading {
   if mentioned.size > 1 { reading.doubted(:several_kinds) } else { reading }
 }
 
-fn is_filler(word: Str) -> Bool { word is "st" | "nd" | "rd" | "th" | "of" | "on" | "date" }
+fn is_filler(word: Str) -> Bool {
+  word is "st" | "nd" | "rd" | "th" | "of" | "on" | "by" | "date"
+}
 
 fn means_expiry(word: Str) -> Bool {
   word.starts_with("expir")
-    or word is "exp" | "until" | "till" | "through" | "thru" | "ends" | "ending" | "ended" | "due"
+    or word is "exp" | "until" | "till" | "through" | "thru" | "ends" | "ending" | "ended"
+    or word is "due" | "next" | "renew" | "renews"
 }
 
 fn marks_end(word: Str) -> Bool { word == "to" or means_expiry(word) }

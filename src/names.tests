@@ -25,6 +25,11 @@ test "one date starts the term, unless it's called the end" {
     == "2025-03-14..2026-03-13"
 }
 
+test "the date of the next inspection doesn't start another term" {
+  expect summary("gas renew by 2026-03-13") == "2025-03-14..2026-03-13"
+  expect summary("gas next inspection 2025-03-13") == "maybe 2024-01-02..2026-12-30, undated"
+}
+
 test "two dates give the period, whatever the term" {
   name = each(
     "gas 2025-01-01 to 2026-06-30.pdf",
