@@ -12,6 +12,8 @@ pub type Estate {
   found: Tree,
   pub readonly kinds: List<Kind>,
   pub readonly documents: List<Document> = [],
+  // Something is out of reach, and may be a whole unit that's missing from the survey.
+  pub readonly may_be_incomplete: Bool = false,
   places: List<Place>,
   // What's filed at each place or linked from it, by place and kind.
   held: Map<(Size, Size), List<Evidence>> = Map(),
@@ -33,7 +35,16 @@ pub fn Estate.new(found: Tree, layout: Layout, conventions: Conventions) -> Esta
     }
   }
 
+  estate.may_be_incomplete = estate.documents.any(document => document.failure is not none)
+    or plan.places.any(place => may_have_lost_a_place(found, place, conventions))
   estate
+}
+
+// A dangling link that isn't named like a certificate may be to a building on an unmounted disk.
+fn may_have_lost_a_place(found: Tree, place: Place, conventions: Conventions) -> Bool {
+  not place.is_unit and found.folders[place.folder].entries.any(entry => {
+    entry.target is :nothing and conventions.read(entry.name).covers.is_empty()
+  })
 }
 
 fn Estate.register(edit self, take added: List<Document>) -> List<DocumentId> {

@@ -27,10 +27,8 @@ pub fn Survey.new(take estate: Estate, required: Span, coming: Span) -> Survey {
   Survey { estate, required, coming, histories, expirations, renewals }
 }
 
-// Something that couldn't be examined may be a whole unit that's missing from the survey.
 pub fn Survey.is_all_clear(self) -> Bool {
-  @histories.all(history => history.mark_today() is :covered)
-    and @estate.documents.all(document => document.failure is none)
+  @histories.all(history => history.mark_today() is :covered) and not @estate.may_be_incomplete
 }
 
 pub fn History.mark_today(self) -> Mark {

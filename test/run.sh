@@ -48,7 +48,14 @@ expect_survey 0 '2 of 2'
 rm "$filed"
 ln -s ../a estate/mill/1/b/shared
 expect_survey 0 '2 of 2'
-rm estate/mill/1/b/shared
+
+# A dangling certificate is just discounted, but a building that has gone isn't all clear.
+ln -s gone "estate/$certificate"
+expect_survey 0 '2 of 2'
+expect_text out 'discounted: the link leads nowhere'
+ln -s gone estate/wharf
+expect_survey 1 '2 of 2'
+rm estate/wharf estate/mill/1/b/shared
 
 # File times change nothing, even for a file that has no date in its name.
 echo scan > estate/mill/1/b/gas.pdf
