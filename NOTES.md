@@ -18,3 +18,28 @@
 5. An empty file or a dangling shortcut covers nothing.
 6. No cover runs out in the days ahead without a warning.
 7. The survey changes nothing on the disk.
+
+## Other rules that a user would notice
+- A term ends on the eve of its anniversary, or with the month if that has no such date. It's at
+  most 1,000 years, so that it stays on the calendar. A date that's written as an end is covered.
+- In a name, only four digits from 1900 to 2099 are a year. 14-03-25 isn't a date, nor is 2011-12.
+- A name is unclear, like one with only a year, if it has half a period ("Jan-Dec 2025"), a period
+  that runs backward, two dates with other words between them, or three dates. So is one with a
+  word such as "expiry" or "next" that isn't just before a date.
+- Kinds match whole words, whatever their case and punctuation, and "fire alarm" wins over "fire".
+  Only a file's name is read, and not its folder's.
+- A name with two kinds, or a word such as "draft", "invoice" or "failed", leaves its period unknown.
+- So does a .lnk, .url, .webloc or .desktop shortcut, which isn't followed.
+- A symbolic link's own name is read only if its target's names no required kind. Each name of a
+  hard-linked file is read by itself, but they count as one renewal if they agree.
+- A link to a folder acts as a folder of that name, so one that's beside the units is another unit.
+  A link to a building or a floor shares its own documents and not its units'. A link to a folder
+  that contains the link, or the whole survey, is discounted.
+- A building or a floor that can't be listed is shown as one unit. An entry that can't be examined
+  might be any kind on any day, unless its name says which.
+- A dangling link above the units that names no kind may be a lost building, so the exit code is 1.
+- Names that begin with "." or "~$", and lost+found, are skipped.
+- An expiration is listed only for the units that nothing is sure to cover on the next day.
+- A renewal is taken to be filed and linked like the old certificate. Each is counted by itself, for
+  the units that lack sure cover today or will within `--ahead`. Of several that would help the same
+  units, only the latest is listed. A unit that never had a dated certificate has nothing to renew.
