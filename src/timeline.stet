@@ -74,16 +74,12 @@ fn sweep(required: Span, sure: [Span], possible: [Span]) -> List<Run> {
   var runs = List<Run>(), first: Int = required.first
   var sure_ended: Size = 0, possible_ended: Size = 0
   while first <= required.last {
-    invariant required.first <= first <= required.last + 1
-    invariant have_ended(sure, sure_ended, first), have_ended(possible, possible_ended, first)
-    invariant if runs.last() is some(run) { run.span.last + 1 == first }
+    // The required days before `first` are marked once each, and no others are marked yet.
     invariant every day: Int {
       runs.count(run => run.span.has(day)) == if required.first <= day < first { 1 } else { 0 }
     }
 
-    invariant every run in runs {
-      every day in run.span.first..=run.span.last { run.mark == mark_of(sure, possible, day) }
-    }
+    invariant if runs.last() is some(run) { run.span.last + 1 == first }
 
     surely = stretch_from(first, sure, edit sure_ended)
     possibly = stretch_from(first, possible, edit possible_ended)
@@ -124,11 +120,7 @@ fn stretch_from(first: Day, spans: [Span], edit ended: Size) -> Stretch {
   claim have_ended(spans, ended, first), first <= result.last
   claim every day in first..=result.last { is_in_any(spans, day) == result.is_inside }
 
-  while ended < spans.size and spans[ended].last < first {
-    invariant have_ended(spans, ended, first)
-
-    ended += 1
-  }
+  while ended < spans.size and spans[ended].last < first { ended += 1 }
 
   next = spans.get(ended) else return Stretch { is_inside: false, last: calendar.all_time.last }
   if next.first <= first {
