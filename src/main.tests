@@ -121,3 +121,92 @@ test "a survey that can't be made says why" with scenarios {
       == refused("kinds: line 2: an earlier kind has the same name")
   })
 }
+
+// Surveys an estate of just these files, on 2027-01-08.
+fn expect_report(kind: Str, files: [Str], exit_code: u8, stdout: Str) {
+  scenarios.run(main, autostart: false, () => {
+    write_file("kinds", kind)
+    for file in files { write_file("estate/{file}", "%PDF") }
+    expect run_command("kinds estate --today 2027-01-08") == CommandResult { exit_code, stdout }
+  })
+}
+
+test "an end date, or the day that a policy lapsed, is its last day" with scenarios {
+  expected = """
+    Survey of 1 unit, from 2026-01-08 to 2027-01-08:
+    KIND       COVERED TODAY  DAYS COVERED  UNCOVERED  UNKNOWN
+    insurance         0 of 1            83        283        0
+
+    Gaps:
+    UNIT      KIND       MARK       FROM        TO     DAYS
+    Mill/1/A  insurance  uncovered  2026-04-01  today   283
+
+    Expirations by 2027-04-08: none
+
+    Renewals that would cover the most units:
+    LAST DAY    KIND       DOCUMENT                                UNITS  WHICH
+    2026-03-31  insurance  Mill/insurance end date 2026-03-31.pdf      1  Mill/1/A
+
+    Files to check: none
+
+    """
+  files = ["Mill/insurance end date 2026-03-31.pdf", "Mill/1/A/insurance lapsed 2026-02-28.pdf"]
+  expect_report("insurance: 1 year", files, 1, expected)
+}
+
+test "a start date and an end date give the period" with scenarios {
+  expected = """
+    Survey of 1 unit, from 2026-01-08 to 2027-01-08:
+    KIND       COVERED TODAY  DAYS COVERED  UNCOVERED  UNKNOWN
+    insurance         1 of 1           366          0        0
+
+    Gaps: none
+
+    Expirations by 2027-04-08:
+    LAST DAY    KIND       DOCUMENT                                                          UNITS  WHICH
+    2027-01-31  insurance  Mill/1/A/insurance start date 2026-01-01 END DATE 2027-01-31.pdf      1  Mill/1/A
+
+    Renewals that would cover the most units:
+    LAST DAY    KIND       DOCUMENT                                                          UNITS  WHICH
+    2027-01-31  insurance  Mill/1/A/insurance start date 2026-01-01 END DATE 2027-01-31.pdf      1  Mill/1/A
+
+    Files to check: none
+
+    """
+  files = ["Mill/1/A/insurance start date 2026-01-01 END DATE 2027-01-31.pdf"]
+  expect_report("insurance: 1 year", files, 0, expected)
+}
+
+test "a date that could be either end of a policy leaves it unknown" with scenarios {
+  expected = """
+    Survey of 3 units, from 2026-01-08 to 2027-01-08:
+    KIND       COVERED TODAY  DAYS COVERED  UNCOVERED  UNKNOWN
+    insurance         1 of 3           284         82      732
+
+    Gaps:
+    UNIT      KIND       MARK       FROM        TO          DAYS
+    Mill/1/A  insurance  unknown    2026-01-08  today        366
+    Mill/1/B  insurance  unknown    2026-01-08  today        366
+    Mill/1/C  insurance  uncovered  2026-01-08  2026-03-30    82
+
+    Expirations by 2027-04-08:
+    LAST DAY    KIND       DOCUMENT                                          UNITS  WHICH
+    2027-03-30  insurance  Mill/1/C/insurance West End House 2026-03-31.pdf      1  Mill/1/C
+
+    Renewals that would cover the most units:
+    LAST DAY    KIND       DOCUMENT                                          UNITS  WHICH
+    2027-03-30  insurance  Mill/1/C/insurance West End House 2026-03-31.pdf      1  Mill/1/C
+
+    Files to check:
+    FILE                                            REMARK
+    Mill/1/A/insurance year end 2026-03-31.pdf      in doubt: no period can be read from its name
+    Mill/1/B/insurance renewal date 2026-04-01.pdf  in doubt: no period can be read from its name
+
+    """
+  files = [
+    "Mill/1/A/insurance year end 2026-03-31.pdf",
+    "Mill/1/B/insurance renewal date 2026-04-01.pdf",
+    "Mill/1/C/insurance West End House 2026-03-31.pdf",
+  ]
+  expect_report("insurance: 1 year", files, 1, expected)
+}
