@@ -1,3 +1,6 @@
+import sim
+import time { Date }
+import ./calendar { Day }
 import ./helpers { span_text }
 
 fn reading_of(name: Str) -> Reading {
@@ -96,4 +99,78 @@ test "any name can be read, and its sure days are among its possible ones" (
     sure = cover.validity.sure else continue
     expect cover.validity.possible.has(sure.first) and cover.validity.possible.has(sure.last)
   }
+}
+
+// The words below are written out from README.md, so that they don't share a slip with the code.
+const end_marks: List<Text> = [
+  "to", "expires", "expiry date", "exp", "until", "till", "til", "through", "thru", "ends",
+  "ending", "ended", "end date", "lapsed", "lapses", "due", "next", "renew", "renews",
+]
+
+const unsettling_words: List<Text> = ["end", "year end", "renewal", "renewal date"]
+
+// From 1970 to 2096.
+type WrittenDay = Day where 0 <= it <= 46_000
+
+// Writes a file's name in one of the ways that people do, with a word that means nothing before it.
+fn written(phrases: [Text]) -> Text {
+  plain = sim.one_of(["scan", "West End House", "renewal pack", "Billington", "tiles", "weekend"])
+  name = "{plain} {phrases.join(" ")}.pdf".replace(" ", sim.one_of([" ", "_", "-"]))
+  if Sim.below(2) == 0 { name } else { name.upper_ascii() }
+}
+
+fn date_text(day: Day) -> Text {
+  date = Date.from_day_number(day)
+  filler = sim.one_of(["", "on ", "by "])
+  match Sim.below(3) {
+    0 => "{filler}{date}"
+    1 => filler + "{date}".replace("-", "")
+    else => "{filler}{date.day} of {time.month_names[date.month - 1]} {date.year}"
+  }
+}
+
+fn exactly(first: Day, last: Day) -> Text { span_text(Span { first, last }) }
+
+test "a date that's called an end is the last day of cover" (last: WrittenDay, length: u8) {
+  for mark in end_marks {
+    (start, end) = (date_text(last - length), "{mark} {date_text(last)}")
+    expect summary(written(["alarm", end])) == exactly(last - 6, last)
+    expect summary(written([end, "alarm"])) == exactly(last - 6, last)
+    expect summary(written(["alarm", start, end])) == exactly(last - length, last)
+    expect summary(written(["alarm", end, "issued", start])) == exactly(last - length, last)
+  }
+}
+
+test "a name that doesn't settle which date is the end reads like one with only a year" (
+  day: WrittenDay,
+) {
+  year_only = summary("alarm {Date.from_day_number(day).year}")
+  date = date_text(day)
+  for word in unsettling_words { expect summary(written(["alarm", word, date])) == year_only }
+
+  for mark in end_marks {
+    expect summary(written(["alarm", date, mark])) == year_only
+    expect summary(written(["alarm", mark, date, "to", date])) == year_only
+    if mark != "to" { expect summary(written([mark, "alarm", date])) == year_only }
+  }
+}
+
+test "end and renewal mean nothing, except just before the only date" (
+  first: WrittenDay,
+  length: u8,
+) {
+  (start, end) = (date_text(first), date_text(first + length))
+  for word in unsettling_words {
+    expect summary(written([word, "alarm", start])) == exactly(first, first + 6)
+    expect summary(written(["alarm", start, word])) == exactly(first, first + 6)
+    expect summary(written(["alarm", word, "due", start])) == exactly(first - 6, first)
+    expect summary(written(["alarm", word, start, "to", end])) == exactly(first, first + length)
+    expect summary(written(["alarm", word, start, end])) == exactly(first, first + length)
+  }
+}
+
+test "a kind's own words say nothing about its date" {
+  kind = each("year end", "lease renewal", "end date", "lapsed")
+  conventions = Conventions { kinds: kinds.parse("{kind}: 1 year"), order: :either }
+  expect conventions.read("{kind} date 2025-03-14") == reading_of("gas 2025-03-14")
 }

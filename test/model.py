@@ -10,6 +10,8 @@ from datetime import date, timedelta
 TERMS = {"gas": 20, "fire": 45}
 SINCE, TODAY, AHEAD = 20, 80, 15
 UNITS = [f"b{b}/f{f}/u{u}" for b in range(2) for f in range(2) for u in range(2)]
+END_MARKS = ["expires", "until", "end date", "lapsed", "lapses", "til"]
+UNSETTLING = ["year end", "renewal", "renewal date"]
 
 
 def text(day):
@@ -18,6 +20,15 @@ def text(day):
 
 def places_of(unit):
     return [unit, unit[:5], unit[:2], "."]
+
+
+def wording(rng, sort, days):
+    """Returns one of the ways that a name can give these days, or fail to."""
+    first, last = text(days[0]), text(days[-1])
+    if sort == "undated":
+        return rng.choice(["scan", f"{rng.choice(UNSETTLING)} {last}"])
+    end = f"{rng.choice(END_MARKS)} {last}"
+    return rng.choice([first, f"West End House {first}", end, f"renewal {first} {end}"])
 
 
 def make_estate(rng):
@@ -29,7 +40,8 @@ def make_estate(rng):
         unit, kind, first = rng.choice(UNITS), rng.choice(list(TERMS)), rng.randrange(100)
         [folder] = rng.choices(places_of(unit) + [f"{unit}/old"], [12, 4, 2, 1, 4])
         [sort] = rng.choices(["dated", "undated", "empty", "link", "shared"], [24, 1, 4, 10, 2])
-        path = f"{folder}/n{number} {kind} {'scan' if sort == 'undated' else text(first)}.pdf"
+        days = range(first, first + TERMS[kind])
+        path = f"{folder}/n{number} {kind} {wording(rng, sort, days)}.pdf"
         if sort == "link":
             os.symlink(os.path.relpath(rng.choice(paths + ["gone", path]), folder), path)
         elif sort == "shared":
@@ -38,8 +50,7 @@ def make_estate(rng):
             with open(path, "w") as file:
                 file.write("" if sort == "empty" else "%PDF")
             os.utime(path, (0, rng.randrange(2**31)))
-            days = range(first, first + TERMS[kind]) if sort == "dated" else None
-            facts[os.stat(path).st_ino] = (kind, days)
+            facts[os.stat(path).st_ino] = (kind, days if sort == "dated" else None)
         paths.append(path)
     return facts
 
