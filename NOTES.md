@@ -18,14 +18,14 @@
 5. An empty file or a dangling shortcut covers nothing.
 6. No cover runs out in the days ahead without a warning.
 7. The survey changes nothing on the disk.
+8. A date that one of README.md's words calls an end never starts a period of cover.
 
 ## Other rules that a user would notice
 - A term ends on the eve of its anniversary, or with the month if that has no such date. It's at
   most 1,000 years, so that it stays on the calendar. A date that's written as an end is covered.
 - In a name, only four digits from 1900 to 2099 are a year. 14-03-25 isn't a date, nor is 2011-12.
 - A name is unclear, like one with only a year, if it has half a period ("Jan-Dec 2025"), a period
-  that runs backward, two dates with other words between them, or three dates. So is one with a
-  word such as "expiry" or "next" that isn't just before a date.
+  that runs backward, two dates with other words between them, or three dates.
 - Kinds match whole words, whatever their case and punctuation, and "fire alarm" wins over "fire".
   Only a file's name is read, and not its folder's.
 - A name with two kinds, or a word such as "draft", "invoice" or "failed", leaves its period unknown.

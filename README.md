@@ -72,14 +72,31 @@ reach by a link to a file or a folder. Empty files and dangling links are discou
 | A file named | Covers |
 |-|-|
 | `gas 2025-03-14`, `gas_20250314`, `Gas 14.03.2025`, `gas 14th March 2025` | the kind's term, from that day |
-| `gas expires 2026-03-13` (or `to`, `until`, `exp`, `ends`, `due`) | the kind's term, through that day |
+| `gas expires 2026-03-13`, `gas end date 2026-03-13` | the kind's term, through that day |
 | `gas 2025-01-01 to 2026-06-30` | just that period |
 | `gas March 2025`, `gas 03-04-2025` | the days that every reading covers; the edges are unknown |
-| `gas 2025`, `gas 2025-02-30` | nothing; that year and a term on each side are unknown |
+| `gas 2025`, `gas 2025-02-30`, `gas year end 2025-03-31` | nothing; that year and a term on each side are unknown |
 | `gas` | nothing; every day is unknown |
 
 A day is covered if any document covers it. Otherwise it's unknown if one might, or if a folder
 couldn't be read, and else uncovered.
+
+## The words that count in a name
+
+Only whole words count, in any case, and not those that spell the kind itself.
+
+- **These mark an end,** just before a date: `to`, `until`, `till`, `til`, `through`, `thru`, `exp`,
+  any word that begins with `expir`, `end date`, `ends`, `ending`, `ended`, `lapsed`, `lapses`, `due`,
+  `next`, `renew` and `renews`. Anywhere else they make the name unclear, except for a `to` that
+  comes before the dates, as in "units 1 to 4".
+- **These leave a date unclear,** just before a name's only date: `end` without `date`, `renewal`
+  and `renewal date`. Anywhere else they mean nothing, as in `insurance West End House 2026-03-31`.
+
+A word is still just before a date if only `on`, `by`, `of`, `date`, `st`, `nd`, `rd` or `th` comes
+between them. An unclear name counts like one with only a year, and is listed under "Files to check".
+
+**Any other word is passed over,** so a name with one kind and one date is otherwise taken for a
+certificate that begins on that date.
 
 ## What's proved, and what's tested
 

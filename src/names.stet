@@ -35,6 +35,7 @@ pub fn Conventions.read(self, file_name: Str) -> Reading {
 
   if mentioned.is_empty() { return Reading { remark: :unrelated } }
 
+  join_end_date(edit name)
   name.retain(word => not is_filler(word.text))
   period = period_of(name, @order)
   covers = mentioned.map(kind => Cover { kind, validity: period.validity(@kinds[kind].term) })
@@ -43,17 +44,29 @@ pub fn Conventions.read(self, file_name: Str) -> Reading {
   if mentioned.size > 1 { reading.doubted(:several_kinds) } else { reading }
 }
 
+// Makes "end date" one word, since "end" alone says less, and "date" is dropped as a filler.
+fn join_end_date(edit name: [Word]) {
+  for at in 1..name.size {
+    if name[at - 1].text == "end" and name[at].text == "date" { name[at - 1].text = "end date" }
+  }
+}
+
 fn is_filler(word: Str) -> Bool {
   word is "st" | "nd" | "rd" | "th" | "of" | "on" | "by" | "date"
 }
 
 fn means_expiry(word: Str) -> Bool {
   word.starts_with("expir")
-    or word is "exp" | "until" | "till" | "through" | "thru" | "ends" | "ending" | "ended"
+    or word is "exp" | "until" | "till" | "til" | "through" | "thru"
+    or word is "ends" | "ending" | "ended" | "end date" | "lapsed" | "lapses"
     or word is "due" | "next" | "renew" | "renews"
 }
 
 fn marks_end(word: Str) -> Bool { word == "to" or means_expiry(word) }
+
+// "Year end" gives a last day but "Mile End" doesn't, and a renewal date may be the first or the
+// last.
+fn may_mark_end(word: Str) -> Bool { word is "end" | "renewal" }
 
 fn casts_doubt(word: Str) -> Bool {
   word is "draft" | "quote" | "invoice" | "reminder" | "void" | "canceled" | "cancelled"
@@ -77,6 +90,7 @@ fn period_of(name: [Word], order: Order) -> Period {
 
   is_end = written.map(date => date.start > 0 and marks_end(name[date.start - 1].text))
   (start, end) = match is_end {
+    [false] if earliest.start > 0 and may_mark_end(name[earliest.start - 1].text) => return unclear
     [false] => return :from(written[0].days)
     [true] => return :until(written[0].days)
     [false, true] => (written[0].days, written[1].days)
