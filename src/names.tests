@@ -109,6 +109,12 @@ const end_marks: List<Text> = [
 
 const unsettling_words: List<Text> = ["end", "year end", "renewal", "renewal date"]
 
+const doubting_words: List<Text> = [
+  "bill", "canceled", "cancellation", "cancelled", "claim", "draft", "fail", "failed", "failure",
+  "invoice", "meter", "proposal", "quotation", "quote", "receipt", "reminder", "terminated",
+  "unsatisfactory", "void",
+]
+
 // From 1970 to 2096.
 type WrittenDay = Day where 0 <= it <= 46_000
 
@@ -173,4 +179,41 @@ test "a kind's own words say nothing about its date" {
   kind = each("year end", "lease renewal", "end date", "lapsed")
   conventions = Conventions { kinds: kinds.parse("{kind}: 1 year"), order: :either }
   expect conventions.read("{kind} date 2025-03-14") == reading_of("gas 2025-03-14")
+}
+
+test "a doubting word, anywhere in a name, leaves all of its period in doubt" (day: WrittenDay) {
+  (date, mark) = (date_text(day), sim.one_of(end_marks))
+  dating = sim.one_of([
+    date,
+    "{mark} {date}",
+    "{date} {mark} {date_text(day + 30)}",
+    "May 2025",
+    "2025",
+    "",
+  ])
+  possible = reading_of(written(["gas", dating])).covers[0].validity.possible
+  expected = Reading {
+    covers: [Cover { kind: 0, validity: Validity { sure: none, possible } }],
+    remark: :not_a_certificate,
+  }
+
+  for word in doubting_words + doubting_words.map(singular => "{singular}s") {
+    var phrases: List<Text> = ["gas", dating]
+    phrases.insert(Sim.below(3), word)
+    expect reading_of(written(phrases)) == expected
+  }
+}
+
+test "part of a word casts no doubt" {
+  word = each(doubting_words)
+  for longer in ["{word}ington", "dis{word}", "{word}ss"] {
+    expect summary("gas {longer} 2025-03-14") == "2025-03-14..2026-03-13"
+  }
+}
+
+test "a word casts no doubt where it spells the kind, but does elsewhere in the name" {
+  word = each(doubting_words) + each("", "s")
+  conventions = Conventions { kinds: kinds.parse("{word} check: 1 year"), order: :either }
+  expect conventions.read("{word} check 2025-03-14") == reading_of("gas 2025-03-14")
+  expect conventions.read("{word} check {word} 2025-03-14") == reading_of("gas invoice 2025-03-14")
 }

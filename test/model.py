@@ -12,6 +12,8 @@ SINCE, TODAY, AHEAD = 20, 80, 15
 UNITS = [f"b{b}/f{f}/u{u}" for b in range(2) for f in range(2) for u in range(2)]
 END_MARKS = ["expires", "until", "end date", "lapsed", "lapses", "til"]
 UNSETTLING = ["year end", "renewal", "renewal date"]
+DOUBTING = ["invoice", "bill", "meters", "receipt", "quotation", "claims", "cancellation", "drafts"]
+DOUBT = "in doubt: its name says that it may not be a valid certificate"
 
 
 def text(day):
@@ -28,18 +30,20 @@ def wording(rng, sort, days):
     if sort == "undated":
         return rng.choice(["scan", f"{rng.choice(UNSETTLING)} {last}"])
     end = f"{rng.choice(END_MARKS)} {last}"
-    return rng.choice([first, f"West End House {first}", end, f"renewal {first} {end}"])
+    dates = rng.choice([first, f"West End House {first}", end, f"renewal {first} {end}"])
+    return f"{rng.choice(DOUBTING)} {dates}" if sort == "doubted" else dates
 
 
 def make_estate(rng):
-    """Fills the current folder, and returns each document's kind and days, by its inode."""
+    """Fills the current folder, and returns each document's kind, sort and days, by its inode."""
     facts, paths = {}, []
     for unit in UNITS:
         os.makedirs(f"{unit}/old")
-    for number in range(rng.randrange(50)):
+    for number in range(rng.randrange(60)):
         unit, kind, first = rng.choice(UNITS), rng.choice(list(TERMS)), rng.randrange(100)
         [folder] = rng.choices(places_of(unit) + [f"{unit}/old"], [12, 4, 2, 1, 4])
-        [sort] = rng.choices(["dated", "undated", "empty", "link", "shared"], [24, 1, 4, 10, 2])
+        sorts = ["dated", "undated", "doubted", "empty", "link", "shared"]
+        [sort] = rng.choices(sorts, [24, 1, 6, 4, 10, 2])
         days = range(first, first + TERMS[kind])
         path = f"{folder}/n{number} {kind} {wording(rng, sort, days)}.pdf"
         if sort == "link":
@@ -50,7 +54,7 @@ def make_estate(rng):
             with open(path, "w") as file:
                 file.write("" if sort == "empty" else "%PDF")
             os.utime(path, (0, rng.randrange(2**31)))
-            facts[os.stat(path).st_ino] = (kind, days if sort == "dated" else None)
+            facts[os.stat(path).st_ino] = (kind, sort, days)
         paths.append(path)
     return facts
 
@@ -77,11 +81,13 @@ def model(facts):
     for unit in UNITS:
         held = {path: facts[os.stat(path).st_ino] for path in documents_of(unit)}
         for kind in TERMS:
-            dated = {path: days for path, (of, days) in held.items() if of == kind and days}
+            of_kind = [(path, sort, days) for path, (of, sort, days) in held.items() if of == kind]
+            dated = {path: days for path, sort, days in of_kind if sort == "dated"}
             covered = {day for days in dated.values() for day in days}
-            mark = "unknown" if (kind, None) in held.values() else "uncovered"
             bare = [day for day in range(SINCE, TODAY + AHEAD + 2) if day not in covered]
-            gaps += [(unit, kind, mark, text(day)) for day in bare if day <= TODAY]
+            for day in (day for day in bare if day <= TODAY):
+                is_unknown = any(sort == "undated" or day in days for _, sort, days in of_kind)
+                gaps.append((unit, kind, "unknown" if is_unknown else "uncovered", text(day)))
             in_need = [day for day in bare if day >= TODAY]
             for path, days in dated.items():
                 if days[-1] >= TODAY and days[-1] + 1 in bare:
@@ -89,6 +95,12 @@ def model(facts):
                 if in_need and days[-1] < in_need[0]:
                     renewals[text(days[-1]), kind, path].append(unit)
     return gaps, expirations, renewals
+
+
+def doubted_paths(facts):
+    """Returns the doubted files, and the links that lead to them."""
+    paths = [os.path.relpath(f"{at}/{name}") for at, _, names in os.walk(".") for name in names]
+    return {p for p in paths if os.path.isfile(p) and facts[os.stat(p).st_ino][1] == "doubted"}
 
 
 def rows(section):
@@ -108,13 +120,16 @@ def certificates_in(section):
 
 
 def check(seed):
-    gaps, expirations, renewals = model(make_estate(random.Random(seed)))
+    facts = make_estate(random.Random(seed))
+    gaps, expirations, renewals = model(facts)
     options = f"../kinds . --full --since {text(SINCE)} --today {text(TODAY)} --ahead {AHEAD}"
     run = subprocess.run([os.environ["PROGRAM"], *options.split()], capture_output=True, text=True)
     sections = run.stdout.split("\n\n")
     assert run.returncode == any(day == text(TODAY) for *_, day in gaps), (seed, run.stderr)
     assert days_in(sections[1]) == gaps, seed
     assert certificates_in(sections[2]) == expirations, seed
+    listed = {path for path, remark in rows(sections[4]) if remark == DOUBT}
+    assert listed == doubted_paths(facts), seed
 
     ranked = certificates_in(sections[3])
     counts = [len(units) for units in ranked.values()]
