@@ -19,6 +19,9 @@
 6. No cover runs out in the days ahead without a warning.
 7. The survey changes nothing on the disk.
 8. A date that one of README.md's words calls an end never starts a period of cover.
+9. A file whose name has a required kind and a doubting word never makes a day covered, whether it's
+   filed at the unit, inherited or shared by a link to it. It's always listed under "Files to check".
+10. A doubted or unclear file never takes a covered day from a good certificate.
 
 ## Other rules that a user would notice
 - A term ends on the eve of its anniversary, or with the month if that has no such date. It's at
@@ -28,7 +31,7 @@
   that runs backward, two dates with other words between them, or three dates.
 - Kinds match whole words, whatever their case and punctuation, and "fire alarm" wins over "fire".
   Only a file's name is read, and not its folder's.
-- A name with two kinds, or a word such as "draft", "invoice" or "failed", leaves its period unknown.
+- A name with two kinds leaves its period unknown.
 - So does a .lnk, .url, .webloc or .desktop shortcut, which isn't followed.
 - A symbolic link's own name is read only if its target's names no required kind. Each name of a
   hard-linked file is read by itself, but they count as one renewal if they agree.

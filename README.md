@@ -76,6 +76,7 @@ reach by a link to a file or a folder. Empty files and dangling links are discou
 | `gas 2025-01-01 to 2026-06-30` | just that period |
 | `gas March 2025`, `gas 03-04-2025` | the days that every reading covers; the edges are unknown |
 | `gas 2025`, `gas 2025-02-30`, `gas year end 2025-03-31` | nothing; that year and a term on each side are unknown |
+| `gas bill 2025-03-14` | nothing; the period that it would have had is unknown |
 | `gas` | nothing; every day is unknown |
 
 A day is covered if any document covers it. Otherwise it's unknown if one might, or if a folder
@@ -91,9 +92,13 @@ Only whole words count, in any case, and not those that spell the kind itself.
   comes before the dates, as in "units 1 to 4".
 - **These leave a date unclear,** just before a name's only date: `end` without `date`, `renewal`
   and `renewal date`. Anywhere else they mean nothing, as in `insurance West End House 2026-03-31`.
+- **These cast doubt,** anywhere in a name, and also with an "s" on the end: `bill`, `canceled`,
+  `cancellation`, `cancelled`, `claim`, `draft`, `fail`, `failed`, `failure`, `invoice`, `meter`,
+  `proposal`, `quotation`, `quote`, `receipt`, `reminder`, `terminated`, `unsatisfactory` and `void`.
 
 A word is still just before a date if only `on`, `by`, `of`, `date`, `st`, `nd`, `rd` or `th` comes
-between them. An unclear name counts like one with only a year, and is listed under "Files to check".
+between them. An unclear name counts like one with only a year. An unclear or doubted file covers no
+day, takes none from a good certificate, and is listed under "Files to check".
 
 **Any other word is passed over,** so a name with one kind and one date is otherwise taken for a
 certificate that begins on that date.
@@ -110,8 +115,9 @@ Proved:
 
 The compiler checks that the program writes no file.
 
-Only tested: reading dates from names, following links, finding each unit's documents (so that one
-unit's covers another only through a link that resolves), ranking renewals, and printing the report.
+Only tested: reading dates and the words above from names (so that an end never starts a period, and
+a doubted file covers no day and is listed), following links, finding each unit's documents (so that
+one unit's covers another only through a link that resolves), ranking renewals, and printing the report.
 test/model.py compares the built program with a day-by-day model on 300 random estates.
 
 test/large.py surveys 10,000 units with 152,000 files, which takes about 2.5 s and 170 MB. With

@@ -69,8 +69,11 @@ fn marks_end(word: Str) -> Bool { word == "to" or means_expiry(word) }
 fn may_mark_end(word: Str) -> Bool { word is "end" | "renewal" }
 
 fn casts_doubt(word: Str) -> Bool {
-  word is "draft" | "quote" | "invoice" | "reminder" | "void" | "canceled" | "cancelled"
-    or word is "fail" | "failed" | "unsatisfactory"
+  singular = word.trim_suffix("s")
+  singular is "draft" | "quote" | "quotation" | "proposal"
+    or singular is "invoice" | "bill" | "receipt" | "reminder" | "meter" | "claim"
+    or singular is "void" | "canceled" | "cancelled" | "cancellation" | "terminated"
+    or singular is "fail" | "failed" | "failure" | "unsatisfactory"
 }
 
 // What a name says. Each Span holds the days that one of its dates could be.
