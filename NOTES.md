@@ -1,13 +1,10 @@
 # Notes
 
 ## Open questions
-- **Which days are required?** The spec doesn't say when a duty begins. Every kind is required of
-  every unit, on each day from `--since` (a year ago, unless given) through today. A building that
-  was bought later, or that has no gas, shows gaps.
-- **Which folders are units?** Those three levels down, as in building/floor/unit. A building or a
-  floor that isn't divided is surveyed as one unit, so that it can't go unnoticed.
-- **May a link lead out of the surveyed folder?** The spec asks only that it resolves, so it may.
-- **Which wins if a name gives a longer period than its kind lasts?** The name does.
+- **Should a doubting word in one of a file's names count against its other names?** It doesn't. A
+  symbolic link `gas bill 2026-10-01` to `gas 2026-06-01` counts as that certificate. A link
+  `gas 2026-06-01` to `bill.pdf`, which names no kind, gives cover, and so does a hard link of that
+  name to `gas bill 2026-06-01`. None of those links is listed under "Files to check".
 
 ## Rules that must always hold
 1. Every required day is marked exactly once, as covered, uncovered or unknown.
@@ -24,6 +21,12 @@
 10. A doubted or unclear file never takes a covered day from a good certificate.
 
 ## Other rules that a user would notice
+- Every kind is required of every unit, on each day from `--since` (a year ago, unless given) through
+  today. A building that was bought later, or that has no gas, shows gaps.
+- Units are the folders three levels down, as in building/floor/unit, unless `--depth` is given. A
+  building or a floor that isn't divided is surveyed as one unit, so that it can't go unnoticed.
+- A link may lead out of the surveyed folder, so long as it resolves.
+- A period in a name wins, even if it's longer than its kind lasts.
 - A term ends on the eve of its anniversary, or with the month if that has no such date. It's at
   most 1,000 years, so that it stays on the calendar. A date that's written as an end is covered.
 - In a name, only four digits from 1900 to 2099 are a year. 14-03-25 isn't a date, nor is 2011-12.
