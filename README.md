@@ -92,6 +92,9 @@ Only whole words count, in any case, and not those that spell the kind itself.
   comes before the dates, as in "units 1 to 4".
 - **These leave a date unclear,** just before a name's only date: `end` without `date`, `renewal`
   and `renewal date`. Anywhere else they mean nothing, as in `insurance West End House 2026-03-31`.
+  A month's name or abbreviation that isn't part of a date also makes a name unclear. In
+  `unit 4 March 2025` the 4 isn't taken for the day, and likewise after `suite`, `flat`, `shop`,
+  `room`, `floor`, `level`, `block`, `building` or `no`.
 - **These cast doubt,** anywhere in a name, and also with an "s" on the end: `bill`, `canceled`,
   `cancellation`, `cancelled`, `claim`, `draft`, `fail`, `failed`, `failure`, `invoice`, `meter`,
   `proposal`, `quotation`, `quote`, `receipt`, `reminder`, `terminated`, `unsatisfactory` and `void`.
