@@ -15,7 +15,7 @@ from functools import cache
 KINDS = "gas, cp12: 20 days\nfire: 1 month\nfire alarm: 3 weeks\nlift: 1 year\n"
 TERMS = {"gas": (20, 0), "fire": (0, 1), "fire alarm": (21, 0), "lift": (0, 12)}  # Days, months.
 SPELLINGS = {"gas": ["gas", "CP12"], "fire alarm": ["fire alarm", "FireAlarm"]}
-UNITS = [f"b{b}/f{f}/u{u}" for b in range(2) for f in range(2) for u in range(2)]
+FILING = ["Certs", "papers"]
 END_MARKS = ["expires", "until", "end date", "lapsed", "lapses", "til"]
 UNSETTLING = ["year end", "renewal", "renewal date"]
 DOUBTING = ["invoice", "bill", "meters", "receipt", "quotation", "claims", "cancellation", "drafts"]
@@ -26,7 +26,8 @@ DOUBT = "in doubt: its name says that it may not be a valid certificate"
 
 # A day is an ordinal, and `sure` and `possible` are ranges of days.
 Fact = namedtuple("Fact", "kind sure possible remark")
-Options = namedtuple("Options", "since today ahead order")
+Options = namedtuple("Options", "since today ahead order depth filing")
+Place = namedtuple("Place", "name folder is_unit above")
 calendar_date = date.fromordinal
 
 
@@ -123,70 +124,141 @@ def draw_name(rng, order):
     return name, fact
 
 
-def places_of(unit):
-    return [unit, unit[:5], unit[:2], "."]
+def make_folders(rng):
+    """Makes uneven buildings with filing folders, and returns those and the folders outside."""
+    folders = ["estate", "outside", "outside/old"]
+    for folder in folders:  # The list grows as it's read.
+        os.mkdir(folder)
+        level = folder.count("/")
+        if folder.startswith("estate") and level < 5:
+            names = [["mill", "shed"], ["1", "2"], ["a", "ab"], ["old"], ["x"]][level]
+            folders += [f"{folder}/{name}" for name in names if rng.random() < 0.8]
+            folders += [f"{folder}/{name}" for name in FILING if rng.random() < 0.1]
+    return folders
 
 
 def make_estate(rng, options):
-    """Fills the current folder, and returns what each document means, by its inode."""
-    facts, paths = {}, []
-    for unit in UNITS:
-        os.makedirs(f"{unit}/old")
-    for number in range(rng.randrange(90)):
-        unit = rng.choice(UNITS)
-        [folder] = rng.choices(places_of(unit) + [f"{unit}/old"], [12, 4, 2, 1, 4])
-        [sort] = rng.choices(["document", "empty", "link", "shared"], [31, 4, 10, 2])
+    """Fills the folders, and returns what each document means, by its inode."""
+    folders, facts, paths, documents = make_folders(rng), {}, [], []
+    for number in range(rng.choice([0, 0, 1, 3, 6])):
+        folder, target = rng.choice(folders), rng.choice(folders + ["gone"])
+        link = f"{folder}/{rng.choice([f'link{number}', f'see{number}', 'CERTS'])}"
+        if not os.path.lexists(link):
+            os.symlink(os.path.abspath(target), link)
+
+    for number in range(rng.randrange(120)):
+        folder = rng.choice(folders)
+        [sort] = rng.choices(["document", "empty", "link", "hard link"], [30, 4, 10, 2])
         name, fact = draw_name(rng, options.order)
         path = f"{folder}/{number}n {name}.pdf"
         if sort == "link":
             os.symlink(os.path.relpath(rng.choice(paths + ["gone", path]), folder), path)
-        elif sort == "shared":
-            os.symlink(os.path.abspath(rng.choice(UNITS)), f"{unit}/shared{number}")
+        elif sort == "hard link" and documents:
+            original = rng.choice(documents)
+            path = f"{folder}/{number}n {os.path.basename(original)}"
+            os.link(original, path)
         else:
             with open(path, "w") as file:
                 file.write("" if sort == "empty" else "%PDF")
             os.utime(path, (0, rng.randrange(2**31)))
-            if sort == "document":
-                facts[os.stat(path).st_ino] = fact
+            if sort != "empty":
+                facts[inode(path)] = fact
+                documents.append(path)
         paths.append(path)
     return facts
 
 
-def documents_of(unit):
-    found, seen = set(), set()
+def inode(path):
+    return os.stat(path).st_ino
 
-    def visit(folder, goes_down):
-        seen.add(os.path.realpath(folder))
-        for name in os.listdir(folder):
-            path = os.path.realpath(f"{folder}/{name}")
-            if os.path.isfile(path) and os.path.getsize(path) > 0:
-                found.add(os.path.relpath(path))
-            elif goes_down and os.path.isdir(path) and path not in seen:
-                visit(path, True)
 
-    for place in places_of(unit):
-        visit(place, place == unit)
+def is_within(path, folder):
+    return f"{path}/".startswith(f"{folder}/")
+
+
+@cache
+def subfolders(folder):
+    """Returns the name and the real path of each folder in this one, and whether it's a link."""
+    found = []
+    for name in sorted(os.listdir(folder)):
+        path = os.path.realpath(f"{folder}/{name}")
+        if os.path.isdir(path) and not is_within(folder, path) and path != os.path.abspath("estate"):
+            found.append((name, path, os.path.islink(f"{folder}/{name}")))
     return found
 
 
-def model(facts, options):
+def is_filing(name, options):
+    return name.lower() in map(str.lower, options.filing)
+
+
+def places_from(name, folder, above, options):
+    inner = [
+        (f"{name}/{inner_name}".removeprefix("./"), path)
+        for inner_name, path, _ in subfolders(folder)
+        if len(above) < options.depth and not is_filing(inner_name, options)
+        if all(path != outer.folder for outer in above)
+    ]
+    place = Place(name, folder, not inner, above)
+    yield place
+    for inner_name, path in inner:
+        yield from places_from(inner_name, path, above + [place], options)
+
+
+def folders_of(place, divided, options):
+    """Returns the folders that hold a place's documents."""
+    found = set()
+
+    # A building or a floor gives only its own documents, unless it's inside the unit itself.
+    def visit(folder, is_own):
+        if (folder, is_own) not in found:
+            found.add((folder, is_own))
+            for name, path, is_link in subfolders(folder):
+                if is_own or folder not in divided or is_filing(name, options):
+                    visit(path, is_own and not is_link)
+
+    visit(place.folder, place.is_unit and not os.path.islink(f"estate/{place.name}"))
+    return {folder for folder, _ in found}
+
+
+def documents_by_unit(places, facts, options):
+    divided = {place.folder for place in places if not place.is_unit}
+    return {
+        unit.name: {
+            os.path.realpath(entry)
+            for place in unit.above + [unit]
+            for folder in folders_of(place, divided, options)
+            for entry in os.scandir(folder)
+            if os.path.isfile(entry) and inode(entry) in facts
+        }
+        for unit in places
+        if unit.is_unit
+    }
+
+
+def has_lost_a_building(places):
+    """A link that's named like a certificate ends with .pdf."""
+    entries = [entry for place in places if not place.is_unit for entry in os.scandir(place.folder)]
+    return any(not os.path.exists(entry) and not entry.name.endswith(".pdf") for entry in entries)
+
+
+def model(units, facts, options):
     marks, expirations, renewals = [], defaultdict(list), defaultdict(list)
     since, today, ahead = options.since, options.today, options.ahead
-    for unit in UNITS:
-        held = {path: facts[os.stat(path).st_ino] for path in documents_of(unit)}
+    for unit, paths in units.items():
+        held = {inode(path): facts[inode(path)] for path in paths}
         for kind in TERMS:
-            of_kind = {path: fact for path, fact in held.items() if fact.kind == kind}
+            of_kind = {file: fact for file, fact in held.items() if fact.kind == kind}
             covered = {day for fact in of_kind.values() for day in fact.sure}
             for day in span(since, today):
                 is_possible = any(day in fact.possible for fact in of_kind.values())
                 mark = "covered" if day in covered else "unknown" if is_possible else "uncovered"
                 marks.append((unit, kind, mark, day))
             in_need = [day for day in span(today, today + ahead + 1) if day not in covered]
-            for path, fact in of_kind.items():
+            for file, fact in of_kind.items():
                 if fact.sure and fact.sure[-1] >= today and fact.sure[-1] + 1 in in_need:
-                    expirations[text(fact.sure[-1]), kind, path].append(unit)
+                    expirations[text(fact.sure[-1]), kind, file].append(unit)
                 if fact.sure and in_need and fact.sure[-1] < in_need[0]:
-                    renewals[text(fact.sure[-1]), kind, path].append(unit)
+                    renewals[text(fact.sure[-1]), kind, file].append(unit)
     return marks, expirations, renewals
 
 
@@ -201,9 +273,16 @@ def summary_of(marks, unit_count, today):
 
 def remarks_on(facts):
     """Returns the remark on each file that's in doubt, and on each link that leads to one."""
-    paths = [os.path.relpath(f"{at}/{name}") for at, _, names in os.walk(".") for name in names]
-    found = {path: facts.get(os.stat(path).st_ino) for path in paths if os.path.isfile(path)}
+    folders = [os.path.abspath("estate")]
+    for folder in folders:  # The list grows as it's read.
+        folders += [path for _, path, _ in subfolders(folder) if path not in folders]
+    entries = [entry for folder in folders for entry in os.scandir(folder) if os.path.isfile(entry)]
+    found = {entry.path: facts.get(inode(entry)) for entry in entries}
     return {path: fact.remark for path, fact in found.items() if fact and fact.remark}
+
+
+def on_disk(shown):
+    return os.path.abspath(os.path.join("estate", shown))
 
 
 def rows(section):
@@ -220,42 +299,72 @@ def days_in(section, today):
 
 
 def certificates_in(section):
-    listed = {(last, kind, path): units.split(", ") for last, kind, path, _, units in rows(section)}
+    listed = {
+        (last, kind, inode(on_disk(path))): units.split(", ")
+        for last, kind, path, _, units in rows(section)
+    }
     assert [len(units) for units in listed.values()] == [int(row[3]) for row in rows(section)]
     return listed
 
 
+def check_documents(section, units, facts, options):
+    """Each unit's documents are listed, and the route that's shown for each is a real one."""
+    assert {(unit, kind, on_disk(path)) for unit, kind, _, path, _ in rows(section)} == {
+        (unit, facts[inode(path)].kind, path)
+        for unit, paths in units.items()
+        for path in paths
+        if facts[inode(path)].possible[-1] >= options.since
+    }
+    for unit, _, _, path, route in rows(section):
+        if route == "filed here":
+            assert is_within(on_disk(path), os.path.realpath(on_disk(unit)))
+        elif route != "inherited":
+            link = on_disk(route.partition(" by the link ")[2])
+            assert os.path.islink(link) and os.path.exists(link)
+
+
 def check(rng):
     today = day_of("2024-01-15") + rng.randrange(90)
-    order = rng.choice(["either", "day-first", "month-first"])
-    options = Options(today - rng.choice([0, 1, 60, 150]), today, rng.choice([0, 15, 40]), order)
+    options = Options(
+        since=today - rng.choice([0, 1, 60, 150]),
+        today=today,
+        ahead=rng.choice([0, 15, 40]),
+        order=rng.choice(["either", "day-first", "month-first"]),
+        depth=rng.choice([0, 1, 2, 3, 3, 3, 4]),
+        filing=rng.choice([[], FILING[:1], FILING, FILING]),
+    )
     facts = make_estate(rng, options)
-    marks, expirations, renewals = model(facts, options)
+    places = list(places_from(".", os.path.abspath("estate"), [], options))
+    units = documents_by_unit(places, facts, options)
+    marks, expirations, renewals = model(units, facts, options)
 
-    arguments = f"../kinds . --full --since {text(options.since)} --today {text(today)}"
-    arguments += f" --ahead {options.ahead} --dates {order}"
+    arguments = f"../kinds estate --full --since {text(options.since)} --today {text(today)}"
+    arguments += f" --ahead {options.ahead} --dates {options.order} --depth {options.depth}"
+    arguments += "".join(f" --filing {name}" for name in options.filing)
     run = subprocess.run([os.environ["PROGRAM"], *arguments.split()], capture_output=True, text=True)
     sections = run.stdout.split("\n\n")
     gaps = [(unit, kind, mark, day) for unit, kind, mark, day in marks if mark != "covered"]
-    assert run.returncode == any(day == today for *_, day in gaps), run.stderr
-    assert sections[0].startswith(f"Survey of {len(UNITS)} unit")
-    assert rows(sections[0]) == summary_of(marks, len(UNITS), today)
+    has_gap_today = any(day == today for *_, day in gaps)
+    assert run.returncode == (has_gap_today or has_lost_a_building(places)), run.stderr
+    assert sections[0].startswith(f"Survey of {len(units)} unit")
+    assert rows(sections[0]) == summary_of(marks, len(units), today)
     assert days_in(sections[1], today) == gaps
     expiring = certificates_in(sections[2])
     assert expiring == expirations
     assert list(expiring) == sorted(expiring, key=lambda certificate: certificate[0])
-    listed = {path: remark for path, remark in rows(sections[4]) if "in doubt" in remark}
+    listed = {on_disk(path): remark for path, remark in rows(sections[4]) if "in doubt" in remark}
     assert listed == remarks_on(facts)
+    check_documents(sections[5], units, facts, options)
 
     ranked = certificates_in(sections[3])
-    ranks = [(-len(units), last) for (last, _, _), units in ranked.items()]
+    ranks = [(-len(helped), last) for (last, _, _), helped in ranked.items()]
     assert ranks == sorted(ranks)
-    assert all(renewals.get(key) == units for key, units in ranked.items())
+    assert all(renewals.get(key) == helped for key, helped in ranked.items())
     # A renewal is left out just when another is no older, and helps the same units.
-    latest = {(kind, *units): last for (last, kind, _), units in ranked.items()}
+    latest = {(kind, *helped): last for (last, kind, _), helped in ranked.items()}
     assert len(latest) == len(ranked)
-    for (last, kind, _), units in renewals.items():
-        assert latest[(kind, *units)] >= last
+    for (last, kind, _), helped in renewals.items():
+        assert latest[(kind, *helped)] >= last
 
 
 with open("kinds", "w") as kinds:
