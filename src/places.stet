@@ -56,20 +56,26 @@ fn Plan.add(edit self, found: Tree, place: Place) {
 // it. Likewise a link to a building shares the building's documents, and not those of its units.
 pub fn Plan.sources(self, found: Tree, place: Place) -> List<Source> {
   var sources: List<Source> = [Source { folder: place.folder, link: place.link }]
-  var seen = Set.of([place.folder]), next = 0
-  while next < sources.size {
-    source = sources[next]
-    folder = found.folders[source.folder]
-    is_divided = (source.link is not none or not place.is_unit) and @divided.has(source.folder)
-    for entry in folder.entries {
-      :folder(inner) = entry.target else continue
-      if is_divided and not @layout.is_filing(entry.name) { continue }
-      if seen.add(inner) {
-        sources.push(Source { folder: inner, link: source.link else folder.link_path(entry) })
-      }
-    }
+  var seen = Set.of([place.folder])
 
-    next += 1
+  // Links come last, so that one to a folder of the place's own can't make it count as shared.
+  for follows_links in [false, true] {
+    var next = 0
+    while next < sources.size {
+      source = sources[next]
+      folder = found.folders[source.folder]
+      is_divided = (source.link is not none or not place.is_unit) and @divided.has(source.folder)
+      for entry in folder.entries {
+        :folder(inner) = entry.target else continue
+        if entry.is_link and not follows_links { continue }
+        if is_divided and not @layout.is_filing(entry.name) { continue }
+        if seen.add(inner) {
+          sources.push(Source { folder: inner, link: source.link else folder.link_path(entry) })
+        }
+      }
+
+      next += 1
+    }
   }
 
   sources
