@@ -4,5 +4,6 @@ stet 55 sha384:26ddffcae810c9e652173bd82c143449b901fbec22662ef3d37be99e9c436ea6b
 limits src/main.stet
   // A link in the surveyed folder may lead anywhere.
   may read anything
-  only src/main, src/disk may use files
+  only src/main, src/disk, src/metadata may use ports
+  only src/main, src/disk, src/metadata may use files
   only src/disk may use system.any_path

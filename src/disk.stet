@@ -1,7 +1,8 @@
 // Reads the folders into a Tree. It looks at names, sizes and links, and never opens a document.
 import io
 import system
-import ./tree { Entry, File, Folder, FolderId, Identity, Target, Tree }
+import ./metadata { Metadata }
+import ./tree { Entry, File, Folder, FolderId, Target, Tree }
 
 // Fails only if `top` can't be listed. Any failure below it is recorded in the tree.
 pub fn scan(top: Path) -> Tree {
@@ -51,40 +52,56 @@ fn is_housekeeping(name: Str) -> Bool {
 }
 
 fn Scanner.examine(edit self, folder: Folder, name: Str) -> Entry {
+  // An entry is only called a link if the system says so, and only then is it followed.
+  claim if succeeds {
+    result.name == name
+      and any metadata.of_entry(_) returned some(about) { result.is_link == (about.kind is :link) }
+  }
+
+  claim before Scanner.follow(_, _, _) {
+    any metadata.of_entry(_) returned some(about) { about.kind is :link }
+  }
+
   path = folder.path_of(name)
 
   // A name that has gone since it was listed may have been renamed, so it can't just be left out.
-  stat = io.stat_no_follow(on_disk(path)) else fail io.error(on_disk(path), :changed)
-  is_link = stat.kind is :link
+  about = metadata.of_entry(on_disk(path)) else fail io.error(on_disk(path), :changed)
+  is_link = about.kind is :link
   Entry {
     name,
     is_link,
-    target: if is_link { @follow(folder, path) } else { @target_at(path, stat) },
+    target: if is_link { @follow(folder, path) } else { @target_at(path, about) },
   }
 }
 
 fn Scanner.follow(edit self, folder: Folder, link: Str) -> Target {
-  resolved = io.stat(on_disk(link)) catch io.Error { reason: :invalid, .. } { none }  // A loop.
-  stat = resolved else return :nothing
+  // A link leads to a document or a folder only if the system resolved it to one.
+  claim if succeeds and result is :file(_) {
+    any metadata.of_target(_) returned some(about) { about.kind is :file and about.size != 0 }
+  }
+
+  claim if succeeds and result is :folder(_) {
+    any metadata.of_target(_) returned some(about) { about.kind is :folder }
+  }
+
+  // A loop of links is reported as invalid.
+  resolved = metadata.of_target(on_disk(link)) catch io.Error { reason: :invalid, .. } { none }
+  about = resolved else return :nothing
   path = io.real_path(on_disk(link))
   if folder.is_within(path) or @found.folders[0].is_within(path) { return :enclosing_folder }
-  @target_at(path, stat)
+  @target_at(path, about)
 }
 
-fn Scanner.target_at(edit self, path: Str, stat: io.Stat) -> Target {
-  if stat.kind is :folder { :folder(@folder_at(path)) } else { file_target(path, stat) }
+fn Scanner.target_at(edit self, path: Str, about: Metadata) -> Target {
+  if about.kind is :folder { :folder(@folder_at(path)) } else { file_target(path, about) }
 }
 
-fn file_target(path: Str, stat: io.Stat) -> Target {
-  claim (result is :file(_)) == (stat.kind is :file and stat.size != 0)
+fn file_target(path: Str, about: Metadata) -> Target {
+  claim (result is :file(_)) == (about.kind is :file and about.size != 0)
 
-  if stat.kind is not :file { return :special_file }
-  if stat.size == 0 { return :empty_file }
-  :file(File { path, identity: Identity { device: stat.device, inode: stat.inode } })
-}
-
-pub proof fn modification_time_is_ignored(path: Str, stat: io.Stat, modified: system.FileTime) {
-  claim file_target(path, io.Stat { ..stat, modified }) == file_target(path, stat)
+  if about.kind is not :file { return :special_file }
+  if about.size == 0 { return :empty_file }
+  :file(File { path, identity: about.identity })
 }
 
 // A link may lead anywhere, and the system has already resolved the folders in these paths.

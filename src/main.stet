@@ -11,6 +11,7 @@ import ./dates { Order }
 import ./disk
 import ./estate { Estate }
 import ./kinds
+import ./metadata
 import ./names { Conventions }
 import ./places { Layout }
 import ./report
@@ -18,6 +19,16 @@ import ./survey { Survey }
 
 // The survey changes nothing on the disk.
 claim never uses files except [files.read]
+
+// A file's modification time can't reach the survey, since none of these calls returns one.
+claim never uses files except [
+  system.time_zone,
+  io.read_text,
+  io.list_names,
+  io.real_path,
+  metadata.of_entry,
+  metadata.of_target,
+]
 
 // Finds the days when a unit under FOLDER lacked a required certificate. KINDS is a file with a
 // line such as "gas safety: 12 months" for each kind. Exits with 0 if every unit is covered today,
