@@ -1,7 +1,7 @@
 // Works out from a file's name which kind of certificate it is, and when it's valid.
 import ./calendar { Span }
 import ./dates { Order }
-import ./kinds { Kind }
+import ./kinds { Kind, Mention }
 import ./remarks { Remark }
 import ./term { Term }
 import ./timeline { Validity }
@@ -15,9 +15,17 @@ pub data Cover { kind: Size, validity: Validity }
 
 pub data Reading { covers: List<Cover> = [], remark: Remark? = none }
 
+pub spec fn Reading.is_sure_of_no_day(self) -> Bool {
+  every cover in @covers { cover.validity.sure is none }
+}
+
 // Keeps the days that might be covered, but is sure of none of them.
 pub fn Reading.doubted(self, remark: Remark) -> Reading {
-  claim every cover in result.covers { cover.validity.sure is none }
+  claim result.is_sure_of_no_day(), result.remark == remark
+  claim result.covers.size == @covers.size
+  claim every at, cover in result.covers {
+    cover.kind == @covers[at].kind and cover.validity.possible == @covers[at].validity.possible
+  }
 
   covers =
     @covers.map(cover => Cover { ..cover, validity: Validity { ..cover.validity, sure: none } })
@@ -25,23 +33,102 @@ pub fn Reading.doubted(self, remark: Remark) -> Reading {
 }
 
 pub fn Conventions.read(self, file_name: Str) -> Reading {
-  var name = words.split(file_name), mentioned = List<Size>()
-  for mention in kinds.mentions(@kinds, name) {
-    mentioned.push_unique(mention.kind)
+  spec name = words.split(file_name)
+  spec mentions = kinds.mentions(@kinds, name)
 
-    // A kind's own words, as in "cp12" or "due diligence", say nothing about dates.
-    for at in mention.start..mention.end { name[at].text.clear() }
+  // A file counts toward just the kinds that it names.
+  claim every mention in mentions {
+    any cover in result.covers { cover.kind == mention.kind }
   }
 
-  if mentioned.is_empty() { return Reading { remark: :unrelated } }
+  claim every cover in result.covers {
+    any mention in mentions { mention.kind == cover.kind }
+  }
 
+  // A required kind and a doubting word cover no day, and get the remark that says so.
+  claim if not mentions.is_empty() and has_doubting_word(name, mentions) {
+    result.is_sure_of_no_day() and result.remark == :not_a_certificate
+  }
+
+  // Nothing else gets that remark.
+  claim if result.remark == :not_a_certificate { has_doubting_word(name, mentions) }
+
+  // A name with two kinds covers neither.
+  claim if result.covers.size > 1 { result.is_sure_of_no_day() }
+
+  wording = @wording(file_name)
+  if wording.kinds.is_empty() { return Reading { remark: :unrelated } }
+
+  period = period_of(wording.dating, @order)
+  covers = @covers_for(wording.kinds, period)
+  reading = Reading { covers, remark: period.remark() }
+  if wording.is_doubted { return reading.doubted(:not_a_certificate) }
+  if covers.size > 1 { reading.doubted(:several_kinds) } else { reading }
+}
+
+fn Conventions.covers_for(self, named: [Size], period: Period) -> List<Cover> {
+  claim result.size == named.size, every at, cover in result { cover.kind == named[at] }
+
+  var covers = List<Cover>()
+  for kind in named {
+    covers.push(Cover { kind, validity: period.validity(@kinds[kind].term) })
+  }
+
+  covers
+}
+
+// `kinds` has positions in the list of kinds, and `dating` the words that a period is read from.
+data Wording { kinds: List<Size>, is_doubted: Bool, dating: List<Word> }
+
+fn Conventions.wording(self, file_name: Str) -> Wording {
+  spec written = words.split(file_name)
+  spec mentioned = kinds.mentions(@kinds, written)
+  claim every mention in mentioned { result.kinds.has(mention.kind) }
+  claim every kind in result.kinds {
+    any mention in mentioned { mention.kind == kind }
+  }
+
+  claim result.is_doubted == has_doubting_word(written, mentioned)
+
+  var name = words.split(file_name), named = List<Size>()
+  mentions = kinds.mentions(@kinds, name)
+  for mention in mentions { named.push_unique(mention.kind) }
+  clear_kinds(edit name, mentions)
+  is_doubted = name.any(word => casts_doubt(word.text))
   join_end_date(edit name)
   name.retain(word => not is_filler(word.text))
-  period = period_of(name, @order)
-  covers = mentioned.map(kind => Cover { kind, validity: period.validity(@kinds[kind].term) })
-  reading = Reading { covers, remark: period.remark() }
-  if name.any(word => casts_doubt(word.text)) { return reading.doubted(:not_a_certificate) }
-  if mentioned.size > 1 { reading.doubted(:several_kinds) } else { reading }
+  Wording { kinds: named, is_doubted, dating: name }
+}
+
+// A kind's own words, as in "cp12" or "due diligence", say nothing about dates and cast no doubt.
+fn clear_kinds(edit name: [Word], mentions: [Mention]) {
+  claim every at, word in name {
+    word.text == if spells_a_kind(mentions, at) { "" } else { (old name)[at].text }
+  }
+
+  for at, edit word in name {
+    if mentions.any(mention => mention.start <= at < mention.end) { word.text.clear() }
+  }
+}
+
+spec fn spells_a_kind(mentions: [Mention], at: Int) -> Bool {
+  any mention in mentions { mention.start <= at < mention.end }
+}
+
+pub spec fn has_doubting_word(name: [Word], mentions: [Mention]) -> Bool {
+  any at, word in name {
+    is_doubting_word(word.text) and not spells_a_kind(mentions, at)
+  }
+}
+
+// This is README.md's list, written out so that it doesn't share a slip with casts_doubt.
+spec fn is_doubting_word(word: Str) -> Bool {
+  word is "bill" | "bills" | "canceled" | "canceleds" | "cancellation" | "cancellations"
+    | "cancelled" | "cancelleds" | "claim" | "claims" | "draft" | "drafts" | "fail" | "fails"
+    | "failed" | "faileds" | "failure" | "failures" | "invoice" | "invoices" | "meter" | "meters"
+    | "proposal" | "proposals" | "quotation" | "quotations" | "quote" | "quotes" | "receipt"
+    | "receipts" | "reminder" | "reminders" | "terminated" | "terminateds" | "unsatisfactory"
+    | "unsatisfactorys" | "void" | "voids"
 }
 
 // Makes "end date" one word, since "end" alone says less, and "date" is dropped as a filler.
@@ -69,6 +156,8 @@ fn marks_end(word: Str) -> Bool { word == "to" or means_expiry(word) }
 fn may_mark_end(word: Str) -> Bool { word is "end" | "renewal" }
 
 fn casts_doubt(word: Str) -> Bool {
+  claim result == is_doubting_word(word)
+
   singular = word.trim_suffix("s")
   singular is "draft" | "quote" | "quotation" | "proposal"
     or singular is "invoice" | "bill" | "receipt" | "reminder" | "meter" | "claim"
