@@ -1,6 +1,6 @@
 // Works out from a file's name which kind of certificate it is, and when it's valid.
 import ./calendar { Span }
-import ./dates { Order }
+import ./dates { Order, WrittenDate }
 import ./kinds { Kind, Mention }
 import ./remarks { Remark }
 import ./term { Term }
@@ -35,6 +35,8 @@ pub fn Reading.doubted(self, remark: Remark) -> Reading {
 pub fn Conventions.read(self, file_name: Str) -> Reading {
   spec name = words.split(file_name)
   spec mentions = kinds.mentions(@kinds, name)
+  spec dating = @wording(file_name).dating
+  spec written = dates.find(dating, @order)
 
   // A file counts toward just the kinds that it names.
   claim every mention in mentions {
@@ -56,6 +58,31 @@ pub fn Conventions.read(self, file_name: Str) -> Reading {
   // A name with two kinds covers neither.
   claim if result.covers.size > 1 { result.is_sure_of_no_day() }
 
+  // An unclear name covers no day, and no other is called undated.
+  claim if is_unclear(dating, written) { result.is_sure_of_no_day() and result.remark is not none }
+  claim if result.remark == :undated { is_unclear(dating, written) }
+
+  // A date that's called an end never starts a period: the cover stops there.
+  claim every date in written else [] {
+    every cover in result.covers {
+      if is_called_end(dating, date) and cover.validity.sure is some(sure) {
+        sure.last == date.days.first
+      }
+    }
+  }
+
+  // A name's only date starts the cover if it isn't called an end.
+  claim if written is some([date]) and not is_called_end(dating, date) {
+    every cover in result.covers {
+      if cover.validity.sure is some(sure) { sure.first == date.days.last }
+    }
+  }
+
+  // No file is doubted in silence: one that has no remark is sure of its whole period.
+  claim if result.remark is none {
+    every cover in result.covers { cover.validity.sure == cover.validity.possible }
+  }
+
   wording = @wording(file_name)
   if wording.kinds.is_empty() { return Reading { remark: :unrelated } }
 
@@ -68,6 +95,7 @@ pub fn Conventions.read(self, file_name: Str) -> Reading {
 
 fn Conventions.covers_for(self, named: [Size], period: Period) -> List<Cover> {
   claim result.size == named.size, every at, cover in result { cover.kind == named[at] }
+  claim every cover in result { period.allows(cover.validity) }
 
   var covers = List<Cover>()
   for kind in named {
@@ -168,7 +196,64 @@ fn casts_doubt(word: Str) -> Bool {
 // What a name says. Each Span holds the days that one of its dates could be.
 type Period = from(Span) | until(Span) | between(Span, Span) | unclear(years: Span?)
 
+spec fn is_end_word(word: Str) -> Bool {
+  word.starts_with("expir")
+    or word is "to" | "until" | "till" | "til" | "through" | "thru" | "exp" | "end date" | "ends"
+      | "ending" | "ended" | "lapsed" | "lapses" | "due" | "next" | "renew" | "renews"
+}
+
+spec fn is_called_end(name: [Word], date: WrittenDate) -> Bool {
+  name.get(date.start - 1) is some(word) and is_end_word(word.text)
+}
+
+// The unclear names of README.md and NOTES.md. `written` has the dates that were found in `name`.
+spec fn is_unclear(name: [Word], written: List<WrittenDate>?) -> Bool {
+  found = written else return true
+  has_stray_end_word(name, found) or match found {
+    [date] => name.get(date.start - 1) is some(word) and word.text is "end" | "renewal"
+    [one, other] if is_called_end(name, one) => {
+      is_called_end(name, other) or one.days.last < other.days.first
+    }
+    [one, other] => {
+      (not is_called_end(name, other) and one.end != other.start)
+        or other.days.last < one.days.first
+    }
+    else => true
+  }
+}
+
+spec fn has_stray_end_word(name: [Word], found: [WrittenDate]) -> Bool {
+  any at, word in name {
+    is_end_word(word.text)
+      and not (word.text == "to" and found.first() is some(first) and at < first.start)
+      and every date in found { date.start != at + 1 }
+  }
+}
+
+// What's sure of a validity that comes from this period, whatever the term.
+spec fn Period.allows(self, validity: Validity) -> Bool {
+  sure = validity.sure else return @remark() is not none
+  (@remark() is not none or sure == validity.possible) and match self {
+    :from(start) => sure.first == start.last
+    :until(end) => sure.last == end.first
+    :between(start, end) => sure.first == start.last and sure.last == end.first
+    :unclear(_) => false
+  }
+}
+
 fn period_of(name: [Word], order: Order) -> Period {
+  spec found = dates.find(name, order)
+  claim (result is :unclear(_)) == is_unclear(name, found)
+  claim every date in found else [] {
+    if is_called_end(name, date) and result is not :unclear(_) {
+      result is :until(end) | :between(_, end) and end == date.days
+    }
+  }
+
+  claim if found is some([date]) and not is_called_end(name, date) and result is not :unclear(_) {
+    result == :from(date.days)
+  }
+
   unclear = Period.unclear(dates.years_mentioned(name))
   written = dates.find(name, order) else return unclear
   earliest = written.first() else return unclear
@@ -195,6 +280,8 @@ fn period_of(name: [Word], order: Order) -> Period {
 }
 
 fn Period.validity(self, lasts: Term) -> Validity {
+  claim @allows(result)
+
   match self {
     :from(start) => validity_between(start, Span {
       first: lasts.last_day(start.first),
