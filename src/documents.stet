@@ -15,11 +15,38 @@ pub data Document {
 }
 
 pub fn in_folder(folder: Folder, conventions: Conventions) -> List<Document> {
+  claim every document in result {
+    document.reading.explains_its_doubts() and is_filed_in(folder, conventions, document)
+  }
+
+  // Nothing is left out, and a folder that can't be listed might hold anything.
+  claim if folder.failure is none {
+    every entry in folder.entries {
+      if judge(folder, entry, conventions) is some(document) { result.has(document) }
+    }
+  } else {
+    result is [document] and might_cover_all(document.reading, conventions)
+  }
+
   if folder.failure is some(failure) {
     return [Document { path: folder.path, reading: might_be_anything(conventions), failure }]
   }
 
   folder.entries.filter_map(entry => judge(folder, entry, conventions))
+}
+
+// The document is one of the folder's entries, or else stands for those that couldn't be listed.
+pub spec fn is_filed_in(folder: Folder, conventions: Conventions, document: Document) -> Bool {
+  if folder.failure is not none { return document.reading.is_sure_of_no_day() }
+  any entry in folder.entries { judge(folder, entry, conventions) == document }
+}
+
+spec fn might_cover_all(reading: Reading, conventions: Conventions) -> Bool {
+  every kind in 0..conventions.kinds.size {
+    any cover in reading.covers {
+      cover.kind == kind and cover.validity.possible == calendar.all_time
+    }
+  }
 }
 
 fn judge(folder: Folder, entry: Entry, conventions: Conventions) -> Document? {
@@ -31,6 +58,29 @@ fn judge(folder: Folder, entry: Entry, conventions: Conventions) -> Document? {
   // Nothing but a file that's really there is sure to cover a day.
   claim if result is some(document) and entry.target is not :file(_) {
     every cover in document.reading.covers { cover.validity.sure is none }
+  }
+
+  claim (result is none) == (entry.target is :folder(_))
+  claim if result is some(document) { document.reading.explains_its_doubts() }
+
+  // A file's periods are just those in its name. A link's name counts only if that has no kind, so
+  // no link can renew a certificate, or make one of a file that's doubted or unclear.
+  claim if entry.target is :file(file) and result is some(document) {
+    own = conventions.read(file.name())
+    named = if own.covers.is_empty() { conventions.read(entry.name) } else { own }
+    document.reading.covers == named.covers
+      or (is_foreign_shortcut(file.name()) and document.reading == named.doubted(:foreign_shortcut))
+  }
+
+  // What can't be examined might cover the period in its name, or anything if that has no kind.
+  claim if entry.target is :unreadable(_) and result is some(document) {
+    named = conventions.read(entry.name)
+    document.failure is not none
+      and if named.covers.is_empty() {
+        might_cover_all(document.reading, conventions)
+      } else {
+        document.reading == named.doubted(:unreadable)
+      }
   }
 
   path = folder.path_of(entry.name)
@@ -56,7 +106,7 @@ fn judge(folder: Folder, entry: Entry, conventions: Conventions) -> Document? {
 
 // Renaming a link mustn't renew a certificate, so the file's own name counts if it names a kind.
 fn read_file(file: File, filed_as: Str, conventions: Conventions) -> Reading {
-  own_name = file.path.cut_last('/').1 else panic("a path in a tree is absolute")
+  own_name = file.name()
   var reading = conventions.read(own_name)
   if filed_as != own_name {
     by_link = conventions.read(filed_as)

@@ -19,6 +19,13 @@ pub spec fn Reading.is_sure_of_no_day(self) -> Bool {
   every cover in @covers { cover.validity.sure is none }
 }
 
+// No file is doubted in silence: it's sure of its whole period, or has a remark to say why not.
+pub spec fn Reading.explains_its_doubts(self) -> Bool {
+  @is_worth_checking() or every cover in @covers { cover.validity.sure == cover.validity.possible }
+}
+
+pub fn Reading.is_worth_checking(self) -> Bool { @remark is some(remark) and remark != :unrelated }
+
 // Keeps the days that might be covered, but is sure of none of them.
 pub fn Reading.doubted(self, remark: Remark) -> Reading {
   claim result.is_sure_of_no_day(), result.remark == remark
@@ -78,10 +85,7 @@ pub fn Conventions.read(self, file_name: Str) -> Reading {
     }
   }
 
-  // No file is doubted in silence: one that has no remark is sure of its whole period.
-  claim if result.remark is none {
-    every cover in result.covers { cover.validity.sure == cover.validity.possible }
-  }
+  claim result.explains_its_doubts()
 
   wording = @wording(file_name)
   if wording.kinds.is_empty() { return Reading { remark: :unrelated } }

@@ -106,7 +106,7 @@ fn files_to_check(estate: Estate, is_full: Bool) -> Text {
   var rows = List<Row>(), left_out = 0
   for document in estate.documents {
     remark = document.reading.remark else continue
-    if remark is :unrelated and not is_full {
+    if not document.reading.is_worth_checking() and not is_full {
       left_out += 1
       continue
     }

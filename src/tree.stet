@@ -28,6 +28,10 @@ pub data File { path: Text, identity: Identity }
 // Hard links to one file have the same identity.
 pub data Identity { device: Int, inode: Int }
 
+pub fn File.name(self) -> Str {
+  @path.cut_last('/').1 else panic("a path in a tree is absolute")
+}
+
 pub fn Tree.top(self) -> FolderId { FolderId.at(@folders, 0) }
 
 pub fn Folder.path_of(self, name: Str) -> Text { "{@path.trim_suffix("/")}/{name}" }
