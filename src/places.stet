@@ -1,5 +1,6 @@
 // Works out which folders are buildings, floors and units, and which folders hold their documents.
 import unicode
+import ./routes
 import ./tree { Entry, FolderId, Tree }
 
 // Units are `unit_depth` levels below the top. A folder with one of the `filing_names` isn't a
@@ -7,13 +8,15 @@ import ./tree { Entry, FolderId, Tree }
 pub data Layout { unit_depth: Size, filing_names: List<Text> }
 
 // The whole estate, a building, a floor or a unit. `above` has the positions of the places that
-// it's in, from the top down. `link` is set if the place's own folder is a link.
+// it's in, from the top down. `link` is set if the place's own folder is a link. `route` has the
+// entries that lead to it.
 pub data Place {
   name: Text,
   folder: FolderId,
   link: Text?,
   above: List<Size>,
   is_unit: Bool = true,
+  route: ProofOnly<List<Entry>>,
 }
 
 // `divided` has the folders of the places that aren't units.
@@ -22,34 +25,129 @@ pub type Plan { pub readonly places: List<Place>, layout: Layout, divided: Set<F
 // A folder that holds a place's documents. `link` is the first link on the way there, if any.
 pub data Source { folder: FolderId, link: Text? }
 
-fn Layout.is_filing(self, name: Str) -> Bool {
+pub fn Layout.is_filing(self, name: Str) -> Bool {
   @filing_names.any(filing => unicode.name_key(filing) == unicode.name_key(name))
 }
 
+// The place is where its route leads, and `above` has the places on the way.
+pub spec fn Place.is_on_route(self, found: Tree, layout: Layout, places: [Place]) -> Bool {
+  routes.is_place(found, layout, @route)
+    and Int(@folder) == routes.end_of(@route)
+    and @above.size == @route.size
+    and every level, outer in @above {
+      outer < places.size and places[outer].route == @route[..level]
+    }
+    and every level, outer in @above {
+      Int(places[outer].folder) == routes.folder_after(@route, level)
+    }
+}
+
+// The place is a unit just if nothing divides it, and all that does is in the plan.
+pub spec fn Plan.has_divided(self, found: Tree, place: Place) -> Bool {
+  place.is_unit == routes.is_unit(found, @layout, place.route)
+    and (place.is_unit or @divided.has(place.folder))
+    and every entry in routes.entries_in(found, Int(place.folder)) {
+      if routes.is_subdivision(@layout, place.route, place.route.size, entry) {
+        any inner in @places { inner.route == place.route + [entry] }
+      }
+    }
+}
+
+pub spec fn Plan.is_plan_of(self, found: Tree, layout: Layout) -> Bool {
+  @layout == layout
+    and @places.first() is some(top)
+    and top.route.is_empty()
+    and every place in @places {
+      place.is_on_route(found, layout, @places) and @has_divided(found, place)
+    }
+}
+
 pub fn Plan.new(found: Tree, layout: Layout) -> Plan {
+  claim result.is_plan_of(found, layout)
+
   var plan = Plan { places: [], layout, divided: Set() }
-  plan.add(found, Place { name: ".", folder: found.top(), link: none, above: [] })
+  plan.add(found, Place {
+    name: ".",
+    folder: found.top(),
+    link: none,
+    above: [],
+    route: proof_only([]),
+  })
+
   plan
 }
 
-// Adds a place and all that are in it. It's a unit if there turn out to be none.
+// No building, floor or unit is left out of a plan.
+pub proof fn every_place_is_planned(plan: Plan, found: Tree, layout: Layout, route: [Entry]) {
+  require plan.is_plan_of(found, layout), routes.is_place(found, layout, route)
+  claim any place in plan.places { place.route == route }
+
+  if route.last() is some(last) {
+    outer = route[..route.size - 1]
+    every_place_is_planned(plan, found, layout, outer)
+    prove routes.is_subdivision(layout, outer, outer.size, last)
+    prove outer + [last] == route
+  }
+}
+
+// Adds a place and all that are in it. It's a unit if there are none.
 fn Plan.add(edit self, found: Tree, place: Place) {
+  proved require place.is_on_route(found, @layout, @places)
+  claim @layout == old @layout, @divided.has_all(old @divided)
+  claim (old @places).is_prefix_of(@places)
+  claim @places.get((old @places).size) is some(added) and added.route == place.route
+  claim every at in (old @places).size..@places.size {
+    @places[at].is_on_route(found, @layout, @places) and @has_divided(found, @places[at])
+  }
+
+  inner = @subdivisions(found, place)
   position = @places.size
-  @places.push(place)
-  if place.above.size == @layout.unit_depth { return }
+  @places.push(Place { ..place, is_unit: inner.is_empty() })
+  if not inner.is_empty() { @divided.add(place.folder) }
 
   above = place.above + [position]
-  for entry in found.folders[place.folder].entries {
-    :folder(folder) = entry.target else continue
-    leads_back_up = above.any(outer => @places[outer].folder == folder)
-    if leads_back_up or @layout.is_filing(entry.name) { continue }
+  spec start = self
+  for done, entry in inner {
+    invariant @layout == start.layout,
+      @divided.has_all(start.divided),
+      start.places.is_prefix_of(@places)
+    invariant every at in position + 1..@places.size {
+      @places[at].is_on_route(found, @layout, @places) and @has_divided(found, @places[at])
+    }
 
-    @places[position].is_unit = false
-    @divided.add(place.folder)
-    name = if position == 0 { entry.name } else { "{place.name}/{entry.name}" }
-    link = found.folders[place.folder].link_path(entry)
-    @add(found, Place { name, folder, link, above: copy above })
+    invariant every added in inner[..done] {
+      any each_place in @places { each_place.route == place.route + [added] }
+    }
+
+    :folder(folder) = entry.target else panic("a subdivision is a folder")
+    @add(found, Place {
+      name: if position == 0 { entry.name } else { "{place.name}/{entry.name}" },
+      folder,
+      link: found.folders[place.folder].link_path(entry),
+      above: copy above,
+      route: proof_only(place.route + [entry]),
+    })
   }
+}
+
+fn Plan.subdivisions(self, found: Tree, place: Place) -> List<Entry> {
+  proved require place.is_on_route(found, @layout, @places)
+  spec entries = routes.entries_in(found, Int(place.folder))
+  claim every entry in result {
+    entries.has(entry) and routes.is_subdivision(@layout, place.route, place.route.size, entry)
+  }
+
+  claim every entry in entries {
+    if routes.is_subdivision(@layout, place.route, place.route.size, entry) { result.has(entry) }
+  }
+
+  if place.above.size >= @layout.unit_depth { return [] }
+  found.folders[place.folder].entries.filter(entry => {
+    :folder(folder) = entry.target else return false
+    leads_back_up =
+      folder == place.folder or place.above.any(outer => @places[outer].folder == folder)
+    not leads_back_up and not @layout.is_filing(entry.name)
+  })
 }
 
 // Returns a place's own folder and those that it leads to, but none that belongs to a place below
