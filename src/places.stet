@@ -23,7 +23,7 @@ pub data Place {
 pub type Plan { pub readonly places: List<Place>, layout: Layout, divided: Set<FolderId> }
 
 // A folder that holds a place's documents. `link` is the first link on the way there, if any.
-pub data Source { folder: FolderId, link: Text? }
+pub data Source { folder: FolderId, link: Text?, route: ProofOnly<List<Entry>> }
 
 pub fn Layout.is_filing(self, name: Str) -> Bool {
   @filing_names.any(filing => unicode.name_key(filing) == unicode.name_key(name))
@@ -153,28 +153,135 @@ fn Plan.subdivisions(self, found: Tree, place: Place) -> List<Entry> {
 // Returns a place's own folder and those that it leads to, but none that belongs to a place below
 // it. Likewise a link to a building shares the building's documents, and not those of its units.
 pub fn Plan.sources(self, found: Tree, place: Place) -> List<Source> {
-  var sources: List<Source> = [Source { folder: place.folder, link: place.link }]
-  var seen = Set.of([place.folder])
+  proved require place.is_on_route(found, @layout, @places), @has_divided(found, place)
+  claim every source in result { source.is_on_route(found, @layout, place) }
+
+  // No folder is left out.
+  claim result.first() is some(own) and own.folder == place.folder and own.link == place.link
+  claim every source in result { @has_entered(found, place, source, result, true) }
+
+  // A unit's own subfolders are never taken for shared ones.
+  claim if place.is_unit { has_own_subfolders(found, result) }
+
+  var sources: List<Source> = [
+    Source { folder: place.folder, link: place.link, route: place.route },
+  ]
 
   // Links come last, so that one to a folder of the place's own can't make it count as shared.
-  for follows_links in [false, true] {
-    var next = 0
-    while next < sources.size {
-      source = sources[next]
-      folder = found.folders[source.folder]
-      is_divided = (source.link is not none or not place.is_unit) and @divided.has(source.folder)
-      for entry in folder.entries {
-        :folder(inner) = entry.target else continue
-        if entry.is_link and not follows_links { continue }
-        if is_divided and not @layout.is_filing(entry.name) { continue }
-        if seen.add(inner) {
-          sources.push(Source { folder: inner, link: source.link else folder.link_path(entry) })
+  @spread(found, place, edit sources, false)
+  @spread(found, place, edit sources, true)
+  sources
+}
+
+pub spec fn Source.is_on_route(self, found: Tree, layout: Layout, place: Place) -> Bool {
+  Int(@folder) == routes.end_of(@route) and routes.is_source(found, layout, place.route, @route)
+}
+
+// The folders that this source shares are among `sources`, though links only count if asked for.
+spec fn Plan.has_entered(
+  self,
+  found: Tree,
+  place: Place,
+  source: Source,
+  sources: [Source],
+  with_links: Bool,
+) -> Bool {
+  every entry in routes.entries_in(found, Int(source.folder)) {
+    if entry.target is :folder(inner)
+        and (with_links or not entry.is_link)
+        and @shares(place, source, entry) {
+      any other in sources { other.folder == inner }
+    }
+  }
+}
+
+spec fn Plan.shares(self, place: Place, source: Source, entry: Entry) -> Bool {
+  (place.is_unit and source.link is none)
+    or not @divided.has(source.folder)
+    or @layout.is_filing(entry.name)
+}
+
+spec fn has_own_subfolders(found: Tree, sources: [Source]) -> Bool {
+  every source in sources {
+    every entry in routes.entries_in(found, Int(source.folder)) {
+      if source.link is none and not entry.is_link and entry.target is :folder(inner) {
+        any other in sources { other.folder == inner and other.link is none }
+      }
+    }
+  }
+}
+
+// Adds the folders that the sources lead to, and those that they lead to in turn.
+fn Plan.spread(self, found: Tree, place: Place, edit sources: List<Source>, follows_links: Bool) {
+  proved require place.is_on_route(found, @layout, @places), @has_divided(found, place)
+  proved require every source in sources { source.is_on_route(found, @layout, place) }
+  claim (old sources).is_prefix_of(sources)
+  claim every source in sources { source.is_on_route(found, @layout, place) }
+  claim every source in sources { @has_entered(found, place, source, sources, follows_links) }
+  claim if not follows_links and every source in old sources { source.link == place.link } {
+    every source in sources { source.link == place.link }
+  }
+
+  claim if place.is_unit and has_own_subfolders(found, old sources) {
+    every at in (old sources).size..sources.size { sources[at].link is not none }
+  }
+
+  var seen = Set.of(sources.map(source => source.folder)), next = 0
+  while next < sources.size {
+    invariant 0 <= next <= sources.size, (old sources).is_prefix_of(sources)
+    invariant every folder: FolderId {
+      seen.has(folder) == any source in sources { source.folder == folder }
+    }
+
+    invariant every source in sources { source.is_on_route(found, @layout, place) }
+    invariant every at in 0..next {
+      @has_entered(found, place, sources[at], sources, follows_links)
+    }
+
+    invariant if not follows_links and every source in old sources { source.link == place.link } {
+      every source in sources { source.link == place.link }
+    }
+
+    invariant if place.is_unit and has_own_subfolders(found, old sources) {
+      every at in (old sources).size..sources.size { sources[at].link is not none }
+    }
+
+    source = sources[next]
+    folder = found.folders[source.folder]
+    is_divided = (source.link is not none or not place.is_unit) and @divided.has(source.folder)
+    spec before = sources
+    for done, entry in folder.entries {
+      invariant before.is_prefix_of(sources)
+      invariant every id: FolderId {
+        seen.has(id) == any other in sources { other.folder == id }
+      }
+
+      invariant every other in sources { other.is_on_route(found, @layout, place) }
+      invariant every earlier in folder.entries[..done] {
+        if earlier.target is :folder(id)
+            and (follows_links or not earlier.is_link)
+            and @shares(place, source, earlier) {
+          seen.has(id)
         }
       }
 
-      next += 1
-    }
-  }
+      invariant if not follows_links and every other in old sources { other.link == place.link } {
+        every other in sources { other.link == place.link }
+      }
 
-  sources
+      invariant if place.is_unit and has_own_subfolders(found, old sources) {
+        every at in (old sources).size..sources.size { sources[at].link is not none }
+      }
+
+      :folder(inner) = entry.target else continue
+      if entry.is_link and not follows_links { continue }
+      if is_divided and not @layout.is_filing(entry.name) { continue }
+      if seen.add(inner) {
+        link = source.link else folder.link_path(entry)
+        sources.push(Source { folder: inner, link, route: proof_only(source.route + [entry]) })
+      }
+    }
+
+    next += 1
+  }
 }

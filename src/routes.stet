@@ -38,3 +38,13 @@ pub spec fn is_unit(found: Tree, layout: Layout, route: [Entry]) -> Bool {
     not is_subdivision(layout, route, route.size, entry)
   }
 }
+
+// Whether the folder at the end of `route` may hold a place's documents. It has to be reached from
+// the place's own folder. From a building or a floor, the way has to begin with a filing folder.
+pub spec fn is_source(found: Tree, layout: Layout, place: [Entry], route: [Entry]) -> Bool {
+  is_route(found, route)
+    and place.is_prefix_of(route)
+    and if route.get(place.size) is some(entry) {
+      is_unit(found, layout, place) or layout.is_filing(entry.name)
+    }
+}
