@@ -2,10 +2,13 @@
 import io
 import system
 import ./metadata { Metadata }
+import ./routes
 import ./tree { Entry, File, Folder, FolderId, Target, Tree }
 
 // Fails only if `top` can't be listed. Any failure below it is recorded in the tree.
 pub fn scan(top: Path) -> Tree {
+  tested claim if succeeds { routes.is_well_nested(result) }
+
   var scanner = Scanner {}, next = 0
   _ = scanner.folder_at(io.real_path(top))
 

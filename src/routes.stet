@@ -48,3 +48,144 @@ pub spec fn is_source(found: Tree, layout: Layout, place: [Entry], route: [Entry
       is_unit(found, layout, place) or layout.is_filing(entry.name)
     }
 }
+
+pub spec fn has_link(route: [Entry]) -> Bool {
+  any entry in route { entry.is_link }
+}
+
+// Links aside, a folder is in just one other, whose path is shorter. File systems are like that.
+pub spec fn is_well_nested(found: Tree) -> Bool {
+  every position, folder in found.folders {
+    every entry in folder.entries {
+      if not entry.is_link and entry.target is :folder(id) {
+        path_size(found, Int(id)) > folder.path.size and is_only_entry(found, position, entry)
+      }
+    }
+  }
+}
+
+spec fn path_size(found: Tree, folder: Int) -> Int { found.folders.get(folder)?.path.size else 0 }
+
+spec fn is_only_entry(found: Tree, folder: Int, entry: Entry) -> Bool {
+  every position, listed in found.folders {
+    every other in listed.entries {
+      if not other.is_link and other.target == entry.target {
+        position == folder and other == entry
+      }
+    }
+  }
+}
+
+// A document filed under one unit covers another only through a link that resolves. `filed` leads
+// through the unit `owner` to a folder, which `route` makes count for another unit, or for a
+// `place` above that. Then there's a link on one of them, beyond any first steps that they share.
+pub proof fn only_a_link_shares_a_folder(
+  found: Tree,
+  layout: Layout,
+  owner: [Entry],
+  filed: [Entry],
+  unit: [Entry],
+  place: [Entry],
+  route: [Entry],
+  common: Size,
+) {
+  require is_well_nested(found)
+  require is_unit(found, layout, owner), is_route(found, filed), owner.is_prefix_of(filed)
+  require is_unit(found, layout, unit), unit != owner, place.is_prefix_of(unit)
+  require is_source(found, layout, place, route), end_of(route) == end_of(filed)
+  require common <= min(filed.size, route.size), filed[..common] == route[..common]
+  claim has_link(filed[common..]) or has_link(route[common..])
+
+  if not has_link(filed[common..]) and not has_link(route[common..]) {
+    prove every at in common..filed.size { not filed[at].is_link } by {
+      prove filed[common..][at - common] == filed[at]
+    }
+
+    prove every at in common..route.size { not route[at].is_link } by {
+      prove route[common..][at - common] == route[at]
+    }
+
+    one_way_down(found, filed, route, common, filed.size, route.size)
+    prove filed == route
+    no_source_crosses_a_unit(found, layout, owner, unit, place, route)
+  }
+}
+
+proof fn no_source_crosses_a_unit(
+  found: Tree,
+  layout: Layout,
+  owner: [Entry],
+  unit: [Entry],
+  place: [Entry],
+  route: [Entry],
+) {
+  require is_unit(found, layout, owner), owner.is_prefix_of(route)
+  require is_unit(found, layout, unit),
+    place.is_prefix_of(unit),
+    is_source(found, layout, place, route)
+  claim unit == owner
+
+  if owner.size <= place.size {
+    prove owner.is_prefix_of(unit)
+    nothing_divides_a_unit(found, layout, owner, unit)
+  } else {
+    prove route[place.size] == owner[place.size]
+    prove is_subdivision(layout, owner, place.size, owner[place.size])
+    prove is_unit(found, layout, place)
+    prove place.is_prefix_of(owner)
+    nothing_divides_a_unit(found, layout, place, owner)
+  }
+}
+
+proof fn nothing_divides_a_unit(found: Tree, layout: Layout, unit: [Entry], place: [Entry]) {
+  require is_unit(found, layout, unit), is_place(found, layout, place), unit.is_prefix_of(place)
+  claim unit == place
+
+  if place.get(unit.size) is some(entry) {
+    prove every steps in 0..=unit.size { folder_after(unit, steps) == folder_after(place, steps) }
+    prove is_subdivision(layout, place, unit.size, entry)
+    prove is_subdivision(layout, unit, unit.size, entry)
+  }
+}
+
+// With no links, there's only one way from a folder to one that's below it.
+proof fn one_way_down(
+  found: Tree,
+  one: [Entry],
+  other: [Entry],
+  common: Int,
+  steps: Int,
+  other_steps: Int,
+) {
+  require is_well_nested(found), is_route(found, one), is_route(found, other)
+  require 0 <= common <= steps <= one.size, common <= other_steps <= other.size
+  require one[..common] == other[..common]
+  require every at in common..one.size { not one[at].is_link }
+  require every at in common..other.size { not other[at].is_link }
+  require folder_after(one, steps) == folder_after(other, other_steps)
+  claim one[..steps] == other[..other_steps]
+  decreases steps
+
+  paths_grow(found, one, common, steps)
+  paths_grow(found, other, common, other_steps)
+  prove folder_after(one, common) == folder_after(other, common)
+  if steps > common and other_steps > common {
+    prove is_only_entry(found, folder_after(one, steps - 1), one[steps - 1])
+    prove one[steps - 1] == other[other_steps - 1]
+    prove folder_after(one, steps - 1) == folder_after(other, other_steps - 1)
+    one_way_down(found, one, other, common, steps - 1, other_steps - 1)
+  }
+}
+
+proof fn paths_grow(found: Tree, route: [Entry], start: Int, steps: Int) {
+  require is_well_nested(found), is_route(found, route), 0 <= start <= steps <= route.size
+  require every at in start..route.size { not route[at].is_link }
+  claim steps == start
+    or path_size(found, folder_after(route, steps)) > path_size(found, folder_after(route, start))
+  decreases steps
+
+  if steps > start {
+    paths_grow(found, route, start, steps - 1)
+    prove entries_in(found, folder_after(route, steps - 1)).has(route[steps - 1])
+  }
+}
