@@ -1,10 +1,11 @@
 // Works out which documents apply to each unit, and by what route.
 import ./documents { Document }
 import ./kinds { Kind }
-import ./names { Conventions }
-import ./places { Layout, Place, Plan }
+import ./names { Conventions, Cover }
+import ./places { Layout, Place, Plan, Source }
+import ./routes
 import ./timeline { Run, Validity }
-import ./tree { Tree }
+import ./tree { Entry, Tree }
 
 pub type DocumentId = index of Estate.documents
 
@@ -17,21 +18,98 @@ pub type Estate {
   places: List<Place>,
   // What's filed at each place or linked from it, by place and kind.
   held: Map<(Size, Size), List<Evidence>> = Map(),
+  layout: ProofOnly<Layout>,
+  conventions: ProofOnly<Conventions>,
 }
+  claim every place in @places {
+    place.is_on_route(@found, @layout, @places)
+      and place.is_unit == routes.is_unit(@found, @layout, place.route)
+  }
+  claim @holds_only_genuine()
 
 // One unit's duty to have one kind of certificate. Both are positions in the estate's lists.
 pub data Duty { unit: Size, kind: Size }
 
-// `link` is the first link on the way to the document, if there is one.
-pub data Evidence { document: DocumentId, validity: Validity, link: Text?, is_inherited: Bool }
+// `link` is the first link on the way to the document, if there is one. `place` is the route to the
+// place that holds it, and `route` the one to the folder that it's in.
+pub data Evidence {
+  document: DocumentId,
+  validity: Validity,
+  link: Text?,
+  is_inherited: Bool,
+  place: ProofOnly<List<Entry>>,
+  route: ProofOnly<List<Entry>>,
+}
+
+pub spec fn Estate.has_duty(self, duty: Duty) -> Bool {
+  @places.get(duty.unit) is some(place) and place.is_unit and duty.kind < @kinds.size
+}
+
+spec fn Estate.held_at(self, place: Size, kind: Size) -> [Evidence] {
+  if @held.get((place, kind)) is some(held) { held } else { [] }
+}
+
+pub spec fn Estate.evidence_for(self, duty: Duty) -> [Evidence] {
+  unit = @places.get(duty.unit) else return []
+  (unit.above + [duty.unit]).flat_map(place => @held_at(place, duty.kind))
+}
+
+// The evidence is a period of this kind, from a document in a folder that counts for its place.
+spec fn Evidence.is_genuine(
+  self,
+  kind: Size,
+  registered: [Document],
+  found: Tree,
+  layout: Layout,
+  conventions: Conventions,
+) -> Bool {
+  opaque
+  routes.is_source(found, layout, @place, @route)
+    and found.folders.get(routes.end_of(@route)) is some(folder)
+    and registered.get(Int(@document)) is some(document)
+    and documents.is_filed_in(folder, conventions, document)
+    and document.reading.covers.has(Cover { kind, validity: @validity })
+}
+
+spec fn Estate.holds_only_genuine(self) -> Bool {
+  every (place, kind), held in @held {
+    every evidence in held {
+      place < @places.size
+        and evidence.place == @places[place].route
+        and evidence.is_genuine(kind, @documents, @found, @layout, @conventions)
+    }
+  }
+}
 
 pub fn Estate.new(found: Tree, layout: Layout, conventions: Conventions) -> Estate {
+  claim result.found == found, result.layout == layout, result.conventions == conventions
+  claim result.kinds == conventions.kinds, result.places == Plan(found, layout).places
+
   plan = Plan(found, layout)
-  var estate = Estate { found, kinds: conventions.kinds, places: plan.places }
-  by_folder = found.folders.map(folder => estate.register(documents.in_folder(folder, conventions)))
+  var estate = Estate {
+    found,
+    kinds: conventions.kinds,
+    places: plan.places,
+    layout: proof_only(layout),
+    conventions: proof_only(conventions),
+  }
+
+  var by_folder = List<List<DocumentId>>()
+  for done, folder in found.folders {
+    invariant by_folder.size == done
+    invariant every at, ids in by_folder {
+      every id in ids {
+        estate.documents.get(Int(id)) is some(document)
+          and documents.is_filed_in(found.folders[at], conventions, document)
+      }
+    }
+
+    by_folder.push(estate.register(documents.in_folder(folder, conventions)))
+  }
+
   for position, place in plan.places {
     for source in plan.sources(found, place) {
-      for id in by_folder[Int(source.folder)] { estate.hold(position, id, source.link) }
+      for id in by_folder[Int(source.folder)] { estate.hold(position, id, source) }
     }
   }
 
@@ -48,27 +126,49 @@ fn may_have_lost_a_place(found: Tree, place: Place, conventions: Conventions) ->
 }
 
 fn Estate.register(edit self, take added: List<Document>) -> List<DocumentId> {
+  claim identical(self, Estate { ..old self, documents: @documents })
+  claim @documents == old @documents + old added, result.size == (old added).size
+  claim every offset, id in result { Int(id) == (old @documents).size + offset }
+
   start = @documents.size
   @documents.append(added)
   List.filled_by(@documents.size - start, offset => DocumentId.at(@documents, start + offset))
 }
 
-fn Estate.hold(edit self, place: Size, id: DocumentId, folder_link: Text?) {
+fn Estate.hold(edit self, place: Size, id: DocumentId, source: Source) {
+  proved require place < @places.size and source.is_on_route(@found, @layout, @places[place])
+  proved require @found.folders.get(Int(source.folder)) is some(folder)
+    and @documents.get(Int(id)) is some(filed)
+    and documents.is_filed_in(folder, @conventions, filed)
+  claim identical(self, Estate { ..old self, held: @held })
+
   document = @documents[id]
   for cover in document.reading.covers {
+    invariant @holds_only_genuine()
+
     evidence = Evidence {
       document: id,
       validity: cover.validity,
-      link: folder_link else document.link,
+      link: source.link else document.link,
       is_inherited: not @places[place].is_unit,
+      place: @places[place].route,
+      route: source.route,
     }
 
+    prove evidence.is_genuine(cover.kind, @documents, @found, @layout, @conventions)
     @held.get_or_insert((place, cover.kind), []).push(evidence)
   }
 }
 
 // Returns every kind for every unit, in order of unit.
 pub fn Estate.duties(self) -> List<Duty> {
+  claim every duty: Duty { result.has(duty) == @has_duty(duty) }
+  claim every i in 0..result.size {
+    every j in i + 1..result.size {
+      (result[i].unit, result[i].kind) < (result[j].unit, result[j].kind)
+    }
+  }
+
   var duties = List<Duty>()
   for unit, place in @places {
     if place.is_unit {
@@ -81,12 +181,45 @@ pub fn Estate.duties(self) -> List<Duty> {
 
 // Returns what the unit holds itself, after what it inherits.
 pub fn Estate.evidence(self, duty: Duty) -> List<Evidence> {
+  claim result == @evidence_for(duty)
+
+  // It's all from the unit's own folders, or those of the places above it, or where they link to.
+  claim every item in result {
+    item.place.is_prefix_of(@places[duty.unit].route)
+      and item.is_genuine(duty.kind, @documents, @found, @layout, @conventions)
+  }
+
   var evidence = List<Evidence>()
   for place in @places[duty.unit].above + [duty.unit] {
     if @held.get((place, duty.kind)) is some(held) { evidence.extend(held) }
   }
 
   evidence
+}
+
+// A document filed under one unit covers another only through a link that resolves. `filed` is a
+// route through another unit, to the folder that the evidence is in. There's a link on that route
+// or on the evidence's own, beyond any first steps that they have in `common`.
+pub proof fn only_a_link_shares_a_document(
+  estate: Estate,
+  duty: Duty,
+  evidence: Evidence,
+  owner: Place,
+  filed: [Entry],
+  common: Size,
+) {
+  require routes.is_well_nested(estate.found)
+  require estate.has_duty(duty), estate.evidence(duty).has(evidence)
+  require estate.places.has(owner), owner.is_unit, owner.route != estate.places[duty.unit].route
+  require routes.is_route(estate.found, filed), owner.route.is_prefix_of(filed)
+  require routes.end_of(filed) == routes.end_of(evidence.route)
+  require common <= filed.size, filed[..common].is_prefix_of(evidence.route)
+  claim routes.has_link(filed[common..]) or routes.has_link(evidence.route[common..])
+
+  unit = estate.places[duty.unit].route
+  routes.only_a_link_shares_a_folder(
+    estate.found, estate.layout, owner.route, filed, unit, evidence.place, evidence.route, common,
+  )
 }
 
 pub fn Estate.validities(self, duty: Duty) -> List<Validity> {
