@@ -19,13 +19,11 @@ pub fn in_folder(folder: Folder, conventions: Conventions) -> List<Document> {
     document.reading.explains_its_doubts() and is_filed_in(folder, conventions, document)
   }
 
-  // Nothing is left out, and a folder that can't be listed might hold anything.
-  claim if folder.failure is none {
-    every entry in folder.entries {
-      if judge(folder, entry, conventions) is some(document) { result.has(document) }
+  claim has_all_in(result, folder, conventions)
+  claim every cover: Cover {
+    if offers(folder, conventions, cover) {
+      any document in result { document.reading.covers.has(cover) }
     }
-  } else {
-    result is [document] and might_cover_all(document.reading, conventions)
   }
 
   if folder.failure is some(failure) {
@@ -39,6 +37,30 @@ pub fn in_folder(folder: Folder, conventions: Conventions) -> List<Document> {
 pub spec fn is_filed_in(folder: Folder, conventions: Conventions, document: Document) -> Bool {
   if folder.failure is not none { return document.reading.is_sure_of_no_day() }
   any entry in folder.entries { judge(folder, entry, conventions) == document }
+}
+
+// `listed` has each of the folder's documents, or else says that it couldn't be listed.
+pub spec fn has_all_in(listed: [Document], folder: Folder, conventions: Conventions) -> Bool {
+  if folder.failure is not none {
+    return any document in listed { document.failure is not none }
+  }
+
+  every entry in folder.entries {
+    if judge(folder, entry, conventions) is some(document) { listed.has(document) }
+  }
+}
+
+// A document in the folder has this period. One that can't be listed might hold anything.
+pub spec fn offers(folder: Folder, conventions: Conventions, cover: Cover) -> Bool {
+  opaque
+  if folder.failure is not none {
+    return cover.kind < conventions.kinds.size
+      and cover.validity == Validity { sure: none, possible: calendar.all_time }
+  }
+
+  any entry in folder.entries {
+    judge(folder, entry, conventions) is some(document) and document.reading.covers.has(cover)
+  }
 }
 
 spec fn might_cover_all(reading: Reading, conventions: Conventions) -> Bool {

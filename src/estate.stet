@@ -5,7 +5,7 @@ import ./names { Conventions, Cover }
 import ./places { Layout, Place, Plan, Source }
 import ./routes
 import ./timeline { Run, Validity }
-import ./tree { Entry, Tree }
+import ./tree { Entry, Folder, Tree }
 
 pub type DocumentId = index of Estate.documents
 
@@ -81,9 +81,53 @@ spec fn Estate.holds_only_genuine(self) -> Bool {
   }
 }
 
+// The place has evidence of each period in each of the folders that count for it.
+spec fn Estate.holds_all_at(self, plan: Plan, place: Size) -> Bool {
+  any sources: List<Source> {
+    plan.places.get(place) is some(planned)
+      and plan.leaves_out_no_folder(@found, planned, sources)
+      and @holds_all_from(place, sources)
+  }
+}
+
+spec fn Estate.holds_all_from(self, place: Size, sources: [Source]) -> Bool {
+  every source in sources {
+    every cover: Cover {
+      if @found.folders.get(Int(source.folder)) is some(folder)
+          and documents.offers(folder, @conventions, cover) {
+        @holds(place, cover)
+      }
+    }
+  }
+}
+
+spec fn Estate.holds(self, place: Size, cover: Cover) -> Bool {
+  any evidence in @held_at(place, cover.kind) { evidence.validity == cover.validity }
+}
+
+spec fn Estate.holds_no_less_than(self, earlier: Estate) -> Bool {
+  every place: Size {
+    every kind: Size {
+      earlier.held_at(place, kind).is_prefix_of(@held_at(place, kind))
+    }
+  }
+}
+
 pub fn Estate.new(found: Tree, layout: Layout, conventions: Conventions) -> Estate {
+  spec planned = Plan(found, layout)
   claim result.found == found, result.layout == layout, result.conventions == conventions
-  claim result.kinds == conventions.kinds, result.places == Plan(found, layout).places
+  claim result.kinds == conventions.kinds, result.places == planned.places
+
+  // No document is lost, so no day is called uncovered for want of one.
+  claim every place in 0..planned.places.size { result.holds_all_at(planned, place) }
+  claim every folder in found.folders {
+    documents.has_all_in(result.documents, folder, conventions)
+  }
+
+  // Whatever couldn't be examined might have been a unit.
+  claim if result.documents.any(document => document.failure is not none) {
+    result.may_be_incomplete
+  }
 
   plan = Plan(found, layout)
   var estate = Estate {
@@ -97,25 +141,36 @@ pub fn Estate.new(found: Tree, layout: Layout, conventions: Conventions) -> Esta
   var by_folder = List<List<DocumentId>>()
   for done, folder in found.folders {
     invariant by_folder.size == done
-    invariant every at, ids in by_folder {
-      every id in ids {
-        estate.documents.get(Int(id)) is some(document)
-          and documents.is_filed_in(found.folders[at], conventions, document)
-      }
+    invariant every at, ids in by_folder { estate.are_ids_in(ids, found.folders[at]) }
+    invariant every earlier in found.folders[..done] {
+      documents.has_all_in(estate.documents, earlier, conventions)
     }
 
-    by_folder.push(estate.register(documents.in_folder(folder, conventions)))
+    by_folder.push(estate.register(folder, conventions))
   }
 
-  for position, place in plan.places {
-    for source in plan.sources(found, place) {
-      for id in by_folder[Int(source.folder)] { estate.hold(position, id, source) }
-    }
+  for position in 0..plan.places.size {
+    invariant every earlier in 0..position { estate.holds_all_at(plan, earlier) }
+
+    estate.gather(plan, position, by_folder)
   }
 
   estate.may_be_incomplete = estate.documents.any(document => document.failure is not none)
     or plan.places.any(place => may_have_lost_a_place(found, place, conventions))
   estate
+}
+
+// These documents are all in the folder, and have all of its periods.
+spec fn Estate.are_ids_in(self, ids: [DocumentId], folder: Folder) -> Bool {
+  (every id in ids {
+    @documents.get(Int(id)) is some(document)
+      and documents.is_filed_in(folder, @conventions, document)
+  })
+    and every cover: Cover {
+      if documents.offers(folder, @conventions, cover) {
+        any id in ids { @documents[id].reading.covers.has(cover) }
+      }
+    }
 }
 
 // A dangling link that isn't named like a certificate may be to a building on an unmounted disk.
@@ -125,38 +180,62 @@ fn may_have_lost_a_place(found: Tree, place: Place, conventions: Conventions) ->
   })
 }
 
-fn Estate.register(edit self, take added: List<Document>) -> List<DocumentId> {
+fn Estate.register(edit self, folder: Folder, conventions: Conventions) -> List<DocumentId> {
+  proved require conventions == @conventions
   claim identical(self, Estate { ..old self, documents: @documents })
-  claim @documents == old @documents + old added, result.size == (old added).size
-  claim every offset, id in result { Int(id) == (old @documents).size + offset }
+  claim (old @documents).is_prefix_of(@documents)
+  claim @are_ids_in(result, folder), documents.has_all_in(@documents, folder, conventions)
 
   start = @documents.size
-  @documents.append(added)
+  @documents.append(documents.in_folder(folder, conventions))
   List.filled_by(@documents.size - start, offset => DocumentId.at(@documents, start + offset))
 }
 
-fn Estate.hold(edit self, place: Size, id: DocumentId, source: Source) {
-  proved require place < @places.size and source.is_on_route(@found, @layout, @places[place])
-  proved require @found.folders.get(Int(source.folder)) is some(folder)
-    and @documents.get(Int(id)) is some(filed)
-    and documents.is_filed_in(folder, @conventions, filed)
+fn Estate.gather(edit self, plan: Plan, place: Size, by_folder: [List<DocumentId>]) {
+  proved require plan.is_plan_of(@found, @layout), plan.places == @places, place < @places.size
+  proved require by_folder.size == @found.folders.size
+  proved require every at, ids in by_folder { @are_ids_in(ids, @found.folders[at]) }
   claim identical(self, Estate { ..old self, held: @held })
+  claim @holds_no_less_than(old self), @holds_all_at(plan, place)
 
-  document = @documents[id]
-  for cover in document.reading.covers {
-    invariant @holds_only_genuine()
+  sources = plan.sources(@found, plan.places[place])
+  for done, source in sources {
+    invariant @holds_no_less_than(old self), @holds_all_from(place, sources[..done])
 
-    evidence = Evidence {
-      document: id,
-      validity: cover.validity,
-      link: source.link else document.link,
-      is_inherited: not @places[place].is_unit,
-      place: @places[place].route,
-      route: source.route,
+    @hold(place, source, by_folder[Int(source.folder)])
+  }
+}
+
+fn Estate.hold(edit self, place: Size, source: Source, ids: [DocumentId]) {
+  proved require place < @places.size and source.is_on_route(@found, @layout, @places[place])
+  proved require @found.folders.get(Int(source.folder)) is some(folder) and @are_ids_in(ids, folder)
+  claim identical(self, Estate { ..old self, held: @held })
+  claim @holds_no_less_than(old self), @holds_all_from(place, [source])
+
+  for done, id in ids {
+    invariant @holds_only_genuine(), @holds_no_less_than(old self)
+    invariant every earlier in ids[..done] {
+      every cover in @documents[earlier].reading.covers { @holds(place, cover) }
     }
 
-    prove evidence.is_genuine(cover.kind, @documents, @found, @layout, @conventions)
-    @held.get_or_insert((place, cover.kind), []).push(evidence)
+    document = @documents[id]
+    spec before = self
+    for added, cover in document.reading.covers {
+      invariant @holds_only_genuine(), @holds_no_less_than(before)
+      invariant every earlier in document.reading.covers[..added] { @holds(place, earlier) }
+
+      evidence = Evidence {
+        document: id,
+        validity: cover.validity,
+        link: source.link else document.link,
+        is_inherited: not @places[place].is_unit,
+        place: @places[place].route,
+        route: source.route,
+      }
+
+      prove evidence.is_genuine(cover.kind, @documents, @found, @layout, @conventions)
+      @held.get_or_insert((place, cover.kind), []).push(evidence)
+    }
   }
 }
 

@@ -57,6 +57,9 @@ pub spec fn Plan.is_plan_of(self, found: Tree, layout: Layout) -> Bool {
   @layout == layout
     and @places.first() is some(top)
     and top.route.is_empty()
+    and (every folder in @divided {
+      any place in @places { place.folder == folder and not place.is_unit }
+    })
     and every place in @places {
       place.is_on_route(found, layout, @places) and @has_divided(found, place)
     }
@@ -94,6 +97,11 @@ pub proof fn every_place_is_planned(plan: Plan, found: Tree, layout: Layout, rou
 fn Plan.add(edit self, found: Tree, place: Place) {
   proved require place.is_on_route(found, @layout, @places)
   claim @layout == old @layout, @divided.has_all(old @divided)
+  claim every folder in @divided {
+    (old @divided).has(folder)
+      or any outer in @places { outer.folder == folder and not outer.is_unit }
+  }
+
   claim (old @places).is_prefix_of(@places)
   claim @places.get((old @places).size) is some(added) and added.route == place.route
   claim every at in (old @places).size..@places.size {
@@ -111,6 +119,11 @@ fn Plan.add(edit self, found: Tree, place: Place) {
     invariant @layout == start.layout,
       @divided.has_all(start.divided),
       start.places.is_prefix_of(@places)
+    invariant every folder in @divided {
+      start.divided.has(folder)
+        or any outer in @places { outer.folder == folder and not outer.is_unit }
+    }
+
     invariant every at in position + 1..@places.size {
       @places[at].is_on_route(found, @layout, @places) and @has_divided(found, @places[at])
     }
@@ -155,13 +168,7 @@ fn Plan.subdivisions(self, found: Tree, place: Place) -> List<Entry> {
 pub fn Plan.sources(self, found: Tree, place: Place) -> List<Source> {
   proved require place.is_on_route(found, @layout, @places), @has_divided(found, place)
   claim every source in result { source.is_on_route(found, @layout, place) }
-
-  // No folder is left out.
-  claim result.first() is some(own) and own.folder == place.folder and own.link == place.link
-  claim every source in result { @has_entered(found, place, source, result, true) }
-
-  // A unit's own subfolders are never taken for shared ones.
-  claim if place.is_unit { has_own_subfolders(found, result) }
+  claim @leaves_out_no_folder(found, place, result)
 
   var sources: List<Source> = [
     Source { folder: place.folder, link: place.link, route: place.route },
@@ -175,6 +182,17 @@ pub fn Plan.sources(self, found: Tree, place: Place) -> List<Source> {
 
 pub spec fn Source.is_on_route(self, found: Tree, layout: Layout, place: Place) -> Bool {
   Int(@folder) == routes.end_of(@route) and routes.is_source(found, layout, place.route, @route)
+}
+
+// The sources have the place's own folder and all that they share, and a unit's own subfolders
+// aren't taken for shared ones.
+pub spec fn Plan.leaves_out_no_folder(self, found: Tree, place: Place, sources: [Source]) -> Bool {
+  opaque
+  sources.first() is some(own)
+    and own.folder == place.folder
+    and own.link == place.link
+    and (not place.is_unit or has_own_subfolders(found, sources))
+    and every source in sources { @has_entered(found, place, source, sources, true) }
 }
 
 // The folders that this source shares are among `sources`, though links only count if asked for.
