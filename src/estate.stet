@@ -54,6 +54,19 @@ pub spec fn Estate.evidence_for(self, duty: Duty) -> [Evidence] {
   (unit.above + [duty.unit]).flat_map(place => @held_at(place, duty.kind))
 }
 
+pub spec fn Estate.validities_for(self, duty: Duty) -> [Validity] {
+  @evidence_for(duty).map(evidence => evidence.validity)
+}
+
+// The list has every kind for every unit, once each and in order.
+pub spec fn Estate.has_just(self, duties: [Duty]) -> Bool {
+  (every duty: Duty { duties.has(duty) == @has_duty(duty) }) and every i in 0..duties.size {
+    every j in i + 1..duties.size {
+      (duties[i].unit, duties[i].kind) < (duties[j].unit, duties[j].kind)
+    }
+  }
+}
+
 // The evidence is a period of this kind, from a document in a folder that counts for its place.
 spec fn Evidence.is_genuine(
   self,
@@ -241,17 +254,19 @@ fn Estate.hold(edit self, place: Size, source: Source, ids: [DocumentId]) {
 
 // Returns every kind for every unit, in order of unit.
 pub fn Estate.duties(self) -> List<Duty> {
-  claim every duty: Duty { result.has(duty) == @has_duty(duty) }
-  claim every i in 0..result.size {
-    every j in i + 1..result.size {
-      (result[i].unit, result[i].kind) < (result[j].unit, result[j].kind)
-    }
-  }
+  claim @has_just(result)
 
   var duties = List<Duty>()
   for unit, place in @places {
+    invariant every duty: Duty { duties.has(duty) == (duty.unit < unit and @has_duty(duty)) }
+
     if place.is_unit {
-      duties.append(List.filled_by(@kinds.size, kind => Duty { unit, kind }))
+      added = List.filled_by(@kinds.size, kind => Duty { unit, kind })
+      prove every duty: Duty {
+        if duty.unit == unit and duty.kind < @kinds.size { added[duty.kind] == duty }
+      }
+
+      duties.append(added)
     }
   }
 
@@ -302,6 +317,8 @@ pub proof fn only_a_link_shares_a_document(
 }
 
 pub fn Estate.validities(self, duty: Duty) -> List<Validity> {
+  claim result == @validities_for(duty)
+
   @evidence(duty).map(evidence => evidence.validity)
 }
 

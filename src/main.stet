@@ -104,6 +104,18 @@ fn report_error(exit_code: u8, message: Str) -> u8 {
 }
 
 fn main() -> u8 {
+  // Once a survey is made, the exit code is 0 or 1 as it deserves, or else 3 for lost output.
+  claim every make_survey(_) returned made {
+    result
+      == if io.with_stdout(_) returned _ {
+        if made.deserves_all_clear() { 0 } else { 1 }
+      } else {
+        3
+      }
+  }
+
+  claim if make_survey(_) called and not make_survey(_) returned _ { result == 2 }
+
   options = cli.read<Options>("certgaps") catch e { return cli.report(e) }
   findings = make_survey(options) catch refusal { return report_error(2, refusal.message) }
   io.with_stdout(print => print(report.text(findings, options.full))) catch e {

@@ -3,8 +3,7 @@ import unicode { Align }
 import ./calendar { Span, day_text }
 import ./estate { Estate, Evidence }
 import ./outlook { Certificate }
-import ./survey { Survey }
-import ./timeline { Mark }
+import ./survey { Gap, Survey }
 
 const max_units_named = 3
 const max_renewals_shown = 10
@@ -28,14 +27,14 @@ fn summary(findings: Survey) -> Text {
   Survey { estate, required, .. } = findings
   var rows = List<Row>()
   for position, kind in estate.kinds {
-    histories = findings.histories.filter(history => history.duty.kind == position)
-    covered_today = histories.count(history => history.mark_today() is :covered)
-    var row: Row = [kind.name, "{covered_today.with_commas()} of {histories.size.with_commas()}"]
-    for mark in Mark.all {
-      row.push(histories.sum(history => history.day_count(mark)).with_commas())
-    }
-
-    rows.push(row)
+    totals = findings.totals(position)
+    rows.push([
+      kind.name,
+      "{totals.covered_today.with_commas()} of {totals.units.with_commas()}",
+      totals.covered_days.with_commas(),
+      totals.uncovered_days.with_commas(),
+      totals.unknown_days.with_commas(),
+    ])
   }
 
   units = estate.unit_count().with_noun("unit", "units")
@@ -46,18 +45,16 @@ fn summary(findings: Survey) -> Text {
 fn gaps(findings: Survey) -> Text {
   Survey { estate, required, .. } = findings
   var rows = List<Row>()
-  for history in findings.histories {
-    for run in history.runs {
-      if run.mark is :covered { continue }
-      rows.push([
-        estate.unit_name(history.duty.unit),
-        estate.kinds[history.duty.kind].name,
-        run.mark.name,
-        day_text(run.span.first),
-        if run.span.last == required.last { "today" } else { day_text(run.span.last) },
-        "{run.span.day_count()}",
-      ])
-    }
+  for gap in findings.gaps() {
+    Gap { duty, run } = gap
+    rows.push([
+      estate.unit_name(duty.unit),
+      estate.kinds[duty.kind].name,
+      run.mark.name,
+      day_text(run.span.first),
+      if run.span.last == required.last { "today" } else { day_text(run.span.last) },
+      "{run.span.day_count()}",
+    ])
   }
 
   section("Gaps", [:unit, :kind, :mark, :from, :to, :days], rows)

@@ -19,6 +19,73 @@ spec fn might_be_covered(validities: [Validity], day: Int) -> Bool {
   any validity in validities { validity.possible.first <= day <= validity.possible.last }
 }
 
+// The mark that README.md gives a day.
+pub spec fn mark_on(validities: [Validity], day: Int) -> Mark {
+  if is_covered(validities, day) { return :covered }
+  if might_be_covered(validities, day) { :unknown } else { :uncovered }
+}
+
+pub spec fn days_marked(validities: [Validity], first: Int, last: Int, mark: Mark) -> Int {
+  range_list(first, last + 1).count(day => mark_on(validities, day) == mark)
+}
+
+// The runs follow one another from `first` through `last`, and neighbors have different marks.
+spec fn are_consecutive(runs: [Run], first: Int, last: Int) -> Bool {
+  if runs.is_empty() { return last == first - 1 }
+  runs[0].span.first == first
+    and runs[runs.size - 1].span.last == last
+    and every at in 1..runs.size {
+      runs[at].span.first == runs[at - 1].span.last + 1 and runs[at].mark != runs[at - 1].mark
+    }
+}
+
+spec fn have_right_marks(runs: [Run], validities: [Validity]) -> Bool {
+  every run in runs {
+    every day in run.span.first..=run.span.last { run.mark == mark_on(validities, day) }
+  }
+}
+
+// The runs give each required day its right mark, once and in order.
+pub spec fn are_marks_of(runs: [Run], required: Span, validities: [Validity]) -> Bool {
+  opaque
+  are_consecutive(runs, required.first, required.last)
+    and have_right_marks(runs, validities)
+    and every day: Int {
+      runs.count(run => run.span.has(day)) == if required.has(day) { 1 } else { 0 }
+    }
+}
+
+// The lengths of the runs with a mark add up to the number of days that should have it.
+pub proof fn runs_add_up(runs: [Run], required: Span, validities: [Validity], mark: Mark) {
+  require are_marks_of(runs, required, validities)
+  claim runs.sum(run => if run.mark == mark { run.span.day_count() } else { 0 })
+    == days_marked(validities, required.first, required.last, mark)
+
+  consecutive_runs_add_up(runs, required.first, required.last, validities, mark)
+}
+
+proof fn consecutive_runs_add_up(
+  runs: [Run],
+  first: Int,
+  last: Int,
+  validities: [Validity],
+  mark: Mark,
+) {
+  require are_consecutive(runs, first, last), have_right_marks(runs, validities)
+  claim first <= last + 1
+  claim runs.sum(run => if run.mark == mark { run.span.day_count() } else { 0 })
+    == days_marked(validities, first, last, mark)
+
+  if runs.last() is some(run) {
+    consecutive_runs_add_up(runs[..runs.size - 1], first, run.span.first - 1, validities, mark)
+    prove days_marked(validities, run.span.first, last, mark)
+      == if run.mark == mark { run.span.day_count() } else { 0 }
+    prove days_marked(validities, first, last, mark)
+      == days_marked(validities, first, run.span.first - 1, mark)
+        + days_marked(validities, run.span.first, last, mark)
+  }
+}
+
 spec fn is_in_any(spans: [Span], day: Int) -> Bool {
   any span in spans { span.first <= day <= span.last }
 }
@@ -39,6 +106,8 @@ pub fn mark_days(required: Span, validities: [Validity]) -> List<Run> {
       }
     }
   }
+
+  claim are_marks_of(result, required, validities)
 
   sure = validities.filter_map(validity => validity.sure).sorted_by(span => span.first)
   possible = validities.map(validity => validity.possible).sorted_by(span => span.first)
@@ -71,6 +140,8 @@ fn sweep(required: Span, sure: [Span], possible: [Span]) -> List<Run> {
     every day in run.span.first..=run.span.last { run.mark == mark_of(sure, possible, day) }
   }
 
+  claim are_consecutive(result, required.first, required.last)
+
   var runs = List<Run>(), first: Int = required.first
   var sure_ended: Size = 0, possible_ended: Size = 0
   while first <= required.last {
@@ -79,7 +150,7 @@ fn sweep(required: Span, sure: [Span], possible: [Span]) -> List<Run> {
       runs.count(run => run.span.has(day)) == if required.first <= day < first { 1 } else { 0 }
     }
 
-    invariant if runs.last() is some(run) { run.span.last + 1 == first }
+    invariant first <= required.last + 1, are_consecutive(runs, required.first, first - 1)
 
     surely = stretch_from(first, sure, edit sure_ended)
     possibly = stretch_from(first, possible, edit possible_ended)
