@@ -1,50 +1,231 @@
 // Looks ahead to the cover that's about to run out, and to the renewals that would help most.
 import ./calendar { Day, Span }
-import ./estate { DocumentId, Duty, Estate }
+import ./estate { DocumentId, Duty, Estate, Evidence }
 import ./timeline { Validity, is_covered }
 import ./tree { Identity }
 
 // A certificate, and the units that a finding about it affects.
 pub data Certificate { document: DocumentId, kind: Size, last_day: Day, units: List<Size> = [] }
 
+// Why a unit is counted under a certificate.
+type Concern = expiry | renewal
+
+spec fn runs_out(validities: [Validity], coming: Span, day: Int) -> Bool {
+  coming.first <= day <= coming.last
+    and is_covered(validities, day)
+    and not is_covered(validities, day + 1)
+}
+
+// Cover is lacking today or is about to be, and a certificate with this last day ends before that.
+spec fn is_worth_renewing(validities: [Validity], coming: Span, last_day: Int) -> Bool {
+  (any day in coming.first..=coming.last + 1 { not is_covered(validities, day) })
+    and every day in coming.first..=last_day { is_covered(validities, day) }
+}
+
+// A file counts once, however it's linked, as long as its names agree on the kind and the last day.
+data Key { identity: Identity?, kind: Size, last_day: Day }
+
+spec fn identity_of(estate: Estate, id: DocumentId) -> Identity? {
+  (try estate.documents.get(Int(id))).identity
+}
+
+spec fn Certificate.key(self, estate: Estate) -> Key {
+  Key { identity: identity_of(estate, @document), kind: @kind, last_day: @last_day }
+}
+
+spec fn is_evidence_of(estate: Estate, key: Key, evidence: Evidence) -> Bool {
+  evidence.validity.sure?.last == key.last_day
+    and identity_of(estate, evidence.document) == key.identity
+}
+
+spec fn reaches(estate: Estate, key: Key, duty: Duty) -> Bool {
+  duty.kind == key.kind
+    and any evidence in estate.evidence_for(duty) { is_evidence_of(estate, key, evidence) }
+}
+
+spec fn affects(estate: Estate, coming: Span, concern: Concern, key: Key, unit: Size) -> Bool {
+  duty = Duty { unit, kind: key.kind }
+  estate.has_duty(duty) and reaches(estate, key, duty) and match concern {
+    :expiry => runs_out(estate.validities_for(duty), coming, key.last_day)
+    :renewal => is_worth_renewing(estate.validities_for(duty), coming, key.last_day)
+  }
+}
+
+spec fn is_rising(units: [Size]) -> Bool {
+  every i in 0..units.size {
+    every j in i + 1..units.size { units[i] < units[j] }
+  }
+}
+
+// The list has just the units that the certificate affects, once each, and there's at least one.
+spec fn are_affected(
+  estate: Estate,
+  coming: Span,
+  concern: Concern,
+  key: Key,
+  units: [Size],
+) -> Bool {
+  not units.is_empty() and is_rising(units) and every unit: Size {
+    units.has(unit) == affects(estate, coming, concern, key, unit)
+  }
+}
+
+spec fn Certificate.is_right(self, estate: Estate, coming: Span, concern: Concern) -> Bool {
+  are_affected(estate, coming, concern, @key(estate), @units)
+}
+
 // Returns the certificates that end in the coming days, soonest first. Each has the units that
 // nothing else is sure to cover on the next day.
 pub fn expirations(estate: Estate, coming: Span) -> List<Certificate> {
-  var tally = Tally {}
-  for duty in estate.duties() {
-    last_days = ends_of_cover(estate.validities(duty), coming)
-    tally.add(estate, duty, last_day => last_days.has(last_day))
+  claim are_expirations(result, estate, coming)
+
+  counted = tally(estate, coming, :expiry)
+  prove every duty: Duty {
+    every day: Day {
+      if estate.has_duty(duty) and runs_out(estate.validities_for(duty), coming, day) {
+        any key: Key {
+          key.kind == duty.kind
+            and key.last_day == day
+            and affects(estate, coming, :expiry, key, duty.unit)
+        }
+      }
+    }
+  } by {
+    some_certificate_ends(estate, coming, duty, day)
   }
 
-  tally.certificates.values().sorted_by(certificate => certificate.last_day)
+  counted.values().sorted_by(certificate => certificate.last_day)
+}
+
+// When cover runs out, it's because one of the unit's certificates ends.
+proof fn some_certificate_ends(estate: Estate, coming: Span, duty: Duty, day: Day) {
+  require estate.has_duty(duty), runs_out(estate.validities_for(duty), coming, day)
+  claim any key: Key {
+    key.kind == duty.kind
+      and key.last_day == day
+      and affects(estate, coming, :expiry, key, duty.unit)
+  }
+
+  ending = estate.evidence_for(duty)
+    .first_where(evidence => evidence.validity.sure is some(sure) and sure.last == day)
+  prove ending is not none
+  if ending is some(evidence) {
+    key = Key { identity: identity_of(estate, evidence.document), kind: duty.kind, last_day: day }
+
+    prove is_evidence_of(estate, key, evidence)
+    prove affects(estate, coming, :expiry, key, duty.unit)
+  }
+}
+
+pub spec fn are_expirations(listed: [Certificate], estate: Estate, coming: Span) -> Bool {
+  opaque
+
+  // No cover runs out without a warning.
+  is_complete = every duty: Duty {
+    every day: Day {
+      if estate.has_duty(duty) and runs_out(estate.validities_for(duty), coming, day) {
+        any certificate in listed {
+          certificate.kind == duty.kind
+            and certificate.last_day == day
+            and certificate.units.has(duty.unit)
+        }
+      }
+    }
+  }
+
+  is_complete
+    and (every certificate in listed { certificate.is_right(estate, coming, :expiry) })
+    and every at in 1..listed.size { listed[at - 1].last_day <= listed[at].last_day }
 }
 
 // Returns the certificates that are worth renewing, with the most units first. A renewal that's
 // filed and linked like the old one helps each unit that it reaches, if the unit lacks cover today
 // or is about to.
 pub fn renewals(estate: Estate, coming: Span) -> List<Certificate> {
-  var tally = Tally {}
-  for duty in estate.duties() {
-    needed_by = first_day_in_need(estate.validities(duty), coming) else continue
-    tally.add(estate, duty, last_day => last_day < needed_by)
+  claim are_renewals(result, estate, coming)
+
+  latest_of_each_group(tally(estate, coming, :renewal))
+    .sorted_by(certificate => (-certificate.units.size, certificate.last_day))
+}
+
+pub spec fn are_renewals(listed: [Certificate], estate: Estate, coming: Span) -> Bool {
+  opaque
+
+  // One that would help a unit is left out only for one that's no older, and helps the same units.
+  is_complete = every key: Key {
+    every unit: Size {
+      if affects(estate, coming, :renewal, key, unit) {
+        any certificate in listed {
+          certificate.kind == key.kind
+            and certificate.last_day >= key.last_day
+            and are_affected(estate, coming, :renewal, key, certificate.units)
+        }
+      }
+    }
   }
 
-  // Of several that would help just the same units, the latest is the one to renew.
+  is_complete
+    and (every certificate in listed { certificate.is_right(estate, coming, :renewal) })
+    and every i in 0..listed.size {
+      every j in i..listed.size { listed[i].units.size >= listed[j].units.size }
+    }
+}
+
+// Of several that would help just the same units, the latest is the one to renew.
+fn latest_of_each_group(counted: Tally) -> List<Certificate> {
+  claim every kept in result {
+    any _, certificate in counted { certificate == kept }
+  }
+
+  claim every _, certificate in counted {
+    any kept in result {
+      kept.kind == certificate.kind
+        and kept.units == certificate.units
+        and kept.last_day >= certificate.last_day
+    }
+  }
+
   var latest = Map<(Size, List<Size>), Certificate>()
-  for _, certificate in tally.certificates {
+  for _, certificate in counted {
+    invariant every group, kept in latest {
+      group == (kept.kind, kept.units) and any _, other in counted { other == kept }
+    }
+
+    invariant every key, other in counted {
+      _rest.has(key)
+        or (latest.get((other.kind, other.units)) is some(kept) and kept.last_day >= other.last_day)
+    }
+
     edit kept = latest.get_or_insert((certificate.kind, certificate.units), certificate)
     if certificate.last_day > kept.last_day { kept = copy certificate }
   }
 
-  latest.values().sorted_by(certificate => (-certificate.units.size, certificate.last_day))
+  latest.values()
 }
 
 fn first_day_in_need(validities: [Validity], coming: Span) -> Int? {
-  // Nobody is told to renew for a day that's already covered.
-  claim if result is some(day) { not is_covered(validities, day) }
+  // It's the first day without cover, from today through the day after the coming ones.
+  claim match result {
+    some(day) => coming.first <= day <= coming.last + 1
+      and not is_covered(validities, day)
+      and every earlier in coming.first..day { is_covered(validities, earlier) }
+    none => every day in coming.first..=coming.last + 1 { is_covered(validities, day) }
+  }
 
   if not has_cover(validities, coming.first) { return coming.first }
-  (try ends_of_cover(validities, coming).min()) + 1
+  ends = ends_of_cover(validities, coming)
+  proof cover_lasts(validities, coming, ends.min() else coming.last + 1)
+  (try ends.min()) + 1
+}
+
+// Cover that's there today lasts until it runs out.
+proof fn cover_lasts(validities: [Validity], coming: Span, last: Int) {
+  require is_covered(validities, coming.first), coming.first <= last <= coming.last + 1
+  require every day in coming.first..last { not runs_out(validities, coming, day) }
+  claim every day in coming.first..=last { is_covered(validities, day) }
+  decreases last - coming.first
+
+  if last > coming.first { cover_lasts(validities, coming, last - 1) }
 }
 
 fn has_cover(validities: [Validity], day: Int) -> Bool {
@@ -53,28 +234,113 @@ fn has_cover(validities: [Validity], day: Int) -> Bool {
 
 fn ends_of_cover(validities: [Validity], coming: Span) -> List<Day> {
   // Each day on which cover runs out is found, and there are no false alarms.
-  claim every day: Day {
-    result.has(day)
-      == (coming.first <= day <= coming.last
-        and is_covered(validities, day)
-        and not is_covered(validities, day + 1))
-  }
+  claim every day: Day { result.has(day) == runs_out(validities, coming, day) }
 
   validities
     .filter_map(validity => validity.sure?.last)
     .filter(day => coming.has(day) and not has_cover(validities, day + 1))
 }
 
-// A file counts once, however it's linked, as long as its names agree on the kind and the last day.
-type Tally { certificates: Map<(Identity?, Size, Day), Certificate> = Map() }
+type Tally = Map<Key, Certificate>
+
+spec fn is_counted(counted: Tally, key: Key, unit: Size) -> Bool {
+  counted.get(key) is some(certificate) and certificate.units.has(unit)
+}
+
+spec fn is_in_order(counted: Tally, estate: Estate, last_unit: Int) -> Bool {
+  every key, certificate in counted {
+    certificate.key(estate) == key
+      and is_rising(certificate.units)
+      and certificate.units.last() is some(last)
+      and last <= last_unit
+  }
+}
+
+// Counts each unit under each of its certificates that's of concern.
+fn tally(estate: Estate, coming: Span, concern: Concern) -> Tally {
+  claim every key, certificate in result {
+    certificate.key(estate) == key and are_affected(estate, coming, concern, key, certificate.units)
+  }
+
+  claim every key: Key {
+    every unit: Size {
+      if affects(estate, coming, concern, key, unit) { is_counted(result, key, unit) }
+    }
+  }
+
+  var counted = Tally()
+  duties = estate.duties()
+  for done, duty in duties {
+    invariant is_in_order(counted, estate, if done == 0 { 0 } else { duties[done - 1].unit })
+    invariant every key: Key {
+      every unit: Size {
+        is_counted(counted, key, unit)
+          == (duties[..done].has(Duty { unit, kind: key.kind })
+            and affects(estate, coming, concern, key, unit))
+      }
+    }
+
+    count_duty(edit counted, estate, coming, concern, duty)
+  }
+
+  counted
+}
+
+fn count_duty(edit counted: Tally, estate: Estate, coming: Span, concern: Concern, duty: Duty) {
+  proved require estate.has_duty(duty), is_in_order(counted, estate, duty.unit)
+  claim is_in_order(counted, estate, duty.unit)
+  claim every key: Key {
+    every unit: Size {
+      is_counted(counted, key, unit)
+        == (is_counted(old counted, key, unit)
+          or (unit == duty.unit
+            and key.kind == duty.kind
+            and affects(estate, coming, concern, key, unit)))
+    }
+  }
+
+  match concern {
+    :expiry => {
+      last_days = ends_of_cover(estate.validities(duty), coming)
+      count_unit(edit counted, estate, duty, last_day => last_days.has(last_day))
+    }
+    :renewal => {
+      needed_by = first_day_in_need(estate.validities(duty), coming) else return
+      count_unit(edit counted, estate, duty, last_day => last_day < needed_by)
+    }
+  }
+}
 
 // Counts the duty's unit under each of its certificates whose last day is of interest.
-fn Tally.add(edit self, estate: Estate, duty: Duty, is_of_interest: fn(Day) -> Bool) {
-  for evidence in estate.evidence(duty) {
+fn count_unit(edit counted: Tally, estate: Estate, duty: Duty, is_of_interest: fn(Day) -> Bool) {
+  proved require is_in_order(counted, estate, duty.unit)
+  claim is_in_order(counted, estate, duty.unit)
+  claim every key: Key {
+    every unit: Size {
+      is_counted(counted, key, unit)
+        == (is_counted(old counted, key, unit)
+          or (unit == duty.unit and reaches(estate, key, duty) and is_of_interest(key.last_day)))
+    }
+  }
+
+  held = estate.evidence(duty)
+  for done, evidence in held {
+    invariant is_in_order(counted, estate, duty.unit)
+    invariant every key: Key {
+      every unit: Size {
+        is_counted(counted, key, unit)
+          == (is_counted(old counted, key, unit)
+            or (unit == duty.unit
+              and key.kind == duty.kind
+              and is_of_interest(key.last_day)
+              and any earlier in held[..done] { is_evidence_of(estate, key, earlier) }))
+      }
+    }
+
     last_day = evidence.validity.sure?.last else continue
     if not is_of_interest(last_day) { continue }
-    edit certificate = @certificates.get_or_insert(
-      (estate.documents[evidence.document].identity, duty.kind, last_day),
+    edit certificate = counted.get_or_insert(
+      Key { identity: estate.documents[evidence.document].identity, kind: duty.kind, last_day },
       Certificate { document: evidence.document, kind: duty.kind, last_day },
     )
     if certificate.units.last() != duty.unit { certificate.units.push(duty.unit) }

@@ -17,6 +17,8 @@ pub type Survey {
   claim every history in @histories {
     timeline.are_marks_of(history.runs, @required, @estate.validities_for(history.duty))
   }
+  claim outlook.are_expirations(@expirations, @estate, @coming)
+  claim outlook.are_renewals(@renewals, @estate, @coming)
 
 // How one duty was met on each required day.
 data History { duty: Duty, runs: List<Run> }
