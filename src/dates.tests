@@ -8,6 +8,7 @@ fn found(name: Str, order: Order = :either) -> Text {
 test "a date can be written in several ways" {
   expect found(each("2025-03-14", "2025_3_14", "x20250314", "2025 Mar 14")) == "2025-03-14"
   expect found(each("14.03.2025", "3-14-2025", "14March2025", "March 14, 2025")) == "2025-03-14"
+  expect found("14 Sept 2025") == "2025-09-14"
   expect found("unit 1-2 2025-03-14 10.30.00 ref 55512345") == "2025-03-14"
 }
 
@@ -20,6 +21,11 @@ test "a date that can be read in two orders is either, unless the order is given
 
 test "a month is any of its days" {
   expect found(each("Feb 2024", "2024-02", "unit 4 February 2024")) == "2024-02-01..2024-02-29"
+}
+
+test "a number after a label isn't taken for the day" {
+  label = each("unit", "suite", "flat", "shop", "room", "floor", "level", "block", "building", "no")
+  expect found("{label} 4 March 2025") == "2025-03-01..2025-03-31"
 }
 
 test "years and short numbers aren't dates" {

@@ -29,7 +29,8 @@ test "a good name is worth nothing without a document" {
 
 test "what can't be followed leaves its own period in doubt" {
   named = usual().read("gas 2024-01-01")
-  expect judged("gas", file_named("gas 2024-01-01.pdf.LNK")) == named.doubted(:foreign_shortcut)
+  shortcut = "gas 2024-01-01.pdf.{each("LNK", "url", "webloc", "desktop")}"
+  expect judged("gas", file_named(shortcut)) == named.doubted(:foreign_shortcut)
   expect judged("gas 2024-01-01.pdf", :unreadable(:denied)) == named.doubted(:unreadable)
 }
 

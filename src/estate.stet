@@ -26,6 +26,7 @@ pub type Estate {
       and place.is_unit == routes.is_unit(@found, @layout, place.route)
   }
   claim @holds_only_genuine()
+  claim every document in @documents { document.reading.explains_its_doubts() }
 
 // One unit's duty to have one kind of certificate. Both are positions in the estate's lists.
 pub data Duty { unit: Size, kind: Size }
@@ -320,6 +321,25 @@ pub fn Estate.validities(self, duty: Duty) -> List<Validity> {
   claim result == @validities_for(duty)
 
   @evidence(duty).map(evidence => evidence.validity)
+}
+
+// Returns the documents that have a remark. Those that name no required kind are only listed in
+// full.
+pub fn Estate.documents_to_check(self, is_full: Bool) -> List<Document> {
+  // A document that's doubted or unclear, or in doubt for any other reason, is always listed.
+  claim every document in @documents {
+    every cover in document.reading.covers {
+      if cover.validity.sure != cover.validity.possible { result.has(document) }
+    }
+  }
+
+  claim every document in result {
+    @documents.has(document) and document.reading.remark is not none
+  }
+
+  @documents.filter(document => {
+    if is_full { document.reading.remark is not none } else { document.reading.is_worth_checking() }
+  })
 }
 
 pub fn Estate.unit_count(self) -> Int { @places.count(place => place.is_unit) }

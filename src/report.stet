@@ -100,19 +100,15 @@ fn unit_names(estate: Estate, units: [Size], is_full: Bool) -> Text {
 }
 
 fn files_to_check(estate: Estate, is_full: Bool) -> Text {
-  var rows = List<Row>(), left_out = 0
-  for document in estate.documents {
-    remark = document.reading.remark else continue
-    if not document.reading.is_worth_checking() and not is_full {
-      left_out += 1
-      continue
-    }
-
+  var rows = List<Row>()
+  for document in estate.documents_to_check(is_full) {
+    remark = document.reading.remark else panic("a document to check has a remark")
     cause = if document.failure is some(failure) { " ({failure})" } else { "" }
     rows.push([estate.relative(document.link else document.path), "{remark.message}{cause}"])
   }
 
   listing = section("Files to check", [:file, :remark], rows.sorted())
+  left_out = estate.documents.count(document => document.reading.remark is not none) - rows.size
   if left_out == 0 { return listing }
   listing
     + "Ignored {left_out.with_noun("file that names", "files that name")} no required kind (see --full).\n"
