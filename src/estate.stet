@@ -156,6 +156,8 @@ pub fn Estate.new(found: Tree, layout: Layout, conventions: Conventions) -> Esta
   for done, folder in found.folders {
     invariant by_folder.size == done
     invariant every at, ids in by_folder { estate.are_ids_in(ids, found.folders[at]) }
+
+    // The folders that are done have all their documents registered.
     invariant every earlier in found.folders[..done] {
       documents.has_all_in(estate.documents, earlier, conventions)
     }
@@ -259,6 +261,7 @@ pub fn Estate.duties(self) -> List<Duty> {
 
   var duties = List<Duty>()
   for unit, place in @places {
+    // The earlier units have all their duties.
     invariant every duty: Duty { duties.has(duty) == (duty.unit < unit and @has_duty(duty)) }
 
     if place.is_unit {

@@ -89,7 +89,6 @@ pub proof fn every_place_is_planned(plan: Plan, found: Tree, layout: Layout, rou
     outer = route[..route.size - 1]
     every_place_is_planned(plan, found, layout, outer)
     prove routes.is_subdivision(layout, outer, outer.size, last)
-    prove outer + [last] == route
   }
 }
 

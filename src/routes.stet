@@ -97,15 +97,9 @@ pub proof fn only_a_link_shares_a_folder(
   claim has_link(filed[common..]) or has_link(route[common..])
 
   if not has_link(filed[common..]) and not has_link(route[common..]) {
-    prove every at in common..filed.size { not filed[at].is_link } by {
-      prove filed[common..][at - common] == filed[at]
-    }
-
-    prove every at in common..route.size { not route[at].is_link } by {
-      prove route[common..][at - common] == route[at]
-    }
-
     one_way_down(found, filed, route, common, filed.size, route.size)
+
+    // So the route itself goes through the owner.
     prove filed == route
     no_source_crosses_a_unit(found, layout, owner, unit, place, route)
   }
@@ -126,13 +120,11 @@ proof fn no_source_crosses_a_unit(
   claim unit == owner
 
   if owner.size <= place.size {
-    prove owner.is_prefix_of(unit)
+    // The owner is on the way to the unit.
     nothing_divides_a_unit(found, layout, owner, unit)
   } else {
-    prove route[place.size] == owner[place.size]
-    prove is_subdivision(layout, owner, place.size, owner[place.size])
+    // The route leaves the place by a folder that isn't a filing one, as only a unit's may.
     prove is_unit(found, layout, place)
-    prove place.is_prefix_of(owner)
     nothing_divides_a_unit(found, layout, place, owner)
   }
 }
@@ -140,12 +132,6 @@ proof fn no_source_crosses_a_unit(
 proof fn nothing_divides_a_unit(found: Tree, layout: Layout, unit: [Entry], place: [Entry]) {
   require is_unit(found, layout, unit), is_place(found, layout, place), unit.is_prefix_of(place)
   claim unit == place
-
-  if place.get(unit.size) is some(entry) {
-    prove every steps in 0..=unit.size { folder_after(unit, steps) == folder_after(place, steps) }
-    prove is_subdivision(layout, place, unit.size, entry)
-    prove is_subdivision(layout, unit, unit.size, entry)
-  }
 }
 
 // With no links, there's only one way from a folder to one that's below it.
@@ -168,11 +154,8 @@ proof fn one_way_down(
 
   paths_grow(found, one, common, steps)
   paths_grow(found, other, common, other_steps)
-  prove folder_after(one, common) == folder_after(other, common)
   if steps > common and other_steps > common {
     prove is_only_entry(found, folder_after(one, steps - 1), one[steps - 1])
-    prove one[steps - 1] == other[other_steps - 1]
-    prove folder_after(one, steps - 1) == folder_after(other, other_steps - 1)
     one_way_down(found, one, other, common, steps - 1, other_steps - 1)
   }
 }
@@ -184,8 +167,5 @@ proof fn paths_grow(found: Tree, route: [Entry], start: Int, steps: Int) {
     or path_size(found, folder_after(route, steps)) > path_size(found, folder_after(route, start))
   decreases steps
 
-  if steps > start {
-    paths_grow(found, route, start, steps - 1)
-    prove entries_in(found, folder_after(route, steps - 1)).has(route[steps - 1])
-  }
+  if steps > start { paths_grow(found, route, start, steps - 1) }
 }

@@ -77,24 +77,7 @@ pub fn Survey.totals(self, kind: Size) -> Totals {
   var totals = Totals {}
   for history in @histories {
     if history.duty.kind != kind { continue }
-    proof timeline.runs_add_up(
-      history.runs,
-      @required,
-      @estate.validities_for(history.duty),
-      :covered,
-    )
-    proof timeline.runs_add_up(
-      history.runs,
-      @required,
-      @estate.validities_for(history.duty),
-      :uncovered,
-    )
-    proof timeline.runs_add_up(
-      history.runs,
-      @required,
-      @estate.validities_for(history.duty),
-      :unknown,
-    )
+    proof timeline.runs_add_up(history.runs, @required, @estate.validities_for(history.duty))
     totals.units += 1
     if history.mark_today() is :covered { totals.covered_today += 1 }
     totals.covered_days += history.day_count(:covered)

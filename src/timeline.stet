@@ -56,12 +56,14 @@ pub spec fn are_marks_of(runs: [Run], required: Span, validities: [Validity]) ->
 }
 
 // The lengths of the runs with a mark add up to the number of days that should have it.
-pub proof fn runs_add_up(runs: [Run], required: Span, validities: [Validity], mark: Mark) {
+pub proof fn runs_add_up(runs: [Run], required: Span, validities: [Validity]) {
   require are_marks_of(runs, required, validities)
-  claim runs.sum(run => if run.mark == mark { run.span.day_count() } else { 0 })
-    == days_marked(validities, required.first, required.last, mark)
-
-  consecutive_runs_add_up(runs, required.first, required.last, validities, mark)
+  claim every mark: Mark {
+    runs.sum(run => if run.mark == mark { run.span.day_count() } else { 0 })
+      == days_marked(validities, required.first, required.last, mark)
+  } by {
+    consecutive_runs_add_up(runs, required.first, required.last, validities, mark)
+  }
 }
 
 proof fn consecutive_runs_add_up(
@@ -80,9 +82,6 @@ proof fn consecutive_runs_add_up(
     consecutive_runs_add_up(runs[..runs.size - 1], first, run.span.first - 1, validities, mark)
     prove days_marked(validities, run.span.first, last, mark)
       == if run.mark == mark { run.span.day_count() } else { 0 }
-    prove days_marked(validities, first, last, mark)
-      == days_marked(validities, first, run.span.first - 1, mark)
-        + days_marked(validities, run.span.first, last, mark)
   }
 }
 
