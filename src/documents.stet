@@ -36,7 +36,26 @@ pub fn in_folder(folder: Folder, conventions: Conventions) -> List<Document> {
 // The document is one of the folder's entries, or else stands for those that couldn't be listed.
 pub spec fn is_filed_in(folder: Folder, conventions: Conventions, document: Document) -> Bool {
   if folder.failure is not none { return document.reading.is_sure_of_no_day() }
-  any entry in folder.entries { judge(folder, entry, conventions) == document }
+  any entry in folder.entries {
+    judge(folder, entry, conventions) == document
+      and is_sure_only_by_name(entry, conventions, document)
+  }
+}
+
+spec fn is_sure_only_by_name(entry: Entry, conventions: Conventions, document: Document) -> Bool {
+  every cover in document.reading.covers {
+    cover.validity.sure is none or is_named_for(entry, conventions, cover)
+  }
+}
+
+// The entry is a file that isn't empty, or a link that resolves to one, and this period is read
+// from the file's name. The link's name is read only if the file's has no kind.
+pub spec fn is_named_for(entry: Entry, conventions: Conventions, cover: Cover) -> Bool {
+  opaque
+  :file(file) = entry.target else return false
+  own = conventions.read(file.name())
+  own.covers.has(cover)
+    or (own.covers.is_empty() and conventions.read(entry.name).covers.has(cover))
 }
 
 // `listed` has each of the folder's documents, or else says that it couldn't be listed.
@@ -83,7 +102,9 @@ fn judge(folder: Folder, entry: Entry, conventions: Conventions) -> Document? {
   }
 
   claim (result is none) == (entry.target is :folder(_))
-  claim if result is some(document) { document.reading.explains_its_doubts() }
+  claim if result is some(document) {
+    document.reading.explains_its_doubts() and is_sure_only_by_name(entry, conventions, document)
+  }
 
   // A file's periods are just those in its name. A link's name counts only if that has no kind, so
   // no link can renew a certificate, or make one of a file that's doubted or unclear.

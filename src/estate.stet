@@ -138,9 +138,14 @@ pub fn Estate.new(found: Tree, layout: Layout, conventions: Conventions) -> Esta
     documents.has_all_in(result.documents, folder, conventions)
   }
 
-  // Whatever couldn't be examined might have been a unit.
+  // Whatever couldn't be examined might have been a unit. Otherwise only a dangling link might.
   claim if result.documents.any(document => document.failure is not none) {
     result.may_be_incomplete
+  } else if result.may_be_incomplete {
+    any place in planned.places {
+      not place.is_unit
+        and any entry in routes.entries_in(found, Int(place.folder)) { entry.target is :nothing }
+    }
   }
 
   plan = Plan(found, layout)
@@ -318,6 +323,27 @@ pub proof fn only_a_link_shares_a_document(
   routes.only_a_link_shares_a_folder(
     estate.found, estate.layout, owner.route, filed, unit, evidence.place, evidence.route, common,
   )
+}
+
+// The survey calls a day covered only if a real file's name is sure of that day.
+pub proof fn cover_comes_from_a_name(estate: Estate, duty: Duty, day: Int) {
+  require estate.has_duty(duty), timeline.is_covered(estate.validities_for(duty), day)
+  claim if estate.evidence(duty) returns held {
+    any evidence in held {
+      evidence.validity.sure is some(sure)
+        and sure.first <= day <= sure.last
+        and any entry in routes.entries_in(estate.found, routes.end_of(evidence.route)) {
+          documents.is_named_for(entry, estate.conventions, Cover {
+            kind: duty.kind,
+            validity: evidence.validity,
+          })
+        }
+    }
+  }
+
+  prove any evidence in estate.evidence_for(duty) {
+    evidence.validity.sure is some(sure) and sure.first <= day <= sure.last
+  }
 }
 
 pub fn Estate.validities(self, duty: Duty) -> List<Validity> {

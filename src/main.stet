@@ -93,6 +93,14 @@ fn read_estate(options: Options) -> Estate {
 }
 
 fn make_survey(options: Options) -> Survey {
+  // No day falls between the required days and the coming ones, which go as far as was asked.
+  claim if succeeds {
+    result.coming.first == result.required.last
+      and result.coming.last == result.required.last + options.ahead
+      and (if options.today is some(today) { result.required.last == today.day_number() })
+      and (if options.since is some(since) { result.required.first == since.day_number() })
+  }
+
   required = required_days(options)
   coming = coming_days(required.last, options.ahead)
   estate = read_estate(options) catch io.Error(e) { fail Refusal { message: e.unquoted() } }
