@@ -41,6 +41,9 @@
 - A link to a folder acts as a folder of that name, so one that's beside the units is another unit.
   A link to a building or a floor shares its own documents and not its units'. A link to a folder
   that contains the link, or the whole survey, is discounted.
+- A link at the wrong level can make a unit's folder a floor too, as `favorite -> mill/1/a` does. The
+  unit keeps its own subfolders, but a link to it then shares only what a link to a floor would. And
+  `mill/see -> ../shed` makes a unit of each of the shed's floors, with all that's inside it.
 - A building or a floor that can't be listed is shown as one unit. An entry that can't be examined
   might be any kind on any day, unless its name says which.
 - A dangling link above the units that names no kind may be a lost building, so the exit code is 1.

@@ -108,20 +108,51 @@ certificate that begins on that date.
 
 ## What's proved, and what's tested
 
-Proved:
-- Given the periods of a unit's documents, every required day is marked exactly once, and with the
-  right mark.
-- Given those periods, each coming day on which cover runs out is found, and no other.
-- What was found to be an empty file or a dangling link covers nothing, and a file of size 0 is
-  never taken for a document.
-- What's recorded about a file doesn't depend on its modification time.
+The proofs begin with the folders as they were scanned, and end with the report's figures. They're
+about runs that finish, and don't rule out a crash.
 
-The compiler checks that the program writes no file.
+Proved of the figures:
+- Every kind is required of every unit, and each required day is marked exactly once, with the mark
+  that the unit's documents give it.
+- The summary's counts are the counts of those marks. A required day that isn't covered is in
+  exactly one gap, which has its mark, and no other day is in any.
+- Once a survey is made and printed, the exit code is 0 just when every unit is covered today and
+  nothing was out of reach. A folder or a file that couldn't be examined is always out of reach.
+  That a dangling link may be a lost building is only tested.
+- Each day on which a unit's cover runs out, from today through `--ahead`, is among the expirations.
+  They're in order of date, and each has just the units that it leaves without sure cover.
+- Each renewal has just the units that it would help, and those that help the most come first. One
+  is left out only for another that's no older and helps the same units.
 
-Only tested: reading dates and the words above from names (so that an end never starts a period, and
-a doubted file covers no day and is listed), following links, finding each unit's documents (so that
-one unit's covers another only through a link that resolves), ranking renewals, and printing the report.
-test/model.py compares the built program with a day-by-day model on 300 random estates.
+Proved of the folders:
+- The units are the folders that `--depth` and `--filing` describe, and none is left out.
+- A unit's documents come only from its own folders, from the places above it and their filing
+  folders, and from where those lead by links that resolve. None that's there is lost, and a folder
+  that can't be listed might hold any kind on any day. That a link to a building or a floor doesn't
+  share its units' documents is only tested.
+- So a document filed under one unit covers another only through a link that resolves. This assumes
+  that, links aside, a folder is inside just one other. That the scan finds them so is only tested.
+- A day is covered only by a period that's read from the name of a file that isn't empty, or from a
+  link's name if the file's has no kind. An empty file or a dangling link covers nothing.
+- No file's modification time can reach the survey. The two calls that ask about a file are proved
+  to drop it, and the compiler checks that there's no other way to ask.
+
+Proved of a name, given the words, the kinds and the dates that were found in it:
+- One with a doubting word, one with two kinds and an unclear one are each sure of no day.
+- A date that's called an end never starts a period: any sure cover stops there.
+- A file is sure of its whole period, or else it's among the files to check.
+
+The compiler also checks that the program writes no file.
+
+Only tested: splitting a name into words, finding its kinds and dates, passing over words such as
+"on" and joining "end date", adding a term to a date, reading the list of kinds, matching a
+`--filing` name, listing folders and resolving links, the default dates, and printing the report,
+with its names, its routes and its shortened lists.
+
+test/model.py compares the built program with a day-by-day model on 300 random estates on the real
+disk. They have uneven floors, filing folders, symbolic and hard links, exact, vague and unclear dates,
+and terms in days, weeks, months and years. It varies `--since`, `--today`, `--ahead`, `--depth`,
+`--filing` and `--dates`, and compares the exit code and every section of the full report.
 
 test/large.py surveys 10,000 units with 152,000 files, which takes about 2.5 s and 170 MB. With
 `--full`, that estate's report has 5 million lines, and takes 9 s and 2.4 GB.
