@@ -146,13 +146,15 @@ The compiler also checks that the program writes no file.
 
 Only tested: splitting a name into words, finding its kinds and dates, passing over words such as
 "on" and joining "end date", adding a term to a date, reading the list of kinds, matching a
-`--filing` name, listing folders and resolving links, the default dates, and printing the report,
-with its names, its routes and its shortened lists.
+`--filing` name, listing folders and resolving links, the default dates, handing `--depth`,
+`--filing` and `--dates` to the proved code, and printing the report, with its names, its routes and
+its shortened lists.
 
 test/model.py compares the built program with a day-by-day model on 300 random estates on the real
-disk. They have uneven floors, filing folders, symbolic and hard links, exact, vague and unclear dates,
-and terms in days, weeks, months and years. It varies `--since`, `--today`, `--ahead`, `--depth`,
-`--filing` and `--dates`, and compares the exit code and every section of the full report.
+disk. They have uneven floors, filing folders, symbolic and hard links, exact, vague and unclear
+dates, and terms in days, weeks, months and years. It varies `--since`, `--today`, `--ahead`,
+`--depth`, `--filing` and `--dates`. It compares the exit code, the summary, the gaps, the
+expirations, the renewals, the files in doubt and each unit's documents.
 
 test/large.py surveys 10,000 units with 152,000 files, which takes about 2.5 s and 170 MB. With
 `--full`, that estate's report has 5 million lines, and takes 9 s and 2.4 GB.
