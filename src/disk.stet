@@ -7,7 +7,7 @@ import ./tree { Entry, File, Folder, FolderId, Target, Tree }
 
 // Fails only if `top` can't be listed. Any failure below it is recorded in the tree.
 pub fn scan(top: Path) -> Tree {
-  tested claim if succeeds { routes.is_well_nested(result) }
+  tested claim if succeeds and system_answered_like_linux() { routes.is_well_nested(result) }
 
   var scanner = Scanner {}, next = 0
   _ = scanner.folder_at(io.real_path(top))
@@ -23,6 +23,18 @@ pub fn scan(top: Path) -> Tree {
   }
 
   scanner.found
+}
+
+// A listing has no empty or repeated name and no slash, and only the root's path ends with one.
+spec fn system_answered_like_linux() -> Bool {
+  (every io.list_names(_) returned names {
+    every name in names {
+      not name.is_empty() and not name.has('/') and names.count_of(name) == 1
+    }
+  })
+    and every io.real_path(_) returned path {
+      path == "/" or (path.starts_with("/") and not path.ends_with("/"))
+    }
 }
 
 type Scanner { found: Tree = Tree { folders: [] }, by_path: Map<Text, FolderId> = Map() }
