@@ -80,3 +80,13 @@ test "one unit's document covers another just when links that resolve lead to it
     expect Set.of(evidence.map(item => estate.document_name(item.document))) == expected
   }
 }
+
+test "a building whose floors have all gone may have lost its units" {
+  make_estate(["mill/gas 2026-06-01", "mill/1 -> /gone/1", "mill/2 -> /gone/2"])
+  expect read_estate().may_be_incomplete
+}
+
+test "a building that has gone is missed even if its name has a kind" {
+  make_estate(["mill/a/gas 2026-06-01", "Gas Street -> /gone"])
+  expect read_estate().may_be_incomplete
+}
