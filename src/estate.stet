@@ -148,6 +148,17 @@ pub fn Estate.new(found: Tree, layout: Layout, conventions: Conventions) -> Esta
     }
   }
 
+  // Wherever a building, a floor or a unit could be, a dangling link that names no kind may be one.
+  claim every place in planned.places {
+    every entry in routes.entries_in(found, Int(place.folder)) {
+      if place.route.size < layout.unit_depth
+          and entry.target is :nothing
+          and conventions.read(entry.name).covers.is_empty() {
+        result.may_be_incomplete
+      }
+    }
+  }
+
   plan = Plan(found, layout)
   var estate = Estate {
     found,

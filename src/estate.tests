@@ -90,3 +90,16 @@ test "a building that has gone is missed even if its name has a kind" {
   make_estate(["mill/a/gas 2026-06-01", "Gas Street -> /gone"])
   expect read_estate().may_be_incomplete
 }
+
+test "any building or unit is missed when it goes, whatever its name and its neighbors" {
+  name = each("7", "Wharf 2026", "Gas Street", "St. Mary's Gas Works", "Gas Meter House", "gas")
+  make_estate(["gas 2026-06-01", "{each("", "mill/")}{name} -> /gone"])
+  if each(false, true) { make_estate(["mill/a/"]) }
+  expect read_estate().may_be_incomplete
+}
+
+test "a certificate that has gone, or anything inside a unit, is just discounted" {
+  lost = each("gas 2026-06-01", "mill/gas 2026", "mill/gas.pdf", "shed/gas bill.pdf", "mill/a/see")
+  make_estate(["mill/a/", "{lost} -> /gone"])
+  expect not read_estate().may_be_incomplete
+}

@@ -235,9 +235,10 @@ def documents_by_unit(places, facts, options):
     }
 
 
-def has_lost_a_building(places):
+def has_lost_a_building(places, options):
     """A link that's named like a certificate ends with .pdf."""
-    entries = [entry for place in places if not place.is_unit for entry in os.scandir(place.folder)]
+    divisible = [place for place in places if len(place.above) < options.depth]
+    entries = [entry for place in divisible for entry in os.scandir(place.folder)]
     return any(not os.path.exists(entry) and not entry.name.endswith(".pdf") for entry in entries)
 
 
@@ -345,7 +346,7 @@ def check(rng):
     sections = run.stdout.split("\n\n")
     gaps = [(unit, kind, mark, day) for unit, kind, mark, day in marks if mark != "covered"]
     has_gap_today = any(day == today for *_, day in gaps)
-    assert run.returncode == (has_gap_today or has_lost_a_building(places)), run.stderr
+    assert run.returncode == (has_gap_today or has_lost_a_building(places, options)), run.stderr
     assert sections[0].startswith(f"Survey of {len(units)} unit")
     assert rows(sections[0]) == summary_of(marks, len(units), today)
     assert days_in(sections[1], today) == gaps
