@@ -46,7 +46,8 @@
   `mill/see -> ../shed` makes a unit of each of the shed's floors, with all that's inside it.
 - A building or a floor that can't be listed is shown as one unit. An entry that can't be examined
   might be any kind on any day, unless its name says which.
-- A dangling link above the units that names no kind may be a lost building, so the exit code is 1.
+- A dangling link at a level where a building, a floor or a unit could be may be a lost one, so the
+  exit code is 1. It's only taken for a lost certificate if it has a kind, and a year or an extension.
 - Names that begin with "." or "~$", and lost+found, are skipped.
 - An expiration is listed only for the units that nothing is sure to cover on the next day.
 - A renewal is taken to be filed and linked like the old certificate. Each is counted by itself, for

@@ -118,7 +118,8 @@ Proved of the figures:
   exactly one gap, which has its mark, and no other day is in any.
 - Once a survey is made and printed, the exit code is 0 just when every unit is covered today and
   nothing was out of reach. A folder or a file that couldn't be examined is always out of reach.
-  That a dangling link may be a lost building is only tested.
+  So is a dangling link that names no kind, at a level where a building, a floor or a unit could be.
+  Telling a lost "Gas Street" from a lost certificate is only tested.
 - Each day on which a unit's cover runs out, from today through `--ahead`, is among the expirations.
   They're in order of date, and each has just the units that it leaves without sure cover.
 - Each renewal has just the units that it would help, and those that help the most come first. One

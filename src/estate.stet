@@ -1,4 +1,5 @@
 // Works out which documents apply to each unit, and by what route.
+import ./calendar
 import ./documents { Document }
 import ./kinds { Kind }
 import ./names { Conventions, Cover }
@@ -143,7 +144,7 @@ pub fn Estate.new(found: Tree, layout: Layout, conventions: Conventions) -> Esta
     result.may_be_incomplete
   } else if result.may_be_incomplete {
     any place in planned.places {
-      not place.is_unit
+      place.route.size < layout.unit_depth
         and any entry in routes.entries_in(found, Int(place.folder)) { entry.target is :nothing }
     }
   }
@@ -188,7 +189,11 @@ pub fn Estate.new(found: Tree, layout: Layout, conventions: Conventions) -> Esta
   }
 
   estate.may_be_incomplete = estate.documents.any(document => document.failure is not none)
-    or plan.places.any(place => may_have_lost_a_place(found, place, conventions))
+    or plan.places.any(place => {
+      place.above.size < layout.unit_depth
+        and found.folders[place.folder].entries.any(entry => may_be_lost_place(entry, conventions))
+    })
+
   estate
 }
 
@@ -206,10 +211,13 @@ spec fn Estate.are_ids_in(self, ids: [DocumentId], folder: Folder) -> Bool {
 }
 
 // A dangling link that isn't named like a certificate may be to a building on an unmounted disk.
-fn may_have_lost_a_place(found: Tree, place: Place, conventions: Conventions) -> Bool {
-  not place.is_unit and found.folders[place.folder].entries.any(entry => {
-    entry.target is :nothing and conventions.read(entry.name).covers.is_empty()
-  })
+// A kind alone isn't enough, since a building may be called "Gas Street".
+fn may_be_lost_place(entry: Entry, conventions: Conventions) -> Bool {
+  if entry.target is not :nothing { return false }
+  cover = conventions.read(entry.name).covers.first() else return true
+  has_year = cover.validity.possible != calendar.all_time
+  has_extension = entry.name.cut_last('.').1 is some(ending) and not ending.has(' ')
+  not has_year and not has_extension
 }
 
 fn Estate.register(edit self, folder: Folder, conventions: Conventions) -> List<DocumentId> {
