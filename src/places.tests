@@ -70,3 +70,14 @@ test "places that link to each other end, at any depth" {
   make_estate(["a/b -> ../b", "b/a -> ../a"])
   expect unit_names(1000) == "a/b b/a"
 }
+
+test "a building keeps its filing folders when another links to them" {
+  make_estate(["mill/1/a/", "mill/certs/2026/", "shed/policies -> ../mill/certs"])
+  expect sources_of("mill") == "mill, mill/certs, mill/certs/2026"
+}
+
+test "a link to a unit shares all of it, even if one from higher up leads there too" {
+  make_estate(["mill/1/a/old/", "mill/1/b/see -> ../a", "favorite -> mill/1/a"])
+  expect sources_of("mill/1/b")
+    == "mill/1/b, mill/1/a by mill/1/b/see, mill/1/a/old by mill/1/b/see"
+}
