@@ -58,7 +58,11 @@ pub spec fn Plan.is_plan_of(self, found: Tree, layout: Layout) -> Bool {
     and @places.first() is some(top)
     and top.route.is_empty()
     and (every folder in @divided {
-      any place in @places { place.folder == folder and not place.is_unit }
+      any place in @places {
+        place.folder == folder
+          and not place.is_unit
+          and not (routes.has_link(place.route) and routes.is_inside(found, Int(folder)))
+      }
     })
     and every place in @places {
       place.is_on_route(found, layout, @places) and @has_divided(found, place)

@@ -81,3 +81,35 @@ test "a link to a unit shares all of it, even if one from higher up leads there 
   expect sources_of("mill/1/b")
     == "mill/1/b, mill/1/a by mill/1/b/see, mill/1/a/old by mill/1/b/see"
 }
+
+const folders: List<Text> = [
+  "mill/", "mill/1/", "mill/1/a/", "mill/1/a/old/", "mill/1/a/old/gas/", "mill/1/b/", "mill/certs/",
+  "mill/certs/2026/", "mill/certs/2026/gas/", "shed/", "shed/1/", "shed/1/a/",
+]
+
+// The paths of the folders that count for each place.
+fn folders_by_place() -> Map<Text, Set<Text>> {
+  found = disk.scan("estate")
+  plan = Plan(found, Layout { unit_depth: 3, filing_names: ["certs"] })
+  Map.of(plan.places, place => {
+    paths = plan.sources(found, place).map(source => found.folders[source.folder].path)
+    (place.name, Set.of(paths))
+  })
+}
+
+test "a new link, from anywhere to anywhere, takes no folder from any place" {
+  make_estate(folders.map(folder => folder[..]))
+  make_estate(["mill/1/b/see -> ../a", "shed/certs -> ../mill/certs"])
+  before = folders_by_place()
+  make_estate(["{each(folders + [""])}new -> /here/estate/{each(folders)}"])
+  after = folders_by_place()
+  for place, had in before { expect after[place].has_all(had) }
+}
+
+test "a link to a building or a floor never shares its units, whatever other links there are" {
+  make_estate(folders.map(folder => folder[..]))
+  make_estate(["shed/1/a/see -> /here/estate/{each("mill", "mill/1")}"])
+  holder = each("", "mill/", "mill/1/", "shed/", "shed/1/")
+  make_estate(["{holder}new -> /here/estate/{each(folders)}"])
+  expect not folders_by_place()["shed/1/a"].has("/here/estate/mill/1/a")
+}

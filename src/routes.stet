@@ -53,6 +53,13 @@ pub spec fn has_link(route: [Entry]) -> Bool {
   any entry in route { entry.is_link }
 }
 
+// The folder is in the surveyed one itself, so no link is needed to reach it.
+pub spec fn is_inside(found: Tree, folder: Int) -> Bool {
+  any route: List<Entry> {
+    is_route(found, route) and not has_link(route) and end_of(route) == folder
+  }
+}
+
 // Links aside, a folder is in just one other, whose path is shorter. File systems are like that.
 pub spec fn is_well_nested(found: Tree) -> Bool {
   every position, folder in found.folders {

@@ -212,8 +212,9 @@ def folders_of(place, divided, options):
     def visit(folder, is_own):
         if (folder, is_own) not in found:
             found.add((folder, is_own))
+            is_divided = folder in divided or folder == place.folder and not place.is_unit
             for name, path, is_link in subfolders(folder):
-                if is_own or folder not in divided or is_filing(name, options):
+                if is_own or not is_divided or is_filing(name, options):
                     visit(path, is_own and not is_link)
 
     visit(place.folder, place.is_unit and not os.path.islink(f"estate/{place.name}"))
@@ -221,7 +222,13 @@ def folders_of(place, divided, options):
 
 
 def documents_by_unit(places, facts, options):
-    divided = {place.folder for place in places if not place.is_unit}
+    # Only a folder that's outside the estate is a building or a floor because a link makes it one.
+    divided = {
+        place.folder
+        for place in places
+        if not place.is_unit
+        if place.folder == on_disk(place.name) or not is_within(place.folder, on_disk("."))
+    }
     return {
         unit.name: {
             os.path.realpath(entry)
