@@ -41,9 +41,9 @@
 - A link to a folder acts as a folder of that name, so one that's beside the units is another unit.
   A link to a building or a floor shares its own documents and not its units'. A link to a folder
   that contains the link, or the whole survey, is discounted.
-- A link at the wrong level can make a unit's folder a floor too, as `favorite -> mill/1/a` does. The
-  unit keeps its own subfolders, but a link to it then shares only what a link to a floor would. And
-  `mill/see -> ../shed` makes a unit of each of the shed's floors, with all that's inside it.
+- A link at the wrong level adds units: `mill/see -> ../shed` makes one of each of the shed's floors,
+  with all that's inside it. It takes no document from another unit if it leads into the surveyed
+  folder. A folder outside that is shared only as a floor would be, if any link makes one of it.
 - A building or a floor that can't be listed is shown as one unit. An entry that can't be examined
   might be any kind on any day, unless its name says which.
 - A dangling link at a level where a building, a floor or a unit could be may be a lost one, so the

@@ -129,8 +129,9 @@ Proved of the folders:
 - The units are the folders that `--depth` and `--filing` describe, and none is left out.
 - A unit's documents come only from its own folders, from the places above it and their filing
   folders, and from where those lead by links that resolve. None that's there is lost, and a folder
-  that can't be listed might hold any kind on any day. That a link to a building or a floor doesn't
-  share its units' documents is only tested.
+  that can't be listed might hold any kind on any day. But the search for them may stop at a building
+  or a floor, which outside the surveyed folder is any that a link makes one. That it does stop there,
+  so that a link to a floor doesn't share its units' documents, is only tested.
 - So a document filed under one unit covers another only through a link that resolves. This assumes
   that, links aside, a folder is inside just one other. That the scan finds them so is only tested.
 - A day is covered only by a period that's read from the name of a file that isn't empty, or from a

@@ -9,17 +9,18 @@ pub data Layout { unit_depth: Size, filing_names: List<Text> }
 
 // The whole estate, a building, a floor or a unit. `above` has the positions of the places that
 // it's in, from the top down. `link` is set if the place's own folder is a link. `route` has the
-// entries that lead to it.
+// entries that lead to it, and `is_linked` says whether any of them is one.
 pub data Place {
   name: Text,
   folder: FolderId,
   link: Text?,
   above: List<Size>,
   is_unit: Bool = true,
+  is_linked: Bool = false,
   route: ProofOnly<List<Entry>>,
 }
 
-// `divided` has the folders of the places that aren't units.
+// `divided` has the folders that a link shares as buildings or floors, without their units.
 pub type Plan { pub readonly places: List<Place>, layout: Layout, divided: Set<FolderId> }
 
 // A folder that holds a place's documents. `link` is the first link on the way there, if any.
@@ -33,6 +34,7 @@ pub fn Layout.is_filing(self, name: Str) -> Bool {
 pub spec fn Place.is_on_route(self, found: Tree, layout: Layout, places: [Place]) -> Bool {
   routes.is_place(found, layout, @route)
     and Int(@folder) == routes.end_of(@route)
+    and @is_linked == routes.has_link(@route)
     and @above.size == @route.size
     and every level, outer in @above {
       outer < places.size and places[outer].route == @route[..level]
@@ -45,7 +47,6 @@ pub spec fn Place.is_on_route(self, found: Tree, layout: Layout, places: [Place]
 // The place is a unit just if nothing divides it, and all that does is in the plan.
 pub spec fn Plan.has_divided(self, found: Tree, place: Place) -> Bool {
   place.is_unit == routes.is_unit(found, @layout, place.route)
-    and (place.is_unit or @divided.has(place.folder))
     and every entry in routes.entries_in(found, Int(place.folder)) {
       if routes.is_subdivision(@layout, place.route, place.route.size, entry) {
         any inner in @places { inner.route == place.route + [entry] }
@@ -81,7 +82,72 @@ pub fn Plan.new(found: Tree, layout: Layout) -> Plan {
     route: proof_only([]),
   })
 
+  // A folder in the estate is what it is there, even if a link also puts it at another level.
+  inside = folders_inside(found)
+  for place in plan.places {
+    if not place.is_unit and not (place.is_linked and inside.has(place.folder)) {
+      plan.divided.add(place.folder)
+    }
+  }
+
   plan
+}
+
+// Returns the folders that can be reached from the top without a link.
+fn folders_inside(found: Tree) -> Set<FolderId> {
+  claim every folder: FolderId {
+    if routes.is_inside(found, Int(folder)) { result.has(folder) }
+  }
+
+  var inside = Set.of([found.top()]), waiting: List<FolderId> = [found.top()]
+  while waiting.pop() is some(outer) {
+    invariant inside.has(found.top())
+    invariant every folder in inside {
+      waiting.has(folder) or has_subfolders(inside, found, folder)
+    }
+
+    for done, entry in found.folders[outer].entries {
+      invariant inside.has(found.top())
+      invariant every folder in inside {
+        folder == outer or waiting.has(folder) or has_subfolders(inside, found, folder)
+      }
+
+      invariant every earlier in found.folders[outer].entries[..done] {
+        if not earlier.is_link and earlier.target is :folder(id) { inside.has(id) }
+      }
+
+      if not entry.is_link and entry.target is :folder(inner) and inside.add(inner) {
+        waiting.push(inner)
+      }
+    }
+  }
+
+  prove every route: List<Entry> {
+    if routes.is_route(found, route) and not routes.has_link(route) {
+      any folder in inside { Int(folder) == routes.end_of(route) }
+    }
+  } by {
+    route_stays_in(inside, found, route, route.size)
+  }
+
+  inside
+}
+
+spec fn has_subfolders(folders: Set<FolderId>, found: Tree, outer: FolderId) -> Bool {
+  every entry in routes.entries_in(found, Int(outer)) {
+    if not entry.is_link and entry.target is :folder(inner) { folders.has(inner) }
+  }
+}
+
+// Only a link can lead out of a set that has the top and each of its own folders' subfolders.
+proof fn route_stays_in(folders: Set<FolderId>, found: Tree, route: [Entry], steps: Size) {
+  require any top in folders { Int(top) == 0 }
+  require every folder in folders { has_subfolders(folders, found, folder) }
+  require routes.is_route(found, route), not routes.has_link(route), steps <= route.size
+  claim any folder in folders { Int(folder) == routes.folder_after(route, steps) }
+  decreases steps
+
+  if steps > 0 { route_stays_in(folders, found, route, steps - 1) }
 }
 
 // No building, floor or unit is left out of a plan.
@@ -99,12 +165,7 @@ pub proof fn every_place_is_planned(plan: Plan, found: Tree, layout: Layout, rou
 // Adds a place and all that are in it. It's a unit if there are none.
 fn Plan.add(edit self, found: Tree, place: Place) {
   proved require place.is_on_route(found, @layout, @places)
-  claim @layout == old @layout, @divided.has_all(old @divided)
-  claim every folder in @divided {
-    (old @divided).has(folder)
-      or any outer in @places { outer.folder == folder and not outer.is_unit }
-  }
-
+  claim @layout == old @layout, @divided == old @divided
   claim (old @places).is_prefix_of(@places)
   claim @places.get((old @places).size) is some(added) and added.route == place.route
   claim every at in (old @places).size..@places.size {
@@ -114,19 +175,11 @@ fn Plan.add(edit self, found: Tree, place: Place) {
   inner = @subdivisions(found, place)
   position = @places.size
   @places.push(Place { ..place, is_unit: inner.is_empty() })
-  if not inner.is_empty() { @divided.add(place.folder) }
 
   above = place.above + [position]
   spec start = self
   for done, entry in inner {
-    invariant @layout == start.layout,
-      @divided.has_all(start.divided),
-      start.places.is_prefix_of(@places)
-    invariant every folder in @divided {
-      start.divided.has(folder)
-        or any outer in @places { outer.folder == folder and not outer.is_unit }
-    }
-
+    invariant @layout == start.layout, @divided == start.divided, start.places.is_prefix_of(@places)
     invariant every at in position + 1..@places.size {
       @places[at].is_on_route(found, @layout, @places) and @has_divided(found, @places[at])
     }
@@ -141,6 +194,7 @@ fn Plan.add(edit self, found: Tree, place: Place) {
       folder,
       link: found.folders[place.folder].link_path(entry),
       above: copy above,
+      is_linked: place.is_linked or entry.is_link,
       route: proof_only(place.route + [entry]),
     })
   }
@@ -218,7 +272,7 @@ spec fn Plan.has_entered(
 
 spec fn Plan.shares(self, place: Place, source: Source, entry: Entry) -> Bool {
   (place.is_unit and source.link is none)
-    or not @divided.has(source.folder)
+    or (not @divided.has(source.folder) and (place.is_unit or source.folder != place.folder))
     or @layout.is_filing(entry.name)
 }
 
@@ -269,7 +323,12 @@ fn Plan.spread(self, found: Tree, place: Place, edit sources: List<Source>, foll
 
     source = sources[next]
     folder = found.folders[source.folder]
-    is_divided = (source.link is not none or not place.is_unit) and @divided.has(source.folder)
+    is_divided = if place.is_unit {
+      source.link is not none and @divided.has(source.folder)
+    } else {
+      source.folder == place.folder or @divided.has(source.folder)
+    }
+
     spec before = sources
     for done, entry in folder.entries {
       invariant before.is_prefix_of(sources)
