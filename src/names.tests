@@ -217,3 +217,7 @@ test "a word casts no doubt where it spells the kind, but does elsewhere in the 
   expect conventions.read("{word} check 2025-03-14") == reading_of("gas 2025-03-14")
   expect conventions.read("{word} check {word} 2025-03-14") == reading_of("gas invoice 2025-03-14")
 }
+
+test "a year and a part's number aren't a date" {
+  expect summary(each("gas 2025 1 of 2.pdf", "gas 1 of 2 2025.pdf")) == summary("gas 2025.pdf")
+}
