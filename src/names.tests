@@ -221,3 +221,24 @@ test "a word casts no doubt where it spells the kind, but does elsewhere in the 
 test "a year and a part's number aren't a date" {
   expect summary(each("gas 2025 1 of 2.pdf", "gas 1 of 2 2025.pdf")) == summary("gas 2025.pdf")
 }
+
+test "numbers that any word keeps apart never make a date" {
+  word = each("of", "on", "by", "date", "st", "nd", "rd", "th", "part")
+  name = each(
+    "2025 {word} 1 2",
+    "2025 1 {word} 2",
+    "1 {word} 2 2025",
+    "1 2 {word} 2025",
+    "2025 {word} 03",
+  )
+  expect summary("gas {name}".replace(" ", each(" ", "-", "_", "."))) == summary("gas 2025")
+}
+
+test "a part's number takes nothing from a date beside it" (day: WrittenDay) {
+  expect summary(written(["alarm", date_text(day), "1 of 2"])) == exactly(day, day + 6)
+}
+
+test "a day may have its ending in a date that's all numbers" {
+  expect summary("gas 14th.03.2025") == "2025-03-14..2026-03-13"
+  expect summary("gas 1st.01-31st.12.2025") == summary("gas 2025")
+}
