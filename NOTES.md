@@ -29,7 +29,8 @@
 - A period in a name wins, even if it's longer than its kind lasts.
 - A term ends on the eve of its anniversary, or with the month if that has no such date. It's at
   most 1,000 years, so that it stays on the calendar. A date that's written as an end is covered.
-- In a name, only four digits from 1900 to 2099 are a year. 14-03-25 isn't a date, nor is 2011-12.
+- In a name, only four digits from 1900 to 2099 are a year. 14-03-25 isn't a date, nor is 2011-12,
+  nor are numbers with a word between them, as in "2025 1 of 2".
 - A name is unclear, like one with only a year, if it has half a period ("Jan-Dec 2025"), a period
   that runs backward, two dates with other words between them, or three dates.
 - Kinds match whole words, whatever their case and punctuation, and "fire alarm" wins over "fire".

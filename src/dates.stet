@@ -74,7 +74,7 @@ fn has_incomplete_date(name: [Word], found: [Candidate]) -> Bool {
 
 fn are_numbers_joined_by(pair: [Word], separator: Str) -> Bool {
   pair is [_, second]
-    and second.separator == separator
+    and separator_after_day(second) == separator
     and pair.all(word => small_number(word.text) is not none)
 }
 
@@ -99,7 +99,7 @@ fn compact_at(name: [Word], start: Size) -> Candidate? {
 fn year_first_at(name: [Word], start: Size) -> Candidate? {
   [first, second, third, ..] = name[start..] else return none
   year = try year_of(first.text)
-  if not are_evenly_separated(second, third) { return none }
+  if not are_even(second.separator, third.separator) { return none }
   month = try (small_number(second.text) else named_month(second.text))
   Candidate {
     start,
@@ -119,7 +119,7 @@ fn year_last_at(name: [Word], start: Size, order: Order) -> Candidate? {
     if start > 0 and is_label(name[start - 1].text) { return none }
     months_and_days.push((month, try small_number(first.text)))
   } else {
-    if not are_evenly_separated(second, third) { return none }
+    if not are_even(separator_after_day(second), third.separator) { return none }
     (left, right) = (try small_number(first.text), try small_number(second.text))
     if order != :month_first { months_and_days.push((right, left)) }
     if order != :day_first { months_and_days.push((left, right)) }
@@ -156,8 +156,14 @@ fn is_label(word: Str) -> Bool {
     | "no"
 }
 
-fn are_evenly_separated(second: Word, third: Word) -> Bool {
-  second.separator == third.separator and second.separator is "-" | "_" | "." | " "
+fn are_even(separator: Str, next: Str) -> Bool {
+  separator == next and separator is "-" | "_" | "." | " "
+}
+
+// Leaves out the day's ending, as in 14th.03.2025.
+fn separator_after_day(word: Word) -> Str {
+  has_ending = word.separator.first_bytes(2) is "st" | "nd" | "rd" | "th"
+  word.separator[if has_ending { 2 } else { 0 }..]
 }
 
 fn year_of(word: Str) -> Int? {

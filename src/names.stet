@@ -128,8 +128,7 @@ fn Conventions.wording(self, file_name: Str) -> Wording {
   clear_kinds(edit name, mentions)
   is_doubted = name.any(word => casts_doubt(word.text))
   join_end_date(edit name)
-  name.retain(word => not is_filler(word.text))
-  Wording { kinds: named, is_doubted, dating: name }
+  Wording { kinds: named, is_doubted, dating: without_fillers(name) }
 }
 
 // A kind's own words, as in "cp12" or "due diligence", say nothing about dates and cast no doubt.
@@ -168,6 +167,21 @@ fn join_end_date(edit name: [Word]) {
   for at in 1..name.size {
     if name[at - 1].text == "end" and name[at].text == "date" { name[at - 1].text = "end date" }
   }
+}
+
+// A filler becomes part of the next word's separator, so that "2025 1 of 2" isn't "2025 1 2".
+fn without_fillers(name: [Word]) -> List<Word> {
+  var kept = List<Word>(), separator = ""
+  for word in name {
+    separator += word.separator
+    if is_filler(word.text) {
+      separator += word.text
+    } else {
+      kept.push(Word { text: word.text, separator: replace(edit separator, "") })
+    }
+  }
+
+  kept
 }
 
 fn is_filler(word: Str) -> Bool {
