@@ -242,3 +242,9 @@ test "a day may have its ending in a date that's all numbers" {
   expect summary("gas 14th.03.2025") == "2025-03-14..2026-03-13"
   expect summary("gas 1st.01-31st.12.2025") == summary("gas 2025")
 }
+
+test "half of a period in numbers leaves the name unclear" {
+  name =
+    each("gas 01.2025-06.2025.pdf", "gas 01.2025-30.06.2025.pdf", "gas 01.10 to 31.12.2025.pdf")
+  expect summary(name) == summary("gas 2025.pdf")
+}
