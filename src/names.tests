@@ -248,3 +248,57 @@ test "half of a period in numbers leaves the name unclear" {
     each("gas 01.2025-06.2025.pdf", "gas 01.2025-30.06.2025.pdf", "gas 01.10 to 31.12.2025.pdf")
   expect summary(name) == summary("gas 2025.pdf")
 }
+
+// Writes a date by a form such as "d m Y", in which y is a year of two digits.
+fn in_form(day: Day, form: Str, separator: Str) -> Text {
+  date = Date.from_day_number(day)
+  form
+    .replace(" ", separator)
+    .replace("d", date.day.zero_pad(2))
+    .replace("m", date.month.zero_pad(2))
+    .replace("y", (date.year % 100).zero_pad(2))
+    .replace("Y", "{date.year}")
+}
+
+test "a period in numbers covers no day outside it, whatever part of a date is left out" (
+  first: WrittenDay,
+  length: u8,
+) {
+  conventions = Conventions { kinds: kinds.parse("gas: 1 year"), order: :day_first }
+  period = Span { first, last: first + length }
+  forms: List<(Text, Text)> = [
+    ("d m", "d m Y"),
+    ("d m y", "d m Y"),
+    ("m Y", "d m Y"),
+    ("m Y", "m Y"),
+    ("m Y", "m y"),
+    ("m Y", "d m y"),
+    ("d m Y", "d m"),
+    ("d m Y", "d m y"),
+    ("d m Y", "m Y"),
+    ("Y m", "Y m d"),
+    ("Y m", "Y m"),
+    ("Y m d", "Y m"),
+    ("Y m d", "m d"),
+    ("Y m d", "y m d"),
+  ]
+  separator = sim.one_of([".", "-", "_", " "])
+  joint = sim.one_of(["-", " - ", "_", " to ", " until ", " till ", " til ", " through ", " thru "])
+  for (start, end) in forms {
+    // No reader could tell 02-2015-03-15 from a number and a whole date.
+    if joint == separator and start == "m Y" and end.ends_with("y") { continue }
+    name = "gas {in_form(first, start, separator)}{joint}{in_form(period.last, end, separator)}.pdf"
+    sure = conventions.read(name).covers[0].validity.sure else continue
+    expect (name, period.has(sure.first) and period.has(sure.last)) == (name, true)
+  }
+}
+
+test "a unit's number or a policy's years aren't half of a period" {
+  name = each(
+    "gas 1-2 2025-03-14",
+    "gas 2025-26 2025-03-14",
+    "gas 2025-2026 14-03-2025",
+    "gas 4 to 13.03.2026",
+  )
+  expect summary(name) == "2025-03-14..2026-03-13"
+}
