@@ -32,7 +32,8 @@
 - In a name, only four digits from 1900 to 2099 are a year. 14-03-25 isn't a date, nor is 2011-12,
   nor are numbers with a word between them, as in "2025 1 of 2".
 - A name is unclear, like one with only a year, if it has half a period ("Jan-Dec 2025"), a period
-  that runs backward, two dates with other words between them, or three dates.
+  that runs backward, two dates with other words between them, or three dates. Numbers are half a
+  period only if two are punctuated like the date beside them, as in "01.10 to 31.12.2025".
 - Kinds match whole words, whatever their case and punctuation, and "fire alarm" wins over "fire".
   Only a file's name is read, and not its folder's.
 - A name with two kinds leaves its period unknown.

@@ -63,19 +63,43 @@ fn has_incomplete_date(name: [Word], found: [Candidate]) -> Bool {
   if rest.any(word => named_month(word.text) is not none) { return true }
 
   found.any(date => {
-    if date.end - date.start != 3 { return false }
-    last_word = name[date.end - 1]
-    ends_with_year = year_of(last_word.text) is not none
-    are_numbers_joined_by(rest[date.end..].first_items(2), last_word.separator)
-      or (ends_with_year
-        and are_numbers_joined_by(rest[..date.start].last_items(2), last_word.separator))
+    (before, written, after) = (rest[..date.start], name[date.start..date.end], rest[date.end..])
+    is_beside_half(before, written, after) or is_between_halves(before, written, after)
   })
 }
 
-fn are_numbers_joined_by(pair: [Word], separator: Str) -> Bool {
-  pair is [_, second]
-    and separator_after_day(second) == separator
-    and pair.all(word => small_number(word.text) is not none)
+// Whether the date has numbers next to it that are written like it, and may be part of another.
+fn is_beside_half(before: [Word], date: [Word], after: [Word]) -> Bool {
+  [_, .., last] = date else return false
+  if date.size == 2 and year_of(last.text) is not none { return false }  // March 2025
+  joint = if before.last() is some(word) and joins_period(word.text) { 1 } else { 0 }
+  leading = before[..before.size - joint].last_items(2)
+
+  // In "unit 1-2 2025-03-14", the numbers would need a year to be written like the date.
+  has_year = (leading + [last]).any(word => year_of(word.text) is not none)
+  (has_year and is_part_of_date(leading, last.separator))
+    or is_part_of_date(after.first_items(2), last.separator)
+}
+
+// 01.2025-06.2025 has 2025-06 in its middle.
+fn is_between_halves(before: [Word], date: [Word], after: [Word]) -> Bool {
+  ([.., previous], [year, month], [next, ..]) = (before, date, after) else return false
+  is_part_of_date([previous, year], next.separator)
+    and is_part_of_date([month, next], next.separator)
+}
+
+fn joins_period(word: Str) -> Bool { word is "to" | "until" | "till" | "til" | "through" | "thru" }
+
+// 14.03, 03.2025 or 2025.03
+fn is_part_of_date(pair: [Word], separator: Str) -> Bool {
+  [first, second] = pair else return false
+  separator_after_day(second) == separator
+    and match (small_number(first.text), small_number(second.text)) {
+      (some(_), some(_)) => true
+      (some(month), none) => 1 <= month <= 12 and year_of(second.text) is not none
+      (none, some(month)) => 1 <= month <= 12 and year_of(first.text) is not none
+      (none, none) => false
+    }
 }
 
 fn at_each_word(name: [Word], read_at: fn(Size) -> Candidate?) -> List<Candidate> {

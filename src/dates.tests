@@ -39,6 +39,7 @@ test "a day that doesn't exist spoils the whole name" {
 test "half of a period isn't taken for the whole" {
   name = each("Jan-Dec 2025", "1 Jan - 31 Dec 2025", "01.01-31.12.2025", "2025-01-01_25-06-30")
   expect found(name) == "unreadable"
+  expect found(each("1999-12-2000-01", "2011-12 to 2012-03")) == "unreadable"
 }
 
 test "dates that run together are told apart if they can be" {
