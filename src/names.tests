@@ -302,3 +302,7 @@ test "a unit's number or a policy's years aren't half of a period" {
   )
   expect summary(name) == "2025-03-14..2026-03-13"
 }
+
+test "the 20th of a month in eight digits isn't put in the wrong decade" {
+  expect reading_of("gas 20122026.pdf").covers[0].validity.possible.has(helpers.day("2026-12-20"))
+}
