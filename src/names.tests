@@ -306,3 +306,14 @@ test "a unit's number or a policy's years aren't half of a period" {
 test "the 20th of a month in eight digits isn't put in the wrong decade" {
   expect reading_of("gas 20122026.pdf").covers[0].validity.possible.has(helpers.day("2026-12-20"))
 }
+
+test "a date with its whole year leaves none of its term uncovered, even if it can't be read" (
+  day: WrittenDay,
+) {
+  for form in ["d m Y", "m d Y", "Y m d"] {
+    for separator in ["", ".", "-", " - ", "x"] {
+      possible = reading_of("alarm {in_form(day, form, separator)}").covers[0].validity.possible
+      expect possible.has(day) and possible.has(day + 6)
+    }
+  }
+}
