@@ -30,7 +30,8 @@
 - A term ends on the eve of its anniversary, or with the month if that has no such date. It's at
   most 1,000 years, so that it stays on the calendar. A date that's written as an end is covered.
 - In a name, only four digits from 1900 to 2099 are a year. 14-03-25 isn't a date, nor is 2011-12,
-  nor are numbers with a word between them, as in "2025 1 of 2".
+  nor are numbers with a word between them, as in "2025 1 of 2". Eight digits are only read
+  with the year first, so "gas 20122026" leaves every day unknown.
 - A name is unclear, like one with only a year, if it has half a period ("Jan-Dec 2025"), a period
   that runs backward, two dates with other words between them, or three dates. Numbers are half a
   period only if two are punctuated like the date beside them, as in "01.10 to 31.12.2025".

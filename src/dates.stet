@@ -34,8 +34,13 @@ pub fn find(name: [Word], order: Order) -> List<WrittenDate>? {
   written
 }
 
-// Returns the days from the first year that a name mentions through the last.
+// Returns the days from the first year that a name mentions through the last. It's none if there
+// are none, or if eight digits end with one, as 20122026 does, since those aren't read as a date.
 pub fn years_mentioned(name: [Word]) -> Span? {
+  if name.any(word => word.text.size == 8 and year_of(word.text.last_bytes(4)) is not none) {
+    return none
+  }
+
   years = name.filter_map(word => year_of(word.text) else compact_year_of(word.text))
   Span { first: try day_on(try years.min(), 1, 1), last: try day_on(try years.max(), 12, 31) }
 }
