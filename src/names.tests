@@ -317,3 +317,7 @@ test "a date with its whole year leaves none of its term uncovered, even if it c
     }
   }
 }
+
+test "a warning sign doesn't hide the word after it" {
+  expect summary("gas \u{26a0}\u{fe0f}failed 2025-03-14") == summary("gas failed 2025-03-14")
+}
