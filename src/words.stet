@@ -50,3 +50,10 @@ test "words end at punctuation, digits and capitals" {
 test "an accent is the same whether it's typed as one character or two" {
   expect split("Électricité") == split("e\u{301}lectricite\u{301}")
 }
+
+test "a mark neither starts nor ends a word" {
+  mark = each("\u{fe0f}", "\u{fe0f}\u{20e3}", "\u{301}")
+  expect split("{each("", " ", "\u{26a0}")}{mark}gas").map(word => word.text).join(" ") == "gas"
+  expect split("1{mark}gas").map(word => word.text).join(" ") == "1 gas"
+  expect split(each("a{mark}b", "A{mark}b", "A{mark}B")).size == 1
+}
