@@ -6,11 +6,13 @@ pub data Word { text: Text, separator: Text }
 
 type Class = digit | upper | lower | separator
 
-fn class_of(c: Char) -> Class {
+// A mark, such as an accent or the end of an emoji, is part of a word only if it follows a letter.
+fn class_of(c: Char, previous: Class) -> Class {
   if c.is_digit() { return :digit }
   if unicode.is_upper(c) { return :upper }
+  if unicode.is_letter(c) { return :lower }
   is_mark = unicode.category(c).label.starts_with("M")
-  if unicode.is_letter(c) or is_mark { :lower } else { :separator }
+  if is_mark and previous is :upper | :lower { previous } else { :separator }
 }
 
 table continues_word(previous: Class, next: Class) -> Bool {
@@ -23,7 +25,7 @@ table continues_word(previous: Class, next: Class) -> Bool {
 pub fn split(name: Str) -> List<Word> {
   var found = List<Word>(), separator = "", previous = Class.separator
   for c in name.chars {
-    class = class_of(c)
+    class = class_of(c, previous)
     if class is :separator {
       separator.push_char(c)
     } else if continues_word(previous, class) {
