@@ -28,3 +28,7 @@ test "the longer of two names wins" {
   expect mentioned(each("fire_alarm", "FireAlarmTest", "firealarm")) == "fire alarm"
   expect mentioned("fire and fire alarm") == "fire, fire alarm"
 }
+
+test "two kinds on one line are refused" {
+  expect parse("gas: 1 year, insurance: 1 year") fails :bad_line(1, _)
+}
