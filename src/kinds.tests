@@ -32,3 +32,13 @@ test "the longer of two names wins" {
 test "two kinds on one line are refused" {
   expect parse("gas: 1 year, insurance: 1 year") fails :bad_line(1, _)
 }
+
+test "a term is never taken for part of a name, whatever follows it" {
+  term = each(": 1 year", ":12 Months", ": 26  weeks", ": 90 days")
+  joint = each(", ", ",", "; ", " ", "\t", "\r", " and ")
+  expect parse("lift: 1 year\ngas{term}{joint}insurance: 1 year") fails :bad_line(2, _)
+}
+
+test "a name may have a colon" {
+  expect parse("BS 7671:2018, wiring: fixed: 5 years")[0].spellings == ["bs76712018", "wiringfixed"]
+}
