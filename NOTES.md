@@ -37,6 +37,7 @@
   period only if two are punctuated like the date beside them, as in "01.10 to 31.12.2025".
 - Kinds match whole words, whatever their case and punctuation, and "fire alarm" wins over "fire".
   Only a file's name is read, and not its folder's.
+- The list has one kind on each line. A line is refused if it has a term after more than one colon.
 - A name with two kinds leaves its period unknown.
 - So does a .lnk, .url, .webloc or .desktop shortcut, which isn't followed.
 - A symbolic link's own name is read only if its target's names no required kind. Each name of a

@@ -8,6 +8,7 @@ pub data Kind { name: Text, spellings: List<Text>, term: Term }
 pub table Problem | message: LogLine {
   no_colon        | "expected a kind and how long it lasts, as in \"gas safety: 12 months\""
   bad_term        | "expected a number of days, weeks, months or years, from 1 day to 1000 years"
+  several_terms   | "expected one kind on each line, but a name has a term in it"
   blank_name      | "a name needs a letter or a digit"
   repeated_name   | "an earlier kind has the same name"
 }
@@ -41,6 +42,7 @@ pub fn parse(text: Str) -> List<Kind> {
 fn parse_line(line: Str, earlier: [Kind]) -> Kind {
   (names, some(lasts)) = line.cut_last(':') else fail Problem.no_colon
   term = Term.parse(lasts) else fail Problem.bad_term
+  if names.split(':').list()[1..].any(part => begins_with_term(part)) { fail Problem.several_terms }
   spellings = names.split(',').map(name => words.split(name).map(word => word.text).join(""))
   for spelling in spellings {
     if spelling.is_empty() { fail Problem.blank_name }
@@ -48,6 +50,10 @@ fn parse_line(line: Str, earlier: [Kind]) -> Kind {
   }
 
   Kind { name: names.cut(',').0.trim(), spellings, term }
+}
+
+fn begins_with_term(text: Str) -> Bool {
+  words.split(text) is [count, unit, ..] and Term.parse("{count.text} {unit.text}") is not none
 }
 
 // The words from `start` up to `end` spell the kind at position `kind` in the list.
