@@ -41,3 +41,8 @@ test "a folder that can't be listed might hold any kind, for any day" {
     == expected
   expect judged("shared", :unreadable(:denied)).covers == expected
 }
+
+test "a link that's called void is listed, though its target's name is what counts" {
+  expect judged("gas VOID 2024-01-01.pdf", file_named("gas 2024-01-01.pdf"))
+    == Reading { ..usual().read("gas 2024-01-01.pdf"), remark: :misnamed_link }
+}
