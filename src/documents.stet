@@ -115,6 +115,11 @@ fn judge(folder: Folder, entry: Entry, conventions: Conventions) -> Document? {
       or (is_foreign_shortcut(file.name()) and document.reading == named.doubted(:foreign_shortcut))
   }
 
+  // Whatever is filed under a name with a kind and a doubting word has a remark, even a link.
+  claim if conventions.read(entry.name).remark == :not_a_certificate and result is some(document) {
+    document.reading.is_worth_checking()
+  }
+
   // What can't be examined might cover the period in its name, or anything if that has no kind.
   claim if entry.target is :unreadable(_) and result is some(document) {
     named = conventions.read(entry.name)

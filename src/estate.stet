@@ -381,6 +381,10 @@ pub fn Estate.documents_to_check(self, is_full: Bool) -> List<Document> {
     }
   }
 
+  claim every document in @documents {
+    if document.reading.is_worth_checking() { result.has(document) }
+  }
+
   claim every document in result {
     @documents.has(document) and document.reading.remark is not none
   }
