@@ -2,9 +2,9 @@
 
 ## Open questions
 - **Should a doubting word in one of a file's names count against its other names?** It doesn't. A
-  symbolic link `gas bill 2026-10-01` to `gas 2026-06-01` counts as that certificate. A link
-  `gas 2026-06-01` to `bill.pdf`, which names no kind, gives cover, and so does a hard link of that
-  name to `gas bill 2026-06-01`. None of those links is listed under "Files to check".
+  symbolic link `gas void 2026-10-01` to `gas 2026-06-01` counts as that certificate, and is listed as
+  misnamed. A link `gas 2026-06-01` to `failed.pdf`, which names no kind, gives cover and isn't
+  listed, and so does a hard link of that name to `gas bill 2026-06-01`. They could all be doubted.
 
 ## Rules that must always hold
 1. Every required day is marked exactly once, as covered, uncovered or unknown.

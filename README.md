@@ -142,7 +142,8 @@ Proved of the folders:
 Proved of a name, given the words, the kinds and the dates that were found in it:
 - One with a doubting word, one with two kinds and an unclear one are each sure of no day.
 - A date that's called an end never starts a period: any sure cover stops there.
-- A file is sure of its whole period, or else it's among the files to check.
+- A file is sure of its whole period, or else it's among the files to check. So is any file, or link
+  to one, whose own name has a kind and a doubting word.
 
 The compiler also checks that the program writes no file.
 

@@ -158,9 +158,10 @@ fn read_file(file: File, filed_as: Str, conventions: Conventions) -> Reading {
   var reading = conventions.read(own_name)
   if filed_as != own_name {
     by_link = conventions.read(filed_as)
+    may_disagree = by_link.remark is none | some(:not_a_certificate)
     if reading.covers.is_empty() {
       reading = by_link
-    } else if reading.remark is none and by_link.remark is none and by_link != reading {
+    } else if reading.remark is none and may_disagree and by_link != reading {
       reading.remark = :misnamed_link
     }
   }
