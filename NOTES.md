@@ -2,9 +2,21 @@
 
 ## Open questions
 - **Should a doubting word in one of a file's names count against its other names?** It doesn't. A
-  symbolic link `gas void 2026-10-01` to `gas 2026-06-01` counts as that certificate, and is listed as
-  misnamed. A link `gas 2026-06-01` to `failed.pdf`, which names no kind, gives cover and isn't
+  symbolic link `gas void 2026-10-01` to `gas 2026-06-01` counts as that certificate, and is listed
+  as misnamed. A link `gas 2026-06-01` to `failed.pdf`, which names no kind, gives cover and isn't
   listed, and so does a hard link of that name to `gas bill 2026-06-01`. They could all be doubted.
+- **Should a link to a folder, from above the units, be a place?** It is, unless `--filing` names
+  it. So `mill/policies -> /shared/policies` adds a unit and covers no real one, and
+  `mill/see -> ../shed` adds units that are counted in the summary and the renewals. A link to a
+  folder that's already in the estate at another level could be discounted and listed instead.
+- **Should "to" mark an end when other words come between it and the date?** It doesn't, so
+  `insurance valid to the 31st March 2026` and `up to and including 2026-03-31` begin a year of
+  cover, with no remark. "the" and "and including" could be passed over, as "on" is.
+- **Should a year of two digits widen the doubt?** It doesn't, so `gas 2025-01-01 to 30-06-27` is
+  unknown only around 2025, and leaves 2027 uncovered. Such a name could leave every day unknown.
+- **Should more of what other systems leave behind be skipped?** A Mac's `gas 2026-06-01.pdf alias`,
+  a `gas 2026-06-01.pdf:Zone.Identifier` from Windows, and a file in a unit's `@eaDir` or `#recycle`
+  each count as the certificate, even after it has gone. They could be skipped, as "._" files are.
 
 ## Rules that must always hold
 1. Every required day is marked exactly once, as covered, uncovered or unknown.
@@ -34,7 +46,9 @@
   with the year first, so "gas 20122026" leaves every day unknown.
 - A name is unclear, like one with only a year, if it has half a period ("Jan-Dec 2025"), a period
   that runs backward, two dates with other words between them, or three dates. Numbers are half a
-  period only if two are punctuated like the date beside them, as in "01.10 to 31.12.2025".
+  period only if two are punctuated like the date beside them, as in "01.10 to 31.12.2025". That
+  takes in "unit 1.04 to 31.12.2025", but not "1-31 March 2025" or "1.4.25 - 31 March 2026", which
+  each begin on their one date.
 - Kinds match whole words, whatever their case and punctuation, and "fire alarm" wins over "fire".
   Only a file's name is read, and not its folder's.
 - The list has one kind on each line. A line is refused if it has a term after more than one colon.
@@ -45,13 +59,15 @@
 - A link to a folder acts as a folder of that name, so one that's beside the units is another unit.
   A link to a building or a floor shares its own documents and not its units'. A link to a folder
   that contains the link, or the whole survey, is discounted.
-- A link at the wrong level adds units: `mill/see -> ../shed` makes one of each of the shed's floors,
-  with all that's inside it. It takes no document from another unit if it leads into the surveyed
-  folder. A folder outside that is shared only as a floor would be, if any link makes one of it.
+- A link at the wrong level adds units: `mill/see -> ../shed` makes one of each of the shed's
+  floors, with all that's inside it. It takes no document from another unit if it leads into the
+  surveyed folder. But if it makes a floor of a folder that's outside, that folder's subfolders
+  stop counting for those who reach it by a link or as a filing folder.
 - A building or a floor that can't be listed is shown as one unit. An entry that can't be examined
   might be any kind on any day, unless its name says which.
 - A dangling link at a level where a building, a floor or a unit could be may be a lost one, so the
-  exit code is 1. It's only taken for a lost certificate if it has a kind, and a year or an extension.
+  exit code is 1. It's only taken for a lost certificate if it has a kind, and a year or an
+  extension.
 - Names that begin with "." or "~$", and lost+found, are skipped.
 - An expiration is listed only for the units that nothing is sure to cover on the next day.
 - A renewal is taken to be filed and linked like the old certificate. Each is counted by itself, for

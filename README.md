@@ -49,7 +49,8 @@ Mill/1/C/CP12 2026-02-01.pdf  discounted: the file is empty
 ```
 
 The exit code is 0 if every unit is covered today, and 1 if one isn't or if part of the estate was
-out of reach. It's 2 if no survey could be made, and 3 if the report couldn't be written.
+out of reach. It's 2 if no survey could be made, and 3 if the report couldn't be written. A closed
+pipe, as after `| head`, ends it quietly with 141.
 
 | Option | Meaning | Default |
 |-|-|-|
@@ -67,7 +68,9 @@ A kind lasts a number of days, weeks, months or years.
 
 A unit has everything in its folder and that folder's subfolders. It inherits the files of its
 floor, its building and the top folder, and of their `--filing` folders. It also has whatever these
-reach by a link to a file or a folder. Empty files and dangling links are discounted.
+reach by a link to a file or a folder. But a link to a folder from above the units is taken for
+another building, floor or unit, unless `--filing` names it. Empty files and dangling links are
+discounted.
 
 | A file named | Covers |
 |-|-|
@@ -84,7 +87,8 @@ couldn't be read, and else uncovered.
 
 ## The words that count in a name
 
-Only whole words count, in any case, and not those that spell the kind itself.
+Only whole words count, in any case, and not those that spell the kind itself. A capital after a
+small letter begins a new word, so `GasCert` is two words, and so is `fAILED`, but `GASCert` is one.
 
 - **These mark an end,** just before a date: `to`, `until`, `till`, `til`, `through`, `thru`, `exp`,
   any word that begins with `expir`, `end date`, `ends`, `ending`, `ended`, `lapsed`, `lapses`, `due`,
@@ -129,9 +133,9 @@ Proved of the folders:
 - The units are the folders that `--depth` and `--filing` describe, and none is left out.
 - A unit's documents come only from its own folders, from the places above it and their filing
   folders, and from where those lead by links that resolve. None that's there is lost, and a folder
-  that can't be listed might hold any kind on any day. But the search for them may stop at a building
-  or a floor, which outside the surveyed folder is any that a link makes one. That it does stop there,
-  so that a link to a floor doesn't share its units' documents, is only tested.
+  that can't be listed might hold any kind on any day. But the search for them may stop at a
+  building or a floor, which outside the surveyed folder is any that a link makes one. That it does
+  stop there, so that a link to a floor doesn't share its units' documents, is only tested.
 - So a document filed under one unit covers another only through a link that resolves. This assumes
   that, links aside, a folder is inside just one other. That the scan finds them so is only tested.
 - A day is covered only by a period that's read from the name of a file that isn't empty, or from a

@@ -9,7 +9,7 @@ pub data Layout { unit_depth: Size, filing_names: List<Text> }
 
 // The whole estate, a building, a floor or a unit. `above` has the positions of the places that
 // it's in, from the top down. `link` is set if the place's own folder is a link. `route` has the
-// entries that lead to it, and `is_linked` says whether any of them is one.
+// entries that lead to it, and `is_linked` says whether any of them is a link.
 pub data Place {
   name: Text,
   folder: FolderId,
