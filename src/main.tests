@@ -289,3 +289,65 @@ test "neither a kind's own word nor part of a word casts doubt" with scenarios {
   ]
   expect_report("meter check: 2 years", files, 0, expected)
 }
+
+test "a policy that's valid to the 31st ends on that day" with scenarios {
+  expected = """
+    Survey of 2 units, from 2026-01-08 to 2027-01-08:
+    KIND       COVERED TODAY  DAYS COVERED  UNCOVERED  UNKNOWN
+    insurance         1 of 2           366        366        0
+
+    Gaps:
+    UNIT      KIND       MARK       FROM        TO          DAYS
+    Mill/1/A  insurance  uncovered  2026-04-01  today        283
+    Mill/1/B  insurance  uncovered  2026-01-08  2026-03-31    83
+
+    Expirations by 2027-04-08:
+    LAST DAY    KIND       DOCUMENT                                                               UNITS  WHICH
+    2027-03-31  insurance  Mill/1/B/insurance from the 1st April 2026 to the 31st March 2027.pdf      1  Mill/1/B
+
+    Renewals that would cover the most units:
+    LAST DAY    KIND       DOCUMENT                                                               UNITS  WHICH
+    2026-03-31  insurance  Mill/1/A/insurance valid to the 31st March 2026.pdf                        1  Mill/1/A
+    2027-03-31  insurance  Mill/1/B/insurance from the 1st April 2026 to the 31st March 2027.pdf      1  Mill/1/B
+
+    Files to check: none
+
+    """
+  files = [
+    "Mill/1/A/insurance valid to the 31st March 2026.pdf",
+    "Mill/1/B/insurance from the 1st April 2026 to the 31st March 2027.pdf",
+  ]
+  expect_report("insurance: 1 year", files, 1, expected)
+}
+
+test "a to that's apart from its date leaves a name unclear, unless it's in a range"
+    with scenarios {
+  expected = """
+    Survey of 4 units, from 2026-01-08 to 2027-01-08:
+    KIND       COVERED TODAY  DAYS COVERED  UNCOVERED  UNKNOWN
+    insurance         2 of 4           588        144      732
+
+    Gaps:
+    UNIT      KIND       MARK       FROM        TO          DAYS
+    Mill/1/A  insurance  unknown    2026-01-08  today        366
+    Mill/1/B  insurance  unknown    2026-01-08  today        366
+    Mill/1/D  insurance  uncovered  2026-01-08  2026-05-31   144
+
+    Expirations by 2027-04-08: none
+
+    Renewals that would cover the most units: none
+
+    Files to check:
+    FILE                                                   REMARK
+    Mill/1/A/insurance up to and including 2026-03-31.pdf  in doubt: no period can be read from its name
+    Mill/1/B/insurance to midnight 31 March 2026.pdf       in doubt: no period can be read from its name
+
+    """
+  files = [
+    "Mill/1/A/insurance up to and including 2026-03-31.pdf",
+    "Mill/1/B/insurance to midnight 31 March 2026.pdf",
+    "Mill/1/C/insurance units 1A to 1D 2026-01-01 to 2027-12-31.pdf",
+    "Mill/1/D/insurance units A to D 2026-06-01.pdf",
+  ]
+  expect_report("insurance: 1 year", files, 1, expected)
+}
