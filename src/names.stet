@@ -243,8 +243,15 @@ spec fn is_unclear(name: [Word], written: List<WrittenDate>?) -> Bool {
 spec fn has_stray_end_word(name: [Word], found: [WrittenDate]) -> Bool {
   any at, word in name {
     is_end_word(word.text)
-      and not (word.text == "to" and found.first() is some(first) and at < first.start)
+      and not (is_in_range(name, at) and found.first() is some(first) and at < first.start)
       and every date in found { date.start != at + 1 }
+  }
+}
+
+// The word is a "to" with a number or a single letter on each side.
+spec fn is_in_range(name: [Word], at: Int) -> Bool {
+  name.get(at)?.text == "to" and every side in [at - 1, at + 1] {
+    name.get(side) is some(word) and word.is_number_or_letter()
   }
 }
 

@@ -127,7 +127,7 @@ fn written(phrases: [Text]) -> Text {
 
 fn date_text(day: Day) -> Text {
   date = Date.from_day_number(day)
-  filler = sim.one_of(["", "on ", "by "])
+  filler = sim.one_of(["", "on ", "by ", "the ", "on the "])
   match Sim.below(3) {
     0 => "{filler}{date}"
     1 => filler + "{date}".replace("-", "")
@@ -157,7 +157,7 @@ test "a name that doesn't settle which date is the end reads like one with only 
   for mark in end_marks {
     expect summary(written(["alarm", date, mark])) == year_only
     expect summary(written(["alarm", mark, date, "to", date])) == year_only
-    if mark != "to" { expect summary(written([mark, "alarm", date])) == year_only }
+    expect summary(written([mark, "alarm", date])) == year_only
   }
 }
 
@@ -223,7 +223,7 @@ test "a year and a part's number aren't a date" {
 }
 
 test "numbers that any word keeps apart never make a date" {
-  word = each("of", "on", "by", "date", "st", "nd", "rd", "th", "part")
+  word = each("of", "on", "by", "the", "date", "st", "nd", "rd", "th", "part")
   name = each(
     "2025 {word} 1 2",
     "2025 1 {word} 2",
@@ -320,4 +320,24 @@ test "a date with its whole year leaves none of its term uncovered, even if it c
 
 test "a warning sign doesn't hide the word after it" {
   expect summary("gas \u{26a0}\u{fe0f}failed 2025-03-14") == summary("gas failed 2025-03-14")
+}
+
+test "a to that's apart from its date is only let off in a range, before the dates" (
+  day: WrittenDay,
+) {
+  range_ends: List<Text> = ["1", "104", "A", "d", "1A", "G01", "2nd", "É", "e\u{301}"]
+  others: List<Text> = ["valid", "up", "AB", "midnight", "and including", "Acme", "alarm"]
+  (date, year_only) = (date_text(day), summary("alarm {Date.from_day_number(day).year}"))
+  for left in range_ends + others {
+    right = sim.one_of(range_ends + others)
+    is_range = range_ends.has(left) and range_ends.has(right)
+    expect summary("alarm {left} to {right} cert {date}")
+      == if is_range { exactly(day, day + 6) } else { year_only }
+    expect summary("alarm {date} cert {left} to {right}") == year_only
+    expect summary("to {right} alarm {date}") == year_only
+  }
+}
+
+test "a kind's own number doesn't make a range" {
+  expect summary(each("cp12 to 4 cert 2025-03-14", "4 to cp12 2025-03-14")) == summary("gas 2025")
 }

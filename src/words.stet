@@ -4,6 +4,10 @@ import unicode
 // A run of letters, in lower case, or a run of digits. `separator` is what came just before it.
 pub data Word { text: Text, separator: Text }
 
+pub fn Word.is_number_or_letter(self) -> Bool {
+  @text.char_count() == 1 or (@text.get(0) is some(byte) and byte.is_digit())
+}
+
 type Class = digit | upper | lower | separator
 
 // A mark, such as an accent or the end of an emoji, is part of a word only if it follows a letter.
