@@ -9,9 +9,6 @@
   it. So `mill/policies -> /shared/policies` adds a unit and covers no real one, and
   `mill/see -> ../shed` adds units that are counted in the summary and the renewals. A link to a
   folder that's already in the estate at another level could be discounted and listed instead.
-- **Should "to" mark an end when other words come between it and the date?** It doesn't, so
-  `insurance valid to the 31st March 2026` and `up to and including 2026-03-31` begin a year of
-  cover, with no remark. "the" and "and including" could be passed over, as "on" is.
 - **Should a year of two digits widen the doubt?** It doesn't, so `gas 2025-01-01 to 30-06-27` is
   unknown only around 2025, and leaves 2027 uncovered. Such a name could leave every day unknown.
 - **Should more of what other systems leave behind be skipped?** A Mac's `gas 2026-06-01.pdf alias`,

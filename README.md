@@ -92,8 +92,9 @@ small letter begins a new word, so `GasCert` is two words, and so is `fAILED`, b
 
 - **These mark an end,** just before a date: `to`, `until`, `till`, `til`, `through`, `thru`, `exp`,
   any word that begins with `expir`, `end date`, `ends`, `ending`, `ended`, `lapsed`, `lapses`, `due`,
-  `next`, `renew` and `renews`. Anywhere else they make the name unclear, except for a `to` that
-  comes before the dates, as in "units 1 to 4".
+  `next`, `renew` and `renews`. Anywhere else they make the name unclear, except for a `to` before
+  the dates that has a number or a single letter on each side, as in "units 1 to 4", "A to D" or
+  "1A to 1D". So `insurance issued to Acme 2026-04-01` is unclear.
 - **These leave a date unclear,** just before a name's only date: `end` without `date`, `renewal`
   and `renewal date`. Anywhere else they mean nothing, as in `insurance West End House 2026-03-31`.
   A month's name or abbreviation that isn't part of a date also makes a name unclear. In
@@ -103,9 +104,9 @@ small letter begins a new word, so `GasCert` is two words, and so is `fAILED`, b
   `cancellation`, `cancelled`, `claim`, `draft`, `fail`, `failed`, `failure`, `invoice`, `meter`,
   `proposal`, `quotation`, `quote`, `receipt`, `reminder`, `terminated`, `unsatisfactory` and `void`.
 
-A word is still just before a date if only `on`, `by`, `of`, `date`, `st`, `nd`, `rd` or `th` comes
-between them. An unclear name counts like one with only a year. An unclear or doubted file covers no
-day, takes none from a good certificate, and is listed under "Files to check".
+A word is still just before a date if only `on`, `by`, `of`, `the`, `date`, `st`, `nd`, `rd` or `th`
+comes between them. An unclear name counts like one with only a year. An unclear or doubted file
+covers no day, takes none from a good certificate, and is listed under "Files to check".
 
 **Any other word is passed over,** so a name with one kind and one date is otherwise taken for a
 certificate that begins on that date.

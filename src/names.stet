@@ -185,17 +185,22 @@ fn without_fillers(name: [Word]) -> List<Word> {
 }
 
 fn is_filler(word: Str) -> Bool {
-  word is "st" | "nd" | "rd" | "th" | "of" | "on" | "by" | "date"
+  word is "st" | "nd" | "rd" | "th" | "of" | "on" | "by" | "the" | "date"
 }
 
-fn means_expiry(word: Str) -> Bool {
+fn marks_end(word: Str) -> Bool {
   word.starts_with("expir")
-    or word is "exp" | "until" | "till" | "til" | "through" | "thru"
+    or word is "to" | "exp" | "until" | "till" | "til" | "through" | "thru"
     or word is "ends" | "ending" | "ended" | "end date" | "lapsed" | "lapses"
     or word is "due" | "next" | "renew" | "renews"
 }
 
-fn marks_end(word: Str) -> Bool { word == "to" or means_expiry(word) }
+// As in "units 1 to 4", "A to D" or "1A to 1D".
+fn joins_range(name: [Word], at: Size) -> Bool {
+  [.., before] = name[..at] else return false
+  [word, after, ..] = name[at..] else return false
+  word.text == "to" and before.is_number_or_letter() and after.is_number_or_letter()
+}
 
 // "Year end" gives a last day but "Mile End" doesn't, and a renewal date may be the first or the
 // last.
@@ -284,9 +289,9 @@ fn period_of(name: [Word], order: Order) -> Period {
   earliest = written.first() else return unclear
 
   // Such a word is about a date that wasn't understood, or may be about one that isn't beside it.
-  // But a "to" that comes before the dates is ordinary, as in "units 1 to 4".
+  // But a range that comes before the dates is ordinary.
   for at, word in name {
-    is_about_end = if at < earliest.start { means_expiry(word.text) } else { marks_end(word.text) }
+    is_about_end = marks_end(word.text) and not (at < earliest.start and joins_range(name, at))
     if is_about_end and not written.any(date => date.start == at + 1) { return unclear }
   }
 

@@ -16,8 +16,8 @@ KINDS = "gas, cp12: 20 days\nfire: 1 month\nfire alarm: 3 weeks\nlift: 1 year\n"
 TERMS = {"gas": (20, 0), "fire": (0, 1), "fire alarm": (21, 0), "lift": (0, 12)}  # Days, months.
 SPELLINGS = {"gas": ["gas", "CP12"], "fire alarm": ["fire alarm", "FireAlarm"]}
 FILING = ["Certs", "papers"]
-END_MARKS = ["expires", "until", "end date", "lapsed", "lapses", "til"]
-UNSETTLING = ["year end", "renewal", "renewal date"]
+END_MARKS = ["expires", "until", "end date", "lapsed", "lapses", "til", "valid to the"]
+UNSETTLING = ["year end", "renewal", "renewal date", "up to and including", "to midnight"]
 DOUBTING = ["invoice", "bill", "meters", "receipt", "quotation", "claims", "cancellation", "drafts"]
 MARKS = ["covered", "uncovered", "unknown"]
 UNDATED = "in doubt: no period can be read from its name"
@@ -100,7 +100,7 @@ def draw_dates(rng, kind, order):
         return wording, Fact(kind, range(0), possible, UNDATED)
 
     if form == "from":
-        wording = rng.choice([one, f"West End House {one}"])
+        wording = rng.choice([one, f"West End House {one}", f"units 1A to 1D from the {one}"])
         periods = [(first, term_end(kind, first)) for first in readings]
     elif form == "until":
         wording = f"{rng.choice(END_MARKS)} {one}"
