@@ -351,3 +351,37 @@ test "a to that's apart from its date leaves a name unclear, unless it's in a ra
   ]
   expect_report("insurance: 1 year", files, 1, expected)
 }
+
+test "a date with a short year leaves every day unknown that nothing else covers" with scenarios {
+  expected = """
+    Survey of 4 units, from 2026-01-08 to 2027-01-08:
+    KIND  COVERED TODAY  DAYS COVERED  UNCOVERED  UNKNOWN
+    gas          2 of 4           444        144      876
+
+    Gaps:
+    UNIT      KIND  MARK       FROM        TO          DAYS
+    Mill/1/A  gas   unknown    2026-01-08  today        366
+    Mill/1/B  gas   unknown    2026-01-08  today        366
+    Mill/1/C  gas   unknown    2026-01-08  2026-05-31   144
+    Mill/1/D  gas   uncovered  2026-01-08  2026-05-31   144
+
+    Expirations by 2027-04-08: none
+
+    Renewals that would cover the most units: none
+
+    Files to check:
+    FILE                                     REMARK
+    Mill/1/A/gas 2025-01-01 to 30-06-27.pdf  in doubt: no period can be read from its name
+    Mill/1/B/gas 1.4.25 - 31 March 2026.pdf  in doubt: no period can be read from its name
+    Mill/1/C/gas 2026-01-01 - 30.6.26.pdf    in doubt: no period can be read from its name
+
+    """
+  files = [
+    "Mill/1/A/gas 2025-01-01 to 30-06-27.pdf",
+    "Mill/1/B/gas 1.4.25 - 31 March 2026.pdf",
+    "Mill/1/C/gas 2026-01-01 - 30.6.26.pdf",
+    "Mill/1/C/gas 2026-06-01.pdf",
+    "Mill/1/D/gas unit 1.04 2026-06-01.pdf",
+  ]
+  expect_report("gas: 1 year", files, 1, expected)
+}
