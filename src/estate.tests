@@ -103,3 +103,8 @@ test "a certificate that has gone, or anything inside a unit, is just discounted
   make_estate(["mill/a/", "{lost} -> /gone"])
   expect not read_estate().may_be_incomplete
 }
+
+test "a certificate that has gone is known by its year, even if it also has a short date" {
+  make_estate(["mill/a/", "gas 2025-01-01 to 30-06-27 -> /gone"])
+  expect not read_estate().may_be_incomplete
+}

@@ -341,3 +341,50 @@ test "a to that's apart from its date is only let off in a range, before the dat
 test "a kind's own number doesn't make a range" {
   expect summary(each("cp12 to 4 cert 2025-03-14", "4 to cp12 2025-03-14")) == summary("gas 2025")
 }
+
+test "a name with a short date reads like one with no date, whatever else it has" (
+  day: WrittenDay,
+  other: WrittenDay,
+) {
+  date = Date.from_day_number(other)
+  rests: List<Text> = [
+    "",
+    "{date.year}",
+    "{time.month_names[date.month - 1]} {date.year}",
+    date_text(other),
+    "{date_text(other)} to {date_text(other + 30)}",
+    in_form(other, "d m Y", sim.one_of([".", "-", "_"])),
+  ]
+  for separator in [".", "-", "_"] {
+    padded = in_form(day, sim.one_of(["d m y", "m d y", "y m d"]), separator)
+    short = sim.one_of([padded, padded.trim_prefix("0").replace("{separator}0", separator)])
+    joint = sim.one_of([" - ", " \u{2013} ", " to ", " expires ", " at ", " ref A"])
+    for rest in rests {
+      for name in ["{short}{joint}{rest}", "{rest}{joint}{short}"] {
+        expect (name, summary("gas {name}.pdf")) == (name, summary("gas.pdf"))
+        expect reading_of("gas bill {name}.pdf") == reading_of("gas bill.pdf")
+      }
+    }
+  }
+}
+
+test "a short date may be a time, or run into a full date" {
+  name = each(
+    "2025-03-14 10.30.00",
+    "20250314_10_30_00",
+    "2025-01-01-27-06-30",
+    "01-04-25-31-03-2026",
+    "01-03-2025-01-03-27",
+    "2025-30-06-27",
+    "1st.4.25 - 31 March 2026",
+  )
+  expect summary("gas {name}") == "maybe always, undated"
+}
+
+test "numbers aren't a short date if they're too few, too long, uneven or part of something else" {
+  numbers = each("1.04", "1.2-3", "1 2 3", "1 - 2 - 3", "1..2..3", "1.2.345", "1.a.3", "cp12.1.2")
+  expect summary("gas {numbers} ref 2025-03-14") == "2025-03-14..2026-03-13"
+  expect summary(each("gas 2025-03-14_1_2", "gas 1-2-14.03.2025", "gas 1.2.14 March 2025"))
+    == "2025-03-14..2026-03-13"
+  expect summary(each("gas 2025-03-14-1-2", "gas 1.2.14.03.2025")) == summary("gas 2025")
+}
