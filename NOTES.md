@@ -9,8 +9,6 @@
   it. So `mill/policies -> /shared/policies` adds a unit and covers no real one, and
   `mill/see -> ../shed` adds units that are counted in the summary and the renewals. A link to a
   folder that's already in the estate at another level could be discounted and listed instead.
-- **Should a year of two digits widen the doubt?** It doesn't, so `gas 2025-01-01 to 30-06-27` is
-  unknown only around 2025, and leaves 2027 uncovered. Such a name could leave every day unknown.
 - **Should more of what other systems leave behind be skipped?** A Mac's `gas 2026-06-01.pdf alias`,
   a `gas 2026-06-01.pdf:Zone.Identifier` from Windows, and a file in a unit's `@eaDir` or `#recycle`
   each count as the certificate, even after it has gone. They could be skipped, as "._" files are.
@@ -28,6 +26,7 @@
 9. A file whose name has a required kind and a doubting word never makes a day covered, whether it's
    filed at the unit, inherited or shared by a link to it. It's always listed under "Files to check".
 10. A doubted or unclear file never takes a covered day from a good certificate.
+11. A certificate whose name has a short date leaves unknown every day that nothing else covers.
 
 ## Other rules that a user would notice
 - Every kind is required of every unit, on each day from `--since` (a year ago, unless given) through
@@ -44,8 +43,10 @@
 - A name is unclear, like one with only a year, if it has half a period ("Jan-Dec 2025"), a period
   that runs backward, two dates with other words between them, or three dates. Numbers are half a
   period only if two are punctuated like the date beside them, as in "01.10 to 31.12.2025". That
-  takes in "unit 1.04 to 31.12.2025", but not "1-31 March 2025" or "1.4.25 - 31 March 2026", which
-  each begin on their one date.
+  takes in "unit 1.04 to 31.12.2025".
+- A full date keeps its numbers out of a short date only if it exists and can be told from its
+  neighbors. A dash before a month's name parts it from a short date, so "1.4.25 - March 2026" has
+  one, but "1.4.25 March 2026" begins on 25 March. A day may have its ending, as in "1st.4.25".
 - Kinds match whole words, whatever their case and punctuation, and "fire alarm" wins over "fire".
   Only a file's name is read, and not its folder's.
 - The list has one kind on each line. A line is refused if it has a term after more than one colon.

@@ -80,7 +80,11 @@ discounted.
 | `gas March 2025`, `gas 03-04-2025` | the days that every reading covers; the edges are unknown |
 | `gas 2025`, `gas 2025-02-30`, `gas year end 2025-03-31` | nothing; that year and a term on each side are unknown |
 | `gas bill 2025-03-14` | nothing; the period that it would have had is unknown |
-| `gas` | nothing; every day is unknown |
+| `gas`, `gas 1.4.25 - 31 March 2026`, `gas 2025-03-14 10.30.00` | nothing; every day is unknown |
+
+A name with a short date counts like one with no date, whatever other dates it has. A short date is
+three numbers of one or two digits, joined twice by the same dot, dash or underscore, none of which
+is part of a full date.
 
 A day is covered if any document covers it. Otherwise it's unknown if one might, or if a folder
 couldn't be read, and else uncovered.
@@ -146,14 +150,15 @@ Proved of the folders:
 
 Proved of a name, given the words, the kinds and the dates that were found in it:
 - One with a doubting word, one with two kinds and an unclear one are each sure of no day.
+- One with a short date leaves unknown every day that nothing else covers.
 - A date that's called an end never starts a period: any sure cover stops there.
 - A file is sure of its whole period, or else it's among the files to check. So is any file, or link
   to one, whose own name has a kind and a doubting word.
 
 The compiler also checks that the program writes no file.
 
-Only tested: splitting a name into words, finding its kinds and dates, passing over words such as
-"on" and joining "end date", adding a term to a date, reading the list of kinds, matching a
+Only tested: splitting a name into words, finding its kinds, dates and short dates, passing over
+words such as "on" and joining "end date", adding a term to a date, reading the list of kinds, matching a
 `--filing` name, listing folders and resolving links, the default dates, handing `--depth`,
 `--filing` and `--dates` to the proved code, and printing the report, with its names, its routes and
 its shortened lists.

@@ -45,6 +45,26 @@ pub fn years_mentioned(name: [Word]) -> Span? {
   Span { first: try day_on(try years.min(), 1, 1), last: try day_on(try years.max(), 12, 31) }
 }
 
+// Whether a name has numbers such as 1.4.25, none of which is part of a full date.
+pub fn has_short_date(name: [Word], order: Order) -> Bool {
+  short = at_each_word(name, start => short_at(name, start))
+  if short.is_empty() { return false }
+
+  // Dates that can't be told apart, or that don't exist, account for none of their numbers.
+  full = (whole_dates(name, order) else []).filter(date => {
+    not date.meanings.is_empty() and not is_split_by_dash(name[date.start..date.end])
+  })
+
+  short.any(numbers => not full.any(date => date.overlaps(numbers)))
+}
+
+// In "1.4.25 - March 2026", the dash joins a period, so the 25 isn't a day of March.
+fn is_split_by_dash(date: [Word]) -> Bool {
+  [_, month, year] = date else return false
+  joint = separator_after_day(month)
+  joint != year.separator and (joint.has('-') or joint.contains("–"))
+}
+
 fn whole_dates(name: [Word], order: Order) -> List<Candidate>? {
   compact = at_each_word(name, start => compact_at(name, start))
   year_first = at_each_word(name, start => year_first_at(name, start))
@@ -155,6 +175,15 @@ fn year_last_at(name: [Word], start: Size, order: Order) -> Candidate? {
   }
 
   Candidate { start, end: start + 3, meanings: real_days(year, months_and_days) }
+}
+
+// 1.4.25 or 25-04-01, which is never read, since any of its numbers could be the year.
+fn short_at(name: [Word], start: Size) -> Candidate? {
+  [first, second, third, ..] = name[start..] else return none
+  is_short = third.separator is "." | "-" | "_"
+    and separator_after_day(second) == third.separator
+    and [first.text[..], second.text, third.text].all(word => small_number(word) is not none)
+  if is_short { Candidate { start, end: start + 3, meanings: [] } } else { none }
 }
 
 // March 2025 or 2025-03

@@ -215,7 +215,7 @@ spec fn Estate.are_ids_in(self, ids: [DocumentId], folder: Folder) -> Bool {
 fn may_be_lost_place(entry: Entry, conventions: Conventions) -> Bool {
   if entry.target is not :nothing { return false }
   cover = conventions.read(entry.name).covers.first() else return true
-  has_year = cover.validity.possible != calendar.all_time
+  has_year = cover.validity.possible != calendar.all_time or conventions.mentions_year(entry.name)
   has_extension = entry.name.cut_last('.').1 is some(ending) and not ending.has(' ')
   not has_year and not has_extension
 }

@@ -44,6 +44,7 @@ pub fn Conventions.read(self, file_name: Str) -> Reading {
   spec mentions = kinds.mentions(@kinds, name)
   spec dating = @wording(file_name).dating
   spec written = dates.find(dating, @order)
+  spec has_short_date = dates.has_short_date(dating, @order)
 
   // A file counts toward just the kinds that it names.
   claim every mention in mentions {
@@ -65,9 +66,16 @@ pub fn Conventions.read(self, file_name: Str) -> Reading {
   // A name with two kinds covers neither.
   claim if result.covers.size > 1 { result.is_sure_of_no_day() }
 
-  // An unclear name covers no day, and no other is called undated.
+  // A name with a short date leaves every day unknown.
+  claim every cover in result.covers {
+    if has_short_date {
+      cover.validity == Validity { sure: none, possible: calendar.all_time }
+    }
+  }
+
+  // An unclear name covers no day. No other is called undated, unless it has a short date.
   claim if is_unclear(dating, written) { result.is_sure_of_no_day() and result.remark is not none }
-  claim if result.remark == :undated { is_unclear(dating, written) }
+  claim if result.remark == :undated { is_unclear(dating, written) or has_short_date }
 
   // A date that's called an end never starts a period: the cover stops there.
   claim every date in written else [] {
@@ -95,6 +103,10 @@ pub fn Conventions.read(self, file_name: Str) -> Reading {
   reading = Reading { covers, remark: period.remark() }
   if wording.is_doubted { return reading.doubted(:not_a_certificate) }
   if covers.size > 1 { reading.doubted(:several_kinds) } else { reading }
+}
+
+pub fn Conventions.mentions_year(self, file_name: Str) -> Bool {
+  dates.years_mentioned(@wording(file_name).dating) is not none
 }
 
 fn Conventions.covers_for(self, named: [Size], period: Period) -> List<Cover> {
@@ -260,8 +272,9 @@ spec fn is_in_range(name: [Word], at: Int) -> Bool {
   }
 }
 
-// What's sure of a validity that comes from this period, whatever the term.
+// What's true of a validity that comes from this period, whatever the term.
 spec fn Period.allows(self, validity: Validity) -> Bool {
+  if self is :unclear(none) and validity.possible != calendar.all_time { return false }
   sure = validity.sure else return @remark() is not none
   (@remark() is not none or sure == validity.possible) and match self {
     :from(start) => sure.first == start.last
@@ -273,7 +286,9 @@ spec fn Period.allows(self, validity: Validity) -> Bool {
 
 fn period_of(name: [Word], order: Order) -> Period {
   spec found = dates.find(name, order)
-  claim (result is :unclear(_)) == is_unclear(name, found)
+  spec has_short_date = dates.has_short_date(name, order)
+  claim (result is :unclear(_)) == (has_short_date or is_unclear(name, found))
+  claim if has_short_date { result == :unclear(none) }
   claim every date in found else [] {
     if is_called_end(name, date) and result is not :unclear(_) {
       result is :until(end) | :between(_, end) and end == date.days
@@ -283,6 +298,8 @@ fn period_of(name: [Word], order: Order) -> Period {
   claim if found is some([date]) and not is_called_end(name, date) and result is not :unclear(_) {
     result == :from(date.days)
   }
+
+  if dates.has_short_date(name, order) { return :unclear(none) }
 
   unclear = Period.unclear(dates.years_mentioned(name))
   written = dates.find(name, order) else return unclear

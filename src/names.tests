@@ -56,13 +56,12 @@ test "an unclear name leaves the time around its years in doubt" {
     "gas 2025-02-30.pdf",
     "gas 2025-06-01 to 2025-01-01.pdf",
     "gas 2025-01-01 scanned 2025-09-09.pdf",
-    "gas 2025-01-01 to 30-06-25.pdf",
     "gas 2025-01-01 expiry.pdf",
     "expiry gas 2025-01-01.pdf",
     "gas 20250101 20250202 20250303.pdf",
   )
   expect summary(name) == "maybe 2024-01-02..2026-12-30, undated"
-  expect summary("gas.pdf") == "maybe always, undated"
+  expect summary(each("gas.pdf", "gas 2025-01-01 to 30-06-25.pdf")) == "maybe always, undated"
 }
 
 test "a name that may be something else is sure of no day" {

@@ -91,7 +91,9 @@ def draw_dates(rng, kind, order):
     one, readings = written(rng, day, order)
     [form] = rng.choices(["from", "until", "between", "unclear", "undated"], [20, 14, 10, 2, 1])
     if form == "undated":
-        return "scan", Fact(kind, range(0), span(1, date.max.toordinal()), UNDATED)
+        short = calendar_date(day + 70).strftime(rng.choice(["%-d.%-m.%y", "%d-%m-%y", "%y_%m_%d"]))
+        wording = rng.choice(["scan", short, f"{one} to {short}", f"{short} - {one}"])
+        return wording, Fact(kind, range(0), span(1, date.max.toordinal()), UNDATED)
     if form == "unclear":
         year = calendar_date(day).year
         first, last = day_of(f"{year}-01-01"), day_of(f"{year}-12-31")
