@@ -385,3 +385,58 @@ test "a date with a short year leaves every day unknown that nothing else covers
   ]
   expect_report("gas: 1 year", files, 1, expected)
 }
+
+test "a deleted certificate, or what Windows leaves of one, covers nothing" with scenarios {
+  expected = """
+    Survey of 3 units, from 2026-01-08 to 2027-01-08:
+    KIND  COVERED TODAY  DAYS COVERED  UNCOVERED  UNKNOWN
+    gas          0 of 3             0      1,098        0
+
+    Gaps:
+    UNIT      KIND  MARK       FROM        TO     DAYS
+    Mill/1/A  gas   uncovered  2026-01-08  today   366
+    Mill/1/B  gas   uncovered  2026-01-08  today   366
+    Mill/1/C  gas   uncovered  2026-01-08  today   366
+
+    Expirations by 2027-04-08: none
+
+    Renewals that would cover the most units: none
+
+    Files to check: none
+
+    """
+  files = [
+    "Mill/1/A/#recycle/gas 2026-02-01.pdf",
+    "Mill/1/B/gas 2026-02-01.pdf:Zone.Identifier",
+    "Mill/1/C/@eaDir/gas 2026-02-01.pdf/gas 2026-02-01.pdf",
+    "Mill/1/C/$Recycle.Bin/gas 2026-02-01.pdf",
+  ]
+  expect_report("gas: 1 year", files, 1, expected)
+}
+
+test "a system's own folders aren't buildings, floors or units" with scenarios {
+  expected = """
+    Survey of 2 units, from 2026-01-08 to 2027-01-08:
+    KIND  COVERED TODAY  DAYS COVERED  UNCOVERED  UNKNOWN
+    gas          2 of 2           732          0        0
+
+    Gaps: none
+
+    Expirations by 2027-04-08: none
+
+    Renewals that would cover the most units: none
+
+    Files to check: none
+
+    """
+  files = [
+    "#recycle/Mill/1/A/lease.pdf",
+    "System Volume Information/tracking.log",
+    "Mill/@eaDir/1/thumb.jpg",
+    "Mill/1/#snapshot/lease.pdf",
+    "Mill/1/@Recycle/lease.pdf",
+    "Mill/1/A/gas 2026-01-01 to 2027-12-31.pdf",
+    "Recycle/gas 2026-01-01 to 2027-12-31.pdf",
+  ]
+  expect_report("gas: 1 year", files, 0, expected)
+}
