@@ -45,3 +45,44 @@ test "a locked folder is recorded, unless it's the top" {
   expect scan("estate/locked") fails io.Error { reason: :denied, .. }
   expect scan("nowhere") fails io.Error { reason: :missing, .. }
 }
+
+// These are written out from README.md, so that they don't share a slip with the code.
+const skipped_names: List<Text> = [
+  "#recycle",
+  "#snapshot",
+  "@eaDir",
+  "@Recycle",
+  "$RECYCLE.BIN",
+  "System Volume Information",
+  "Zone.Identifier",
+  "gas.pdf:Zone.Identifier",
+  "gas.pdf\u{f03a}Zone.Identifier",
+  ".Trash",
+  "~$gas.docx",
+]
+
+// The report is made from the scan alone.
+test "a skipped name changes nothing in a scan, whatever it is and wherever it's put" {
+  make_estate(["mill/1/a/old/gas.pdf", "mill/1/b/see -> /here/outside", "../outside/gas.pdf"])
+  before = scan("estate")
+  holder = each("", "mill/", "mill/1/", "mill/1/a/", "mill/1/a/old/", "../outside/")
+  sort = each("", " (empty)", "/", "/gas.pdf", " -> gone", " -> /here/outside")
+  for name in skipped_names {
+    for spelling in Set.of([name, name.lower_ascii(), name.upper_ascii()]) {
+      make_estate(["{holder}{spelling}{sort}"])
+    }
+  }
+
+  expect scan("estate") == before
+}
+
+test "a name that's only like a skipped one is kept" {
+  name = each("Recycle", "#recycled", "old #snapshot", "@eaDir 2", "gas Zone.Identifier.pdf")
+  make_estate([name])
+  expect target_of(name) is :file(_)
+}
+
+test "a link still leads into a skipped folder" {
+  make_estate(["#snapshot/gas.pdf", "current -> #snapshot/gas.pdf"])
+  expect target_of("current") is :file(_)
+}
