@@ -27,6 +27,7 @@
    filed at the unit, inherited or shared by a link to it. It's always listed under "Files to check".
 10. A doubted or unclear file never takes a covered day from a good certificate.
 11. A certificate whose name has a short date leaves unknown every day that nothing else covers.
+12. Adding or removing a skipped name that no link leads into never changes the report.
 
 ## Other rules that a user would notice
 - Every kind is required of every unit, on each day from `--since` (a year ago, unless given) through
@@ -66,7 +67,6 @@
 - A dangling link at a level where a building, a floor or a unit could be may be a lost one, so the
   exit code is 1. It's only taken for a lost certificate if it has a kind, and a year or an
   extension.
-- Names that begin with "." or "~$", and lost+found, are skipped.
 - An expiration is listed only for the units that nothing is sure to cover on the next day.
 - A renewal is taken to be filed and linked like the old certificate. Each is counted by itself, for
   the units that lack sure cover today or will within `--ahead`. Of several that would help the same

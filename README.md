@@ -72,6 +72,11 @@ reach by a link to a file or a folder. But a link to a folder from above the uni
 another building, floor or unit, unless `--filing` names it. Empty files and dangling links are
 discounted.
 
+Some names are skipped at any level, with all that's in them, unless a link leads there: those that
+begin with `.` or `~$`, and `lost+found`. So are these, whatever their case: `#recycle`,
+`#snapshot`, `@eaDir`, `@Recycle`, `$RECYCLE.BIN`, `System Volume Information`, and any name that
+ends in `Zone.Identifier`.
+
 | A file named | Covers |
 |-|-|
 | `gas 2025-03-14`, `gas_20250314`, `Gas 14.03.2025`, `gas 14th March 2025` | the kind's term, from that day |

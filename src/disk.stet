@@ -61,9 +61,16 @@ fn Scanner.list(edit self, index: Int) {
   @found.folders[index] = folder
 }
 
-// A Mac's "._" files and Office's "~$" files carry a certificate's name, and can outlive it.
+// What a system keeps for itself, such as a Mac's "._" files, Office's "~$" files or a recycle bin,
+// carries a certificate's name and can outlive it.
 fn is_housekeeping(name: Str) -> Bool {
-  name.starts_with(".") or name.starts_with("~$") or name == "lost+found"
+  lower = name.lower_ascii()
+  name.starts_with(".")
+    or name.starts_with("~$")
+    or name == "lost+found"
+    or lower is "#recycle" | "#snapshot" | "@eadir" | "@recycle" | "$recycle.bin"
+    or lower == "system volume information"
+    or lower.ends_with("zone.identifier")
 }
 
 fn Scanner.examine(edit self, folder: Folder, name: Str) -> Entry {

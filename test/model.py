@@ -19,6 +19,7 @@ FILING = ["Certs", "papers"]
 END_MARKS = ["expires", "until", "end date", "lapsed", "lapses", "til", "valid to the"]
 UNSETTLING = ["year end", "renewal", "renewal date", "up to and including", "to midnight"]
 DOUBTING = ["invoice", "bill", "meters", "receipt", "quotation", "claims", "cancellation", "drafts"]
+LEFTOVERS = ["#recycle/{}", "@eaDir/{0}/{0}", "$Recycle.Bin/1/{}", "{}:Zone.Identifier", "._{}"]
 MARKS = ["covered", "uncovered", "unknown"]
 UNDATED = "in doubt: no period can be read from its name"
 VAGUE = "partly in doubt: its date could be more than one day"
@@ -168,6 +169,17 @@ def make_estate(rng, options):
                 documents.append(path)
         paths.append(path)
     return facts
+
+
+def add_leftovers(rng, options):
+    """Adds names that are skipped, each with a certificate's name on it or in it."""
+    folders = sorted(folder for top in ["estate", "outside"] for folder, _, _ in os.walk(top))
+    for folder in rng.choices(folders, k=4):
+        name = f"{draw_name(rng, options.order)[0]}.pdf"
+        path = f"{folder}/{rng.choice(LEFTOVERS).format(name)}"
+        os.makedirs(os.path.dirname(path), exist_ok=True)
+        with open(path, "w") as file:
+            file.write("%PDF")
 
 
 def inode(path):
@@ -351,7 +363,8 @@ def check(rng):
     arguments = f"../kinds estate --full --since {text(options.since)} --today {text(today)}"
     arguments += f" --ahead {options.ahead} --dates {options.order} --depth {options.depth}"
     arguments += "".join(f" --filing {name}" for name in options.filing)
-    run = subprocess.run([os.environ["PROGRAM"], *arguments.split()], capture_output=True, text=True)
+    command = [os.environ["PROGRAM"], *arguments.split()]
+    run = subprocess.run(command, capture_output=True, text=True)
     sections = run.stdout.split("\n\n")
     gaps = [(unit, kind, mark, day) for unit, kind, mark, day in marks if mark != "covered"]
     has_gap_today = any(day == today for *_, day in gaps)
@@ -375,6 +388,10 @@ def check(rng):
     assert len(latest) == len(ranked)
     for (last, kind, _), helped in renewals.items():
         assert latest[(kind, *helped)] >= last
+
+    add_leftovers(rng, options)
+    again = subprocess.run(command, capture_output=True, text=True)
+    assert (again.returncode, again.stdout) == (run.returncode, run.stdout)
 
 
 with open("kinds", "w") as kinds:
