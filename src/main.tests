@@ -440,3 +440,28 @@ test "a system's own folders aren't buildings, floors or units" with scenarios {
   ]
   expect_report("gas: 1 year", files, 0, expected)
 }
+
+test "a Mac's alias is a shortcut that can't be followed" with scenarios {
+  expected = """
+    Survey of 2 units, from 2026-01-08 to 2027-01-08:
+    KIND  COVERED TODAY  DAYS COVERED  UNCOVERED  UNKNOWN
+    gas          1 of 2           222        288      222
+
+    Gaps:
+    UNIT      KIND  MARK       FROM        TO          DAYS
+    Mill/1/A  gas   uncovered  2026-01-08  2026-05-31   144
+    Mill/1/A  gas   unknown    2026-06-01  today        222
+    Mill/1/B  gas   uncovered  2026-01-08  2026-05-31   144
+
+    Expirations by 2027-04-08: none
+
+    Renewals that would cover the most units: none
+
+    Files to check:
+    FILE                               REMARK
+    Mill/1/A/gas 2026-06-01.pdf alias  in doubt: it's a shortcut that can't be followed here
+
+    """
+  files = ["Mill/1/A/gas 2026-06-01.pdf alias", "Mill/1/B/gas Alias Ltd 2026-06-01.pdf"]
+  expect_report("gas: 1 year", files, 1, expected)
+}
