@@ -90,6 +90,16 @@ spec fn might_cover_all(reading: Reading, conventions: Conventions) -> Bool {
   }
 }
 
+// This is README.md's list, written out so that it doesn't share a slip with is_foreign_shortcut.
+spec fn is_named_as_shortcut(file: File) -> Bool {
+  name = file.name().lower_ascii()
+  name.ends_with(".lnk")
+    or name.ends_with(".url")
+    or name.ends_with(".webloc")
+    or name.ends_with(".desktop")
+    or name.ends_with(" alias")
+}
+
 fn judge(folder: Folder, entry: Entry, conventions: Conventions) -> Document? {
   // An empty file or a dangling link covers nothing, and doesn't even put a day in doubt.
   claim if entry.target is :empty_file | :nothing {
@@ -113,6 +123,11 @@ fn judge(folder: Folder, entry: Entry, conventions: Conventions) -> Document? {
     named = if own.covers.is_empty() { conventions.read(entry.name) } else { own }
     document.reading.covers == named.covers
       or (is_foreign_shortcut(file.name()) and document.reading == named.doubted(:foreign_shortcut))
+  }
+
+  // A shortcut that can't be followed is sure of no day, whatever link leads to it.
+  claim if entry.target is :file(file) and is_named_as_shortcut(file) and result is some(document) {
+    document.reading.is_sure_of_no_day()
   }
 
   // Whatever is filed under a name with a kind and a doubting word has a remark, even a link.

@@ -29,7 +29,7 @@ test "a good name is worth nothing without a document" {
 
 test "what can't be followed leaves its own period in doubt" {
   named = usual().read("gas 2024-01-01")
-  shortcut = "gas 2024-01-01.pdf.{each("LNK", "url", "webloc", "desktop")}"
+  shortcut = "gas 2024-01-01.pdf{each(".LNK", ".url", ".webloc", ".desktop", " alias", " ALIAS")}"
   expect judged("gas", file_named(shortcut)) == named.doubted(:foreign_shortcut)
   expect judged("gas 2024-01-01.pdf", :unreadable(:denied)) == named.doubted(:unreadable)
 }
@@ -45,4 +45,9 @@ test "a folder that can't be listed might hold any kind, for any day" {
 test "a link that's called void is listed, though its target's name is what counts" {
   expect judged("gas VOID 2024-01-01.pdf", file_named("gas 2024-01-01.pdf"))
     == Reading { ..usual().read("gas 2024-01-01.pdf"), remark: :misnamed_link }
+}
+
+test "a name that only has the word alias in it is no shortcut" {
+  name = each("gas 2024-01-01 alias.pdf", "gas 2024-01-01.pdf_alias", "gas 2024-01-01 Thalias")
+  expect judged(name, file_named(name)) == usual().read("gas 2024-01-01")
 }
