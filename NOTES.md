@@ -9,9 +9,6 @@
   it. So `mill/policies -> /shared/policies` adds a unit and covers no real one, and
   `mill/see -> ../shed` adds units that are counted in the summary and the renewals. A link to a
   folder that's already in the estate at another level could be discounted and listed instead.
-- **Should more of what other systems leave behind be skipped?** A Mac's `gas 2026-06-01.pdf alias`,
-  a `gas 2026-06-01.pdf:Zone.Identifier` from Windows, and a file in a unit's `@eaDir` or `#recycle`
-  each count as the certificate, even after it has gone. They could be skipped, as "._" files are.
 
 ## Rules that must always hold
 1. Every required day is marked exactly once, as covered, uncovered or unknown.
@@ -52,7 +49,6 @@
   Only a file's name is read, and not its folder's.
 - The list has one kind on each line. A line is refused if it has a term after more than one colon.
 - A name with two kinds leaves its period unknown.
-- So does a .lnk, .url, .webloc or .desktop shortcut, which isn't followed.
 - A symbolic link's own name is read only if its target's names no required kind. Each name of a
   hard-linked file is read by itself, but they count as one renewal if they agree.
 - A link to a folder acts as a folder of that name, so one that's beside the units is another unit.

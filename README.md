@@ -84,12 +84,15 @@ ends in `Zone.Identifier`.
 | `gas 2025-01-01 to 2026-06-30` | just that period |
 | `gas March 2025`, `gas 03-04-2025` | the days that every reading covers; the edges are unknown |
 | `gas 2025`, `gas 2025-02-30`, `gas year end 2025-03-31` | nothing; that year and a term on each side are unknown |
-| `gas bill 2025-03-14` | nothing; the period that it would have had is unknown |
+| `gas bill 2025-03-14`, `gas 2025-03-14.pdf alias` | nothing; the period that it would have had is unknown |
 | `gas`, `gas 1.4.25 - 31 March 2026`, `gas 2025-03-14 10.30.00` | nothing; every day is unknown |
 
 A name with a short date counts like one with no date, whatever other dates it has. A short date is
 three numbers of one or two digits, joined twice by the same dot, dash or underscore, none of which
 is part of a full date.
+
+A file is a shortcut that can't be followed if its name ends in `.lnk`, `.url`, `.webloc` or
+`.desktop`, or in a space and `alias`, in any case. It leaves its period unknown.
 
 A day is covered if any document covers it. Otherwise it's unknown if one might, or if a folder
 couldn't be read, and else uncovered.
@@ -149,7 +152,8 @@ Proved of the folders:
 - So a document filed under one unit covers another only through a link that resolves. This assumes
   that, links aside, a folder is inside just one other. That the scan finds them so is only tested.
 - A day is covered only by a period that's read from the name of a file that isn't empty, or from a
-  link's name if the file's has no kind. An empty file or a dangling link covers nothing.
+  link's name if the file's has no kind. An empty file, a dangling link or a shortcut that can't be
+  followed covers nothing.
 - No file's modification time can reach the survey. The two calls that ask about a file are proved
   to drop it, and the compiler checks that there's no other way to ask.
 

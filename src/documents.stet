@@ -190,7 +190,8 @@ fn read_file(file: File, filed_as: Str, conventions: Conventions) -> Reading {
 
 // To Linux these are ordinary files with something in them, whether or not they dangle.
 fn is_foreign_shortcut(name: Str) -> Bool {
-  [".lnk", ".url", ".webloc", ".desktop"].any(extension => name.lower_ascii().ends_with(extension))
+  endings = [".lnk", ".url", ".webloc", ".desktop", " alias"]
+  endings.any(ending => name.lower_ascii().ends_with(ending))
 }
 
 fn might_be_anything(conventions: Conventions) -> Reading {
