@@ -75,6 +75,29 @@ ln -s "../$odd" estate/mill/1/b/shared
 expect_survey 0 '3 of 3'
 if grep -q "$(printf '\033')" out; then echo 'an escape was printed'; exit 1; fi
 
+# Links to other levels add no units, and are listed. They don't withhold the all clear.
+rm -r estate
+for unit in mill/1/a shed/1/a shed/2/a; do
+  mkdir -p "estate/$unit"
+  echo scan > "estate/$unit/gas 2026-02-01.pdf"
+done
+ln -s ../shed estate/mill/see
+ln -s mill/1/a estate/fav
+expect_survey 0 '3 of 3'
+sed -n '/^Renewals/,$p' out > end
+diff - end <<END
+Renewals that would cover the most units:
+LAST DAY    KIND  DOCUMENT                     UNITS  WHICH
+2027-01-31  gas   mill/1/a/gas 2026-02-01.pdf      1  mill/1/a
+2027-01-31  gas   shed/1/a/gas 2026-02-01.pdf      1  shed/1/a
+2027-01-31  gas   shed/2/a/gas 2026-02-01.pdf      1  shed/2/a
+
+Files to check:
+FILE      REMARK
+fav       discounted: the link leads to another level of the estate
+mill/see  discounted: the link leads to another level of the estate
+END
+
 expect_exit 2 "$PROGRAM" kinds missing
 expect_text err 'no such file or folder'
 expect_exit 2 "$PROGRAM" kinds kinds
