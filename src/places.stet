@@ -73,6 +73,15 @@ pub spec fn Plan.is_plan_of(self, found: Tree, layout: Layout) -> Bool {
 pub fn Plan.new(found: Tree, layout: Layout) -> Plan {
   claim result.is_plan_of(found, layout)
 
+  // A link to a place at another level never adds a place, and so never a unit.
+  claim every place in result.places {
+    every own in result.places {
+      if place.route.last() is some(entry) and entry.is_link and not routes.has_link(own.route) {
+        own.folder != place.folder or own.route.size == place.route.size
+      }
+    }
+  }
+
   var plan = Plan { places: [], layout, divided: Set() }
   plan.add(found, Place {
     name: ".",

@@ -113,3 +113,31 @@ test "a link to a building or a floor never shares its units, whatever other lin
   make_estate(["{holder}new -> /here/estate/{each(folders)}"])
   expect not folders_by_place()["shed/1/a"].has("/here/estate/mill/1/a")
 }
+
+// Zero is for a folder that's no building, floor or unit.
+fn level_of(folder: Str) -> Int {
+  if folder.contains("certs") or folder.contains("old") { 0 } else { folder.count("/") }
+}
+
+test "a link from above the units changes no place or folder, just if it's to another level" {
+  make_estate(folders.map(folder => folder[..]) + ["barn/", "shed/2/"])
+  make_estate(["shed/1/a/one -> /here/estate/barn", "shed/1/a/two -> /here/estate/shed/2"])
+  holder = each("", "mill/", "mill/1/", "shed/", "barn/", "shed/2/")
+  target = each(folders + ["barn/", "shed/2/"])
+  (units, sources) = (unit_names(3), folders_by_place())
+  make_estate(["{holder}new -> /here/estate/{target}"])
+  is_discounted = level_of(target) != 0 and level_of(target) != level_of(holder) + 1
+  expect (unit_names(3) == units and folders_by_place() == sources) == is_discounted
+}
+
+test "a link to another level adds no unit to a building that's outside" {
+  make_estate(["mill/1/a/", "../annex/1/a/", "annex -> ../annex", "../annex/see -> ../estate/mill"])
+  expect unit_names(3) == "annex/1/a mill/1/a"
+}
+
+test "a link to another level still shares it, from inside a unit or with a filing name" {
+  make_estate(["mill/1/a/old/see -> /here/estate/shed", "mill/certs -> ../shed/1/a", "shed/1/a/"])
+  if each(false, true) { make_estate(["favorite -> mill/1/a/old"]) }
+  expect sources_of("mill") == "mill, shed/1/a by mill/certs"
+  expect sources_of("mill/1/a") == "mill/1/a, mill/1/a/old, shed by mill/1/a/old/see"
+}
