@@ -5,10 +5,6 @@
   symbolic link `gas void 2026-10-01` to `gas 2026-06-01` counts as that certificate, and is listed
   as misnamed. A link `gas 2026-06-01` to `failed.pdf`, which names no kind, gives cover and isn't
   listed, and so does a hard link of that name to `gas bill 2026-06-01`. They could all be doubted.
-- **Should a link to a folder, from above the units, be a place?** It is, unless `--filing` names
-  it. So `mill/policies -> /shared/policies` adds a unit and covers no real one, and
-  `mill/see -> ../shed` adds units that are counted in the summary and the renewals. A link to a
-  folder that's already in the estate at another level could be discounted and listed instead.
 
 ## Rules that must always hold
 1. Every required day is marked exactly once, as covered, uncovered or unknown.
@@ -25,6 +21,7 @@
 10. A doubted or unclear file never takes a covered day from a good certificate.
 11. A certificate whose name has a short date leaves unknown every day that nothing else covers.
 12. Adding or removing a skipped name that no link leads into never changes the report.
+13. A link to a place at another level never adds a unit.
 
 ## Other rules that a user would notice
 - Every kind is required of every unit, on each day from `--since` (a year ago, unless given) through
@@ -54,10 +51,13 @@
 - A link to a folder acts as a folder of that name, so one that's beside the units is another unit.
   A link to a building or a floor shares its own documents and not its units'. A link to a folder
   that contains the link, or the whole survey, is discounted.
-- A link at the wrong level adds units: `mill/see -> ../shed` makes one of each of the shed's
-  floors, with all that's inside it. It takes no document from another unit if it leads into the
-  surveyed folder. But if it makes a floor of a folder that's outside, that folder's subfolders
-  stop counting for those who reach it by a link or as a filing folder.
+- The estate's own places are those that are reached without a link. A filing folder or a unit's
+  subfolder isn't one, so a link to it from above the units is still a place. Such a link takes no
+  document from another unit. But if a link makes a floor of a folder that's outside, that folder's
+  subfolders stop counting for those who reach it by a link or as a filing folder.
+- A link to another level is discounted in an undivided building or floor too, which stays one unit,
+  and in any folder that a link makes a building or a floor. If that folder is also a filing folder
+  or a unit's subfolder in the estate, the link is listed but still shares its documents there.
 - A building or a floor that can't be listed is shown as one unit. An entry that can't be examined
   might be any kind on any day, unless its name says which.
 - A dangling link at a level where a building, a floor or a unit could be may be a lost one, so the

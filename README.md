@@ -69,8 +69,10 @@ A kind lasts a number of days, weeks, months or years.
 A unit has everything in its folder and that folder's subfolders. It inherits the files of its
 floor, its building and the top folder, and of their `--filing` folders. It also has whatever these
 reach by a link to a file or a folder. But a link to a folder from above the units is taken for
-another building, floor or unit, unless `--filing` names it. Empty files and dangling links are
-discounted.
+another building, floor or unit, unless `--filing` names it. If such a link leads to one of the
+estate's own buildings, floors or units at a different level, as `fav -> Mill/1/A` does, it's
+discounted and listed, and adds no place and no cover. Empty files and dangling links are discounted
+too.
 
 Some names are skipped at any level, with all that's in them, unless a link leads there: those that
 begin with `.` or `~$`, and `lost+found`. So are these, whatever their case: `#recycle`,
@@ -144,6 +146,9 @@ Proved of the figures:
 
 Proved of the folders:
 - The units are the folders that `--depth` and `--filing` describe, and none is left out.
+- A link to one of the estate's own places at another level never adds a place or a unit, and is
+  among the files to check. The place that it's in takes no document through it. That a unit which
+  links to that place takes none either is only tested.
 - A unit's documents come only from its own folders, from the places above it and their filing
   folders, and from where those lead by links that resolve. None that's there is lost, and a folder
   that can't be listed might hold any kind on any day. But the search for them may stop at a

@@ -2,7 +2,7 @@
 import ./calendar
 import ./documents { Document }
 import ./kinds { Kind }
-import ./names { Conventions, Cover }
+import ./names { Conventions, Cover, Reading }
 import ./places { Layout, Place, Plan, Source }
 import ./routes
 import ./timeline { Run, Validity }
@@ -139,6 +139,11 @@ pub fn Estate.new(found: Tree, layout: Layout, conventions: Conventions) -> Esta
     documents.has_all_in(result.documents, folder, conventions)
   }
 
+  // Each link that's discounted for its level has the remark that says so.
+  claim every path in planned.discounted_links(found) {
+    result.documents.has(Document { path, reading: Reading { remark: :other_level } })
+  }
+
   // Whatever couldn't be examined might have been a unit. Otherwise only a dangling link might.
   claim if result.documents.any(document => document.failure is not none) {
     result.may_be_incomplete
@@ -180,6 +185,10 @@ pub fn Estate.new(found: Tree, layout: Layout, conventions: Conventions) -> Esta
     }
 
     by_folder.push(estate.register(folder, conventions))
+  }
+
+  for path in plan.discounted_links(found) {
+    estate.documents.push(Document { path, reading: Reading { remark: :other_level } })
   }
 
   for position in 0..plan.places.size {

@@ -108,3 +108,14 @@ test "a certificate that has gone is known by its year, even if it also has a sh
   make_estate(["mill/a/", "gas 2025-01-01 to 30-06-27 -> /gone"])
   expect not read_estate().may_be_incomplete
 }
+
+test "a link to another level is listed once, gives no cover and leaves nothing out of reach" {
+  make_estate(["mill/gas 1", "mill/a/see -> /gone", "barn/see -> ../mill", "annex -> barn"])
+  make_estate(["fav -> mill/a"])
+  estate = read_estate()
+  held = estate.duties().map(duty => "{estate.unit_name(duty.unit)} {estate.evidence(duty).size}")
+  expect held == ["annex 0", "barn 0", "mill/a 1"]
+  listed = estate.documents_to_check(false).filter(item => item.reading.remark == :other_level)
+  expect listed.map(item => estate.relative(item.path)) == ["fav", "barn/see"]
+  expect not estate.may_be_incomplete
+}

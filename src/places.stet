@@ -20,8 +20,14 @@ pub data Place {
   route: ProofOnly<List<Entry>>,
 }
 
-// `divided` has the folders that a link shares as buildings or floors, without their units.
-pub type Plan { pub readonly places: List<Place>, layout: Layout, divided: Set<FolderId> }
+// `levels` has the folders that are places without any link, from the top down. `divided` has the
+// folders that a link shares as buildings or floors, without their units or discounted links.
+pub type Plan {
+  pub readonly places: List<Place>,
+  layout: Layout,
+  levels: List<Set<FolderId>>,
+  divided: Set<FolderId>,
+}
 
 // A folder that holds a place's documents. `link` is the first link on the way there, if any.
 pub data Source { folder: FolderId, link: Text?, route: ProofOnly<List<Entry>> }
@@ -48,7 +54,7 @@ pub spec fn Place.is_on_route(self, found: Tree, layout: Layout, places: [Place]
 pub spec fn Plan.has_divided(self, found: Tree, place: Place) -> Bool {
   place.is_unit == routes.is_unit(found, @layout, place.route)
     and every entry in routes.entries_in(found, Int(place.folder)) {
-      if routes.is_subdivision(@layout, place.route, place.route.size, entry) {
+      if routes.is_subdivision(found, @layout, place.route, place.route.size, entry) {
         any inner in @places { inner.route == place.route + [entry] }
       }
     }
@@ -56,12 +62,15 @@ pub spec fn Plan.has_divided(self, found: Tree, place: Place) -> Bool {
 
 pub spec fn Plan.is_plan_of(self, found: Tree, layout: Layout) -> Bool {
   @layout == layout
+    and are_levels(@levels, found, layout)
     and @places.first() is some(top)
     and top.route.is_empty()
     and (every folder in @divided {
       any place in @places {
         place.folder == folder
-          and not place.is_unit
+          and (any entry in routes.entries_in(found, Int(folder)) {
+            routes.would_be_place(layout, place.route, place.route.size, entry)
+          })
           and not (routes.has_link(place.route) and routes.is_inside(found, Int(folder)))
       }
     })
@@ -82,7 +91,7 @@ pub fn Plan.new(found: Tree, layout: Layout) -> Plan {
     }
   }
 
-  var plan = Plan { places: [], layout, divided: Set() }
+  var plan = Plan { places: [], layout, levels: own_levels(found, layout), divided: Set() }
   plan.add(found, Place {
     name: ".",
     folder: found.top(),
@@ -91,15 +100,72 @@ pub fn Plan.new(found: Tree, layout: Layout) -> Plan {
     route: proof_only([]),
   })
 
-  // A folder in the estate is what it is there, even if a link also puts it at another level.
+  prove every own in plan.places {
+    if not routes.has_link(own.route) {
+      routes.is_own_place(found, layout, Int(own.folder), own.route.size)
+    }
+  } by {
+    routes.stays_among_own_places(found, layout, own.route, own.route.size)
+  }
+
+  // A folder in the estate is what it is there, even if a link also makes a place of it.
   inside = folders_inside(found)
   for place in plan.places {
-    if not place.is_unit and not (place.is_linked and inside.has(place.folder)) {
+    if place.is_linked and inside.has(place.folder) { continue }
+    if found.folders[place.folder].entries.any(entry => plan.would_be_place(found, place, entry)) {
       plan.divided.add(place.folder)
     }
   }
 
   plan
+}
+
+spec fn are_levels(levels: [Set<FolderId>], found: Tree, layout: Layout) -> Bool {
+  levels.size == layout.unit_depth + 1
+    and every level, folders in levels { is_level(folders, found, layout, level) }
+}
+
+spec fn is_level(folders: Set<FolderId>, found: Tree, layout: Layout, level: Int) -> Bool {
+  every folder: FolderId {
+    folders.has(folder) == routes.is_own_place(found, layout, Int(folder), level)
+  }
+}
+
+fn own_levels(found: Tree, layout: Layout) -> List<Set<FolderId>> {
+  claim are_levels(result, found, layout)
+
+  var levels: List<Set<FolderId>> = [Set.of([found.top()])]
+  for level in 0..layout.unit_depth {
+    invariant levels.size == level + 1
+    invariant every at, folders in levels { is_level(folders, found, layout, at) }
+
+    levels.push(own_places_in(found, layout, levels[level]))
+  }
+
+  levels
+}
+
+fn own_places_in(found: Tree, layout: Layout, outers: Set<FolderId>) -> Set<FolderId> {
+  claim every folder: FolderId {
+    result.has(folder)
+      == any outer in outers { routes.has_own_place(found, layout, Int(outer), Int(folder)) }
+  }
+
+  var inner = Set<FolderId>()
+  for outer in outers {
+    invariant every folder: FolderId {
+      inner.has(folder) == any done in outers {
+        not _rest.has(done) and routes.has_own_place(found, layout, Int(done), Int(folder))
+      }
+    }
+
+    inner.extend(found.folders[outer].entries.filter_map(entry => {
+      :folder(folder) = entry.target else return none
+      if entry.is_link or layout.is_filing(entry.name) { none } else { folder }
+    }))
+  }
+
+  inner
 }
 
 // Returns the folders that can be reached from the top without a link.
@@ -167,14 +233,14 @@ pub proof fn every_place_is_planned(plan: Plan, found: Tree, layout: Layout, rou
   if route.last() is some(last) {
     outer = route[..route.size - 1]
     every_place_is_planned(plan, found, layout, outer)
-    prove routes.is_subdivision(layout, outer, outer.size, last)
+    prove routes.is_subdivision(found, layout, outer, outer.size, last)
   }
 }
 
 // Adds a place and all that are in it. It's a unit if there are none.
 fn Plan.add(edit self, found: Tree, place: Place) {
-  proved require place.is_on_route(found, @layout, @places)
-  claim @layout == old @layout, @divided == old @divided
+  proved require place.is_on_route(found, @layout, @places), are_levels(@levels, found, @layout)
+  claim @layout == old @layout, identical(@levels, old @levels), @divided == old @divided
   claim (old @places).is_prefix_of(@places)
   claim @places.get((old @places).size) is some(added) and added.route == place.route
   claim every at in (old @places).size..@places.size {
@@ -188,7 +254,8 @@ fn Plan.add(edit self, found: Tree, place: Place) {
   above = place.above + [position]
   spec start = self
   for done, entry in inner {
-    invariant @layout == start.layout, @divided == start.divided, start.places.is_prefix_of(@places)
+    invariant @layout == start.layout, identical(@levels, start.levels)
+    invariant @divided == start.divided, start.places.is_prefix_of(@places)
     invariant every at in position + 1..@places.size {
       @places[at].is_on_route(found, @layout, @places) and @has_divided(found, @places[at])
     }
@@ -210,29 +277,88 @@ fn Plan.add(edit self, found: Tree, place: Place) {
 }
 
 fn Plan.subdivisions(self, found: Tree, place: Place) -> List<Entry> {
-  proved require place.is_on_route(found, @layout, @places)
+  proved require place.is_on_route(found, @layout, @places), are_levels(@levels, found, @layout)
   spec entries = routes.entries_in(found, Int(place.folder))
   claim every entry in result {
-    entries.has(entry) and routes.is_subdivision(@layout, place.route, place.route.size, entry)
+    entries.has(entry)
+      and routes.is_subdivision(found, @layout, place.route, place.route.size, entry)
   }
 
   claim every entry in entries {
-    if routes.is_subdivision(@layout, place.route, place.route.size, entry) { result.has(entry) }
+    if routes.is_subdivision(found, @layout, place.route, place.route.size, entry) {
+      result.has(entry)
+    }
   }
 
-  if place.above.size >= @layout.unit_depth { return [] }
   found.folders[place.folder].entries.filter(entry => {
-    :folder(folder) = entry.target else return false
-    leads_back_up =
-      folder == place.folder or place.above.any(outer => @places[outer].folder == folder)
-    not leads_back_up and not @layout.is_filing(entry.name)
+    @would_be_place(found, place, entry) and not @discounts(found, place, entry)
   })
+}
+
+fn Plan.would_be_place(self, found: Tree, place: Place, entry: Entry) -> Bool {
+  proved require place.is_on_route(found, @layout, @places)
+  claim result == routes.would_be_place(@layout, place.route, place.route.size, entry)
+
+  if place.above.size >= @layout.unit_depth { return false }
+  :folder(folder) = entry.target else return false
+  leads_back_up =
+    folder == place.folder or place.above.any(outer => @places[outer].folder == folder)
+  not leads_back_up and not @layout.is_filing(entry.name)
+}
+
+// Whether an entry in the place's own folder is a link to another level of the estate.
+fn Plan.discounts(self, found: Tree, place: Place, entry: Entry) -> Bool {
+  proved require place.is_on_route(found, @layout, @places), are_levels(@levels, found, @layout)
+  claim result == routes.is_discounted(found, @layout, place.route, place.route.size, entry)
+
+  :folder(folder) = entry.target else return false
+  if not entry.is_link or not @would_be_place(found, place, entry) { return false }
+  for level, folders in @levels {
+    if level != place.above.size + 1 and folders.has(folder) { return true }
+  }
+
+  false
+}
+
+// Returns the paths of the links to other levels. Several places may have the same folder.
+pub fn Plan.discounted_links(self, found: Tree) -> Set<Text> {
+  proved require @is_plan_of(found, @layout)
+  claim every place in @places { place.has_discounted_links_in(result, found, @layout) }
+
+  var links = Set<Text>()
+  for done, place in @places {
+    invariant every earlier in @places[..done] {
+      earlier.has_discounted_links_in(links, found, @layout)
+    }
+
+    folder = found.folders[place.folder]
+    for entry in folder.entries {
+      if @discounts(found, place, entry) { links.add(folder.path_of(entry.name)) }
+    }
+  }
+
+  links
+}
+
+pub spec fn Place.has_discounted_links_in(
+  self,
+  paths: Set<Text>,
+  found: Tree,
+  layout: Layout,
+) -> Bool {
+  folder = found.folders.get(Int(@folder)) else return true
+  every entry in folder.entries {
+    if routes.is_discounted(found, layout, @route, @route.size, entry) {
+      paths.has(folder.path_of(entry.name))
+    }
+  }
 }
 
 // Returns a place's own folder and those that it leads to, but none that belongs to a place below
 // it. Likewise a link to a building shares the building's documents, and not those of its units.
 pub fn Plan.sources(self, found: Tree, place: Place) -> List<Source> {
   proved require place.is_on_route(found, @layout, @places), @has_divided(found, place)
+  proved require are_levels(@levels, found, @layout)
   claim every source in result { source.is_on_route(found, @layout, place) }
   claim @leaves_out_no_folder(found, place, result)
 
@@ -273,13 +399,18 @@ spec fn Plan.has_entered(
   every entry in routes.entries_in(found, Int(source.folder)) {
     if entry.target is :folder(inner)
         and (with_links or not entry.is_link)
-        and @shares(place, source, entry) {
+        and @shares(found, place, source, entry) {
       any other in sources { other.folder == inner }
     }
   }
 }
 
-spec fn Plan.shares(self, place: Place, source: Source, entry: Entry) -> Bool {
+spec fn Plan.shares(self, found: Tree, place: Place, source: Source, entry: Entry) -> Bool {
+  if source.folder == place.folder
+      and routes.is_discounted(found, @layout, place.route, place.route.size, entry) {
+    return false
+  }
+
   (place.is_unit and source.link is none)
     or (not @divided.has(source.folder) and (place.is_unit or source.folder != place.folder))
     or @layout.is_filing(entry.name)
@@ -298,6 +429,7 @@ spec fn has_own_subfolders(found: Tree, sources: [Source]) -> Bool {
 // Adds the folders that the sources lead to, and those that they lead to in turn.
 fn Plan.spread(self, found: Tree, place: Place, edit sources: List<Source>, follows_links: Bool) {
   proved require place.is_on_route(found, @layout, @places), @has_divided(found, place)
+  proved require are_levels(@levels, found, @layout)
   proved require every source in sources { source.is_on_route(found, @layout, place) }
   claim (old sources).is_prefix_of(sources)
   claim every source in sources { source.is_on_route(found, @layout, place) }
@@ -349,7 +481,7 @@ fn Plan.spread(self, found: Tree, place: Place, edit sources: List<Source>, foll
       invariant every earlier in folder.entries[..done] {
         if earlier.target is :folder(id)
             and (follows_links or not earlier.is_link)
-            and @shares(place, source, earlier) {
+            and @shares(found, place, source, earlier) {
           seen.has(id)
         }
       }
@@ -365,6 +497,7 @@ fn Plan.spread(self, found: Tree, place: Place, edit sources: List<Source>, foll
       :folder(inner) = entry.target else continue
       if entry.is_link and not follows_links { continue }
       if is_divided and not @layout.is_filing(entry.name) { continue }
+      if source.folder == place.folder and @discounts(found, place, entry) { continue }
       if seen.add(inner) {
         link = source.link else folder.link_path(entry)
         sources.push(Source { folder: inner, link, route: proof_only(source.route + [entry]) })

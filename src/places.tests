@@ -61,14 +61,16 @@ test "a unit keeps its own folders, even if it also has a link to one" {
   make_estate(["mill/1/a/old/gas/", "mill/1/a/current -> old"])
   expect sources_of("mill/1/a") == "mill/1/a, mill/1/a/old, mill/1/a/old/gas"
 
-  // This makes a floor of "old", and a link to a floor would share none of its folders.
-  make_estate(["favorite -> mill/1/a"])
+  // One of these makes a building of "old", and a link to that would share none of its folders.
+  make_estate(["favorite -> mill/1/a", "archive -> mill/1/a/old"])
   expect sources_of("mill/1/a") == "mill/1/a, mill/1/a/old, mill/1/a/old/gas"
 }
 
 test "places that link to each other end, at any depth" {
-  make_estate(["a/b -> ../b", "b/a -> ../a"])
+  make_estate(["a -> ../a", "b -> ../b", "../a/b -> ../b", "../b/a -> ../a"])
   expect unit_names(1000) == "a/b b/a"
+  make_estate(["c/d -> ../d", "d/c -> ../c"])
+  expect unit_names(1000) == "a/b b/a c d"
 }
 
 test "a building keeps its filing folders when another links to them" {

@@ -5,6 +5,7 @@ pub table Remark    | message: Str {
   empty_file        | "discounted: the file is empty"
   dangling_link     | "discounted: the link leads nowhere"
   circular_link     | "discounted: the link leads to a folder that it's in"
+  other_level       | "discounted: the link leads to another level of the estate"
   special_file      | "discounted: it isn't a regular file"
   undated           | "in doubt: no period can be read from its name"
   vague_date        | "partly in doubt: its date could be more than one day"

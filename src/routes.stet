@@ -21,31 +21,86 @@ pub spec fn is_route(found: Tree, route: [Entry]) -> Bool {
   }
 }
 
-// Whether an entry, after a route's first `steps`, is a building, a floor or a unit.
-pub spec fn is_subdivision(layout: Layout, route: [Entry], steps: Int, entry: Entry) -> Bool {
+// Whether an entry, after a route's first `steps`, is a building, a floor or a unit unless it's
+// discounted.
+pub spec fn would_be_place(layout: Layout, route: [Entry], steps: Int, entry: Entry) -> Bool {
   steps < layout.unit_depth
     and not layout.is_filing(entry.name)
     and entry.target is :folder(id)
     and every earlier in 0..=steps { folder_after(route, earlier) != Int(id) }
 }
 
+// The folder is one of the estate's own buildings, floors or units, `level` folders below the top.
+pub spec fn is_own_place(found: Tree, layout: Layout, folder: Int, level: Int) -> Bool {
+  decreases level
+
+  if level <= 0 { return level == 0 and folder == 0 }
+  level <= layout.unit_depth and any outer in 0..found.folders.size {
+    is_own_place(found, layout, outer, level - 1) and has_own_place(found, layout, outer, folder)
+  }
+}
+
+pub spec fn has_own_place(found: Tree, layout: Layout, outer: Int, folder: Int) -> Bool {
+  any entry in entries_in(found, outer) {
+    not entry.is_link
+      and not layout.is_filing(entry.name)
+      and entry.target is :folder(id)
+      and Int(id) == folder
+  }
+}
+
+// The entry is a link that would be a place, but leads to one that's really at another level.
+pub spec fn is_discounted(
+  found: Tree,
+  layout: Layout,
+  route: [Entry],
+  steps: Int,
+  entry: Entry,
+) -> Bool {
+  would_be_place(layout, route, steps, entry)
+    and entry.is_link
+    and entry.target is :folder(id)
+    and is_at_other_level(found, layout, Int(id), steps + 1)
+}
+
+spec fn is_at_other_level(found: Tree, layout: Layout, folder: Int, level: Int) -> Bool {
+  opaque
+  any other in 0..=layout.unit_depth {
+    other != level and is_own_place(found, layout, folder, other)
+  }
+}
+
+pub spec fn is_subdivision(
+  found: Tree,
+  layout: Layout,
+  route: [Entry],
+  steps: Int,
+  entry: Entry,
+) -> Bool {
+  would_be_place(layout, route, steps, entry)
+    and not is_discounted(found, layout, route, steps, entry)
+}
+
 pub spec fn is_place(found: Tree, layout: Layout, route: [Entry]) -> Bool {
-  is_route(found, route) and every at, entry in route { is_subdivision(layout, route, at, entry) }
+  is_route(found, route)
+    and every at, entry in route { is_subdivision(found, layout, route, at, entry) }
 }
 
 pub spec fn is_unit(found: Tree, layout: Layout, route: [Entry]) -> Bool {
   is_place(found, layout, route) and every entry in entries_in(found, end_of(route)) {
-    not is_subdivision(layout, route, route.size, entry)
+    not is_subdivision(found, layout, route, route.size, entry)
   }
 }
 
 // Whether the folder at the end of `route` may hold a place's documents. It has to be reached from
 // the place's own folder. From a building or a floor, the way has to begin with a filing folder.
+// It never begins with a link that's discounted.
 pub spec fn is_source(found: Tree, layout: Layout, place: [Entry], route: [Entry]) -> Bool {
   is_route(found, route)
     and place.is_prefix_of(route)
     and if route.get(place.size) is some(entry) {
-      is_unit(found, layout, place) or layout.is_filing(entry.name)
+      (is_unit(found, layout, place) or layout.is_filing(entry.name))
+        and not is_discounted(found, layout, place, place.size, entry)
     }
 }
 
@@ -80,6 +135,18 @@ spec fn is_only_entry(found: Tree, folder: Int, entry: Entry) -> Bool {
         position == folder and other == entry
       }
     }
+  }
+}
+
+// A place that's reached without a link is one of the estate's own, as are those on the way to it.
+pub proof fn stays_among_own_places(found: Tree, layout: Layout, route: [Entry], steps: Size) {
+  require is_place(found, layout, route), not has_link(route), steps <= route.size
+  claim is_own_place(found, layout, folder_after(route, steps), steps)
+  decreases steps
+
+  if steps > 0 {
+    stays_among_own_places(found, layout, route, steps - 1)
+    prove has_own_place(found, layout, folder_after(route, steps - 1), folder_after(route, steps))
   }
 }
 

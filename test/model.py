@@ -23,12 +23,13 @@ LEFTOVERS = ["#recycle/{}", "@eaDir/{0}/{0}", "$Recycle.Bin/1/{}", "{}:Zone.Iden
 MARKS = ["covered", "uncovered", "unknown"]
 UNDATED = "in doubt: no period can be read from its name"
 VAGUE = "partly in doubt: its date could be more than one day"
+OTHER_LEVEL = "discounted: the link leads to another level of the estate"
 DOUBT = "in doubt: its name says that it may not be a valid certificate"
 
 # A day is an ordinal, and `sure` and `possible` are ranges of days.
 Fact = namedtuple("Fact", "kind sure possible remark")
 Options = namedtuple("Options", "since today ahead order depth filing")
-Place = namedtuple("Place", "name folder is_unit above")
+Place = namedtuple("Place", "name folder is_unit above discounted")
 calendar_date = date.fromordinal
 
 
@@ -205,14 +206,24 @@ def is_filing(name, options):
     return name.lower() in map(str.lower, options.filing)
 
 
+def own_level(folder, options):
+    """Returns a folder's level, if it's one of the estate's own buildings, floors or units."""
+    names = os.path.relpath(folder, "estate").split("/")
+    is_filed = any(is_filing(name, options) for name in names)
+    return None if ".." in names or is_filed or len(names) > options.depth else len(names)
+
+
 def places_from(name, folder, above, options):
-    inner = [
-        (f"{name}/{inner_name}".removeprefix("./"), path)
-        for inner_name, path, _ in subfolders(folder)
-        if len(above) < options.depth and not is_filing(inner_name, options)
-        if all(path != outer.folder for outer in above)
-    ]
-    place = Place(name, folder, not inner, above)
+    inner, discounted = [], []
+    for inner_name, path, is_link in subfolders(folder):
+        leads_up = any(path == outer.folder for outer in above)
+        if len(above) >= options.depth or is_filing(inner_name, options) or leads_up:
+            continue
+        if is_link and own_level(path, options) not in [None, len(above) + 1]:
+            discounted.append(f"{folder}/{inner_name}")
+        else:
+            inner.append((f"{name}/{inner_name}".removeprefix("./"), path))
+    place = Place(name, folder, not inner, above, discounted)
     yield place
     for inner_name, path in inner:
         yield from places_from(inner_name, path, above + [place], options)
@@ -228,6 +239,8 @@ def folders_of(place, divided, options):
             found.add((folder, is_own))
             is_divided = folder in divided or folder == place.folder and not place.is_unit
             for name, path, is_link in subfolders(folder):
+                if f"{folder}/{name}" in place.discounted:
+                    continue
                 if is_own or not is_divided or is_filing(name, options):
                     visit(path, is_own and not is_link)
 
@@ -240,7 +253,7 @@ def documents_by_unit(places, facts, options):
     divided = {
         place.folder
         for place in places
-        if not place.is_unit
+        if not place.is_unit or place.discounted
         if place.folder == on_disk(place.name) or not is_within(place.folder, on_disk("."))
     }
     return {
@@ -377,6 +390,8 @@ def check(rng):
     assert list(expiring) == sorted(expiring, key=lambda certificate: certificate[0])
     listed = {on_disk(path): remark for path, remark in rows(sections[4]) if "in doubt" in remark}
     assert listed == remarks_on(facts)
+    links = sorted(on_disk(path) for path, remark in rows(sections[4]) if remark == OTHER_LEVEL)
+    assert links == sorted({link for place in places for link in place.discounted})
     check_documents(sections[5], units, facts, options)
 
     ranked = certificates_in(sections[3])
