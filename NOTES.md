@@ -1,10 +1,7 @@
 # Notes
 
 ## Open questions
-- **Should a doubting word in one of a file's names count against its other names?** It doesn't. A
-  symbolic link `gas void 2026-10-01` to `gas 2026-06-01` counts as that certificate, and is listed
-  as misnamed. A link `gas 2026-06-01` to `failed.pdf`, which names no kind, gives cover and isn't
-  listed, and so does a hard link of that name to `gas bill 2026-06-01`. They could all be doubted.
+None.
 
 ## Rules that must always hold
 1. Every required day is marked exactly once, as covered, uncovered or unknown.
@@ -42,6 +39,8 @@
 - A full date keeps its numbers out of a short date only if it exists and can be told from its
   neighbors. A dash before a month's name parts it from a short date, so "1.4.25 - March 2026" has
   one, but "1.4.25 March 2026" begins on 25 March. A day may have its ending, as in "1st.4.25".
+- Words such as "the" and "th" are passed over in a range too, so "1st to 4th floor" is one. A time
+  can look like the end of a range: "unit 4 to 12 noon 31 March 2026" begins on its date.
 - Kinds match whole words, whatever their case and punctuation, and "fire alarm" wins over "fire".
   Only a file's name is read, and not its folder's.
 - The list has one kind on each line. A line is refused if it has a term after more than one colon.

@@ -125,6 +125,17 @@ covers no day, takes none from a good certificate, and is listed under "Files to
 **Any other word is passed over,** so a name with one kind and one date is otherwise taken for a
 certificate that begins on that date.
 
+## Limits
+
+- A doubting word in one of a file's names takes no cover from its other names. A link called
+  `gas void 2026-10-01` to `gas 2026-06-01` counts as that certificate, and is listed as misnamed.
+  A link called `gas 2026-06-01` to `failed.pdf` gives cover and isn't listed, and so does a hard
+  link of that name to `gas bill 2026-06-01`.
+- `1-31 March 2026` begins on the 31st, since an inspection may take several days. Short dates
+  aside, a two-digit year widens no doubt, so `gas 2025-27` is unknown only around 2025.
+- A link to an outside folder, from above the units, is a place unless `--filing` names it. So
+  `Mill/policies -> /shared/policies` adds a unit, and covers no real one.
+
 ## What's proved, and what's tested
 
 The proofs begin with the folders as they were scanned, and end with the report's figures. They're
@@ -147,13 +158,14 @@ Proved of the figures:
 Proved of the folders:
 - The units are the folders that `--depth` and `--filing` describe, and none is left out.
 - A link to one of the estate's own places at another level never adds a place or a unit, and is
-  among the files to check. The place that it's in takes no document through it. That a unit which
-  links to that place takes none either is only tested.
+  among the files to check. The way from a place to its documents never begins with such a link.
+  That none is followed further on, as by a unit that links to that place, is only tested.
 - A unit's documents come only from its own folders, from the places above it and their filing
-  folders, and from where those lead by links that resolve. None that's there is lost, and a folder
-  that can't be listed might hold any kind on any day. But the search for them may stop at a
-  building or a floor, which outside the surveyed folder is any that a link makes one. That it does
-  stop there, so that a link to a floor doesn't share its units' documents, is only tested.
+  folders, and from where those lead by links that resolve and aren't discounted. None that's there
+  is lost, and a folder that can't be listed might hold any kind on any day. But the search for them
+  may stop at a building or a floor, which outside the surveyed folder is any that a link makes one.
+  That it does stop there, so that a link to a floor doesn't share its units' documents, is only
+  tested.
 - So a document filed under one unit covers another only through a link that resolves. This assumes
   that, links aside, a folder is inside just one other. That the scan finds them so is only tested.
 - A day is covered only by a period that's read from the name of a file that isn't empty, or from a
@@ -171,17 +183,19 @@ Proved of a name, given the words, the kinds and the dates that were found in it
 
 The compiler also checks that the program writes no file.
 
-Only tested: splitting a name into words, finding its kinds, dates and short dates, passing over
-words such as "on" and joining "end date", adding a term to a date, reading the list of kinds, matching a
-`--filing` name, listing folders and resolving links, the default dates, handing `--depth`,
-`--filing` and `--dates` to the proved code, and printing the report, with its names, its routes and
-its shortened lists.
+Only tested: splitting a name into words, telling a number or a single letter from another word,
+finding a name's kinds, dates and short dates, passing over words such as "on" and "the", joining
+"end date", adding a term to a date, reading the list of kinds, matching a `--filing` name, listing
+folders, skipping names and resolving links, the default dates, handing `--depth`, `--filing` and
+`--dates` to the proved code, and printing the report, with its names, its routes and its shortened
+lists.
 
 test/model.py compares the built program with a day-by-day model on 300 random estates on the real
-disk. They have uneven floors, filing folders, symbolic and hard links, exact, vague and unclear
-dates, and terms in days, weeks, months and years. It varies `--since`, `--today`, `--ahead`,
+disk. They have uneven floors, filing folders, symbolic and hard links, exact, vague, unclear and
+short dates, and terms in days, weeks, months and years. It varies `--since`, `--today`, `--ahead`,
 `--depth`, `--filing` and `--dates`. It compares the exit code, the summary, the gaps, the
-expirations, the renewals, the files in doubt and each unit's documents.
+expirations, the renewals, the files in doubt, the links to other levels and each unit's documents.
+Then it adds names that are skipped, and expects the same report.
 
 test/large.py surveys 10,000 units with 152,000 files, which takes about 2.5 s and 170 MB. With
 `--full`, that estate's report has 5 million lines, and takes 9 s and 2.4 GB.
