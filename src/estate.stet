@@ -176,7 +176,6 @@ pub fn Estate.new(found: Tree, layout: Layout, conventions: Conventions) -> Esta
 
   var by_folder = List<List<DocumentId>>()
   for done, folder in found.folders {
-    invariant by_folder.size == done
     invariant every at, ids in by_folder { estate.are_ids_in(ids, found.folders[at]) }
 
     // The folders that are done have all their documents registered.

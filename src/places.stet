@@ -153,12 +153,6 @@ fn own_places_in(found: Tree, layout: Layout, outers: Set<FolderId>) -> Set<Fold
 
   var inner = Set<FolderId>()
   for outer in outers {
-    invariant every folder: FolderId {
-      inner.has(folder) == any done in outers {
-        not _rest.has(done) and routes.has_own_place(found, layout, Int(done), Int(folder))
-      }
-    }
-
     inner.extend(found.folders[outer].entries.filter_map(entry => {
       :folder(folder) = entry.target else return none
       if entry.is_link or layout.is_filing(entry.name) { none } else { folder }
@@ -252,10 +246,7 @@ fn Plan.add(edit self, found: Tree, place: Place) {
   @places.push(Place { ..place, is_unit: inner.is_empty() })
 
   above = place.above + [position]
-  spec start = self
   for done, entry in inner {
-    invariant @layout == start.layout, identical(@levels, start.levels)
-    invariant @divided == start.divided, start.places.is_prefix_of(@places)
     invariant every at in position + 1..@places.size {
       @places[at].is_on_route(found, @layout, @places) and @has_divided(found, @places[at])
     }
@@ -326,11 +317,7 @@ pub fn Plan.discounted_links(self, found: Tree) -> Set<Text> {
   claim every place in @places { place.has_discounted_links_in(result, found, @layout) }
 
   var links = Set<Text>()
-  for done, place in @places {
-    invariant every earlier in @places[..done] {
-      earlier.has_discounted_links_in(links, found, @layout)
-    }
-
+  for place in @places {
     folder = found.folders[place.folder]
     for entry in folder.entries {
       if @discounts(found, place, entry) { links.add(folder.path_of(entry.name)) }

@@ -144,10 +144,7 @@ pub proof fn stays_among_own_places(found: Tree, layout: Layout, route: [Entry],
   claim is_own_place(found, layout, folder_after(route, steps), steps)
   decreases steps
 
-  if steps > 0 {
-    stays_among_own_places(found, layout, route, steps - 1)
-    prove has_own_place(found, layout, folder_after(route, steps - 1), folder_after(route, steps))
-  }
+  if steps > 0 { stays_among_own_places(found, layout, route, steps - 1) }
 }
 
 // A document filed under one unit covers another only through a link that resolves. `filed` leads
