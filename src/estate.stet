@@ -186,7 +186,13 @@ pub fn Estate.new(found: Tree, layout: Layout, conventions: Conventions) -> Esta
     by_folder.push(estate.register(folder, conventions))
   }
 
-  for path in plan.discounted_links(found) {
+  discounted = plan.discounted_links(found).keys()
+  for done, path in discounted {
+    // The links that are done have their remark.
+    invariant every earlier in discounted[..done] {
+      estate.documents.has(Document { path: earlier, reading: Reading { remark: :other_level } })
+    }
+
     estate.documents.push(Document { path, reading: Reading { remark: :other_level } })
   }
 
