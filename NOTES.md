@@ -4,25 +4,39 @@
 None.
 
 ## Rules that must always hold
-1. Every required day is marked exactly once, as covered, uncovered or unknown.
+1. Every required day is marked exactly once, as covered, uncovered or unknown. No other day is.
 2. A day is never called covered on a guess, and never called uncovered while a document that
    couldn't be read might cover it.
 3. A file's modification time never stands in for a certificate's date.
 4. A document filed under one unit covers another only through a link that resolves.
 5. An empty file or a dangling shortcut covers nothing.
-6. No cover runs out in the days ahead without a warning.
+6. No cover runs out in the days ahead without a warning, if the kind is required on the next day.
 7. The survey changes nothing on the disk.
 8. A date that one of README.md's words calls an end never starts a period of cover.
 9. A file whose name has a required kind and a doubting word never makes a day covered, whether it's
    filed at the unit, inherited or shared by a link to it. It's always listed under "Files to check".
 10. A doubted or unclear file never takes a covered day from a good certificate.
-11. A certificate whose name has a short date leaves unknown every day that nothing else covers.
+11. A certificate whose name has a short date leaves unknown every required day that nothing else
+    covers.
 12. Adding or removing a skipped name that no link leads into never changes the report.
 13. A link to a place at another level never adds a unit.
+14. A day is excused only by a line of `--scope` for that unit or a place above it, and every other
+    day keeps the mark that it has without `--scope`.
+15. A unit that has all it needs today never lacks sure cover on a required day within `--ahead`
+    without a warning.
 
 ## Other rules that a user would notice
-- Every kind is required of every unit, on each day from `--since` (a year ago, unless given) through
-  today. A building that was bought later, or that has no gas, shows gaps.
+- Every kind is required of every unit on every day, unless `--scope` excuses it. The survey runs
+  from `--since` (a year ago, unless given) through today.
+- In a scope, `owned`, `no`, `needs`, `from` and `to` are in small letters. A comment's `#` is the
+  line's first character, and a `#` alone is refused. `from` or `to` begins a period only before
+  something shaped like YYYY-MM-DD, so "permit to operate" is a kind. A kind's colon is left out.
+- A place in a scope may be spelled as it is on the disk, or as the report prints it, which differs
+  if it has a control character, a direction mark, a byte that isn't UTF-8 or a space at either end.
+  The disk's spelling wins, and a printed one that fits two places is refused.
+- A filing folder, a unit's subfolder, a discounted link and a dangling link aren't places, so a
+  scope that names one is refused. Any name inside a place that can't be listed is let off, as is an
+  entry that can't be examined and any name inside it. The rest of such a line is still checked.
 - Units are the folders three levels down, as in building/floor/unit, unless `--depth` is given. A
   building or a floor that isn't divided is surveyed as one unit, so that it can't go unnoticed.
 - A link may lead out of the surveyed folder, so long as it resolves.
@@ -62,7 +76,9 @@ None.
 - A dangling link at a level where a building, a floor or a unit could be may be a lost one, so the
   exit code is 1. It's only taken for a lost certificate if it has a kind, and a year or an
   extension.
-- An expiration is listed only for the units that nothing is sure to cover on the next day.
+- An expiration is listed only for the units that need the kind on the next day, and that nothing is
+  sure to cover then. If they didn't need it on its last day, they're also newly required.
 - A renewal is taken to be filed and linked like the old certificate. Each is counted by itself, for
-  the units that lack sure cover today or will within `--ahead`. Of several that would help the same
-  units, only the latest is listed. A unit that never had a dated certificate has nothing to renew.
+  the units that lack sure cover on a required day, from today through the day after `--ahead`, if
+  it ends before the first such day. Of several that would help the same units, only the latest is
+  listed. A unit that never had a dated certificate has nothing to renew.
