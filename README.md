@@ -54,8 +54,8 @@ pipe, as after `| head`, ends it quietly with 141.
 
 | Option | Meaning | Default |
 |-|-|-|
-| `--since DATE` | the first required day | a year before today |
-| `--today DATE` | the last required day | the local date |
+| `--since DATE` | the first day of the survey | a year before today |
+| `--today DATE` | the last day of the survey | the local date |
 | `--ahead N` | how many days to look ahead | 90 |
 | `--depth N` | how many levels down the units are | 3: building/floor/unit |
 | `--filing NAME` | a folder such as `Certificates` that isn't a floor or a unit; may be repeated | none |

@@ -36,8 +36,8 @@ claim never uses files except [
 data Options {
   kinds: cli.File,
   folder: cli.File,
-  since: Date?,            // the first required day (default: a year before today)
-  today: Date?,            // the last required day (default: the local date)
+  since: Date?,            // the first day of the survey (default: a year before today)
+  today: Date?,            // the last day of the survey (default: the local date)
   ahead: Size = 90,        // how many days to look ahead for expirations
   depth: u8 = 3,           // how many levels below FOLDER the units are
   filing: List<Text>,      // a folder with this name holds documents, and isn't a floor or a unit
@@ -62,7 +62,7 @@ fn local_date() -> Date {
   here.to_local(Clock.now()).date
 }
 
-fn required_days(options: Options) -> Span {
+fn surveyed_days(options: Options) -> Span {
   today = options.today else local_date()
   since = options.since
     else today.plus_months(-12)
@@ -93,18 +93,18 @@ fn read_estate(options: Options) -> Estate {
 }
 
 fn make_survey(options: Options) -> Survey {
-  // No day falls between the required days and the coming ones, which go as far as was asked.
+  // No day falls between the surveyed days and the coming ones, which go as far as was asked.
   claim if succeeds {
-    result.coming.first == result.required.last
-      and result.coming.last == result.required.last + options.ahead
-      and (if options.today is some(today) { result.required.last == today.day_number() })
-      and (if options.since is some(since) { result.required.first == since.day_number() })
+    result.coming.first == result.surveyed.last
+      and result.coming.last == result.surveyed.last + options.ahead
+      and (if options.today is some(today) { result.surveyed.last == today.day_number() })
+      and (if options.since is some(since) { result.surveyed.first == since.day_number() })
   }
 
-  required = required_days(options)
-  coming = coming_days(required.last, options.ahead)
+  surveyed = surveyed_days(options)
+  coming = coming_days(surveyed.last, options.ahead)
   estate = read_estate(options) catch io.Error(e) { fail Refusal { message: e.unquoted() } }
-  Survey(estate, required, coming)
+  Survey(estate, surveyed, coming)
 }
 
 fn report_error(exit_code: u8, message: Str) -> u8 {

@@ -24,7 +24,7 @@ pub fn text(findings: Survey, is_full: Bool) -> Text {
 }
 
 fn summary(findings: Survey) -> Text {
-  Survey { estate, required, .. } = findings
+  Survey { estate, surveyed, .. } = findings
   var rows = List<Row>()
   for position, kind in estate.kinds {
     totals = findings.totals(position)
@@ -38,12 +38,12 @@ fn summary(findings: Survey) -> Text {
   }
 
   units = estate.unit_count().with_noun("unit", "units")
-  title = "Survey of {units}, from {span_text(required)}"
+  title = "Survey of {units}, from {span_text(surveyed)}"
   section(title, [:kind, :covered_today, :covered_days, :uncovered_days, :unknown_days], rows)
 }
 
 fn gaps(findings: Survey) -> Text {
-  Survey { estate, required, .. } = findings
+  Survey { estate, surveyed, .. } = findings
   var rows = List<Row>()
   for gap in findings.gaps() {
     Gap { duty, run } = gap
@@ -52,7 +52,7 @@ fn gaps(findings: Survey) -> Text {
       estate.kinds[duty.kind].name,
       run.mark.name,
       day_text(run.span.first),
-      if run.span.last == required.last { "today" } else { day_text(run.span.last) },
+      if run.span.last == surveyed.last { "today" } else { day_text(run.span.last) },
       "{run.span.day_count()}",
     ])
   }
@@ -119,7 +119,7 @@ fn documents_by_unit(findings: Survey) -> Text {
   var rows = List<Row>()
   for duty in estate.duties() {
     for evidence in estate.evidence(duty).sorted_by(item => item.validity.possible.first) {
-      if evidence.validity.possible.last < findings.required.first { continue }
+      if evidence.validity.possible.last < findings.surveyed.first { continue }
       rows.push([
         estate.unit_name(duty.unit),
         estate.kinds[duty.kind].name,

@@ -4,10 +4,10 @@ import ./estate { Duty, Estate }
 import ./outlook { Certificate }
 import ./timeline { Mark, Run, Validity }
 
-// Today is the last of the required days, and the first of the coming ones.
+// Today is the last of the surveyed days, and the first of the coming ones.
 pub type Survey {
   pub readonly estate: Estate,
-  pub readonly required: Span,
+  pub readonly surveyed: Span,
   pub readonly coming: Span,
   pub readonly expirations: List<Certificate>,
   pub readonly renewals: List<Certificate>,
@@ -15,24 +15,24 @@ pub type Survey {
 }
   claim @estate.has_just(@histories.map(history => history.duty))
   claim every history in @histories {
-    timeline.are_marks_of(history.runs, @required, @estate.validities_for(history.duty))
+    timeline.are_marks_of(history.runs, @surveyed, @estate.validities_for(history.duty))
   }
   claim outlook.are_expirations(@expirations, @estate, @coming)
   claim outlook.are_renewals(@renewals, @estate, @coming)
 
-// How one duty was met on each required day.
+// How one duty was met on each surveyed day.
 data History { duty: Duty, runs: List<Run> }
 
-pub fn Survey.new(take estate: Estate, required: Span, coming: Span) -> Survey {
-  claim identical(result.estate, old estate), result.required == required, result.coming == coming
+pub fn Survey.new(take estate: Estate, surveyed: Span, coming: Span) -> Survey {
+  claim identical(result.estate, old estate), result.surveyed == surveyed, result.coming == coming
 
   histories = estate.duties().map(duty => {
-    History { duty, runs: timeline.mark_days(required, estate.validities(duty)) }
+    History { duty, runs: timeline.mark_days(surveyed, estate.validities(duty)) }
   })
 
   expirations = outlook.expirations(estate, coming)
   renewals = outlook.renewals(estate, coming)
-  Survey { estate, required, coming, histories, expirations, renewals }
+  Survey { estate, surveyed, coming, histories, expirations, renewals }
 }
 
 pub spec fn Survey.mark(self, duty: Duty, day: Int) -> Mark {
@@ -42,7 +42,7 @@ pub spec fn Survey.mark(self, duty: Duty, day: Int) -> Mark {
 // Every unit is covered today for every kind, and no unit can have been missed.
 pub spec fn Survey.deserves_all_clear(self) -> Bool {
   not @estate.may_be_incomplete and every duty: Duty {
-    if @estate.has_duty(duty) { @mark(duty, @required.last) == :covered }
+    if @estate.has_duty(duty) { @mark(duty, @surveyed.last) == :covered }
   }
 }
 
@@ -62,14 +62,14 @@ pub data Totals {
 }
 
 spec fn Survey.days_marked(self, duty: Duty, mark: Mark) -> Int {
-  timeline.days_marked(@estate.validities_for(duty), @required.first, @required.last, mark)
+  timeline.days_marked(@estate.validities_for(duty), @surveyed.first, @surveyed.last, mark)
 }
 
 pub fn Survey.totals(self, kind: Size) -> Totals {
   // By the claim on Survey, this has the kind's duty for each unit, once.
   spec duties = @histories.filter(history => history.duty.kind == kind).map(history => history.duty)
   claim result.units == duties.size
-  claim result.covered_today == duties.count(duty => @mark(duty, @required.last) == :covered)
+  claim result.covered_today == duties.count(duty => @mark(duty, @surveyed.last) == :covered)
   claim result.covered_days == duties.sum(duty => @days_marked(duty, :covered))
   claim result.uncovered_days == duties.sum(duty => @days_marked(duty, :uncovered))
   claim result.unknown_days == duties.sum(duty => @days_marked(duty, :unknown))
@@ -77,7 +77,7 @@ pub fn Survey.totals(self, kind: Size) -> Totals {
   var totals = Totals {}
   for history in @histories {
     if history.duty.kind != kind { continue }
-    proof timeline.runs_add_up(history.runs, @required, @estate.validities_for(history.duty))
+    proof timeline.runs_add_up(history.runs, @surveyed, @estate.validities_for(history.duty))
     totals.units += 1
     if history.mark_today() is :covered { totals.covered_today += 1 }
     totals.covered_days += history.day_count(:covered)
@@ -96,7 +96,7 @@ pub fn Survey.gaps(self) -> List<Gap> {
   // A required day that isn't covered is in exactly one gap, and no other day is in any.
   claim every duty: Duty {
     every day: Int {
-      is_missed = @estate.has_duty(duty) and @required.has(day) and @mark(duty, day) != :covered
+      is_missed = @estate.has_duty(duty) and @surveyed.has(day) and @mark(duty, day) != :covered
       result.count(gap => gap.duty == duty and gap.run.span.has(day))
         == if is_missed { 1 } else { 0 }
     }
@@ -111,7 +111,7 @@ pub fn Survey.gaps(self) -> List<Gap> {
     invariant every duty: Duty {
       every day: Int {
         is_missed = @histories[..done].any(earlier => earlier.duty == duty)
-          and @required.has(day)
+          and @surveyed.has(day)
           and @mark(duty, day) != :covered
         gaps.count(gap => gap.duty == duty and gap.run.span.has(day))
           == if is_missed { 1 } else { 0 }
@@ -119,15 +119,15 @@ pub fn Survey.gaps(self) -> List<Gap> {
     }
 
     gaps.append(
-      history.gaps(proof_only(@required), proof_only(@estate.validities_for(history.duty)))
+      history.gaps(proof_only(@surveyed), proof_only(@estate.validities_for(history.duty)))
     )
   }
 
   gaps
 }
 
-fn History.gaps(self, required: ProofOnly<Span>, validities: ProofOnly<[Validity]>) -> List<Gap> {
-  proved require timeline.are_marks_of(@runs, required, validities)
+fn History.gaps(self, surveyed: ProofOnly<Span>, validities: ProofOnly<[Validity]>) -> List<Gap> {
+  proved require timeline.are_marks_of(@runs, surveyed, validities)
   claim every gap in result {
     gap.duty == @duty and every day in gap.run.span.first..=gap.run.span.last {
       gap.run.mark == timeline.mark_on(validities, day)
@@ -137,7 +137,7 @@ fn History.gaps(self, required: ProofOnly<Span>, validities: ProofOnly<[Validity
   claim every duty: Duty {
     every day: Int {
       is_missed =
-        duty == @duty and required.has(day) and timeline.mark_on(validities, day) != :covered
+        duty == @duty and surveyed.has(day) and timeline.mark_on(validities, day) != :covered
       result.count(gap => gap.duty == duty and gap.run.span.has(day))
         == if is_missed { 1 } else { 0 }
     }
@@ -146,7 +146,7 @@ fn History.gaps(self, required: ProofOnly<Span>, validities: ProofOnly<[Validity
   @runs.filter(run => run.mark != :covered).map(run => Gap { duty: @duty, run })
 }
 
-fn History.mark_today(self) -> Mark { (@runs.last() else panic("today is a required day")).mark }
+fn History.mark_today(self) -> Mark { (@runs.last() else panic("today is a surveyed day")).mark }
 
 fn History.day_count(self, mark: Mark) -> Int {
   @runs.sum(run => if run.mark == mark { run.span.day_count() } else { 0 })

@@ -45,24 +45,24 @@ spec fn have_right_marks(runs: [Run], validities: [Validity]) -> Bool {
   }
 }
 
-// The runs give each required day its right mark, once and in order.
-pub spec fn are_marks_of(runs: [Run], required: Span, validities: [Validity]) -> Bool {
+// The runs give each surveyed day its right mark, once and in order.
+pub spec fn are_marks_of(runs: [Run], surveyed: Span, validities: [Validity]) -> Bool {
   opaque
-  are_consecutive(runs, required.first, required.last)
+  are_consecutive(runs, surveyed.first, surveyed.last)
     and have_right_marks(runs, validities)
     and every day: Int {
-      runs.count(run => run.span.has(day)) == if required.has(day) { 1 } else { 0 }
+      runs.count(run => run.span.has(day)) == if surveyed.has(day) { 1 } else { 0 }
     }
 }
 
 // The lengths of the runs with a mark add up to the number of days that should have it.
-pub proof fn runs_add_up(runs: [Run], required: Span, validities: [Validity]) {
-  require are_marks_of(runs, required, validities)
+pub proof fn runs_add_up(runs: [Run], surveyed: Span, validities: [Validity]) {
+  require are_marks_of(runs, surveyed, validities)
   claim every mark: Mark {
     runs.sum(run => if run.mark == mark { run.span.day_count() } else { 0 })
-      == days_marked(validities, required.first, required.last, mark)
+      == days_marked(validities, surveyed.first, surveyed.last, mark)
   } by {
-    consecutive_runs_add_up(runs, required.first, required.last, validities, mark)
+    consecutive_runs_add_up(runs, surveyed.first, surveyed.last, validities, mark)
   }
 }
 
@@ -89,11 +89,11 @@ spec fn is_in_any(spans: [Span], day: Int) -> Bool {
   any span in spans { span.first <= day <= span.last }
 }
 
-// Returns the required days in order, as the longest runs that have one mark.
-pub fn mark_days(required: Span, validities: [Validity]) -> List<Run> {
-  // Every required day is marked exactly once, and no other day is marked.
+// Returns the surveyed days in order, as the longest runs that have one mark.
+pub fn mark_days(surveyed: Span, validities: [Validity]) -> List<Run> {
+  // Every surveyed day is marked exactly once, and no other day is marked.
   claim every day: Int {
-    result.count(run => run.span.has(day)) == if required.has(day) { 1 } else { 0 }
+    result.count(run => run.span.has(day)) == if surveyed.has(day) { 1 } else { 0 }
   }
 
   claim every run in result {
@@ -106,11 +106,11 @@ pub fn mark_days(required: Span, validities: [Validity]) -> List<Run> {
     }
   }
 
-  claim are_marks_of(result, required, validities)
+  claim are_marks_of(result, surveyed, validities)
 
   sure = validities.filter_map(validity => validity.sure).sorted_by(span => span.first)
   possible = validities.map(validity => validity.possible).sorted_by(span => span.first)
-  sweep(required, sure, possible)
+  sweep(surveyed, sure, possible)
 }
 
 spec fn is_in_order(spans: [Span]) -> Bool {
@@ -129,27 +129,27 @@ spec fn mark_of(sure: [Span], possible: [Span], day: Int) -> Mark {
   }
 }
 
-fn sweep(required: Span, sure: [Span], possible: [Span]) -> List<Run> {
+fn sweep(surveyed: Span, sure: [Span], possible: [Span]) -> List<Run> {
   proved require is_in_order(sure), is_in_order(possible)
   claim every day: Int {
-    result.count(run => run.span.has(day)) == if required.has(day) { 1 } else { 0 }
+    result.count(run => run.span.has(day)) == if surveyed.has(day) { 1 } else { 0 }
   }
 
   claim every run in result {
     every day in run.span.first..=run.span.last { run.mark == mark_of(sure, possible, day) }
   }
 
-  claim are_consecutive(result, required.first, required.last)
+  claim are_consecutive(result, surveyed.first, surveyed.last)
 
-  var runs = List<Run>(), first: Int = required.first
+  var runs = List<Run>(), first: Int = surveyed.first
   var sure_ended: Size = 0, possible_ended: Size = 0
-  while first <= required.last {
-    // The required days before `first` are marked once each, and no others are marked yet.
+  while first <= surveyed.last {
+    // The surveyed days before `first` are marked once each, and no others are marked yet.
     invariant every day: Int {
-      runs.count(run => run.span.has(day)) == if required.first <= day < first { 1 } else { 0 }
+      runs.count(run => run.span.has(day)) == if surveyed.first <= day < first { 1 } else { 0 }
     }
 
-    invariant first <= required.last + 1, are_consecutive(runs, required.first, first - 1)
+    invariant first <= surveyed.last + 1, are_consecutive(runs, surveyed.first, first - 1)
 
     surely = stretch_from(first, sure, edit sure_ended)
     possibly = stretch_from(first, possible, edit possible_ended)
@@ -162,7 +162,7 @@ fn sweep(required: Span, sure: [Span], possible: [Span]) -> List<Run> {
     }
 
     last = min(
-      required.last,
+      surveyed.last,
       if surely.is_inside { surely.last } else { min(surely.last, possibly.last) },
     )
     if runs.last() is some(previous) and previous.mark == mark {
