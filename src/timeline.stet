@@ -85,7 +85,7 @@ proof fn consecutive_runs_add_up(
   }
 }
 
-spec fn is_in_any(spans: [Span], day: Int) -> Bool {
+pub spec fn is_in_any(spans: [Span], day: Int) -> Bool {
   any span in spans { span.first <= day <= span.last }
 }
 
@@ -175,6 +175,32 @@ fn sweep(surveyed: Span, sure: [Span], possible: [Span]) -> List<Run> {
   }
 
   runs
+}
+
+// Returns the days that are in some of `spans` and none of `removed`.
+pub fn without(spans: [Span], removed: [Span]) -> List<Span> {
+  claim every day: Int {
+    is_in_any(result, day) == (is_in_any(spans, day) and not is_in_any(removed, day))
+  }
+
+  offered = spans.sorted_by(span => span.first)
+  barred = removed.sorted_by(span => span.first)
+  var kept = List<Span>(), first: Int = calendar.all_time.first
+  var offered_ended: Size = 0, barred_ended: Size = 0
+  while first <= calendar.all_time.last {
+    invariant every day: Int {
+      is_in_any(kept, day)
+        == (day < first and is_in_any(offered, day) and not is_in_any(barred, day))
+    }
+
+    offer = stretch_from(first, offered, edit offered_ended)
+    bar = stretch_from(first, barred, edit barred_ended)
+    last = min(offer.last, bar.last)
+    if offer.is_inside and not bar.is_inside { kept.push(Span { first, last }) }
+    first = last + 1
+  }
+
+  kept
 }
 
 // Days up to `last` that are all inside some spans, or all outside them.

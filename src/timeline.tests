@@ -34,3 +34,9 @@ test "the runs match a calendar that's painted a day at a time" (
   expect runs.flat_map(run => List.filled(run.span.day_count(), run.mark)) == painted[3..18]
   for i in 1..runs.size { expect runs[i - 1].mark != runs[i].mark }
 }
+
+test "spans lose just the days that are removed, however they overlap" {
+  expect without([between(5, 9), between(0, 6)], [between(8, 20), between(2, 3), between(3, 3)])
+    == [between(0, 1), between(4, 6), between(7, 7)]
+  expect without([calendar.all_time], [calendar.all_time]).is_empty()
+}
