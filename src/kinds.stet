@@ -43,13 +43,21 @@ fn parse_line(line: Str, earlier: [Kind]) -> Kind {
   (names, some(lasts)) = line.cut_last(':') else fail Problem.no_colon
   term = Term.parse(lasts) else fail Problem.bad_term
   if names.split(':').list()[1..].any(part => begins_with_term(part)) { fail Problem.several_terms }
-  spellings = names.split(',').map(name => words.split(name).map(word => word.text).join(""))
+  spellings = names.split(',').map(name => spelling_of(name))
   for spelling in spellings {
     if spelling.is_empty() { fail Problem.blank_name }
     if earlier.any(kind => kind.spellings.has(spelling)) { fail Problem.repeated_name }
   }
 
   Kind { name: names.cut(',').0.trim(), spellings, term }
+}
+
+fn spelling_of(name: Str) -> Text { words.split(name).map(word => word.text).join("") }
+
+// Returns the position of the kind that has this name, whatever its case and punctuation.
+pub fn find(listed: [Kind], name: Str) -> Size? {
+  spelling = spelling_of(name)
+  listed.find_where(kind => kind.spellings.has(spelling))
 }
 
 fn begins_with_term(text: Str) -> Bool {
