@@ -1,10 +1,11 @@
 // Works out which documents apply to each unit, and by what route.
-import ./calendar
+import ./calendar { Span }
 import ./documents { Document }
 import ./kinds { Kind }
 import ./names { Conventions, Cover, Reading }
 import ./places { Layout, Place, Plan, Source }
 import ./routes
+import ./scope { Line, Scope }
 import ./timeline { Run, Validity }
 import ./tree { Entry, Folder, Tree }
 
@@ -19,6 +20,7 @@ pub type Estate {
   places: List<Place>,
   // What's filed at each place or linked from it, by place and kind.
   held: Map<(Size, Size), List<Evidence>> = Map(),
+  pub readonly scope: Scope,
   layout: ProofOnly<Layout>,
   conventions: ProofOnly<Conventions>,
 }
@@ -29,7 +31,8 @@ pub type Estate {
   claim @holds_only_genuine()
   claim every document in @documents { document.reading.explains_its_doubts() }
 
-// One unit's duty to have one kind of certificate. Both are positions in the estate's lists.
+// One unit's duty to have one kind of certificate, on the days when that's required. Both are
+// positions in the estate's lists.
 pub data Duty { unit: Size, kind: Size }
 
 // `link` is the first link on the way to the document, if there is one. `place` is the route to the
@@ -45,6 +48,10 @@ pub data Evidence {
 
 pub spec fn Estate.has_duty(self, duty: Duty) -> Bool {
   @places.get(duty.unit) is some(place) and place.is_unit and duty.kind < @kinds.size
+}
+
+pub spec fn Estate.requires(self, duty: Duty, day: Int) -> Bool {
+  @places.get(duty.unit) is some(unit) and @scope.requires(unit.above + [duty.unit], duty.kind, day)
 }
 
 spec fn Estate.held_at(self, place: Size, kind: Size) -> [Evidence] {
@@ -132,6 +139,7 @@ pub fn Estate.new(found: Tree, layout: Layout, conventions: Conventions) -> Esta
   spec planned = Plan(found, layout)
   claim result.found == found, result.layout == layout, result.conventions == conventions
   claim result.kinds == conventions.kinds, result.places == planned.places
+  claim result.scope.lines.is_empty()
 
   // No document is lost, so no day is called uncovered for want of one.
   claim every place in 0..planned.places.size { result.holds_all_at(planned, place) }
@@ -170,6 +178,7 @@ pub fn Estate.new(found: Tree, layout: Layout, conventions: Conventions) -> Esta
     found,
     kinds: conventions.kinds,
     places: plan.places,
+    scope: Scope([]),
     layout: proof_only(layout),
     conventions: proof_only(conventions),
   }
@@ -293,6 +302,19 @@ fn Estate.hold(edit self, place: Size, source: Source, ids: [DocumentId]) {
   }
 }
 
+pub fn Estate.set_scope(edit self, lines: [Line]) {
+  // The units and their documents stay as they were.
+  claim identical(self, Estate { ..old self, scope: @scope }), @scope.lines == lines
+
+  @scope = Scope(lines)
+}
+
+pub fn Estate.required_days(self, duty: Duty) -> List<Span> {
+  claim every day: Int { timeline.is_in_any(result, day) == @requires(duty, day) }
+
+  @scope.required_days(@places[duty.unit].above + [duty.unit], duty.kind)
+}
+
 // Returns every kind for every unit, in order of unit.
 pub fn Estate.duties(self) -> List<Duty> {
   claim @has_just(result)
@@ -411,6 +433,23 @@ pub fn Estate.documents_to_check(self, is_full: Bool) -> List<Document> {
 pub fn Estate.unit_count(self) -> Int { @places.count(place => place.is_unit) }
 
 pub fn Estate.unit_name(self, unit: Size) -> Str { @places[unit].name }
+
+pub fn Estate.place_names(self) -> List<Text> { @places.map(place => place.name) }
+
+// Returns the names of the places that can't be listed, and of what can't be examined in the
+// others.
+pub fn Estate.unseen_names(self) -> List<Text> {
+  var unseen = List<Text>()
+  for place in @places {
+    folder = @found.folders[place.folder]
+    if folder.failure is not none { unseen.push(place.name) }
+    for entry in folder.entries {
+      if entry.target is :unreadable(_) { unseen.push(place.name_of(entry)) }
+    }
+  }
+
+  unseen
+}
 
 pub fn Estate.document_name(self, id: DocumentId) -> Text { @relative(@documents[id].path) }
 

@@ -1,5 +1,7 @@
+import file_details
 import system { FakeDisk }
 import ./helpers { make_estate, read_estate }
+import ./scope_file
 
 with Fs, Disk, FileInfo, FileControl = FakeDisk.new()
 
@@ -118,4 +120,21 @@ test "a link to another level is listed once, gives no cover and leaves nothing 
   listed = estate.documents_to_check(false).filter(item => item.reading.remark == :other_level)
   expect listed.map(item => estate.relative(item.path)) == ["fav", "barn/see"]
   expect not estate.may_be_incomplete
+}
+
+test "a line doesn't follow a link to another name" {
+  make_estate(["mill/a/", "annex -> mill", "shed/b -> ../mill/a"])
+  var estate = read_estate()
+  excused = each("annex", "annex/a", "mill", "mill/a", "shed/b")
+  estate.set_scope(scope_file.parse("{excused}: no gas", estate.kinds, estate.place_names(), []))
+  expect estate.unit_count() == 3
+  for duty in estate.duties() {
+    expect estate.required_days(duty).is_empty() == estate.unit_name(duty.unit).starts_with(excused)
+  }
+}
+
+test "a place is unseen if it can't be listed, or if a link to it can't be followed" {
+  make_estate(["locked/a/", "mill/a -> ../locked/a", "wharf -> locked/a", "gone -> /gone"])
+  file_details.chmod("estate/locked", 0)
+  expect read_estate().unseen_names().sorted() == ["locked", "mill/a", "wharf"]
 }

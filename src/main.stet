@@ -15,6 +15,8 @@ import ./metadata
 import ./names { Conventions }
 import ./places { Layout }
 import ./report
+import ./scope { Line }
+import ./scope_file
 import ./survey { Survey }
 
 // The survey changes nothing on the disk.
@@ -31,8 +33,8 @@ claim never uses files except [
 ]
 
 // Finds the days when a unit under FOLDER lacked a required certificate. KINDS is a file with a
-// line such as "gas safety: 12 months" for each kind. Exits with 0 if every unit is covered today,
-// and with 1 if one isn't, or if something couldn't be examined.
+// line such as "gas safety: 12 months" for each kind. Exits with 0 if every unit has all that it
+// needs today, and with 1 if one doesn't, or if something couldn't be examined.
 data Options {
   kinds: cli.File,
   folder: cli.File,
@@ -42,6 +44,7 @@ data Options {
   depth: u8 = 3,           // how many levels below FOLDER the units are
   filing: List<Text>,      // a folder with this name holds documents, and isn't a floor or a unit
   dates: Order = :either,  // how to read a date such as 03-04-2025
+  scope: cli.File?,        // where and when each kind is required, in lines such as "Shed: no lift"
   full: Bool,              // shorten no list, and show the documents that cover each unit
 }
 
@@ -51,7 +54,8 @@ Options is cli.Cli {
   since as "--since YYYY-MM-DD",
   today as "--today YYYY-MM-DD",
   filing as "--filing NAME",
-  dates as "--dates"
+  dates as "--dates",
+  scope as "--scope FILE"
 }
 
 // Why a survey couldn't be made, in words for the user.
@@ -86,10 +90,20 @@ fn read_estate(options: Options) -> Estate {
   }
 
   layout = Layout { unit_depth: options.depth, filing_names: options.filing }
-  Estate(disk.scan(options.folder.path()), layout, Conventions {
+  var estate = Estate(disk.scan(options.folder.path()), layout, Conventions {
     kinds: listed,
     order: options.dates,
   })
+
+  if options.scope is some(file) { estate.set_scope(read_scope(file.path(), estate)) }
+  estate
+}
+
+fn read_scope(path: Path, estate: Estate) -> List<Line> {
+  text = io.read_text(path)
+  scope_file.parse(text, estate.kinds, estate.place_names(), estate.unseen_names()) catch e {
+    fail Refusal { message: "{path}: {e}" }
+  }
 }
 
 fn make_survey(options: Options) -> Survey {
@@ -100,6 +114,9 @@ fn make_survey(options: Options) -> Survey {
       and (if options.today is some(today) { result.surveyed.last == today.day_number() })
       and (if options.since is some(since) { result.surveyed.first == since.day_number() })
   }
+
+  // Only --scope can excuse a day.
+  claim if succeeds and options.scope is none { result.estate.scope.lines.is_empty() }
 
   surveyed = surveyed_days(options)
   coming = coming_days(surveyed.last, options.ahead)
@@ -126,7 +143,8 @@ fn main() -> u8 {
 
   options = cli.read<Options>("certgaps") catch e { return cli.report(e) }
   findings = make_survey(options) catch refusal { return report_error(2, refusal.message) }
-  io.with_stdout(print => print(report.text(findings, options.full))) catch e {
+  is_scoped = options.scope is not none
+  io.with_stdout(print => print(report.text(findings, options.full, is_scoped))) catch e {
     return report_error(3, "the report is incomplete: {e}")
   }
 

@@ -465,3 +465,56 @@ test "a Mac's alias is a shortcut that can't be followed" with scenarios {
   files = ["Mill/1/A/gas 2026-06-01.pdf alias", "Mill/1/B/gas Alias Ltd 2026-06-01.pdf"]
   expect_report("gas: 1 year", files, 1, expected)
 }
+
+fn run_with_scope(lines: Str) -> CommandResult {
+  write_file("scope", lines)
+  run_command("kinds estate --today 2027-01-08 --scope scope")
+}
+
+test "a day that isn't required is only counted as that, and splits a gap" with scenarios {
+  expected = """
+    Survey of 2 units, from 2026-01-08 to 2027-01-08:
+    KIND       COVERED TODAY  DAYS COVERED  UNCOVERED  UNKNOWN  NOT REQUIRED
+    gas               1 of 1           683         16       30             3
+    insurance         2 of 2           732          0        0             0
+
+    Gaps:
+    UNIT      KIND  MARK       FROM        TO          DAYS
+    mill/1/a  gas   uncovered  2026-03-01  2026-03-03     3
+    mill/1/a  gas   uncovered  2026-03-06  2026-03-10     5
+    mill/1/b  gas   unknown    2026-12-01  2026-12-30    30
+    mill/1/b  gas   uncovered  2026-12-31  2027-01-07     8
+
+    """
+  with_estate(() => {
+    outcome = run_with_scope("""
+      mill/1/a: no gas from 2026-03-04 to 2026-03-05
+      mill/1/b: no gas from 2027-01-08
+      mill: owned to 2026-12-09
+      mill: owned from 2026-12-10
+      """)
+    expect outcome.stdout.starts_with(expected) and outcome.exit_code == 0
+  })
+}
+
+test "a line may be for a place out of reach, which is never all clear" with scenarios {
+  with_estate(() => {
+    write_file("estate/mill/2/c/gas 2026-01-01.pdf", "%PDF")
+    main_host().edit_disk(disk => { disk.denied = ["estate/mill/2"] })
+    nothing_needed = run_with_scope(".: no gas, insurance")
+    expect nothing_needed.exit_code == 1
+    expect run_with_scope(".: no gas, insurance\nmill/2/c: needs gas") == nothing_needed
+    expect run_with_scope("mill/2c: owned").exit_code == 2
+  })
+}
+
+test "a scope that can't be used says why" with scenarios {
+  with_estate(() => {
+    expect run_command("kinds estate --scope gone") == refused("gone: no such file or folder")
+    expect run_with_scope(".: no gas\nMill: needs gas")
+      == refused("scope: line 2: no building, floor or unit has this name")
+    expect run_with_scope(
+      "# The boiler was out.\n\nmill: no gas from 2026-09-01 to 2026-03-01\nmill: no lift"
+    ) == refused("scope: line 3: the period ends before it begins")
+  })
+}

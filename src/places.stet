@@ -36,6 +36,11 @@ pub fn Layout.is_filing(self, name: Str) -> Bool {
   @filing_names.any(filing => unicode.name_key(filing) == unicode.name_key(name))
 }
 
+// The name that an entry in the place's own folder has, as a place.
+pub fn Place.name_of(self, entry: Entry) -> Text {
+  if @above.is_empty() { entry.name } else { "{@name}/{entry.name}" }
+}
+
 // The place is where its route leads, and `above` has the places on the way.
 pub spec fn Place.is_on_route(self, found: Tree, layout: Layout, places: [Place]) -> Bool {
   routes.is_place(found, layout, @route)
@@ -257,7 +262,7 @@ fn Plan.add(edit self, found: Tree, place: Place) {
 
     :folder(folder) = entry.target else panic("a subdivision is a folder")
     @add(found, Place {
-      name: if position == 0 { entry.name } else { "{place.name}/{entry.name}" },
+      name: place.name_of(entry),
       folder,
       link: found.folders[place.folder].link_path(entry),
       above: copy above,

@@ -10,10 +10,11 @@ const max_renewals_shown = 10
 
 type Row = List<Text>
 
-// A full report shortens no list, and also shows each unit's documents.
-pub fn text(findings: Survey, is_full: Bool) -> Text {
+// A full report shortens no list, and also shows each unit's documents. A scoped one also tells
+// of what isn't required.
+pub fn text(findings: Survey, is_full: Bool, is_scoped: Bool) -> Text {
   var sections: List<Text> = [
-    summary(findings),
+    summary(findings, is_scoped),
     gaps(findings),
     expirations(findings, is_full),
     renewals(findings, is_full),
@@ -23,23 +24,27 @@ pub fn text(findings: Survey, is_full: Bool) -> Text {
   sections.join("\n")
 }
 
-fn summary(findings: Survey) -> Text {
+fn summary(findings: Survey, is_scoped: Bool) -> Text {
   Survey { estate, surveyed, .. } = findings
   var rows = List<Row>()
   for position, kind in estate.kinds {
     totals = findings.totals(position)
-    rows.push([
+    var row: Row = [
       kind.name,
-      "{totals.covered_today.with_commas()} of {totals.units.with_commas()}",
+      "{totals.covered_today.with_commas()} of {totals.required_today.with_commas()}",
       totals.covered_days.with_commas(),
       totals.uncovered_days.with_commas(),
       totals.unknown_days.with_commas(),
-    ])
+    ]
+    if is_scoped { row.push(totals.not_required_days.with_commas()) }
+    rows.push(row)
   }
 
   units = estate.unit_count().with_noun("unit", "units")
   title = "Survey of {units}, from {span_text(surveyed)}"
-  section(title, [:kind, :covered_today, :covered_days, :uncovered_days, :unknown_days], rows)
+  var columns: List<Column> = [:kind, :covered_today, :covered_days, :uncovered_days, :unknown_days]
+  if is_scoped { columns.push(:not_required) }
+  section(title, columns, rows)
 }
 
 fn gaps(findings: Survey) -> Text {
@@ -159,6 +164,7 @@ table Column     | heading: Str    | alignment: Align {
   covered_days   | "DAYS COVERED"  | :right
   uncovered_days | "UNCOVERED"     | :right
   unknown_days   | "UNKNOWN"       | :right
+  not_required   | "NOT REQUIRED"  | :right
 }
 
 // Names from the disk are only ever printed in these tables, which replace control characters.

@@ -17,17 +17,15 @@ pub type Scope { pub readonly lines: ProofOnly<List<Line>>, periods: Map<(Size, 
     not spans.is_empty() and every span in spans { @lines.has(Line { place, rule, span }) }
   }
 
-pub fn Scope.new() -> Scope {
-  claim result.lines.is_empty()
+pub fn Scope.new(lines: [Line]) -> Scope {
+  claim result.lines == lines
 
-  Scope { lines: proof_only([]), periods: Map() }
-}
+  var periods = Map<(Size, Rule), List<Span>>()
+  for line in lines {
+    periods.get_or_insert((line.place, line.rule), []).push(line.span)
+  }
 
-pub fn Scope.add(edit self, line: Line) {
-  claim @lines == old @lines + [line]
-
-  @lines = proof_only(@lines + [line])
-  @periods.get_or_insert((line.place, line.rule), []).push(line.span)
+  Scope { lines: proof_only(lines), periods }
 }
 
 spec fn Scope.says(self, place: Size, rule: Rule, day: Int) -> Bool {

@@ -2,14 +2,13 @@ fn between(a: Int, b: Int) -> Span { Span { first: min(a, b), last: max(a, b) } 
 
 // Shows days 0 to 9 for kind 0 of unit 2, which is in place 1, which is in place 0.
 fn needed(lines: [(Size, Rule, Int, Int)]) -> Text {
-  var scope = Scope()
-  for (place, rule, a, b) in lines { scope.add(Line { place, rule, span: between(a, b) }) }
+  scope = Scope(lines.map(((place, rule, a, b)) => Line { place, rule, span: between(a, b) }))
   required = scope.required_days([0, 1, 2], 0)
   List.filled_by(10, day => if required.any(span => span.has(day)) { "x" } else { "." }).join("")
 }
 
 test "with no lines, a kind is always required" {
-  expect Scope().required_days([0, 1, 2], 0) == [all_time]
+  expect Scope([]).required_days([0, 1, 2], 0) == [all_time]
 }
 
 test "a line for another place or another kind excuses nothing" {

@@ -15,80 +15,106 @@ pub type Survey {
 }
   claim @estate.has_just(@histories.map(history => history.duty))
   claim every history in @histories {
-    timeline.are_marks_of(history.runs, @surveyed, @estate.validities_for(history.duty))
+    timeline.are_marks_of(
+      history.runs,
+      @surveyed,
+      history.required,
+      @estate.validities_for(history.duty),
+    )
+  }
+  claim every history in @histories {
+    every day: Int {
+      timeline.is_in_any(history.required, day) == @estate.requires(history.duty, day)
+    }
   }
   claim outlook.are_expirations(@expirations, @estate, @coming)
   claim outlook.are_renewals(@renewals, @estate, @coming)
 
 // How one duty was met on each surveyed day.
-data History { duty: Duty, runs: List<Run> }
+data History { duty: Duty, runs: List<Run>, required: ProofOnly<List<Span>> }
+
+fn History.new(estate: Estate, duty: Duty, surveyed: Span) -> History {
+  required = estate.required_days(duty)
+  runs = timeline.mark_days(surveyed, required, estate.validities(duty))
+  History { duty, runs, required: proof_only(required) }
+}
 
 pub fn Survey.new(take estate: Estate, surveyed: Span, coming: Span) -> Survey {
   claim identical(result.estate, old estate), result.surveyed == surveyed, result.coming == coming
 
-  histories = estate.duties().map(duty => {
-    History { duty, runs: timeline.mark_days(surveyed, estate.validities(duty)) }
-  })
-
+  histories = estate.duties().map(duty => History(estate, duty, surveyed))
   expirations = outlook.expirations(estate, coming)
   renewals = outlook.renewals(estate, coming)
   Survey { estate, surveyed, coming, histories, expirations, renewals }
 }
 
+// A required day's mark goes by the documents alone, so it's the one that it has with no scope.
 pub spec fn Survey.mark(self, duty: Duty, day: Int) -> Mark {
+  if not @estate.requires(duty, day) { return :not_required }
   timeline.mark_on(@estate.validities_for(duty), day)
 }
 
-// Every unit is covered today for every kind, and no unit can have been missed.
+// Every unit is covered today for every kind that it needs, and no unit can have been missed.
 pub spec fn Survey.deserves_all_clear(self) -> Bool {
   not @estate.may_be_incomplete and every duty: Duty {
-    if @estate.has_duty(duty) { @mark(duty, @surveyed.last) == :covered }
+    if @estate.has_duty(duty) and @estate.requires(duty, @surveyed.last) {
+      @mark(duty, @surveyed.last) == :covered
+    }
   }
 }
 
 pub fn Survey.is_all_clear(self) -> Bool {
   claim result == @deserves_all_clear()
 
-  @histories.all(history => history.mark_today() is :covered) and not @estate.may_be_incomplete
+  @histories.all(history => history.mark_today() is :covered | :not_required)
+    and not @estate.may_be_incomplete
 }
 
 // One kind's row of the summary.
 pub data Totals {
-  units: Int = 0,
+  required_today: Int = 0,
   covered_today: Int = 0,
   covered_days: Int = 0,
   uncovered_days: Int = 0,
   unknown_days: Int = 0,
+  not_required_days: Int = 0,
 }
 
 spec fn Survey.days_marked(self, duty: Duty, mark: Mark) -> Int {
-  timeline.days_marked(@estate.validities_for(duty), @surveyed.first, @surveyed.last, mark)
+  range_list(@surveyed.first, @surveyed.last + 1).count(day => @mark(duty, day) == mark)
 }
 
 pub fn Survey.totals(self, kind: Size) -> Totals {
   // By the claim on Survey, this has the kind's duty for each unit, once.
   spec duties = @histories.filter(history => history.duty.kind == kind).map(history => history.duty)
-  claim result.units == duties.size
+  claim result.required_today == duties.count(duty => @estate.requires(duty, @surveyed.last))
   claim result.covered_today == duties.count(duty => @mark(duty, @surveyed.last) == :covered)
   claim result.covered_days == duties.sum(duty => @days_marked(duty, :covered))
   claim result.uncovered_days == duties.sum(duty => @days_marked(duty, :uncovered))
   claim result.unknown_days == duties.sum(duty => @days_marked(duty, :unknown))
+  claim result.not_required_days == duties.sum(duty => @days_marked(duty, :not_required))
 
   var totals = Totals {}
   for history in @histories {
     if history.duty.kind != kind { continue }
-    proof timeline.runs_add_up(history.runs, @surveyed, @estate.validities_for(history.duty))
-    totals.units += 1
+    proof timeline.runs_add_up(
+      history.runs,
+      @surveyed,
+      history.required,
+      @estate.validities_for(history.duty),
+    )
+    if history.mark_today() is not :not_required { totals.required_today += 1 }
     if history.mark_today() is :covered { totals.covered_today += 1 }
     totals.covered_days += history.day_count(:covered)
     totals.uncovered_days += history.day_count(:uncovered)
     totals.unknown_days += history.day_count(:unknown)
+    totals.not_required_days += history.day_count(:not_required)
   }
 
   totals
 }
 
-// Days on which a unit isn't sure to have been covered.
+// Required days on which a unit isn't sure to have been covered.
 pub data Gap { duty: Duty, run: Run }
 
 // Returns the gaps in order of unit, kind and day.
@@ -96,7 +122,10 @@ pub fn Survey.gaps(self) -> List<Gap> {
   // A required day that isn't covered is in exactly one gap, and no other day is in any.
   claim every duty: Duty {
     every day: Int {
-      is_missed = @estate.has_duty(duty) and @surveyed.has(day) and @mark(duty, day) != :covered
+      is_missed = @estate.has_duty(duty)
+        and @surveyed.has(day)
+        and @estate.requires(duty, day)
+        and @mark(duty, day) != :covered
       result.count(gap => gap.duty == duty and gap.run.span.has(day))
         == if is_missed { 1 } else { 0 }
     }
@@ -112,6 +141,7 @@ pub fn Survey.gaps(self) -> List<Gap> {
       every day: Int {
         is_missed = @histories[..done].any(earlier => earlier.duty == duty)
           and @surveyed.has(day)
+          and @estate.requires(duty, day)
           and @mark(duty, day) != :covered
         gaps.count(gap => gap.duty == duty and gap.run.span.has(day))
           == if is_missed { 1 } else { 0 }
@@ -127,23 +157,25 @@ pub fn Survey.gaps(self) -> List<Gap> {
 }
 
 fn History.gaps(self, surveyed: ProofOnly<Span>, validities: ProofOnly<[Validity]>) -> List<Gap> {
-  proved require timeline.are_marks_of(@runs, surveyed, validities)
+  proved require timeline.are_marks_of(@runs, surveyed, @required, validities)
   claim every gap in result {
     gap.duty == @duty and every day in gap.run.span.first..=gap.run.span.last {
-      gap.run.mark == timeline.mark_on(validities, day)
+      gap.run.mark == timeline.mark_within(@required, validities, day)
     }
   }
 
   claim every duty: Duty {
     every day: Int {
-      is_missed =
-        duty == @duty and surveyed.has(day) and timeline.mark_on(validities, day) != :covered
+      is_missed = duty == @duty
+        and surveyed.has(day)
+        and timeline.is_in_any(@required, day)
+        and timeline.mark_on(validities, day) != :covered
       result.count(gap => gap.duty == duty and gap.run.span.has(day))
         == if is_missed { 1 } else { 0 }
     }
   }
 
-  @runs.filter(run => run.mark != :covered).map(run => Gap { duty: @duty, run })
+  @runs.filter(run => run.mark is :uncovered | :unknown).map(run => Gap { duty: @duty, run })
 }
 
 fn History.mark_today(self) -> Mark { (@runs.last() else panic("today is a surveyed day")).mark }

@@ -4,7 +4,8 @@ import ./calendar { Day, Span }
 // The days that a document is sure to cover, and all the days that it might cover.
 pub data Validity { sure: Span?, possible: Span }
 
-pub type Mark = covered | uncovered | unknown
+// `not_required` stands for a day that has no mark.
+pub type Mark = covered | uncovered | unknown | not_required
 
 // Consecutive days that have the same mark.
 pub data Run { span: Span, mark: Mark }
@@ -19,14 +20,24 @@ spec fn might_be_covered(validities: [Validity], day: Int) -> Bool {
   any validity in validities { validity.possible.first <= day <= validity.possible.last }
 }
 
-// The mark that README.md gives a day.
+// The mark that README.md gives a required day.
 pub spec fn mark_on(validities: [Validity], day: Int) -> Mark {
   if is_covered(validities, day) { return :covered }
   if might_be_covered(validities, day) { :unknown } else { :uncovered }
 }
 
-pub spec fn days_marked(validities: [Validity], first: Int, last: Int, mark: Mark) -> Int {
-  range_list(first, last + 1).count(day => mark_on(validities, day) == mark)
+pub spec fn mark_within(required: [Span], validities: [Validity], day: Int) -> Mark {
+  if is_in_any(required, day) { mark_on(validities, day) } else { :not_required }
+}
+
+pub spec fn days_marked(
+  required: [Span],
+  validities: [Validity],
+  first: Int,
+  last: Int,
+  mark: Mark,
+) -> Int {
+  range_list(first, last + 1).count(day => mark_within(required, validities, day) == mark)
 }
 
 // The runs follow one another from `first` through `last`, and neighbors have different marks.
@@ -39,30 +50,37 @@ spec fn are_consecutive(runs: [Run], first: Int, last: Int) -> Bool {
     }
 }
 
-spec fn have_right_marks(runs: [Run], validities: [Validity]) -> Bool {
+spec fn have_right_marks(runs: [Run], required: [Span], validities: [Validity]) -> Bool {
   every run in runs {
-    every day in run.span.first..=run.span.last { run.mark == mark_on(validities, day) }
+    every day in run.span.first..=run.span.last {
+      run.mark == mark_within(required, validities, day)
+    }
   }
 }
 
 // The runs give each surveyed day its right mark, once and in order.
-pub spec fn are_marks_of(runs: [Run], surveyed: Span, validities: [Validity]) -> Bool {
+pub spec fn are_marks_of(
+  runs: [Run],
+  surveyed: Span,
+  required: [Span],
+  validities: [Validity],
+) -> Bool {
   opaque
   are_consecutive(runs, surveyed.first, surveyed.last)
-    and have_right_marks(runs, validities)
+    and have_right_marks(runs, required, validities)
     and every day: Int {
       runs.count(run => run.span.has(day)) == if surveyed.has(day) { 1 } else { 0 }
     }
 }
 
 // The lengths of the runs with a mark add up to the number of days that should have it.
-pub proof fn runs_add_up(runs: [Run], surveyed: Span, validities: [Validity]) {
-  require are_marks_of(runs, surveyed, validities)
+pub proof fn runs_add_up(runs: [Run], surveyed: Span, required: [Span], validities: [Validity]) {
+  require are_marks_of(runs, surveyed, required, validities)
   claim every mark: Mark {
     runs.sum(run => if run.mark == mark { run.span.day_count() } else { 0 })
-      == days_marked(validities, surveyed.first, surveyed.last, mark)
+      == days_marked(required, validities, surveyed.first, surveyed.last, mark)
   } by {
-    consecutive_runs_add_up(runs, surveyed.first, surveyed.last, validities, mark)
+    consecutive_runs_add_up(runs, surveyed.first, surveyed.last, required, validities, mark)
   }
 }
 
@@ -70,17 +88,25 @@ proof fn consecutive_runs_add_up(
   runs: [Run],
   first: Int,
   last: Int,
+  required: [Span],
   validities: [Validity],
   mark: Mark,
 ) {
-  require are_consecutive(runs, first, last), have_right_marks(runs, validities)
+  require are_consecutive(runs, first, last), have_right_marks(runs, required, validities)
   claim first <= last + 1
   claim runs.sum(run => if run.mark == mark { run.span.day_count() } else { 0 })
-    == days_marked(validities, first, last, mark)
+    == days_marked(required, validities, first, last, mark)
 
   if runs.last() is some(run) {
-    consecutive_runs_add_up(runs[..runs.size - 1], first, run.span.first - 1, validities, mark)
-    prove days_marked(validities, run.span.first, last, mark)
+    consecutive_runs_add_up(
+      runs[..runs.size - 1],
+      first,
+      run.span.first - 1,
+      required,
+      validities,
+      mark,
+    )
+    prove days_marked(required, validities, run.span.first, last, mark)
       == if run.mark == mark { run.span.day_count() } else { 0 }
   }
 }
@@ -90,7 +116,7 @@ pub spec fn is_in_any(spans: [Span], day: Int) -> Bool {
 }
 
 // Returns the surveyed days in order, as the longest runs that have one mark.
-pub fn mark_days(surveyed: Span, validities: [Validity]) -> List<Run> {
+pub fn mark_days(surveyed: Span, required: [Span], validities: [Validity]) -> List<Run> {
   // Every surveyed day is marked exactly once, and no other day is marked.
   claim every day: Int {
     result.count(run => run.span.has(day)) == if surveyed.has(day) { 1 } else { 0 }
@@ -98,7 +124,8 @@ pub fn mark_days(surveyed: Span, validities: [Validity]) -> List<Run> {
 
   claim every run in result {
     every day in run.span.first..=run.span.last {
-      match run.mark {
+      (run.mark == :not_required) != is_in_any(required, day) and match run.mark {
+        :not_required => true
         :covered => is_covered(validities, day)
         :unknown => not is_covered(validities, day) and might_be_covered(validities, day)
         :uncovered => not is_covered(validities, day) and not might_be_covered(validities, day)
@@ -106,11 +133,11 @@ pub fn mark_days(surveyed: Span, validities: [Validity]) -> List<Run> {
     }
   }
 
-  claim are_marks_of(result, surveyed, validities)
+  claim are_marks_of(result, surveyed, required, validities)
 
   sure = validities.filter_map(validity => validity.sure).sorted_by(span => span.first)
   possible = validities.map(validity => validity.possible).sorted_by(span => span.first)
-  sweep(surveyed, sure, possible)
+  sweep(surveyed, required.sorted_by(span => span.first), sure, possible)
 }
 
 spec fn is_in_order(spans: [Span]) -> Bool {
@@ -119,8 +146,10 @@ spec fn is_in_order(spans: [Span]) -> Bool {
   }
 }
 
-spec fn mark_of(sure: [Span], possible: [Span], day: Int) -> Mark {
-  if is_in_any(sure, day) {
+spec fn mark_of(required: [Span], sure: [Span], possible: [Span], day: Int) -> Mark {
+  if not is_in_any(required, day) {
+    :not_required
+  } else if is_in_any(sure, day) {
     :covered
   } else if is_in_any(possible, day) {
     :unknown
@@ -129,20 +158,22 @@ spec fn mark_of(sure: [Span], possible: [Span], day: Int) -> Mark {
   }
 }
 
-fn sweep(surveyed: Span, sure: [Span], possible: [Span]) -> List<Run> {
-  proved require is_in_order(sure), is_in_order(possible)
+fn sweep(surveyed: Span, required: [Span], sure: [Span], possible: [Span]) -> List<Run> {
+  proved require is_in_order(required), is_in_order(sure), is_in_order(possible)
   claim every day: Int {
     result.count(run => run.span.has(day)) == if surveyed.has(day) { 1 } else { 0 }
   }
 
   claim every run in result {
-    every day in run.span.first..=run.span.last { run.mark == mark_of(sure, possible, day) }
+    every day in run.span.first..=run.span.last {
+      run.mark == mark_of(required, sure, possible, day)
+    }
   }
 
   claim are_consecutive(result, surveyed.first, surveyed.last)
 
   var runs = List<Run>(), first: Int = surveyed.first
-  var sure_ended: Size = 0, possible_ended: Size = 0
+  var required_ended: Size = 0, sure_ended: Size = 0, possible_ended: Size = 0
   while first <= surveyed.last {
     // The surveyed days before `first` are marked once each, and no others are marked yet.
     invariant every day: Int {
@@ -151,9 +182,12 @@ fn sweep(surveyed: Span, sure: [Span], possible: [Span]) -> List<Run> {
 
     invariant first <= surveyed.last + 1, are_consecutive(runs, surveyed.first, first - 1)
 
+    needed = stretch_from(first, required, edit required_ended)
     surely = stretch_from(first, sure, edit sure_ended)
     possibly = stretch_from(first, possible, edit possible_ended)
-    mark: Mark = if surely.is_inside {
+    mark: Mark = if not needed.is_inside {
+      :not_required
+    } else if surely.is_inside {
       :covered
     } else if possibly.is_inside {
       :unknown
@@ -162,7 +196,7 @@ fn sweep(surveyed: Span, sure: [Span], possible: [Span]) -> List<Run> {
     }
 
     last = min(
-      surveyed.last,
+      min(surveyed.last, needed.last),
       if surely.is_inside { surely.last } else { min(surely.last, possibly.last) },
     )
     if runs.last() is some(previous) and previous.mark == mark {
