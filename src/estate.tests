@@ -1,7 +1,6 @@
 import file_details
 import system { FakeDisk }
 import ./helpers { make_estate, read_estate }
-import ./scope_file
 
 with Fs, Disk, FileInfo, FileControl = FakeDisk.new()
 
@@ -124,9 +123,8 @@ test "a link to another level is listed once, gives no cover and leaves nothing 
 
 test "a line doesn't follow a link to another name" {
   make_estate(["mill/a/", "annex -> mill", "shed/b -> ../mill/a"])
-  var estate = read_estate()
   excused = each("annex", "annex/a", "mill", "mill/a", "shed/b")
-  estate.set_scope(scope_file.parse("{excused}: no gas", estate.kinds, estate.place_names(), []))
+  estate = read_estate("{excused}: no gas")
   expect estate.unit_count() == 3
   for duty in estate.duties() {
     expect estate.required_days(duty).is_empty() == estate.unit_name(duty.unit).starts_with(excused)

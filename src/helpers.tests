@@ -8,6 +8,7 @@ import ./estate { Estate }
 import ./kinds
 import ./names { Conventions }
 import ./places { Layout }
+import ./scope_file
 
 pub fn day(text: Str) -> Day {
   (time.Date.parse(text) else panic("not a date")).day_number()
@@ -44,7 +45,9 @@ pub fn make_estate(lines: [Str]) {
 pub fn in_estate(path: Str) -> Path { system.any_path("estate/{path}") }
 
 // Reads the folder "estate", whose units are two levels down and need a gas certificate each year.
-pub fn read_estate() -> Estate {
+pub fn read_estate(scope: Str = "") -> Estate {
   conventions = Conventions { kinds: kinds.parse("gas: 1 year"), order: :either }
-  Estate(disk.scan("estate"), Layout { unit_depth: 2, filing_names: [] }, conventions)
+  var estate = Estate(disk.scan("estate"), Layout { unit_depth: 2, filing_names: [] }, conventions)
+  estate.set_scope(scope_file.parse(scope, estate.kinds, estate.place_names(), []))
+  estate
 }

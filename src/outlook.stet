@@ -1,7 +1,7 @@
 // Looks ahead to the cover that's about to run out, and to the renewals that would help most.
 import ./calendar { Day, Span }
 import ./estate { DocumentId, Duty, Estate, Evidence }
-import ./timeline { Validity, is_covered }
+import ./timeline { Validity, is_covered, is_in_any }
 import ./tree { Identity }
 
 // A certificate, and the units that a finding about it affects.
@@ -10,16 +10,21 @@ pub data Certificate { document: DocumentId, kind: Size, last_day: Day, units: L
 // Why a unit is counted under a certificate.
 type Concern = expiry | renewal
 
-spec fn runs_out(validities: [Validity], coming: Span, day: Int) -> Bool {
+// The kind is required on this day, and nothing is sure to cover it.
+pub spec fn lacks_cover(estate: Estate, duty: Duty, day: Int) -> Bool {
+  estate.requires(duty, day) and not is_covered(estate.validities_for(duty), day)
+}
+
+spec fn runs_out(estate: Estate, duty: Duty, coming: Span, day: Int) -> Bool {
   coming.first <= day <= coming.last
-    and is_covered(validities, day)
-    and not is_covered(validities, day + 1)
+    and is_covered(estate.validities_for(duty), day)
+    and lacks_cover(estate, duty, day + 1)
 }
 
 // Cover is lacking today or is about to be, and a certificate with this last day ends before that.
-spec fn is_worth_renewing(validities: [Validity], coming: Span, last_day: Int) -> Bool {
-  (any day in coming.first..=coming.last + 1 { not is_covered(validities, day) })
-    and every day in coming.first..=last_day { is_covered(validities, day) }
+spec fn is_worth_renewing(estate: Estate, duty: Duty, coming: Span, last_day: Int) -> Bool {
+  (any day in coming.first..=coming.last + 1 { lacks_cover(estate, duty, day) })
+    and every day in coming.first..=last_day { not lacks_cover(estate, duty, day) }
 }
 
 // A file counts once, however it's linked, as long as its names agree on the kind and the last day.
@@ -46,8 +51,8 @@ spec fn reaches(estate: Estate, key: Key, duty: Duty) -> Bool {
 spec fn affects(estate: Estate, coming: Span, concern: Concern, key: Key, unit: Size) -> Bool {
   duty = Duty { unit, kind: key.kind }
   estate.has_duty(duty) and reaches(estate, key, duty) and match concern {
-    :expiry => runs_out(estate.validities_for(duty), coming, key.last_day)
-    :renewal => is_worth_renewing(estate.validities_for(duty), coming, key.last_day)
+    :expiry => runs_out(estate, duty, coming, key.last_day)
+    :renewal => is_worth_renewing(estate, duty, coming, key.last_day)
   }
 }
 
@@ -75,14 +80,14 @@ spec fn Certificate.is_right(self, estate: Estate, coming: Span, concern: Concer
 }
 
 // Returns the certificates that end in the coming days, soonest first. Each has the units that
-// nothing else is sure to cover on the next day.
+// need the kind on the next day, and that nothing else is sure to cover then.
 pub fn expirations(estate: Estate, coming: Span) -> List<Certificate> {
   claim are_expirations(result, estate, coming)
 
   counted = tally(estate, coming, :expiry)
   prove every duty: Duty {
     every day: Day {
-      if estate.has_duty(duty) and runs_out(estate.validities_for(duty), coming, day) {
+      if estate.has_duty(duty) and runs_out(estate, duty, coming, day) {
         any key: Key {
           key.kind == duty.kind
             and key.last_day == day
@@ -99,7 +104,7 @@ pub fn expirations(estate: Estate, coming: Span) -> List<Certificate> {
 
 // When cover runs out, it's because one of the unit's certificates ends.
 proof fn some_certificate_ends(estate: Estate, coming: Span, duty: Duty, day: Day) {
-  require estate.has_duty(duty), runs_out(estate.validities_for(duty), coming, day)
+  require estate.has_duty(duty), runs_out(estate, duty, coming, day)
   claim any key: Key {
     key.kind == duty.kind
       and key.last_day == day
@@ -120,10 +125,10 @@ proof fn some_certificate_ends(estate: Estate, coming: Span, duty: Duty, day: Da
 pub spec fn are_expirations(listed: [Certificate], estate: Estate, coming: Span) -> Bool {
   opaque
 
-  // No cover runs out without a warning.
+  // No cover that's still needed runs out without a warning.
   is_complete = every duty: Duty {
     every day: Day {
-      if estate.has_duty(duty) and runs_out(estate.validities_for(duty), coming, day) {
+      if estate.has_duty(duty) and runs_out(estate, duty, coming, day) {
         any certificate in listed {
           certificate.kind == duty.kind
             and certificate.last_day == day
@@ -203,42 +208,71 @@ fn latest_of_each_group(counted: Tally) -> List<Certificate> {
   latest.values()
 }
 
-fn first_day_in_need(validities: [Validity], coming: Span) -> Int? {
-  // It's the first day without cover, from today through the day after the coming ones.
+fn first_day_in_need(estate: Estate, duty: Duty, coming: Span) -> Int? {
+  // It's the first required day without cover, from today through the day after the coming ones.
   claim match result {
     some(day) => coming.first <= day <= coming.last + 1
-      and not is_covered(validities, day)
-      and every earlier in coming.first..day { is_covered(validities, earlier) }
-    none => every day in coming.first..=coming.last + 1 { is_covered(validities, day) }
+      and lacks_cover(estate, duty, day)
+      and every earlier in coming.first..day { not lacks_cover(estate, duty, earlier) }
+    none => every day in coming.first..=coming.last + 1 { not lacks_cover(estate, duty, day) }
   }
 
-  if not has_cover(validities, coming.first) { return coming.first }
-  ends = ends_of_cover(validities, coming)
-  proof cover_lasts(validities, coming, ends.min() else coming.last + 1)
-  (try ends.min()) + 1
+  standing = Standing(estate, duty)
+  if standing.lacks_cover(coming.first) { return coming.first }
+  var onsets = standing.ends_of_cover(coming).map(day => day + 1)
+  for day in standing.new_needs(coming.first + 1, coming.last + 1) { onsets.push(day) }
+  onsets.min()
 }
 
-// Cover that's there today lasts until it runs out.
-proof fn cover_lasts(validities: [Validity], coming: Span, last: Int) {
-  require is_covered(validities, coming.first), coming.first <= last <= coming.last + 1
-  require every day in coming.first..last { not runs_out(validities, coming, day) }
-  claim every day in coming.first..=last { is_covered(validities, day) }
-  decreases last - coming.first
+// When a unit needs a kind, and what it has of that kind.
+data Standing { required: List<Span>, validities: List<Validity> }
 
-  if last > coming.first { cover_lasts(validities, coming, last - 1) }
+fn Standing.new(estate: Estate, duty: Duty) -> Standing {
+  claim result.validities == estate.validities_for(duty)
+  claim every day: Int {
+    is_in_any(result.required, day) == estate.requires(duty, day)
+  }
+
+  Standing { required: estate.required_days(duty), validities: estate.validities(duty) }
 }
 
-fn has_cover(validities: [Validity], day: Int) -> Bool {
-  validities.any(validity => validity.sure is some(sure) and sure.has(day))
+fn Standing.is_required(self, day: Int) -> Bool { @required.any(span => span.has(day)) }
+
+fn Standing.lacks_cover(self, day: Int) -> Bool {
+  claim result == (is_in_any(@required, day) and not is_covered(@validities, day))
+
+  @is_required(day)
+    and not @validities.any(validity => validity.sure is some(sure) and sure.has(day))
 }
 
-fn ends_of_cover(validities: [Validity], coming: Span) -> List<Day> {
+fn Standing.ends_of_cover(self, coming: Span) -> List<Day> {
   // Each day on which cover runs out is found, and there are no false alarms.
-  claim every day: Day { result.has(day) == runs_out(validities, coming, day) }
+  claim every day: Day {
+    result.has(day)
+      == (coming.has(day)
+        and is_covered(@validities, day)
+        and is_in_any(@required, day + 1)
+        and not is_covered(@validities, day + 1))
+  }
 
-  validities
+  @validities
     .filter_map(validity => validity.sure?.last)
-    .filter(day => coming.has(day) and not has_cover(validities, day + 1))
+    .filter(day => coming.has(day) and @lacks_cover(day + 1))
+}
+
+// Returns the days from `first` through `last` on which the kind becomes required, without cover.
+fn Standing.new_needs(self, first: Int, last: Int) -> List<Day> {
+  claim every day: Day {
+    result.has(day)
+      == (first <= day <= last
+        and is_in_any(@required, day)
+        and not is_in_any(@required, day - 1)
+        and not is_covered(@validities, day))
+  }
+
+  @required
+    .map(span => span.first)
+    .filter(day => first <= day <= last and not @is_required(day - 1) and @lacks_cover(day))
 }
 
 type Tally = Map<Key, Certificate>
@@ -301,11 +335,11 @@ fn count_duty(edit counted: Tally, estate: Estate, coming: Span, concern: Concer
 
   match concern {
     :expiry => {
-      last_days = ends_of_cover(estate.validities(duty), coming)
+      last_days = Standing(estate, duty).ends_of_cover(coming)
       count_unit(edit counted, estate, duty, last_day => last_days.has(last_day))
     }
     :renewal => {
-      needed_by = first_day_in_need(estate.validities(duty), coming) else return
+      needed_by = first_day_in_need(estate, duty, coming) else return
       count_unit(edit counted, estate, duty, last_day => last_day < needed_by)
     }
   }

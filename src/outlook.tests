@@ -12,8 +12,8 @@ fn described(estate: Estate, certificates: [Certificate]) -> List<Text> {
   })
 }
 
-fn expiring() -> List<Text> {
-  estate = read_estate()
+fn expiring(scope: Str = "") -> List<Text> {
+  estate = read_estate(scope)
   described(estate, expirations(estate, june()))
 }
 
@@ -42,8 +42,8 @@ test "a certificate and a unit each count once, however they're linked" {
   expect expiring() == ["m/gas to 2026-06-10: m/a n/b", "n/c/gas to 2026-06-10: n/c"]
 }
 
-fn to_renew() -> List<Text> {
-  estate = read_estate()
+fn to_renew(scope: Str = "") -> List<Text> {
+  estate = read_estate(scope)
   described(estate, renewals(estate, june()))
 }
 
@@ -63,4 +63,29 @@ test "only the latest of a series is worth renewing" {
 test "a certificate that hasn't begun can't be renewed to fill the gap before it" {
   make_estate(["a/gas 2024-01-01", "a/gas 2026-06-10 to 2026-06-20"])
   expect to_renew() == ["a/gas 2024-01-01: a"]
+}
+
+test "an expiration lists just the units that need the kind on the next day" {
+  make_estate(["m/gas to 2026-06-10", "m/a/", "m/b/", "m/c/"])
+  scope = "m/a: owned to 2026-06-10\nm/b: owned to 2026-06-11\nm/c: owned from 2026-06-11"
+  expect expiring(scope) == ["m/gas to 2026-06-10: m/b m/c"]
+}
+
+test "a renewal goes by the first required day without cover" {
+  make_estate(["a/gas 2024-01-01", "a/gas 2026-06-10 to 2026-06-20"])
+  expect to_renew("a: owned to 2026-06-01") == ["a/gas 2024-01-01: a"]
+  expect to_renew("a: owned from 2026-06-10") == ["a/gas 2026-06-10 to 2026-06-20: a"]
+  expect to_renew("a: owned from 2026-06-10 to 2026-06-20").is_empty()
+  expect to_renew("a: owned from 2026-07-01") == ["a/gas 2026-06-10 to 2026-06-20: a"]
+  expect to_renew("a: owned from 2026-07-02").is_empty()
+}
+
+test "a unit that needs nothing still shares its documents" {
+  make_estate(["m/a/gas to 2026-06-10", "m/b/see -> ../a"])
+  expect expiring("m/a: no gas") == ["m/a/gas to 2026-06-10: m/b"]
+}
+
+test "an open end lasts to the end of the calendar" {
+  make_estate(["a/gas 2024-01-01"])
+  expect renewals(read_estate("a: no gas"), calendar.all_time).is_empty()
 }
