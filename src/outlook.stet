@@ -1,4 +1,5 @@
-// Looks ahead to the cover that's about to run out, and to the renewals that would help most.
+// Looks ahead to the cover that's about to run out or to be needed, and to the renewals that would
+// help most.
 import ./calendar { Day, Span }
 import ./estate { DocumentId, Duty, Estate, Evidence }
 import ./timeline { Validity, is_covered, is_in_any }
@@ -141,6 +142,66 @@ pub spec fn are_expirations(listed: [Certificate], estate: Estate, coming: Span)
   is_complete
     and (every certificate in listed { certificate.is_right(estate, coming, :expiry) })
     and every at in 1..listed.size { listed[at - 1].last_day <= listed[at].last_day }
+}
+
+// The units that need a kind from this day, and have no sure cover then.
+pub data NewNeed { first_day: Day, kind: Size, units: List<Size> }
+
+spec fn is_new_need(estate: Estate, duty: Duty, coming: Span, day: Int) -> Bool {
+  estate.has_duty(duty)
+    and coming.first < day <= coming.last
+    and lacks_cover(estate, duty, day)
+    and not estate.requires(duty, day - 1)
+}
+
+// Returns what's newly required from tomorrow on, in order of day and kind.
+pub fn new_needs(estate: Estate, coming: Span) -> List<NewNeed> {
+  claim are_new_needs(result, estate, coming)
+
+  var needs = Map<(Day, Size), List<Size>>()
+  for duty in estate.duties() {
+    for day in days_of_new_need(estate, duty, coming) {
+      edit units = needs.get_or_insert((day, duty.kind), [])
+      if units.last() != duty.unit { units.push(duty.unit) }
+    }
+  }
+
+  needs
+    .map(((first_day, kind), units) => NewNeed { first_day, kind, units })
+    .sorted_by(need => (need.first_day, need.kind))
+}
+
+pub spec fn are_new_needs(listed: [NewNeed], estate: Estate, coming: Span) -> Bool {
+  opaque
+
+  is_complete = every duty: Duty {
+    every day: Day {
+      if is_new_need(estate, duty, coming, day) {
+        any need in listed {
+          need.kind == duty.kind and need.first_day == day and need.units.has(duty.unit)
+        }
+      }
+    }
+  }
+
+  is_complete
+    and (every need in listed {
+      not need.units.is_empty() and is_rising(need.units) and every unit in need.units {
+        is_new_need(estate, Duty { unit, kind: need.kind }, coming, need.first_day)
+      }
+    })
+    and every at in 1..listed.size {
+      (listed[at - 1].first_day, listed[at - 1].kind) < (listed[at].first_day, listed[at].kind)
+    }
+}
+
+fn days_of_new_need(estate: Estate, duty: Duty, coming: Span) -> List<Day> {
+  proved require estate.has_duty(duty)
+  claim every day: Day { result.has(day) == is_new_need(estate, duty, coming, day) }
+
+  // Most duties don't begin in these days, and gathering their documents would be slow.
+  if not estate.required_days(duty).any(span => coming.has(span.first)) { return [] }
+  Standing(estate, duty).new_needs(coming.first + 1, coming.last)
 }
 
 // Returns the certificates that are worth renewing, with the most units first. A renewal that's

@@ -89,3 +89,38 @@ test "an open end lasts to the end of the calendar" {
   make_estate(["a/gas 2024-01-01"])
   expect renewals(read_estate("a: no gas"), calendar.all_time).is_empty()
 }
+
+fn newly_required(scope: Str) -> List<Text> {
+  estate = read_estate(scope)
+  new_needs(estate, june()).map(need => {
+    units = need.units.map(unit => "{estate.unit_name(unit)}")
+    "{calendar.day_text(need.first_day)}: {units.join(" ")}"
+  })
+}
+
+test "a need is new from tomorrow through the last coming day" {
+  make_estate(["a/", "b/", "c/", "d/"])
+  scope = """
+    a: owned from 2026-07-01
+    b: owned from 2026-06-30
+    c: owned from 2026-06-02
+    d: owned from 2026-06-01
+    """
+  expect newly_required(scope) == ["2026-06-02: c", "2026-06-30: b"]
+}
+
+test "a need is new after each break, but not where one period follows another" {
+  make_estate(["a/"])
+  scope = """
+    a: owned to 2026-06-05
+    a: owned from 2026-06-06 to 2026-06-10
+    a: owned from 2026-06-12
+    a: no gas from 2026-06-20 to 2026-06-20
+    """
+  expect newly_required(scope) == ["2026-06-12: a", "2026-06-21: a"]
+}
+
+test "only sure cover on its first day keeps a new need off the list" {
+  make_estate(["a/gas 2026-06-10", "b/gas 2026-06-11", "c/gas", "d/gas to 2026-06-09"])
+  expect newly_required(".: owned from 2026-06-10") == ["2026-06-10: b c d"]
+}

@@ -17,9 +17,10 @@ pub fn text(findings: Survey, is_full: Bool, is_scoped: Bool) -> Text {
     summary(findings, is_scoped),
     gaps(findings),
     expirations(findings, is_full),
-    renewals(findings, is_full),
-    files_to_check(findings.estate, is_full),
   ]
+  if is_scoped { sections.push(new_needs(findings, is_full)) }
+  sections.push(renewals(findings, is_full))
+  sections.push(files_to_check(findings.estate, is_full))
   if is_full { sections.push(documents_by_unit(findings)) }
   sections.join("\n")
 }
@@ -68,6 +69,22 @@ fn gaps(findings: Survey) -> Text {
 fn expirations(findings: Survey, is_full: Bool) -> Text {
   title = "Expirations by {day_text(findings.coming.last)}"
   certificate_section(title, findings.estate, findings.expirations, is_full)
+}
+
+fn new_needs(findings: Survey, is_full: Bool) -> Text {
+  estate = findings.estate
+  var rows = List<Row>()
+  for need in findings.new_needs {
+    rows.push([
+      day_text(need.first_day),
+      estate.kinds[need.kind].name,
+      "{need.units.size}",
+      unit_names(estate, need.units, is_full),
+    ])
+  }
+
+  title = "Newly required by {day_text(findings.coming.last)}, without cover"
+  section(title, [:first_day, :kind, :unit_count, :unit_names], rows)
 }
 
 fn renewals(findings: Survey, is_full: Bool) -> Text {
@@ -157,6 +174,7 @@ table Column     | heading: Str    | alignment: Align {
   covers         | "COVERS"        | :left
   document       | "DOCUMENT"      | :left
   route          | "ROUTE"         | :left
+  first_day      | "FIRST DAY"     | :left
   last_day       | "LAST DAY"      | :left
   unit_count     | "UNITS"         | :right
   unit_names     | "WHICH"         | :left

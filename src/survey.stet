@@ -1,7 +1,7 @@
 // All that a survey finds.
 import ./calendar { Span }
 import ./estate { Duty, Estate }
-import ./outlook { Certificate }
+import ./outlook { Certificate, NewNeed }
 import ./timeline { Mark, Run, Validity }
 
 // Today is the last of the surveyed days, and the first of the coming ones.
@@ -10,6 +10,7 @@ pub type Survey {
   pub readonly surveyed: Span,
   pub readonly coming: Span,
   pub readonly expirations: List<Certificate>,
+  pub readonly new_needs: List<NewNeed>,
   pub readonly renewals: List<Certificate>,
   histories: List<History>,
 }
@@ -28,6 +29,7 @@ pub type Survey {
     }
   }
   claim outlook.are_expirations(@expirations, @estate, @coming)
+  claim outlook.are_new_needs(@new_needs, @estate, @coming)
   claim outlook.are_renewals(@renewals, @estate, @coming)
 
 // How one duty was met on each surveyed day.
@@ -44,8 +46,9 @@ pub fn Survey.new(take estate: Estate, surveyed: Span, coming: Span) -> Survey {
 
   histories = estate.duties().map(duty => History(estate, duty, surveyed))
   expirations = outlook.expirations(estate, coming)
+  new_needs = outlook.new_needs(estate, coming)
   renewals = outlook.renewals(estate, coming)
-  Survey { estate, surveyed, coming, histories, expirations, renewals }
+  Survey { estate, surveyed, coming, histories, expirations, new_needs, renewals }
 }
 
 // A required day's mark goes by the documents alone, so it's the one that it has with no scope.
