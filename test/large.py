@@ -1,5 +1,8 @@
 #!/usr/bin/env python3
-"""Surveys 10,000 units over ten years: 100,000 files of their own, and 52,000 that they inherit."""
+"""Surveys 10,000 units over ten years: 100,000 files of their own, and 52,000 that they inherit.
+
+Then it does so again, with a line of scope for each unit.
+"""
 import os
 import subprocess
 from datetime import date, timedelta
@@ -26,3 +29,18 @@ run = subprocess.run([os.environ["PROGRAM"], *options], capture_output=True, tex
 assert run.stdout.startswith("Survey of 10,000 units"), run.stdout[:400]
 assert run.stdout.count(" uncovered ") == 9 * 10_000
 assert "most units (10 of 10100)" in run.stdout
+
+with open("scope", "w") as scope:
+    for building in range(100):
+        for unit in range(100):
+            last = date(2026, 12, 25) + timedelta(days=unit % 50)
+            name = f"{building}/{unit // 10}/{unit}"
+            scope.write(f"{name}: no gas, alarm test from 2022-01-01 to {last}\n")
+
+options += ["--scope", "scope"]
+run = subprocess.run([os.environ["PROGRAM"], *options], capture_output=True, text=True, check=True)
+assert run.stdout.count(" 0 of 0 ") == 2, run.stdout[:400]
+assert run.stdout.count(" uncovered ") == 4 * 10_000
+
+# The last alarm test has run out by each of the 50 days, and the last gas certificate by 35.
+assert run.stdout.count(" and 197 more\n") == 50 + 35

@@ -30,6 +30,7 @@ DOUBT = "in doubt: its name says that it may not be a valid certificate"
 Fact = namedtuple("Fact", "kind sure possible remark")
 Options = namedtuple("Options", "since today ahead order depth filing")
 Place = namedtuple("Place", "name folder is_unit above discounted")
+Line = namedtuple("Line", "place rule kinds days")
 calendar_date = date.fromordinal
 
 
@@ -183,6 +184,27 @@ def add_leftovers(rng, options):
             file.write("%PDF")
 
 
+def draw_scope(rng, places, options):
+    """Writes the file "scope", and returns what its lines mean."""
+    lines, written_lines = [], ["# A comment: no gas", ""]
+    near_today = span(options.today - 2, options.today + options.ahead + 2)
+    edges = rng.choices(span(options.since - 2, options.today), k=3) + rng.choices(near_today, k=5)
+    for _ in range(rng.choice([0, 2, 6, 20])):
+        place, rule = rng.choice(places).name, rng.choice(["owned", "no", "no", "needs"])
+        kinds = [] if rule == "owned" else rng.sample(list(TERMS), rng.randint(1, 3))
+        first, last = sorted(rng.choice(edges) + rng.randrange(2) for _ in range(2))
+        wording = ", ".join(rng.choice(SPELLINGS.get(kind, [kind])) for kind in kinds)
+        has_first, has_last = rng.random() < 0.7, rng.random() < 0.7
+        wording += f" from {text(first)}" * has_first + f" to {text(last)}" * has_last
+        days = span(first if has_first else 1, last if has_last else date.max.toordinal())
+        lines.append(Line(place, rule, kinds, days))
+        written_lines.append(f"{place}: {rule} {wording}")
+    rng.shuffle(written_lines)
+    with open("scope", "w") as file:
+        file.write("\n".join(written_lines))
+    return lines
+
+
 def inode(path):
     return os.stat(path).st_ino
 
@@ -276,34 +298,64 @@ def has_lost_a_building(places, options):
     return any(not os.path.exists(entry) and not entry.name.endswith(".pdf") for entry in entries)
 
 
-def model(units, facts, options):
+def depth_of(place):
+    return 0 if place == "." else place.count("/") + 1
+
+
+def required_days(unit, kind, scope, options):
+    lines = [line for line in scope or [] if line.place == "." or is_within(unit, line.place)]
+    owned = [line for line in lines if line.rule == "owned"]
+    deepest = max((line.place for line in owned), key=depth_of, default=None)
+    required = set()
+    for day in span(options.since, options.today + options.ahead + 1):
+        if owned and not any(line.place == deepest and day in line.days for line in owned):
+            continue
+        in_force = [line for line in lines if kind in line.kinds and day in line.days]
+        ranked = [(depth_of(line.place), line.rule == "needs") for line in in_force]
+        if not ranked or max(ranked)[1]:
+            required.add(day)
+    return required
+
+
+def model(units, facts, scope, options):
     marks, expirations, renewals = [], defaultdict(list), defaultdict(list)
+    new_needs = defaultdict(list)
     since, today, ahead = options.since, options.today, options.ahead
     for unit, paths in units.items():
         held = {inode(path): facts[inode(path)] for path in paths}
         for kind in TERMS:
             of_kind = {file: fact for file, fact in held.items() if fact.kind == kind}
             covered = {day for fact in of_kind.values() for day in fact.sure}
+            required = required_days(unit, kind, scope, options)
             for day in span(since, today):
                 is_possible = any(day in fact.possible for fact in of_kind.values())
                 mark = "covered" if day in covered else "unknown" if is_possible else "uncovered"
-                marks.append((unit, kind, mark, day))
-            in_need = [day for day in span(today, today + ahead + 1) if day not in covered]
+                marks.append((unit, kind, mark if day in required else None, day))
+            in_need = sorted(day for day in required - covered if day >= today)
+            for day in in_need:
+                if today < day <= today + ahead and day - 1 not in required:
+                    new_needs[text(day), kind].append(unit)
             for file, fact in of_kind.items():
                 if fact.sure and fact.sure[-1] >= today and fact.sure[-1] + 1 in in_need:
                     expirations[text(fact.sure[-1]), kind, file].append(unit)
                 if fact.sure and in_need and fact.sure[-1] < in_need[0]:
                     renewals[text(fact.sure[-1]), kind, file].append(unit)
-    return marks, expirations, renewals
+    return marks, expirations, new_needs, renewals
 
 
-def summary_of(marks, unit_count, today):
+def summary_of(marks, columns, today):
     days = Counter((kind, mark) for _, kind, mark, _ in marks)
     covered = Counter(kind for _, kind, mark, day in marks if (mark, day) == ("covered", today))
+    needed = Counter(kind for _, kind, mark, day in marks if mark and day == today)
     return [
-        [kind, f"{covered[kind]} of {unit_count}", *(f"{days[kind, mark]:,}" for mark in MARKS)]
+        [kind, f"{covered[kind]} of {needed[kind]}", *(f"{days[kind, mark]:,}" for mark in columns)]
         for kind in TERMS
     ]
+
+
+def rows_of(new_needs):
+    in_order = sorted(new_needs, key=lambda need: (need[0], list(TERMS).index(need[1])))
+    return [[*need, str(len(new_needs[need])), ", ".join(new_needs[need])] for need in in_order]
 
 
 def remarks_on(facts):
@@ -329,6 +381,7 @@ def days_in(section, today):
     for unit, kind, mark, first, last, count in rows(section):
         run = span(day_of(first), today if last == "today" else day_of(last))
         assert len(run) == int(count) and last != text(today)
+        assert days[-1:] != [(unit, kind, mark, run[0] - 1)], "a gap is split for no reason"
         days += [(unit, kind, mark, day) for day in run]
     return days
 
@@ -358,32 +411,25 @@ def check_documents(section, units, facts, options):
             assert os.path.islink(link) and os.path.exists(link)
 
 
-def check(rng):
-    today = day_of("2024-01-15") + rng.randrange(90)
-    options = Options(
-        since=today - rng.choice([0, 1, 60, 150]),
-        today=today,
-        ahead=rng.choice([0, 15, 40]),
-        order=rng.choice(["either", "day-first", "month-first"]),
-        depth=rng.choice([0, 1, 2, 3, 3, 3, 4]),
-        filing=rng.choice([[], FILING[:1], FILING, FILING]),
-    )
-    facts = make_estate(rng, options)
-    places = list(places_from(".", os.path.abspath("estate"), [], options))
-    units = documents_by_unit(places, facts, options)
-    marks, expirations, renewals = model(units, facts, options)
+def check_report(places, units, facts, scope, options):
+    """Runs the program, checks all that it says, and returns the run. `scope` may be None."""
+    today = options.today
+    marks, expirations, new_needs, renewals = model(units, facts, scope, options)
 
     arguments = f"../kinds estate --full --since {text(options.since)} --today {text(today)}"
     arguments += f" --ahead {options.ahead} --dates {options.order} --depth {options.depth}"
     arguments += "".join(f" --filing {name}" for name in options.filing)
+    arguments += "" if scope is None else " --scope scope"
     command = [os.environ["PROGRAM"], *arguments.split()]
     run = subprocess.run(command, capture_output=True, text=True)
     sections = run.stdout.split("\n\n")
-    gaps = [(unit, kind, mark, day) for unit, kind, mark, day in marks if mark != "covered"]
+    if scope is not None:
+        assert rows(sections.pop(3)) == rows_of(new_needs)
+    gaps = [(unit, kind, mark, day) for unit, kind, mark, day in marks if mark in MARKS[1:]]
     has_gap_today = any(day == today for *_, day in gaps)
     assert run.returncode == (has_gap_today or has_lost_a_building(places, options)), run.stderr
     assert sections[0].startswith(f"Survey of {len(units)} unit")
-    assert rows(sections[0]) == summary_of(marks, len(units), today)
+    assert rows(sections[0]) == summary_of(marks, MARKS if scope is None else [*MARKS, None], today)
     assert days_in(sections[1], today) == gaps
     expiring = certificates_in(sections[2])
     assert expiring == expirations
@@ -403,9 +449,27 @@ def check(rng):
     assert len(latest) == len(ranked)
     for (last, kind, _), helped in renewals.items():
         assert latest[(kind, *helped)] >= last
+    return run
+
+
+def check(rng):
+    today = day_of("2024-01-15") + rng.randrange(90)
+    options = Options(
+        since=today - rng.choice([0, 1, 60, 150]),
+        today=today,
+        ahead=rng.choice([0, 15, 40]),
+        order=rng.choice(["either", "day-first", "month-first"]),
+        depth=rng.choice([0, 1, 2, 3, 3, 3, 4]),
+        filing=rng.choice([[], FILING[:1], FILING, FILING]),
+    )
+    facts = make_estate(rng, options)
+    places = list(places_from(".", os.path.abspath("estate"), [], options))
+    units = documents_by_unit(places, facts, options)
+    run = check_report(places, units, facts, None, options)
+    check_report(places, units, facts, draw_scope(rng, places, options), options)
 
     add_leftovers(rng, options)
-    again = subprocess.run(command, capture_output=True, text=True)
+    again = subprocess.run(run.args, capture_output=True, text=True)
     assert (again.returncode, again.stdout) == (run.returncode, run.stdout)
 
 
