@@ -1,5 +1,5 @@
 // Works out which documents apply to each unit, and by what route.
-import ./calendar { Span }
+import ./calendar { Day, Span }
 import ./documents { Document }
 import ./kinds { Kind }
 import ./names { Conventions, Cover, Reading }
@@ -51,6 +51,7 @@ pub spec fn Estate.has_duty(self, duty: Duty) -> Bool {
 }
 
 pub spec fn Estate.requires(self, duty: Duty, day: Int) -> Bool {
+  opaque
   @places.get(duty.unit) is some(unit) and @scope.requires(unit.above + [duty.unit], duty.kind, day)
 }
 
@@ -305,6 +306,7 @@ fn Estate.hold(edit self, place: Size, source: Source, ids: [DocumentId]) {
 pub fn Estate.set_scope(edit self, lines: [Line]) {
   // The units and their documents stay as they were.
   claim identical(self, Estate { ..old self, scope: @scope }), @scope.lines == lines
+  claim every duty: Duty { @validities_for(duty) == (old self).validities_for(duty) }
 
   @scope = Scope(lines)
 }
@@ -313,6 +315,20 @@ pub fn Estate.required_days(self, duty: Duty) -> List<Span> {
   claim every day: Int { timeline.is_in_any(result, day) == @requires(duty, day) }
 
   @scope.required_days(@places[duty.unit].above + [duty.unit], duty.kind)
+}
+
+// A day is excused only by a line for the unit, or for a place that's on the way to it.
+pub proof fn only_a_line_excuses_a_day(estate: Estate, duty: Duty, day: Day) {
+  require estate.has_duty(duty), not estate.requires(duty, day)
+  claim any line in estate.scope.lines {
+    estate.places.get(line.place) is some(place)
+      and place.route.is_prefix_of(estate.places[duty.unit].route)
+      and match line.rule {
+        :owned => not line.span.has(day)
+        :no(kind) => kind == duty.kind and line.span.has(day)
+        :needs(_) => false
+      }
+  }
 }
 
 // Returns every kind for every unit, in order of unit.

@@ -158,17 +158,63 @@ spec fn is_new_need(estate: Estate, duty: Duty, coming: Span, day: Int) -> Bool 
 pub fn new_needs(estate: Estate, coming: Span) -> List<NewNeed> {
   claim are_new_needs(result, estate, coming)
 
-  var needs = Map<(Day, Size), List<Size>>()
-  for duty in estate.duties() {
-    for day in days_of_new_need(estate, duty, coming) {
-      edit units = needs.get_or_insert((day, duty.kind), [])
-      if units.last() != duty.unit { units.push(duty.unit) }
+  needs_by_day(estate, coming)
+    .map(((first_day, kind), units) => NewNeed { first_day, kind, units })
+    .sorted_by(need => (need.first_day, need.kind))
+}
+
+// The units that newly need a kind, by day and kind.
+type Needs = Map<(Day, Size), List<Size>>
+
+spec fn has_need(needs: Needs, duty: Duty, day: Day) -> Bool {
+  needs.get((day, duty.kind)) is some(units) and units.has(duty.unit)
+}
+
+spec fn rise_to(needs: Needs, last_unit: Int) -> Bool {
+  every _, units in needs {
+    is_rising(units) and units.last() is some(last) and last <= last_unit
+  }
+}
+
+fn needs_by_day(estate: Estate, coming: Span) -> Needs {
+  claim every _, units in result { not units.is_empty() and is_rising(units) }
+  claim every duty: Duty {
+    every day: Day {
+      has_need(result, duty, day) == is_new_need(estate, duty, coming, day)
     }
   }
 
+  var needs = Needs()
+  duties = estate.duties()
+  for done, duty in duties {
+    invariant rise_to(needs, if done == 0 { 0 } else { duties[done - 1].unit })
+    invariant every other: Duty {
+      every day: Day {
+        has_need(needs, other, day)
+          == (duties[..done].has(other) and is_new_need(estate, other, coming, day))
+      }
+    }
+
+    add_needs(edit needs, duty, days_of_new_need(estate, duty, coming))
+  }
+
   needs
-    .map(((first_day, kind), units) => NewNeed { first_day, kind, units })
-    .sorted_by(need => (need.first_day, need.kind))
+}
+
+fn add_needs(edit needs: Needs, duty: Duty, days: [Day]) {
+  proved require rise_to(needs, duty.unit)
+  claim rise_to(needs, duty.unit)
+  claim every other: Duty {
+    every day: Day {
+      has_need(needs, other, day)
+        == (has_need(old needs, other, day) or (other == duty and days.has(day)))
+    }
+  }
+
+  for day in days {
+    edit units = needs.get_or_insert((day, duty.kind), [])
+    if units.last() != duty.unit { units.push(duty.unit) }
+  }
 }
 
 pub spec fn are_new_needs(listed: [NewNeed], estate: Estate, coming: Span) -> Bool {
@@ -202,6 +248,35 @@ fn days_of_new_need(estate: Estate, duty: Duty, coming: Span) -> List<Day> {
   // Most duties don't begin in these days, and gathering their documents would be slow.
   if not estate.required_days(duty).any(span => coming.has(span.first)) { return [] }
   Standing(estate, duty).new_needs(coming.first + 1, coming.last)
+}
+
+// A unit that has all it needs today is warned of each coming day on which it won't, by an
+// expiration before that day or by a new need that's no later.
+pub proof fn no_lack_without_a_warning(
+  estate: Estate,
+  coming: Span,
+  expiring: [Certificate],
+  needs: [NewNeed],
+  duty: Duty,
+  day: Day,
+) {
+  require are_expirations(expiring, estate, coming), are_new_needs(needs, estate, coming)
+  require estate.has_duty(duty), not lacks_cover(estate, duty, coming.first)
+  require coming.has(day), lacks_cover(estate, duty, day)
+  claim (any certificate in expiring {
+    certificate.kind == duty.kind
+      and certificate.units.has(duty.unit)
+      and certificate.last_day < day
+  })
+    or any need in needs {
+      need.kind == duty.kind and need.units.has(duty.unit) and need.first_day <= day
+    }
+
+  decreases day - coming.first
+
+  if lacks_cover(estate, duty, day - 1) {
+    no_lack_without_a_warning(estate, coming, expiring, needs, duty, day - 1)
+  }
 }
 
 // Returns the certificates that are worth renewing, with the most units first. A renewal that's
@@ -280,9 +355,23 @@ fn first_day_in_need(estate: Estate, duty: Duty, coming: Span) -> Int? {
 
   standing = Standing(estate, duty)
   if standing.lacks_cover(coming.first) { return coming.first }
-  var onsets = standing.ends_of_cover(coming).map(day => day + 1)
-  for day in standing.new_needs(coming.first + 1, coming.last + 1) { onsets.push(day) }
+  onsets = standing.ends_of_cover(coming).map(day => day + 1)
+    + standing.new_needs(coming.first + 1, coming.last + 1).map(day => Int(day))
+  proof lack_has_an_onset(estate, duty, coming.first, (onsets.min() else coming.last + 2) - 1)
   onsets.min()
+}
+
+// A unit only comes to lack cover where that runs out, or where the kind is newly required.
+proof fn lack_has_an_onset(estate: Estate, duty: Duty, first: Int, last: Int) {
+  require first <= last, not lacks_cover(estate, duty, first)
+  require every day in first + 1..=last {
+    if lacks_cover(estate, duty, day) { lacks_cover(estate, duty, day - 1) }
+  }
+
+  claim every day in first..=last { not lacks_cover(estate, duty, day) }
+  decreases last - first
+
+  if last > first { lack_has_an_onset(estate, duty, first, last - 1) }
 }
 
 // When a unit needs a kind, and what it has of that kind.

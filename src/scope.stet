@@ -64,12 +64,45 @@ pub spec fn Scope.requires(self, places: [Size], kind: Size, day: Int) -> Bool {
 pub fn Scope.required_days(self, places: [Size], kind: Size) -> List<Span> {
   claim every day: Int { is_in_any(result, day) == @requires(places, kind, day) }
 
-  var unowned = List<Span>(), wanted: List<Span> = [all_time]
-  for place in places {
-    if @periods.get((place, :owned)) is some(owned) { unowned = without([all_time], owned) }
-    if @periods.get((place, :no(kind))) is some(exempt) { wanted = without(wanted, exempt) }
-    if @periods.get((place, :needs(kind))) is some(needed) { wanted.extend(needed) }
+  without(@wanted_days(places, kind), @unowned_days(places))
+}
+
+fn Scope.unowned_days(self, places: [Size]) -> List<Span> {
+  claim every day: Int {
+    is_in_any(result, day) == (all_time.has(day) and @is_unowned(places, day))
   }
 
-  without(wanted, unowned)
+  depth = places.find_last_where(place => not @periods_of(place, :owned).is_empty()) else return []
+  without([all_time], @periods_of(places[depth], :owned))
+}
+
+// Goes by the `no` and `needs` lines alone. Each place overrides those above it.
+fn Scope.wanted_days(self, places: [Size], kind: Size) -> List<Span> {
+  claim every day: Int {
+    is_in_any(result, day) == (all_time.has(day) and not @is_exempt(places, kind, day))
+  }
+
+  var wanted: List<Span> = [all_time]
+  for done, place in places {
+    invariant every day: Int {
+      is_in_any(wanted, day) == (all_time.has(day) and not @is_exempt(places[..done], kind, day))
+    }
+
+    wanted = without(wanted, @periods_of(place, :no(kind)))
+    wanted.extend(@periods_of(place, :needs(kind)))
+    prove every day: Int {
+      @is_exempt(places[..done + 1], kind, day)
+        == ((@is_exempt(places[..done], kind, day) or @says(place, :no(kind), day))
+          and not @says(place, :needs(kind), day))
+    }
+  }
+
+  wanted
+}
+
+fn Scope.periods_of(self, place: Size, rule: Rule) -> [Span] {
+  claim every day: Int { is_in_any(result, day) == @says(place, rule, day) }
+  claim if rule == :owned { result.is_empty() != @has_owned_line(place) }
+
+  if @periods.get((place, rule)) is some(spans) { spans } else { [] }
 }

@@ -100,12 +100,7 @@ pub fn Survey.totals(self, kind: Size) -> Totals {
   var totals = Totals {}
   for history in @histories {
     if history.duty.kind != kind { continue }
-    proof timeline.runs_add_up(
-      history.runs,
-      @surveyed,
-      history.required,
-      @estate.validities_for(history.duty),
-    )
+    proof history_adds_up(self, history)
     if history.mark_today() is not :not_required { totals.required_today += 1 }
     if history.mark_today() is :covered { totals.covered_today += 1 }
     totals.covered_days += history.day_count(:covered)
@@ -115,6 +110,21 @@ pub fn Survey.totals(self, kind: Size) -> Totals {
   }
 
   totals
+}
+
+proof fn history_adds_up(findings: Survey, history: History) {
+  require findings.histories.has(history)
+  claim history.runs.last()?.mark == findings.mark(history.duty, findings.surveyed.last)
+  claim every mark: Mark {
+    history.runs.sum(run => if run.mark == mark { run.span.day_count() } else { 0 })
+      == findings.days_marked(history.duty, mark)
+  }
+
+  validities = findings.estate.validities_for(history.duty)
+  timeline.runs_add_up(history.runs, findings.surveyed, history.required, validities)
+  prove every day: Int {
+    timeline.mark_within(history.required, validities, day) == findings.mark(history.duty, day)
+  }
 }
 
 // Required days on which a unit isn't sure to have been covered.
@@ -171,8 +181,7 @@ fn History.gaps(self, surveyed: ProofOnly<Span>, validities: ProofOnly<[Validity
     every day: Int {
       is_missed = duty == @duty
         and surveyed.has(day)
-        and timeline.is_in_any(@required, day)
-        and timeline.mark_on(validities, day) != :covered
+        and timeline.mark_within(@required, validities, day) is :uncovered | :unknown
       result.count(gap => gap.duty == duty and gap.run.span.has(day))
         == if is_missed { 1 } else { 0 }
     }
