@@ -100,7 +100,20 @@ pub fn expirations(estate: Estate, coming: Span) -> List<Certificate> {
     some_certificate_ends(estate, coming, duty, day)
   }
 
-  counted.values().sorted_by(certificate => certificate.last_day)
+  listed = counted.values().sorted_by(certificate => certificate.last_day)
+  prove every key: Key {
+    every unit: Size {
+      if affects(estate, coming, :expiry, key, unit) {
+        any certificate in listed {
+          certificate.kind == key.kind
+            and certificate.last_day == key.last_day
+            and certificate.units.has(unit)
+        }
+      }
+    }
+  }
+
+  listed
 }
 
 // When cover runs out, it's because one of the unit's certificates ends.
