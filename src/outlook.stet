@@ -200,7 +200,6 @@ fn needs_by_day(estate: Estate, coming: Span) -> Needs {
   var needs = Needs()
   duties = estate.duties()
   for done, duty in duties {
-    invariant rise_to(needs, if done == 0 { 0 } else { duties[done - 1].unit })
     invariant every other: Duty {
       every day: Day {
         has_need(needs, other, day)

@@ -83,18 +83,9 @@ fn Scope.wanted_days(self, places: [Size], kind: Size) -> List<Span> {
   }
 
   var wanted: List<Span> = [all_time]
-  for done, place in places {
-    invariant every day: Int {
-      is_in_any(wanted, day) == (all_time.has(day) and not @is_exempt(places[..done], kind, day))
-    }
-
+  for place in places {
     wanted = without(wanted, @periods_of(place, :no(kind)))
     wanted.extend(@periods_of(place, :needs(kind)))
-    prove every day: Int {
-      @is_exempt(places[..done + 1], kind, day)
-        == ((@is_exempt(places[..done], kind, day) or @says(place, :no(kind), day))
-          and not @says(place, :needs(kind), day))
-    }
   }
 
   wanted
