@@ -69,6 +69,13 @@ pub spec fn Survey.deserves_all_clear(self) -> Bool {
 pub fn Survey.is_all_clear(self) -> Bool {
   claim result == @deserves_all_clear()
 
+  // Each history ends with today's mark.
+  prove every history in @histories {
+    history.runs.last()?.mark == @mark(history.duty, @surveyed.last)
+  } by {
+    history_adds_up(self, history)
+  }
+
   @histories.all(history => history.mark_today() is :covered | :not_required)
     and not @estate.may_be_incomplete
 }
