@@ -48,9 +48,9 @@ FILE                          REMARK
 Mill/1/C/CP12 2026-02-01.pdf  discounted: the file is empty
 ```
 
-The exit code is 0 if every unit is covered today, and 1 if one isn't or if part of the estate was
-out of reach. It's 2 if no survey could be made, and 3 if the report couldn't be written. A closed
-pipe, as after `| head`, ends it quietly with 141.
+The exit code is 0 if every unit is covered today for each kind that it needs, and 1 if one isn't or
+if part of the estate was out of reach. It's 2 if no survey could be made, and 3 if the report
+couldn't be written. A closed pipe, as after `| head`, ends it quietly with 141.
 
 | Option | Meaning | Default |
 |-|-|-|
@@ -60,9 +60,45 @@ pipe, as after `| head`, ends it quietly with 141.
 | `--depth N` | how many levels down the units are | 3: building/floor/unit |
 | `--filing NAME` | a folder such as `Certificates` that isn't a floor or a unit; may be repeated | none |
 | `--dates ORDER` | whether 03-04-2025 is `day-first` or `month-first` | `either` |
+| `--scope FILE` | where and when each kind is required | everywhere and always |
 | `--full` | shorten no list, and show each unit's documents and how they reach it | off |
 
 A kind lasts a number of days, weeks, months or years.
+
+## Where and when a kind is required
+
+Every unit needs every kind on every day, unless `--scope` names a file with lines like these:
+
+```text
+# Only the tower has a lift.
+.: no lift
+Tower: needs lift, fire alarm
+Mill/1/C: no gas from 2026-07-01
+Shed: owned from 2019-03-01 to 2026-09-30
+```
+
+Before a line's last colon is a building, a floor or a unit, spelled as in the report's unit names,
+or `.` for the whole estate. The line applies to the units at or under that name, and never follows
+a link to another name. Then comes `owned`, or else `no` or `needs` and kinds, by any of their names.
+Last may come `from YYYY-MM-DD`, `to YYYY-MM-DD` or both, which are inclusive. Blank lines are
+skipped, as are those that begin with `#` and a space. The order of the lines never matters.
+
+1. Of a unit's places that have an `owned` line, only the deepest counts. Outside its periods, the
+   unit needs nothing.
+2. Otherwise the deepest place with a `no` or `needs` line for that kind and day decides. If it has
+   both, `needs` wins.
+3. With no such line, the kind is required.
+
+A day that isn't required has no mark and is in no gap, and the summary counts it under
+`NOT REQUIRED`. `COVERED TODAY` counts only the units that need the kind today. An expiration lists
+only the units that need it on the next day, and a renewal goes by the first required day without
+sure cover. Another section, `Newly required`, lists each day from tomorrow through `--ahead` on
+which a unit begins to need a kind and has no sure cover. Documents reach units as they do without a
+scope, even from a unit that needs nothing.
+
+A malformed line, an unknown kind or place, an impossible date or a backward period gives exit code
+2, and the message names the first such line. But a line for a place inside a folder that can't be
+listed just does nothing.
 
 ## Which documents cover a unit
 
@@ -96,8 +132,8 @@ is part of a full date.
 A file is a shortcut that can't be followed if its name ends in `.lnk`, `.url`, `.webloc` or
 `.desktop`, or in a space and `alias`, in any case. It leaves its period unknown.
 
-A day is covered if any document covers it. Otherwise it's unknown if one might, or if a folder
-couldn't be read, and else uncovered.
+A required day is covered if any document covers it. Otherwise it's unknown if one might, or if a
+folder couldn't be read, and else uncovered.
 
 ## The words that count in a name
 
@@ -138,20 +174,29 @@ certificate that begins on that date.
 
 ## What's proved, and what's tested
 
-The proofs begin with the folders as they were scanned, and end with the report's figures. They're
-about runs that finish, and don't rule out a crash.
+The proofs begin with the folders as they were scanned and the scope's lines as they were read, and
+end with the report's figures. They're about runs that finish, and don't rule out a crash.
 
 Proved of the figures:
-- Every kind is required of every unit, and each required day is marked exactly once, with the mark
-  that the unit's documents give it.
-- The summary's counts are the counts of those marks. A required day that isn't covered is in
-  exactly one gap, which has its mark, and no other day is in any.
-- Once a survey is made and printed, the exit code is 0 just when every unit is covered today and
-  nothing was out of reach. A folder or a file that couldn't be examined is always out of reach.
-  So is a dangling link that names no kind, at a level where a building, a floor or a unit could be.
-  Telling a lost "Gas Street" from a lost certificate is only tested.
-- Each day on which a unit's cover runs out, from today through `--ahead`, is among the expirations.
-  They're in order of date, and each has just the units that it leaves without sure cover.
+- A kind is required of a unit on just the days that the three rules above give, and on every day
+  without `--scope`. A day is excused only by a line for that unit or a place above it. Finding the
+  place, the kinds and the dates that a line names is only tested.
+- Each required day is marked exactly once, with the mark that the unit's documents give it, which
+  is the one that it has without `--scope`.
+- The summary's counts are the counts of those marks, and of the days that aren't required. A
+  required day that isn't covered is in exactly one gap, which has its mark, and no other day is in
+  any.
+- Once a survey is made and printed, the exit code is 0 just when every unit has all that it needs
+  today and nothing was out of reach. A folder or a file that couldn't be examined is always out of
+  reach. So is a dangling link that names no kind, at a level where a building, a floor or a unit
+  could be. Telling a lost "Gas Street" from a lost certificate is only tested.
+- Each day on which a unit's cover runs out, from today through `--ahead`, is among the expirations
+  if the next day is required. They're in order of date, and each has just the units that it leaves
+  without sure cover on a required day.
+- The newly required units are just those described above, in one row for each day and kind, and in
+  that order.
+- So a unit that has all it needs today never lacks sure cover on a required day within `--ahead`
+  without being in an expiration before that day, or newly required by then.
 - Each renewal has just the units that it would help, and those that help the most come first. One
   is left out only for another that's no older and helps the same units.
 
@@ -176,7 +221,7 @@ Proved of the folders:
 
 Proved of a name, given the words, the kinds and the dates that were found in it:
 - One with a doubting word, one with two kinds and an unclear one are each sure of no day.
-- One with a short date leaves unknown every day that nothing else covers.
+- One with a short date leaves unknown every required day that nothing else covers.
 - A date that's called an end never starts a period: any sure cover stops there.
 - A file is sure of its whole period, or else it's among the files to check. So is any file, or link
   to one, whose own name has a kind and a doubting word.
@@ -185,17 +230,19 @@ The compiler also checks that the program writes no file.
 
 Only tested: splitting a name into words, telling a number or a single letter from another word,
 finding a name's kinds, dates and short dates, passing over words such as "on" and "the", joining
-"end date", adding a term to a date, reading the list of kinds, matching a `--filing` name, listing
-folders, skipping names and resolving links, the default dates, handing `--depth`, `--filing` and
-`--dates` to the proved code, and printing the report, with its names, its routes and its shortened
-lists.
+"end date", adding a term to a date, reading the list of kinds, reading and refusing a scope's lines,
+matching a `--filing` name, listing folders, skipping names and resolving links, the default dates,
+handing `--depth`, `--filing`, `--dates` and a scope's lines to the proved code, and printing the
+report, with its names, its routes and its shortened lists.
 
 test/model.py compares the built program with a day-by-day model on 300 random estates on the real
 disk. They have uneven floors, filing folders, symbolic and hard links, exact, vague, unclear and
 short dates, and terms in days, weeks, months and years. It varies `--since`, `--today`, `--ahead`,
 `--depth`, `--filing` and `--dates`. It compares the exit code, the summary, the gaps, the
 expirations, the renewals, the files in doubt, the links to other levels and each unit's documents.
-Then it adds names that are skipped, and expects the same report.
+It does that again with a random scope, and also compares what's newly required. Then it adds names
+that are skipped, and expects the same report as at first.
 
-test/large.py surveys 10,000 units with 152,000 files, which takes about 2.5 s and 170 MB. With
-`--full`, that estate's report has 5 million lines, and takes 9 s and 2.4 GB.
+test/large.py surveys 10,000 units with 152,000 files, which takes about 2.5 s and 170 MB, with or
+without a line of scope for each unit. Lines that all of its units share cost more: about 2 s for
+each 1,000. With `--full`, that estate's report has 5 million lines, and takes 9 s and 2.4 GB.
