@@ -79,9 +79,9 @@ Shed: owned from 2019-03-01 to 2026-09-30
 
 Before a line's last colon is a building, a floor or a unit, spelled as in the report's unit names,
 or `.` for the whole estate. The line applies to the units at or under that name, and never follows
-a link to another name. Then comes `owned`, or else `no` or `needs` and kinds, by any of their names.
-Last may come `from YYYY-MM-DD`, `to YYYY-MM-DD` or both, which are inclusive. Blank lines are
-skipped, as are those that begin with `#` and a space. The order of the lines never matters.
+a link to another name. Then comes `owned`, or else `no` or `needs` and kinds, by any of their
+names. Last may come `from YYYY-MM-DD`, `to YYYY-MM-DD` or both, which are inclusive. Blank lines
+are skipped, as are those that begin with `#` and a space. The order of the lines never matters.
 
 1. Of a unit's places that have an `owned` line, only the deepest counts. Outside its periods, the
    unit needs nothing.
@@ -230,10 +230,10 @@ The compiler also checks that the program writes no file.
 
 Only tested: splitting a name into words, telling a number or a single letter from another word,
 finding a name's kinds, dates and short dates, passing over words such as "on" and "the", joining
-"end date", adding a term to a date, reading the list of kinds, reading and refusing a scope's lines,
-matching a `--filing` name, listing folders, skipping names and resolving links, the default dates,
-handing `--depth`, `--filing`, `--dates` and a scope's lines to the proved code, and printing the
-report, with its names, its routes and its shortened lists.
+"end date", adding a term to a date, reading the list of kinds, reading and refusing a scope's
+lines, matching a `--filing` name, listing folders, skipping names and resolving links, the default
+dates, handing `--depth`, `--filing`, `--dates` and a scope's lines to the proved code, and printing
+the report, with its names, its routes and its shortened lists.
 
 test/model.py compares the built program with a day-by-day model on 300 random estates on the real
 disk. They have uneven floors, filing folders, symbolic and hard links, exact, vague, unclear and
