@@ -1,7 +1,12 @@
 # Notes
 
 ## Open questions
-None.
+- What should a file count for if it's filed in one unit and names another, as
+  `Mill/1/A/gas unit B 2026-06-01.pdf` does? The ticket on labels gives it to B "wherever it's
+  filed", but SPEC.md says that a document filed under one unit covers another only through a link
+  (rule 4). That rule is kept, so B doesn't get it. Nor does A, since the ticket says "for no
+  other". Both show their gaps until the file is moved, renamed or linked. It isn't listed under
+  "Files to check" for this, since the ticket adds no remark. Should it be?
 
 ## Rules that must always hold
 1. Every required day is marked exactly once, as covered, uncovered or unknown. No other day is.
@@ -17,13 +22,15 @@ None.
    filed at the unit, inherited or shared by a link to it. It's always listed under "Files to check".
 10. A doubted or unclear file never takes a covered day from a good certificate.
 11. A certificate whose name has a short date leaves unknown every required day that nothing else
-    covers.
+    covers, in each unit that it counts for.
 12. Adding or removing a skipped name that no link leads into never changes the report.
 13. A link to a place at another level never adds a unit.
 14. A day is excused only by a line of `--scope` for that unit or a place above it, and every other
     day keeps the mark that it has without `--scope`.
 15. A unit that has all it needs today never lacks sure cover on a required day within `--ahead`
     without a warning.
+16. A certificate that names exactly one unit never covers another just by being filed above it.
+17. A file with no label counts for every unit that it's filed in, filed above or linked from.
 
 ## Other rules that a user would notice
 - Every kind is required of every unit on every day, unless `--scope` excuses it. The survey runs
@@ -59,6 +66,17 @@ None.
   Only a file's name is read, and not its folder's.
 - The list has one kind on each line. A line is refused if it has a term after more than one colon.
 - A name with two kinds leaves its period unknown.
+- For a label, a run of spaces, underscores and commas is one split, and a folder's name has no
+  extension to drop. Nothing else is evened out, so `04` isn't `4`, and `unit-4` has no label.
+- An undivided building or floor is a unit with a label, but it's also the nearest place that holds
+  its own files, so it keeps them all. A unit that needs nothing still has its label. Units that are
+  out of reach have none, so they don't make a label ambiguous.
+- A unit whose folder is itself a link has the link's name for its label, and keeps all that's in
+  the folder, as by any link of its own. Such a link may also lead back to one of the unit's own
+  folders, or have a `--filing` name. A link to a folder from within a building's or a floor's filing
+  folder is part of that filing folder, so labels count there.
+- An entry that can't be examined has no label, since it may be a link (rule 2). Each name of a
+  hard-linked file has its own label, and so does a shortcut that can't be followed.
 - A symbolic link's own name is read only if its target's names no required kind. Each name of a
   hard-linked file is read by itself, but they count as one renewal if they agree.
 - A link to a folder acts as a folder of that name, so one that's beside the units is another unit.
