@@ -1,15 +1,18 @@
 // Judges what each thing in a folder is worth as a certificate.
 import system { FsError }
 import ./calendar
+import ./labels
 import ./names { Conventions, Cover, Reading }
 import ./timeline { Validity }
 import ./tree { Entry, File, Folder, Identity }
 
-// Anything that's filed in a folder. If it's filed as a `link`, `path` is where that leads.
+// Anything that's filed in a folder. If it's filed as a `link`, `path` is where that leads. Only
+// what's known to be a file, and not a link, has a `label`.
 pub data Document {
   path: Text,
   reading: Reading,
   link: Text? = none,
+  label: Text? = none,
   identity: Identity? = none,
   failure: FsError? = none,
 }
@@ -153,6 +156,7 @@ fn judge(folder: Folder, entry: Entry, conventions: Conventions) -> Document? {
       path: file.path,
       reading: read_file(file, entry.name, conventions),
       link: folder.link_path(entry),
+      label: if entry.is_link { none } else { labels.of_file(entry.name) },
       identity: file.identity,
     }
     :empty_file => Document { path, reading: Reading { remark: :empty_file } }

@@ -2,6 +2,7 @@
 import ./calendar { Day, Span }
 import ./documents { Document }
 import ./kinds { Kind }
+import ./labels { Index }
 import ./names { Conventions, Cover, Reading }
 import ./places { Layout, Place, Plan, Source }
 import ./routes
@@ -18,7 +19,9 @@ pub type Estate {
   // Something is out of reach, and may be a whole unit that's missing from the survey.
   pub readonly may_be_incomplete: Bool = false,
   places: List<Place>,
-  // What's filed at each place or linked from it, by place and kind.
+  by_label: Index,
+  // What's filed at each place or linked from it, by place and kind. But a file that names a unit
+  // below the place is held by that unit.
   held: Map<(Size, Size), List<Evidence>> = Map(),
   pub readonly scope: Scope,
   layout: ProofOnly<Layout>,
@@ -179,6 +182,7 @@ pub fn Estate.new(found: Tree, layout: Layout, conventions: Conventions) -> Esta
     found,
     kinds: conventions.kinds,
     places: plan.places,
+    by_label: Index(plan.places),
     scope: Scope([]),
     layout: proof_only(layout),
     conventions: proof_only(conventions),
@@ -283,6 +287,7 @@ fn Estate.hold(edit self, place: Size, source: Source, ids: [DocumentId]) {
     }
 
     document = @documents[id]
+    holder = @by_label.named_unit(place, document.label) else place
     spec before = self
     for added, cover in document.reading.covers {
       invariant @holds_only_genuine(), @holds_no_less_than(before)
@@ -298,7 +303,7 @@ fn Estate.hold(edit self, place: Size, source: Source, ids: [DocumentId]) {
       }
 
       prove evidence.is_genuine(cover.kind, @documents, @found, @layout, @conventions)
-      @held.get_or_insert((place, cover.kind), []).push(evidence)
+      @held.get_or_insert((holder, cover.kind), []).push(evidence)
     }
   }
 }

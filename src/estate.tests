@@ -136,3 +136,81 @@ test "a place is unseen if it can't be listed, or if a link to it can't be follo
   file_details.chmod("estate/locked", 0)
   expect read_estate().unseen_names().sorted() == ["locked", "mill/a", "wharf"]
 }
+
+// The units that some document counts for, in an estate of buildings, floors and units.
+fn units_with_evidence() -> Text {
+  estate = read_estate(unit_depth: 3)
+  estate.duties()
+    .filter(duty => not estate.evidence(duty).is_empty())
+    .map(duty => "{estate.unit_name(duty.unit)}")
+    .join(" ")
+}
+
+fn make_units() {
+  make_estate(["mill/1/a/", "mill/1/b/", "mill/2/a/", "shed/1/c/"])
+}
+
+test "a file above the units counts just for the one that it names" {
+  make_units()
+  folder = each("", "certs/", "mill/", "mill/certs/old/", "mill/1/", "mill/1/certs/")
+  name = each("gas unit B 2026-06-01", "gas bill flat b 2026-06-01.pdf", "gas suite b 1.4.25.lnk")
+  make_estate(["{folder}{name}"])
+  expect units_with_evidence() == "mill/1/b"
+}
+
+test "a label is looked for only in the nearest place that holds the file" {
+  make_units()
+  make_estate(["mill/2/gas unit a"])
+  expect units_with_evidence() == "mill/2/a"
+}
+
+test "a label that no unit there has, or that several have, changes nothing" {
+  make_units()
+  make_estate(["mill/gas unit {each("a", "c", "z", "1", "mill")}"])
+  expect units_with_evidence() == "mill/1/a mill/1/b mill/2/a"
+}
+
+test "an undivided building or floor has a label" {
+  make_units()
+  make_estate(["barn/", "mill/3/", "gas unit barn", "mill/gas unit 3"])
+  expect units_with_evidence() == "barn mill/3"
+}
+
+test "a link to a file has no label, whatever either name says" {
+  make_units()
+  target = each("gas", "gas unit b")
+  make_estate(["../{target}", "mill/1/{each("gas", "gas unit b")} -> /here/{target}"])
+  expect units_with_evidence() == "mill/1/a mill/1/b"
+}
+
+test "what can't be examined has no label, since it may be a link" {
+  make_units()
+  make_estate(["../locked/gas", "mill/1/gas unit b 2026-06-01 -> /here/locked/gas"])
+  file_details.chmod("locked", 0)
+  expect units_with_evidence() == "mill/1/a mill/1/b"
+}
+
+test "each name of a hard-linked file has its own label" {
+  make_units()
+  make_estate(["gas unit b", "gas unit c = gas unit b"])
+  expect units_with_evidence() == "mill/1/b shed/1/c"
+}
+
+test "a link that serves as a filing folder, or is in one, acts as that folder" {
+  make_units()
+  make_estate(["../papers/gas unit b", "mill/{each("certs", "certs/old")} -> /here/papers"])
+  expect units_with_evidence() == "mill/1/b"
+}
+
+test "a link that serves as a building or a floor acts as that folder" {
+  make_units()
+  make_estate(["annex -> mill", "shed/2 -> ../mill/1", "mill/1/gas unit b"])
+  expect units_with_evidence() == "annex/1/b mill/1/b shed/2/b"
+}
+
+test "a unit's own link still shares a file that names another" {
+  make_units()
+  make_estate(["mill/certs/gas unit b"])
+  make_estate(["mill/1/a/{each("see -> ../../certs", "gas -> ../../certs/gas unit b")}"])
+  expect units_with_evidence() == "mill/1/a mill/1/b"
+}

@@ -44,10 +44,11 @@ pub fn make_estate(lines: [Str]) {
 
 pub fn in_estate(path: Str) -> Path { system.any_path("estate/{path}") }
 
-// Reads the folder "estate", whose units are two levels down and need a gas certificate each year.
-pub fn read_estate(scope: Str = "") -> Estate {
+// Reads the folder "estate", whose units need a gas certificate each year.
+pub fn read_estate(scope: Str = "", unit_depth: Size = 2) -> Estate {
   conventions = Conventions { kinds: kinds.parse("gas: 1 year"), order: :either }
-  var estate = Estate(disk.scan("estate"), Layout { unit_depth: 2, filing_names: [] }, conventions)
+  var estate =
+    Estate(disk.scan("estate"), Layout { unit_depth, filing_names: ["certs"] }, conventions)
   estate.set_scope(scope_file.parse(scope, estate.kinds, estate.place_names(), []))
   estate
 }
