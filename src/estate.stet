@@ -24,7 +24,7 @@ pub type Estate {
   // below the place is held by that unit.
   held: Map<(Size, Size), List<Evidence>> = Map(),
   pub readonly scope: Scope,
-  layout: ProofOnly<Layout>,
+  layout: Layout,
   conventions: ProofOnly<Conventions>,
 }
   claim every place in @places {
@@ -184,7 +184,7 @@ pub fn Estate.new(found: Tree, layout: Layout, conventions: Conventions) -> Esta
     places: plan.places,
     by_label: Index(plan.places),
     scope: Scope([]),
-    layout: proof_only(layout),
+    layout,
     conventions: proof_only(conventions),
   }
 
@@ -267,14 +267,29 @@ fn Estate.gather(edit self, plan: Plan, place: Size, by_folder: [List<DocumentId
   claim @holds_no_less_than(old self), @holds_all_at(plan, place)
 
   sources = plan.sources(@found, plan.places[place])
+  linked = plan.linked_folders(@found, plan.places[place], sources)
   for done, source in sources {
     invariant @holds_no_less_than(old self), @holds_all_from(place, sources[..done])
 
-    @hold(place, source, by_folder[Int(source.folder)])
+    is_shared = @places[place].is_unit and (source.link is not none or linked.has(source.folder))
+    @hold(place, source, is_shared, by_folder[Int(source.folder)])
   }
 }
 
-fn Estate.hold(edit self, place: Size, source: Source, ids: [DocumentId]) {
+// Returns the place that holds a file with this label that's filed at `place`. It's none for one
+// that's filed in a unit and names another, since only a link shares a document between units.
+fn Estate.holder(self, place: Size, label: Text?) -> Size? {
+  here = @places[place]
+  if not here.is_unit { return @by_label.named_unit(place, label) else place }
+
+  // A building or a floor that isn't divided is itself the nearest place that holds its files.
+  if here.above.size < @layout.unit_depth { return place }
+  floor = here.above.last() else return place
+  if @by_label.named_unit(floor, label) is some(named) and named != place { none } else { place }
+}
+
+// If a unit reaches the source by a link of its own, it `is_shared`, and labels don't count there.
+fn Estate.hold(edit self, place: Size, source: Source, is_shared: Bool, ids: [DocumentId]) {
   proved require place < @places.size and source.is_on_route(@found, @layout, @places[place])
   proved require @found.folders.get(Int(source.folder)) is some(folder) and @are_ids_in(ids, folder)
   claim identical(self, Estate { ..old self, held: @held })
@@ -287,7 +302,7 @@ fn Estate.hold(edit self, place: Size, source: Source, ids: [DocumentId]) {
     }
 
     document = @documents[id]
-    holder = @by_label.named_unit(place, document.label) else place
+    holder = @holder(place, if is_shared { none } else { document.label }) else continue
     spec before = self
     for added, cover in document.reading.covers {
       invariant @holds_only_genuine(), @holds_no_less_than(before)

@@ -214,3 +214,44 @@ test "a unit's own link still shares a file that names another" {
   make_estate(["mill/1/a/{each("see -> ../../certs", "gas -> ../../certs/gas unit b")}"])
   expect units_with_evidence() == "mill/1/a mill/1/b"
 }
+
+test "a file that's filed in one unit and names its neighbor counts for neither" {
+  make_units()
+  make_estate(["mill/1/a/{each("", "old/", "certs/")}gas {each("", "bill ")}unit b 2026-06-01"])
+  expect units_with_evidence() == ""
+}
+
+test "a unit keeps a file that names it, or names no single unit on its floor" {
+  make_units()
+  make_estate(["mill/1/d/", "mill/1/flat d/", "mill/1/a/gas unit {each("a", "c", "d", "z")}"])
+  expect units_with_evidence() == "mill/1/a"
+}
+
+test "an undivided building or floor keeps its files, whatever unit they name" {
+  make_units()
+  make_estate(["barn/gas unit b", "mill/3/gas unit b"])
+  expect units_with_evidence() == "barn mill/3"
+}
+
+test "a link shares a file that's filed in the wrong unit, even with a third" {
+  make_units()
+  linker = each("mill/1/b", "shed/1/c")
+  target = each("mill/1/a", "mill/1/a/gas unit b")
+  make_estate(["mill/1/a/gas unit b", "{linker}/see -> /here/estate/{target}"])
+  expect units_with_evidence() == linker
+}
+
+test "a unit that's a link keeps all that's in its folder" {
+  make_units()
+  make_estate(["mill/1/d -> a", "mill/1/a/old/gas unit b"])
+  expect units_with_evidence() == "mill/1/d"
+}
+
+test "a unit keeps all that its own links reach, even in its own folders" {
+  make_units()
+  make_estate(["mill/1/a/old/2026/gas unit b", "mill/1/a/new/", "mill/1/a/other -> new"])
+  make_estate(["../papers/back -> /here/estate/mill/1/a"])
+  expect units_with_evidence() == ""
+  make_estate(["mill/1/a/see -> {each("old", "old/2026", "/here/papers")}"])
+  expect units_with_evidence() == "mill/1/a"
+}

@@ -364,6 +364,30 @@ pub fn Plan.sources(self, found: Tree, place: Place) -> List<Source> {
   sources
 }
 
+// Returns the folders that a unit reaches by the links in its own. One of its own may be among
+// them, though its source shows no link.
+pub fn Plan.linked_folders(self, found: Tree, place: Place, sources: [Source]) -> Set<FolderId> {
+  proved require place.is_on_route(found, @layout, @places), @has_divided(found, place)
+  proved require are_levels(@levels, found, @layout)
+  proved require every source in sources { source.is_on_route(found, @layout, place) }
+
+  if not place.is_unit { return Set() }
+  var linked = List<Source>()
+  for source in sources {
+    if source.link is not none { continue }
+    folder = found.folders[source.folder]
+    for entry in folder.entries {
+      :folder(inner) = entry.target else continue
+      link = folder.link_path(entry) else continue
+      if source.folder == place.folder and @discounts(found, place, entry) { continue }
+      linked.push(Source { folder: inner, link, route: proof_only(source.route + [entry]) })
+    }
+  }
+
+  @spread(found, place, edit linked, true)
+  Set.of(linked.map(source => source.folder))
+}
+
 pub spec fn Source.is_on_route(self, found: Tree, layout: Layout, place: Place) -> Bool {
   Int(@folder) == routes.end_of(@route) and routes.is_source(found, layout, place.route, @route)
 }
