@@ -23,6 +23,7 @@ pub type Estate {
   // What's filed at each place or linked from it, by place and kind. But a file that names a unit
   // below the place is held by that unit.
   held: Map<(Size, Size), List<Evidence>> = Map(),
+  held_count: Size = 0,
   pub readonly scope: Scope,
   layout: Layout,
   conventions: ProofOnly<Conventions>,
@@ -39,12 +40,14 @@ pub type Estate {
 pub data Duty { unit: Size, kind: Size }
 
 // `link` is the first link on the way to the document, if there is one. `place` is the route to the
-// place that holds it, and `route` the one to the folder that it's in.
+// place that holds it, and `route` the one to the folder that it's in. `rank` is the order in
+// which it was found, from the top folder down, whichever place holds it.
 pub data Evidence {
   document: DocumentId,
   validity: Validity,
   link: Text?,
   is_inherited: Bool,
+  rank: Size,
   place: ProofOnly<List<Entry>>,
   route: ProofOnly<List<Entry>>,
 }
@@ -263,7 +266,7 @@ fn Estate.gather(edit self, plan: Plan, place: Size, by_folder: [List<DocumentId
   proved require plan.is_plan_of(@found, @layout), plan.places == @places, place < @places.size
   proved require by_folder.size == @found.folders.size
   proved require every at, ids in by_folder { @are_ids_in(ids, @found.folders[at]) }
-  claim identical(self, Estate { ..old self, held: @held })
+  claim identical(self, Estate { ..old self, held: @held, held_count: @held_count })
   claim @holds_no_less_than(old self), @holds_all_at(plan, place)
 
   sources = plan.sources(@found, plan.places[place])
@@ -292,7 +295,7 @@ fn Estate.holder(self, place: Size, label: Text?) -> Size? {
 fn Estate.hold(edit self, place: Size, source: Source, is_shared: Bool, ids: [DocumentId]) {
   proved require place < @places.size and source.is_on_route(@found, @layout, @places[place])
   proved require @found.folders.get(Int(source.folder)) is some(folder) and @are_ids_in(ids, folder)
-  claim identical(self, Estate { ..old self, held: @held })
+  claim identical(self, Estate { ..old self, held: @held, held_count: @held_count })
   claim @holds_no_less_than(old self), @holds_all_from(place, [source])
 
   for done, id in ids {
@@ -313,12 +316,14 @@ fn Estate.hold(edit self, place: Size, source: Source, is_shared: Bool, ids: [Do
         validity: cover.validity,
         link: source.link else document.link,
         is_inherited: not @places[place].is_unit,
+        rank: @held_count,
         place: @places[place].route,
         route: source.route,
       }
 
       prove evidence.is_genuine(cover.kind, @documents, @found, @layout, @conventions)
       @held.get_or_insert((holder, cover.kind), []).push(evidence)
+      @held_count += 1
     }
   }
 }

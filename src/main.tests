@@ -963,3 +963,14 @@ test "a unit's documents leave out those that name another" with scenarios {
     """
   expect_report("gas: 12 months", files, 0, stdout, "--full")
 }
+
+test "documents that begin on one day are listed from the top down, label or not" with scenarios {
+  files = ["gas unit A", "Mill/gas 1 unit A", "Mill/gas 2", "Mill/1/gas", "Mill/1/A/gas"]
+  with_estate(() => {
+    for file in files { write_file("other/{file}", "%PDF") }
+    report = run_command("kinds other --full").stdout
+    rows = (report.cut_text("Documents:\n").1 else "").lines()
+    expect rows.size == files.size + 1
+    for at, file in files { expect rows[at + 1].contains("  {file}  ") }
+  })
+}

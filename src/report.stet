@@ -140,7 +140,8 @@ fn documents_by_unit(findings: Survey) -> Text {
   estate = findings.estate
   var rows = List<Row>()
   for duty in estate.duties() {
-    for evidence in estate.evidence(duty).sorted_by(item => item.validity.possible.first) {
+    in_order = estate.evidence(duty).sorted_by(item => (item.validity.possible.first, item.rank))
+    for evidence in in_order {
       if evidence.validity.possible.last < findings.surveyed.first { continue }
       rows.push([
         estate.unit_name(duty.unit),
