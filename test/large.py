@@ -1,7 +1,8 @@
 #!/usr/bin/env python3
 """Surveys 10,000 units over ten years: 100,000 files of their own, and 52,000 that they inherit.
 
-Then it does so again, with a line of scope for each unit.
+Then it does so again, with a line of scope for each unit. Last, it surveys one building of 10,000
+units, whose 100,000 certificates are all filed under the building and name their units.
 """
 import os
 import subprocess
@@ -44,3 +45,15 @@ assert run.stdout.count(" uncovered ") == 4 * 10_000
 
 # The last alarm test has run out by each of the 50 days, and the last gas certificate by 35.
 assert run.stdout.count(" and 197 more\n") == 50 + 35
+
+for unit in range(10_000):
+    os.makedirs(f"labeled/Mill/{unit // 100}/Flat {unit}A")
+    for year in range(2017, 2027):
+        document(f"labeled/Mill/gas flat {unit}a, {year}-01-{year - 2016:02}.pdf")
+
+with open("kinds", "w") as kinds:
+    kinds.write("gas: 1 year\n")
+options = "kinds labeled --since 2017-01-01 --today 2026-12-01".split()
+run = subprocess.run([os.environ["PROGRAM"], *options], capture_output=True, text=True, check=True)
+assert run.stdout.count(" uncovered ") == 9 * 10_000
+assert "most units (10 of 10000)" in run.stdout

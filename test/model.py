@@ -16,6 +16,8 @@ KINDS = "gas, cp12: 20 days\nfire: 1 month\nfire alarm: 3 weeks\nlift: 1 year\n"
 TERMS = {"gas": (20, 0), "fire": (0, 1), "fire alarm": (21, 0), "lift": (0, 12)}  # Days, months.
 SPELLINGS = {"gas": ["gas", "CP12"], "fire alarm": ["fire alarm", "FireAlarm"]}
 FILING = ["Certs", "papers"]
+LABELED_FOLDERS = {"Flat A": "a", "Acme_suite_B,rear": "b"}
+LABELS = ["a", "ab", "b", "1", "mill", "old", "link0", "z"]
 END_MARKS = ["expires", "until", "end date", "lapsed", "lapses", "til", "valid to the"]
 UNSETTLING = ["year end", "renewal", "renewal date", "up to and including", "to midnight"]
 DOUBTING = ["invoice", "bill", "meters", "receipt", "quotation", "claims", "cancellation", "drafts"]
@@ -27,7 +29,7 @@ OTHER_LEVEL = "discounted: the link leads to another level of the estate"
 DOUBT = "in doubt: its name says that it may not be a valid certificate"
 
 # A day is an ordinal, and `sure` and `possible` are ranges of days.
-Fact = namedtuple("Fact", "kind sure possible remark")
+Fact = namedtuple("Fact", "kind sure possible remark label", defaults=[None])
 Options = namedtuple("Options", "since today ahead order depth filing")
 Place = namedtuple("Place", "name folder is_unit above discounted")
 Line = namedtuple("Line", "place rule kinds days")
@@ -129,6 +131,15 @@ def draw_name(rng, order):
     return name, fact
 
 
+def draw_label(rng):
+    """Returns the part of a name that gives a label, or fails to, and the label."""
+    label = rng.choice(LABELS)
+    word, gap = rng.choice(["unit", "Flat", "SUITE"]), rng.choice([" ", "_", ", "])
+    wording = f"{word}{gap}{rng.choice([label, label.upper()])}{gap}"
+    no_label = ["", f"units {label} ", f"unit-{label} ", f"{wording}and flat a "]
+    return (wording, label) if rng.random() < 0.5 else (rng.choice(no_label), None)
+
+
 def make_folders(rng):
     """Makes uneven buildings with filing folders, and returns those and the folders outside."""
     folders = ["estate", "outside", "outside/old"]
@@ -138,6 +149,8 @@ def make_folders(rng):
         if folder.startswith("estate") and level < 5:
             names = [["mill", "shed"], ["1", "2"], ["a", "ab"], ["old"], ["x"]][level]
             folders += [f"{folder}/{name}" for name in names if rng.random() < 0.8]
+            if level == 2:
+                folders += [f"{folder}/{name}" for name in LABELED_FOLDERS if rng.random() < 0.2]
             folders += [f"{folder}/{name}" for name in FILING if rng.random() < 0.1]
     return folders
 
@@ -155,7 +168,8 @@ def make_estate(rng, options):
         folder = rng.choice(folders)
         [sort] = rng.choices(["document", "empty", "link", "hard link"], [30, 4, 10, 2])
         name, fact = draw_name(rng, options.order)
-        path = f"{folder}/{number}n {name}.pdf"
+        wording, label = draw_label(rng)
+        path = f"{folder}/{number}n {wording}the {name}.pdf"
         if sort == "link":
             os.symlink(os.path.relpath(rng.choice(paths + ["gone", path]), folder), path)
         elif sort == "hard link" and documents:
@@ -167,7 +181,7 @@ def make_estate(rng, options):
                 file.write("" if sort == "empty" else "%PDF")
             os.utime(path, (0, rng.randrange(2**31)))
             if sort != "empty":
-                facts[inode(path)] = fact
+                facts[inode(path)] = fact._replace(label=label)
                 documents.append(path)
         paths.append(path)
     return facts
@@ -252,7 +266,7 @@ def places_from(name, folder, above, options):
 
 
 def folders_of(place, divided, options):
-    """Returns the folders that hold a place's documents."""
+    """Returns the folders that hold a place's documents, and whether each is a unit's own."""
     found = set()
 
     # A building or a floor gives only its own documents, unless it's inside the unit itself.
@@ -267,7 +281,23 @@ def folders_of(place, divided, options):
                     visit(path, is_own and not is_link)
 
     visit(place.folder, place.is_unit and not os.path.islink(f"estate/{place.name}"))
-    return {folder for folder, _ in found}
+    return found
+
+
+def label_of(unit):
+    name = os.path.basename(unit.name)
+    return LABELED_FOLDERS.get(name, name.lower())
+
+
+def counts_for(unit, label, place, is_own, places, options):
+    """Says whether a file that a unit has from `place`, which may be itself, counts for it."""
+    if label is None or place.is_unit and not is_own:
+        return True
+    is_building_or_floor = len(place.above) < options.depth
+    nearest = place if is_building_or_floor or not place.above else place.above[-1]
+    units = [other for other in places if other.is_unit and nearest in other.above + [other]]
+    named = [other for other in units if label_of(other) == label]
+    return len(named) != 1 or named == [unit]
 
 
 def documents_by_unit(places, facts, options):
@@ -282,9 +312,11 @@ def documents_by_unit(places, facts, options):
         unit.name: {
             os.path.realpath(entry)
             for place in unit.above + [unit]
-            for folder in folders_of(place, divided, options)
+            for folder, is_own in folders_of(place, divided, options)
             for entry in os.scandir(folder)
             if os.path.isfile(entry) and inode(entry) in facts
+            if entry.is_symlink()
+            or counts_for(unit, facts[inode(entry)].label, place, is_own, places, options)
         }
         for unit in places
         if unit.is_unit
