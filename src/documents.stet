@@ -23,9 +23,9 @@ pub fn in_folder(folder: Folder, conventions: Conventions) -> List<Document> {
   }
 
   claim has_all_in(result, folder, conventions)
-  claim every cover: Cover {
-    if offers(folder, conventions, cover) {
-      any document in result { document.reading.covers.has(cover) }
+  claim every offer: Offer {
+    if offers(folder, conventions, offer) {
+      any document in result { document.makes(offer) }
     }
   }
 
@@ -72,16 +72,24 @@ pub spec fn has_all_in(listed: [Document], folder: Folder, conventions: Conventi
   }
 }
 
-// A document in the folder has this period. One that can't be listed might hold anything.
-pub spec fn offers(folder: Folder, conventions: Conventions, cover: Cover) -> Bool {
+// A period, and the label of the document that has it.
+pub data Offer { cover: Cover, label: Text? }
+
+pub spec fn Document.makes(self, offer: Offer) -> Bool {
+  @reading.covers.has(offer.cover) and @label == offer.label
+}
+
+// A document in the folder makes this offer. One that can't be listed might hold anything.
+pub spec fn offers(folder: Folder, conventions: Conventions, offer: Offer) -> Bool {
   opaque
   if folder.failure is not none {
-    return cover.kind < conventions.kinds.size
-      and cover.validity == Validity { sure: none, possible: calendar.all_time }
+    return offer.label is none
+      and offer.cover.kind < conventions.kinds.size
+      and offer.cover.validity == Validity { sure: none, possible: calendar.all_time }
   }
 
   any entry in folder.entries {
-    judge(folder, entry, conventions) is some(document) and document.reading.covers.has(cover)
+    judge(folder, entry, conventions) is some(document) and document.makes(offer)
   }
 }
 
@@ -126,6 +134,12 @@ fn judge(folder: Folder, entry: Entry, conventions: Conventions) -> Document? {
     named = if own.covers.is_empty() { conventions.read(entry.name) } else { own }
     document.reading.covers == named.covers
       or (is_foreign_shortcut(file.name()) and document.reading == named.doubted(:foreign_shortcut))
+  }
+
+  // A file has the label in its name. A link has none, nor has anything that may be one.
+  claim if result is some(document) {
+    is_plain_file = entry.target is :file(_) and not entry.is_link
+    document.label == if is_plain_file { labels.of_file(entry.name) } else { none }
   }
 
   // A shortcut that can't be followed is sure of no day, whatever link leads to it.

@@ -1,6 +1,6 @@
 // Works out which documents apply to each unit, and by what route.
 import ./calendar { Day, Span }
-import ./documents { Document }
+import ./documents { Document, Offer }
 import ./kinds { Kind }
 import ./labels { Index }
 import ./names { Conventions, Cover, Reading }
@@ -32,22 +32,24 @@ pub type Estate {
     place.is_on_route(@found, @layout, @places)
       and place.is_unit == routes.is_unit(@found, @layout, place.route)
   }
-  claim @holds_only_genuine()
+  claim @by_label.is_index_of(@places), @holds_only_genuine()
   claim every document in @documents { document.reading.explains_its_doubts() }
 
 // One unit's duty to have one kind of certificate, on the days when that's required. Both are
 // positions in the estate's lists.
 pub data Duty { unit: Size, kind: Size }
 
-// `link` is the first link on the way to the document, if there is one. `place` is the route to the
-// place that holds it, and `route` the one to the folder that it's in. `rank` is the order in
-// which it was found, from the top folder down, whichever place holds it.
+// `link` is the first link on the way to the document, if there is one. `filed_at` is the place
+// whose folders have it, `place` is the route there, and `route` the one to the folder that it's
+// in. `rank` is the order in which it was found, from the top folder down, whichever place holds
+// it.
 pub data Evidence {
   document: DocumentId,
   validity: Validity,
   link: Text?,
   is_inherited: Bool,
   rank: Size,
+  filed_at: ProofOnly<Size>,
   place: ProofOnly<List<Entry>>,
   route: ProofOnly<List<Entry>>,
 }
@@ -100,17 +102,36 @@ spec fn Evidence.is_genuine(
     and document.reading.covers.has(Cover { kind, validity: @validity })
 }
 
+// What a unit has is held by that unit. What's filed above the units is held as its label says.
+spec fn Evidence.belongs_at(
+  self,
+  holder: Size,
+  registered: [Document],
+  all: [Place],
+  unit_depth: Size,
+) -> Bool {
+  all.get(@filed_at) is some(filed)
+    and filed.route == @place
+    and registered.get(Int(@document)) is some(document)
+    and if filed.is_unit {
+      holder == @filed_at
+    } else {
+      labels.is_holder(all, unit_depth, @filed_at, document.label, holder)
+    }
+}
+
 spec fn Estate.holds_only_genuine(self) -> Bool {
   every (place, kind), held in @held {
     every evidence in held {
       place < @places.size
-        and evidence.place == @places[place].route
+        and evidence.place.is_prefix_of(@places[place].route)
+        and evidence.belongs_at(place, @documents, @places, @layout.unit_depth)
         and evidence.is_genuine(kind, @documents, @found, @layout, @conventions)
     }
   }
 }
 
-// The place has evidence of each period in each of the folders that count for it.
+// There's evidence of each period in each of the place's folders, wherever its label sends it.
 spec fn Estate.holds_all_at(self, plan: Plan, place: Size) -> Bool {
   any sources: List<Source> {
     plan.places.get(place) is some(planned)
@@ -121,12 +142,20 @@ spec fn Estate.holds_all_at(self, plan: Plan, place: Size) -> Bool {
 
 spec fn Estate.holds_all_from(self, place: Size, sources: [Source]) -> Bool {
   every source in sources {
-    every cover: Cover {
+    every offer: Offer {
       if @found.folders.get(Int(source.folder)) is some(folder)
-          and documents.offers(folder, @conventions, cover) {
-        @holds(place, cover)
+          and documents.offers(folder, @conventions, offer) {
+        @has_placed(place, source, offer.label, offer.cover)
       }
     }
+  }
+}
+
+// A unit has all that it reaches by a link, whatever its label.
+spec fn Estate.has_placed(self, place: Size, source: Source, label: Text?, cover: Cover) -> Bool {
+  is_shared = @places.get(place) is some(here) and here.is_unit and source.link is not none
+  (if is_shared or label is none { @holds(place, cover) }) and every holder: Size {
+    if labels.is_holder(@places, @layout.unit_depth, place, label, holder) { @holds(holder, cover) }
   }
 }
 
@@ -148,7 +177,8 @@ pub fn Estate.new(found: Tree, layout: Layout, conventions: Conventions) -> Esta
   claim result.kinds == conventions.kinds, result.places == planned.places
   claim result.scope.lines.is_empty()
 
-  // No document is lost, so no day is called uncovered for want of one.
+  // No document is lost to a unit that it counts for, so no day is called uncovered for want of
+  // one.
   claim every place in 0..planned.places.size { result.holds_all_at(planned, place) }
   claim every folder in found.folders {
     documents.has_all_in(result.documents, folder, conventions)
@@ -205,6 +235,8 @@ pub fn Estate.new(found: Tree, layout: Layout, conventions: Conventions) -> Esta
 
   discounted = plan.discounted_links(found).keys()
   for done, path in discounted {
+    invariant every at, ids in by_folder { estate.are_ids_in(ids, found.folders[at]) }
+
     // The links that are done have their remark.
     invariant every earlier in discounted[..done] {
       estate.documents.has(Document { path: earlier, reading: Reading { remark: :other_level } })
@@ -214,6 +246,7 @@ pub fn Estate.new(found: Tree, layout: Layout, conventions: Conventions) -> Esta
   }
 
   for position in 0..plan.places.size {
+    invariant every at, ids in by_folder { estate.are_ids_in(ids, found.folders[at]) }
     invariant every earlier in 0..position { estate.holds_all_at(plan, earlier) }
 
     estate.gather(plan, position, by_folder)
@@ -234,9 +267,9 @@ spec fn Estate.are_ids_in(self, ids: [DocumentId], folder: Folder) -> Bool {
     @documents.get(Int(id)) is some(document)
       and documents.is_filed_in(folder, @conventions, document)
   })
-    and every cover: Cover {
-      if documents.offers(folder, @conventions, cover) {
-        any id in ids { @documents[id].reading.covers.has(cover) }
+    and every offer: Offer {
+      if documents.offers(folder, @conventions, offer) {
+        any id in ids { @documents[id].makes(offer) }
       }
     }
 }
@@ -282,26 +315,43 @@ fn Estate.gather(edit self, plan: Plan, place: Size, by_folder: [List<DocumentId
 // Returns the place that holds a file with this label that's filed at `place`. It's none for one
 // that's filed in a unit and names another, since only a link shares a document between units.
 fn Estate.holder(self, place: Size, label: Text?) -> Size? {
+  proved require place < @places.size
+  claim every holder: Size {
+    (result == holder) == labels.is_holder(@places, @layout.unit_depth, place, label, holder)
+  }
+
   here = @places[place]
-  if not here.is_unit { return @by_label.named_unit(place, label) else place }
+  if not here.is_unit { return @named_unit(place, label) else place }
 
   // A building or a floor that isn't divided is itself the nearest place that holds its files.
   if here.above.size < @layout.unit_depth { return place }
   floor = here.above.last() else return place
-  if @by_label.named_unit(floor, label) is some(named) and named != place { none } else { place }
+  if @named_unit(floor, label) is some(named) and named != place { none } else { place }
+}
+
+fn Estate.named_unit(self, outer: Size, label: Text?) -> Size? {
+  @by_label.named_unit(proof_only(@places), outer, label)
 }
 
 // If a unit reaches the source by a link of its own, it `is_shared`, and labels don't count there.
 fn Estate.hold(edit self, place: Size, source: Source, is_shared: Bool, ids: [DocumentId]) {
   proved require place < @places.size and source.is_on_route(@found, @layout, @places[place])
   proved require @found.folders.get(Int(source.folder)) is some(folder) and @are_ids_in(ids, folder)
+  proved require if @places[place].is_unit {
+    is_shared or source.link is none
+  } else {
+    not is_shared
+  }
+
   claim identical(self, Estate { ..old self, held: @held, held_count: @held_count })
   claim @holds_no_less_than(old self), @holds_all_from(place, [source])
 
   for done, id in ids {
     invariant @holds_only_genuine(), @holds_no_less_than(old self)
     invariant every earlier in ids[..done] {
-      every cover in @documents[earlier].reading.covers { @holds(place, cover) }
+      every cover in @documents[earlier].reading.covers {
+        @has_placed(place, source, @documents[earlier].label, cover)
+      }
     }
 
     document = @documents[id]
@@ -309,7 +359,7 @@ fn Estate.hold(edit self, place: Size, source: Source, is_shared: Bool, ids: [Do
     spec before = self
     for added, cover in document.reading.covers {
       invariant @holds_only_genuine(), @holds_no_less_than(before)
-      invariant every earlier in document.reading.covers[..added] { @holds(place, earlier) }
+      invariant every earlier in document.reading.covers[..added] { @holds(holder, earlier) }
 
       evidence = Evidence {
         document: id,
@@ -317,6 +367,7 @@ fn Estate.hold(edit self, place: Size, source: Source, is_shared: Bool, ids: [Do
         link: source.link else document.link,
         is_inherited: not @places[place].is_unit,
         rank: @held_count,
+        filed_at: proof_only(place),
         place: @places[place].route,
         route: source.route,
       }
@@ -419,6 +470,38 @@ pub proof fn only_a_link_shares_a_document(
   routes.only_a_link_shares_a_folder(
     estate.found, estate.layout, owner.route, filed, unit, evidence.place, evidence.route, common,
   )
+}
+
+// A certificate that names exactly one unit never covers another just by being filed above it, and
+// never leaves another's days unknown.
+pub proof fn a_label_keeps_a_file_from_other_units(
+  estate: Estate,
+  duty: Duty,
+  evidence: Evidence,
+  named: Size,
+) {
+  require estate.has_duty(duty), estate.evidence_for(duty).has(evidence)
+  require estate.places.get(evidence.filed_at) is some(filed) and not filed.is_unit
+  require estate.documents.get(Int(evidence.document)) is some(document)
+    and document.label is some(label)
+    and labels.names(estate.places, evidence.filed_at, label, named)
+  claim duty.unit == named
+
+  // Only the named unit holds it, and a unit is above no other.
+  unit = estate.places[duty.unit]
+  holding =
+    (unit.above + [duty.unit]).first_where(at => estate.held_at(at, duty.kind).has(evidence))
+  prove holding is not none
+  if holding is some(holder) {
+    prove evidence.belongs_at(holder, estate.documents, estate.places, estate.layout.unit_depth)
+    prove holder == named
+    routes.nothing_divides_a_unit(
+      estate.found,
+      estate.layout,
+      estate.places[named].route,
+      unit.route,
+    )
+  }
 }
 
 // The survey calls a day covered only if a real file's name is sure of that day.

@@ -42,22 +42,85 @@ pub spec fn names(places: [Place], outer: Size, label: Str, unit: Int) -> Bool {
   }
 }
 
-// The units in each building, floor and the top folder, by that place's position and their label.
-pub type Index { units: Map<(Size, Text), List<Size>> }
-
-pub fn Index.new(places: [Place]) -> Index {
-  var units = Map<(Size, Text), List<Size>>()
-  for unit, place in places {
-    if not place.is_unit { continue }
-    label = of_unit(place)
-    for outer in place.above { units.get_or_insert((outer, label), []).push(unit) }
+// Whether `holder` holds a file with this label that's filed at `place`, and not shared by a link.
+// What a place holds counts for all of its units.
+pub spec fn is_holder(
+  places: [Place],
+  unit_depth: Size,
+  place: Size,
+  label: Text?,
+  holder: Size,
+) -> Bool {
+  opaque
+  here = places.get(place) else return false
+  wanted = label else return holder == place
+  if not here.is_unit {
+    return names(places, place, wanted, holder)
+      or (holder == place and every unit: Size { not names(places, place, wanted, unit) })
   }
 
-  Index { units }
+  holder == place
+    and if here.above.size >= unit_depth and here.above.last() is some(floor) {
+      every unit: Size {
+        if names(places, floor, wanted, unit) { unit == place }
+      }
+    }
+}
+
+// The unit that has each label in a building, a floor or the top folder, by that place's position.
+// It's none if several do.
+pub type Index { units: Map<(Size, Text), Size?> = Map() }
+
+pub spec fn Index.is_index_of(self, places: [Place]) -> Bool {
+  opaque
+  @is_right(places) and every unit in 0..places.size { @has_seen(places, unit, places[unit].above) }
+}
+
+spec fn Index.is_right(self, places: [Place]) -> Bool {
+  every (outer, label), only in @units {
+    match only {
+      some(unit) => has_label(places, outer, label, unit)
+      none => every unit: Size { not names(places, outer, label, unit) }
+    }
+  }
+}
+
+spec fn Index.has_seen(self, places: [Place], unit: Int, outers: [Size]) -> Bool {
+  if places.get(unit) is some(place) and place.is_unit {
+    every outer in outers {
+      @units.get((outer, of_unit(place))) is some(only) and if only is some(kept) { kept == unit }
+    }
+  }
+}
+
+pub fn Index.new(places: [Place]) -> Index {
+  claim result.is_index_of(places)
+
+  var index = Index {}
+  for unit, place in places {
+    invariant index.is_right(places)
+    invariant every earlier in 0..unit { index.has_seen(places, earlier, places[earlier].above) }
+
+    if not place.is_unit { continue }
+    label = of_unit(place)
+    for done, outer in place.above {
+      invariant index.is_right(places), index.has_seen(places, unit, place.above[..done])
+      invariant every earlier in 0..unit { index.has_seen(places, earlier, places[earlier].above) }
+
+      edit only = index.units.get_or_insert((outer, label), some(unit))
+      if only != unit { only = none }
+    }
+  }
+
+  index
 }
 
 // Returns the unit in the place `outer` that has the label, if exactly one does.
-pub fn Index.named_unit(self, outer: Size, label: Text?) -> Size? {
-  [unit] = (try @units.get((outer, try label)))[..] else return none
-  unit
+pub fn Index.named_unit(self, places: ProofOnly<[Place]>, outer: Size, label: Text?) -> Size? {
+  proved require @is_index_of(places)
+  claim every unit: Size {
+    (result == unit) == (label is some(wanted) and names(places, outer, wanted, unit))
+  }
+
+  try @units.get((outer, try label))
 }

@@ -200,7 +200,7 @@ proof fn no_source_crosses_a_unit(
   }
 }
 
-proof fn nothing_divides_a_unit(found: Tree, layout: Layout, unit: [Entry], place: [Entry]) {
+pub proof fn nothing_divides_a_unit(found: Tree, layout: Layout, unit: [Entry], place: [Entry]) {
   require is_unit(found, layout, unit), is_place(found, layout, place), unit.is_prefix_of(place)
   claim unit == place
 }
