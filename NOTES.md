@@ -72,9 +72,9 @@
   its own files, so it keeps them all. A unit that needs nothing still has its label. Units that are
   out of reach have none, so they don't make a label ambiguous.
 - A unit whose folder is itself a link has the link's name for its label, and keeps all that's in
-  the folder, as by any link of its own. Such a link may also lead back to one of the unit's own
-  folders, or have a `--filing` name. A link to a folder from within a building's or a floor's filing
-  folder is part of that filing folder, so labels count there.
+  the folder. So it does with any link of its own, even one that has a `--filing` name or leads back
+  to its own folders. But a link from within a building's or a floor's filing folder is part of that
+  filing folder, so labels count in the folder that it leads to.
 - An entry that can't be examined has no label, since it may be a link (rule 2). Each name of a
   hard-linked file has its own label, and so does a shortcut that can't be followed.
 - A symbolic link's own name is read only if its target's names no required kind. Each name of a

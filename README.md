@@ -108,7 +108,7 @@ reach by a link to a file or a folder. But a link to a folder from above the uni
 another building, floor or unit, unless `--filing` names it. If such a link leads to one of the
 estate's own buildings, floors or units at a different level, as `fav -> Mill/1/A` does, it's
 discounted and listed, and adds no place and no cover. Empty files and dangling links are discounted
-too.
+too. A file that names a unit may count for that one alone, as the next section says.
 
 Some names are skipped at any level, with all that's in them, unless a link leads there: those that
 begin with `.` or `~$`, and `lost+found`. So are these, whatever their case: `#recycle`,
@@ -134,6 +134,25 @@ A file is a shortcut that can't be followed if its name ends in `.lnk`, `.url`, 
 
 A required day is covered if any document covers it. Otherwise it's unknown if one might, or if a
 folder couldn't be read, and else uncovered.
+
+## A certificate that names its unit
+
+`Mill/gas flat 11 2026-06-01.pdf` counts for Mill's flat 11, and for no other unit. That goes for
+the days that it leaves unknown as well as those that it covers.
+
+A file's name is split at spaces, underscores and commas, without its extension, which is a final
+dot and letters. If exactly one piece is `unit`, `flat` or `suite`, the next is the file's label. A
+unit's label is found in its folder's name by the same split, or else is that whole name. Case never
+matters, so `gas Flat_2b, 2026-06-01.pdf` agrees with the folders `2B` and `Unit 2B Acme`.
+
+The label is looked for among the units of the nearest floor, building or top folder that holds the
+file. If exactly one has it, the file counts for no other. But only a link shares a document between
+units, so `Mill/1/A/gas unit B 2026-06-01.pdf` counts for neither A nor its neighbor B until it's
+moved or linked.
+
+Labels don't apply to a link to a file, whatever either name says, nor to anything that a unit
+reaches by its own link to a folder. A link that serves as a building, a floor or a filing folder
+acts as that folder.
 
 ## The words that count in a name
 
@@ -163,6 +182,9 @@ certificate that begins on that date.
 
 ## Limits
 
+- A file counts for every unit that it's filed in or above if it has no label, or if no unit there
+  has its label, or several do. So `Mill/gas unit A 2026-06-01.pdf` covers all of Mill if two floors
+  have an A, or if none has. `unit A and B` names only A.
 - A doubting word in one of a file's names takes no cover from its other names. A link called
   `gas void 2026-10-01` to `gas 2026-06-01` counts as that certificate, and is listed as misnamed.
   A link called `gas 2026-06-01` to `failed.pdf` gives cover and isn't listed, and so does a hard
@@ -207,10 +229,15 @@ Proved of the folders:
   That none is followed further on, as by a unit that links to that place, is only tested.
 - A unit's documents come only from its own folders, from the places above it and their filing
   folders, and from where those lead by links that resolve and aren't discounted. None that's there
-  is lost, and a folder that can't be listed might hold any kind on any day. But the search for them
-  may stop at a building or a floor, which outside the surveyed folder is any that a link makes one.
-  That it does stop there, so that a link to a floor doesn't share its units' documents, is only
-  tested.
+  is lost, unless its label names another unit, and a folder that can't be listed might hold any
+  kind on any day. But the search for them may stop at a building or a floor, which outside the
+  surveyed folder is any that a link makes one. That it does stop there, so that a link to a floor
+  doesn't share its units' documents, is only tested.
+- A file that's filed above the units and names exactly one of them counts for that one, and gives
+  no other a covered or an unknown day from there. No unit loses a file that has no label or
+  names no single unit, nor a link to a file. Reading the label in a file's or a folder's name is
+  only tested. So is that a unit keeps all that its own links to folders reach, and otherwise loses
+  a file in its own folders that names a neighbor.
 - So a document filed under one unit covers another only through a link that resolves. This assumes
   that, links aside, a folder is inside just one other. That the scan finds them so is only tested.
 - A day is covered only by a period that's read from the name of a file that isn't empty, or from a
@@ -221,7 +248,8 @@ Proved of the folders:
 
 Proved of a name, given the words, the kinds and the dates that were found in it:
 - One with a doubting word, one with two kinds and an unclear one are each sure of no day.
-- One with a short date leaves unknown every required day that nothing else covers.
+- One with a short date leaves unknown every required day that nothing else covers, in each unit
+  that it counts for.
 - A date that's called an end never starts a period: any sure cover stops there.
 - A file is sure of its whole period, or else it's among the files to check. So is any file, or link
   to one, whose own name has a kind and a doubting word.
@@ -236,13 +264,15 @@ dates, handing `--depth`, `--filing`, `--dates` and a scope's lines to the prove
 the report, with its names, its routes and its shortened lists.
 
 test/model.py compares the built program with a day-by-day model on 300 random estates on the real
-disk. They have uneven floors, filing folders, symbolic and hard links, exact, vague, unclear and
-short dates, and terms in days, weeks, months and years. It varies `--since`, `--today`, `--ahead`,
-`--depth`, `--filing` and `--dates`. It compares the exit code, the summary, the gaps, the
-expirations, the renewals, the files in doubt, the links to other levels and each unit's documents.
-It does that again with a random scope, and also compares what's newly required. Then it adds names
-that are skipped, and expects the same report as at first.
+disk. They have uneven floors, filing folders, symbolic and hard links, labels, exact, vague,
+unclear and short dates, and terms in days, weeks, months and years. It varies `--since`, `--today`,
+`--ahead`, `--depth`, `--filing` and `--dates`. It compares the exit code, the summary, the gaps,
+the expirations, the renewals, the files in doubt, the links to other levels and each unit's
+documents. It does that again with a random scope, and also compares what's newly required. Then it
+adds names that are skipped, and expects the same report as at first.
 
 test/large.py surveys 10,000 units with 152,000 files, which takes about 2.5 s and 170 MB, with or
 without a line of scope for each unit. Lines that all of its units share cost more: about 2 s for
-each 1,000. With `--full`, that estate's report has 5 million lines, and takes 9 s and 2.4 GB.
+each 1,000. With `--full`, that estate's report has 5 million lines, and takes 9 s and 2.4 GB. It
+also surveys one building of 10,000 units, with 100,000 labeled certificates filed under the
+building, which takes about 1 s and 120 MB.
