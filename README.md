@@ -150,9 +150,9 @@ file. If exactly one has it, the file counts for no other. But only a link share
 units, so `Mill/1/A/gas unit B 2026-06-01.pdf` counts for neither A nor its neighbor B until it's
 moved or linked.
 
-Labels don't apply to a link to a file, whatever either name says, nor to anything that a unit
-reaches by its own link to a folder. A link that serves as a building, a floor or a filing folder
-acts as that folder.
+Labels don't apply to a symbolic link to a file, whatever either name says, nor to anything that a
+unit reaches by its own link to a folder. A hard link is an ordinary file, with the label in its own
+name. A link that serves as a building, a floor or a filing folder acts as that folder.
 
 ## The words that count in a name
 
@@ -197,7 +197,9 @@ certificate that begins on that date.
 ## What's proved, and what's tested
 
 The proofs begin with the folders as they were scanned and the scope's lines as they were read, and
-end with the report's figures. They're about runs that finish, and don't rule out a crash.
+end with the report's figures. They're about runs that finish, and don't rule out a crash. They take
+the kinds, dates and labels in names as they were read. Reading those is only tested, so a name
+that's misread can still give a false all clear.
 
 Proved of the figures:
 - A kind is required of a unit on just the days that the three rules above give, and on every day
@@ -210,8 +212,9 @@ Proved of the figures:
   any.
 - Once a survey is made and printed, the exit code is 0 just when every unit has all that it needs
   today and nothing was out of reach. A folder or a file that couldn't be examined is always out of
-  reach. So is a dangling link that names no kind, at a level where a building, a floor or a unit
-  could be. Telling a lost "Gas Street" from a lost certificate is only tested.
+  reach. So is a dangling link where a building, a floor or a unit could be, if its name has no
+  kind. If it has one, as "Gas Street" does, the program guesses whether a place or a certificate
+  was lost. That guess is only tested, and a wrong one can give exit code 0.
 - Each day on which a unit's cover runs out, from today through `--ahead`, is among the expirations
   if the next day is required. They're in order of date, and each has just the units that it leaves
   without sure cover on a required day.
@@ -225,21 +228,23 @@ Proved of the figures:
 Proved of the folders:
 - The units are the folders that `--depth` and `--filing` describe, and none is left out.
 - A link to one of the estate's own places at another level never adds a place or a unit, and is
-  among the files to check. The way from a place to its documents never begins with such a link.
-  That none is followed further on, as by a unit that links to that place, is only tested.
+  among the files to check. The place that it's in gets no document straight through it. That a
+  unit doesn't get any through it either, by linking to that place, is only tested.
 - A unit's documents come only from its own folders, from the places above it and their filing
-  folders, and from where those lead by links that resolve and aren't discounted. None that's there
-  is lost, unless its label names another unit, and a folder that can't be listed might hold any
-  kind on any day. But the search for them may stop at a building or a floor, which outside the
-  surveyed folder is any that a link makes one. That it does stop there, so that a link to a floor
-  doesn't share its units' documents, is only tested.
-- A file that's filed above the units and names exactly one of them counts for that one, and gives
-  no other a covered or an unknown day from there. No unit loses a file that has no label or
-  names no single unit, nor a link to a file. Reading the label in a file's or a folder's name is
-  only tested. So is that a unit keeps all that its own links to folders reach, and otherwise loses
-  a file in its own folders that names a neighbor.
+  folders, and from where those lead by links that resolve.
 - So a document filed under one unit covers another only through a link that resolves. This assumes
   that, links aside, a folder is inside just one other. That the scan finds them so is only tested.
+- A unit gets the period of every document that it has or inherits, unless the file's label names
+  another unit. A symbolic link to a file has no label. A folder that can't be listed might hold any
+  kind on any day.
+- A unit's link to a building or a floor shares that place's own documents. That it doesn't share
+  its units' documents too is only tested. An outside folder is treated as a building or a floor
+  everywhere, once any link makes it one, so other links may stop sharing its subfolders.
+- If a file is filed above the units, and exactly one unit below it has its label, it counts for
+  that unit. It gives no other unit a covered or an unknown day, unless a link also leads there.
+  If no unit below it has the label, or several do, it counts for them all.
+- Two rules for labels are only tested: that a unit keeps all that its own links to folders reach,
+  and that it loses a file in its own folders that names a neighbor.
 - A day is covered only by a period that's read from the name of a file that isn't empty, or from a
   link's name if the file's has no kind. An empty file, a dangling link or a shortcut that can't be
   followed covers nothing.
@@ -251,17 +256,18 @@ Proved of a name, given the words, the kinds and the dates that were found in it
 - One with a short date leaves unknown every required day that nothing else covers, in each unit
   that it counts for.
 - A date that's called an end never starts a period: any sure cover stops there.
-- A file is sure of its whole period, or else it's among the files to check. So is any file, or link
-  to one, whose own name has a kind and a doubting word.
+- A file whose period is in doubt is among the files to check. So is any file, or link to one, whose
+  own name has a kind and a doubting word. But a label never puts a file there, even if it makes the
+  file count for no unit, or matches none.
 
 The compiler also checks that the program writes no file.
 
 Only tested: splitting a name into words, telling a number or a single letter from another word,
-finding a name's kinds, dates and short dates, passing over words such as "on" and "the", joining
-"end date", adding a term to a date, reading the list of kinds, reading and refusing a scope's
-lines, matching a `--filing` name, listing folders, skipping names and resolving links, the default
-dates, handing `--depth`, `--filing`, `--dates` and a scope's lines to the proved code, and printing
-the report, with its names, its routes and its shortened lists.
+finding a name's kinds, dates, short dates and label, passing over words such as "on" and "the",
+joining "end date", adding a term to a date, reading the list of kinds, reading and refusing a
+scope's lines, matching a `--filing` name, listing folders, skipping names and resolving links, the
+default dates, handing `--depth`, `--filing`, `--dates` and a scope's lines to the proved code, and
+printing the report, with its names, its routes and its shortened lists.
 
 test/model.py compares the built program with a day-by-day model on 300 random estates on the real
 disk. They have uneven floors, filing folders, symbolic and hard links, labels, exact, vague,
@@ -275,4 +281,4 @@ test/large.py surveys 10,000 units with 152,000 files, which takes about 2.5 s a
 without a line of scope for each unit. Lines that all of its units share cost more: about 2 s for
 each 1,000. With `--full`, that estate's report has 5 million lines, and takes 9 s and 2.4 GB. It
 also surveys one building of 10,000 units, with 100,000 labeled certificates filed under the
-building, which takes about 1 s and 120 MB.
+building, which takes about 1 s and 120 MB. No two of those units have the same label.
