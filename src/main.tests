@@ -895,7 +895,10 @@ test "a file that names no single unit covers them all" with scenarios {
 
     Renewals that would cover the most units: none
 
-    Files to check: none
+    Files to check:
+    FILE                                   REMARK
+    Mill/gas unit A 2026-06-01.pdf         unmatched: its label fits no unit here, or several
+    Mill/lift drive unit Z 2026-06-01.pdf  unmatched: its label fits no unit here, or several
 
     """
   listed = "gas: 12 months\ninsurance: 1 year\nlift: 1 year\nwiring: 5 years"
@@ -973,4 +976,71 @@ test "documents that begin on one day are listed from the top down, label or not
     expect rows.size == files.size + 1
     for at, file in files { expect rows[at + 1].contains("  {file}  ") }
   })
+}
+
+test "a file above several units is listed if its label fits none of them, or several"
+    with scenarios {
+  files = [
+    "Mill/1/Flat 1/.keep",
+    "Mill/2/Flat 1/.keep",
+    "Mill/2/Flat 2/.keep",
+    "Shed/1/A/.keep",
+    "Mill/2/gas flat 22 2026-06-01.pdf",
+    "Mill/gas flat 1 2026-06-01.pdf",
+    "Mill/gas flat 2 2026-06-01.pdf",
+    "Shed/gas unit Z 2026-06-01.pdf",
+  ]
+  stdout = """
+    Survey of 4 units, from 2026-01-08 to 2027-01-08:
+    KIND  COVERED TODAY  DAYS COVERED  UNCOVERED  UNKNOWN
+    gas          4 of 4           888        576        0
+
+    Gaps:
+    UNIT           KIND  MARK       FROM        TO          DAYS
+    Mill/1/Flat 1  gas   uncovered  2026-01-08  2026-05-31   144
+    Mill/2/Flat 1  gas   uncovered  2026-01-08  2026-05-31   144
+    Mill/2/Flat 2  gas   uncovered  2026-01-08  2026-05-31   144
+    Shed/1/A       gas   uncovered  2026-01-08  2026-05-31   144
+
+    Expirations by 2027-04-08: none
+
+    Renewals that would cover the most units: none
+
+    Files to check:
+    FILE                               REMARK
+    Mill/2/gas flat 22 2026-06-01.pdf  unmatched: its label fits no unit here, or several
+    Mill/gas flat 1 2026-06-01.pdf     unmatched: its label fits no unit here, or several
+
+    """
+  expect_report("gas: 12 months", files, 0, stdout)
+}
+
+test "a file that names its neighbor is listed, unless it has another remark" with scenarios {
+  files = [
+    "Mill/1/A/gas unit B 2026-06-01.pdf",
+    "Mill/1/B/gas invoice unit A 2026-03-14.pdf",
+    "Mill/1/C/gas heating unit 9, 2026-06-01.pdf",
+  ]
+  stdout = """
+    Survey of 3 units, from 2026-01-08 to 2027-01-08:
+    KIND  COVERED TODAY  DAYS COVERED  UNCOVERED  UNKNOWN
+    gas          1 of 3           222        876        0
+
+    Gaps:
+    UNIT      KIND  MARK       FROM        TO          DAYS
+    Mill/1/A  gas   uncovered  2026-01-08  today        366
+    Mill/1/B  gas   uncovered  2026-01-08  today        366
+    Mill/1/C  gas   uncovered  2026-01-08  2026-05-31   144
+
+    Expirations by 2027-04-08: none
+
+    Renewals that would cover the most units: none
+
+    Files to check:
+    FILE                                        REMARK
+    Mill/1/A/gas unit B 2026-06-01.pdf          misfiled: it names another unit
+    Mill/1/B/gas invoice unit A 2026-03-14.pdf  in doubt: its name says that it may not be a valid certificate
+
+    """
+  expect_report("gas: 12 months", files, 1, stdout)
 }
