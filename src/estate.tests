@@ -1,4 +1,5 @@
 import file_details
+import sim
 import system { FakeDisk }
 import ./helpers { make_estate, read_estate }
 
@@ -254,4 +255,60 @@ test "a unit keeps all that its own links reach, even in its own folders" {
   expect units_with_evidence() == ""
   make_estate(["mill/1/a/see -> {each("old", "old/2026", "/here/papers")}"])
   expect units_with_evidence() == "mill/1/a"
+}
+
+table Flat | path: Str {
+  a        | "mill/1/a"
+  b        | "mill/1/b"
+  other_a  | "mill/2/Flat A"
+  two      | "mill/2/2"
+  c        | "shed/1/c"
+}
+
+type Label = a | b | c | z
+
+// Makes the chosen flats, with a file in any folder on the way to one of them, and returns its
+// path.
+fn make_labeled_file(flats: [Bool; 5], home: Flat, name: Str) -> Text {
+  for flat in Flat.all {
+    if flats[Int(flat)] or flat == home { make_estate(["{flat.path}/"]) }
+  }
+
+  folder = home.path.split('/').list()[..Sim.below(4)].map(part => "{part}/").join("")
+  path = "{folder}{sim.one_of(["", "certs/"])}{name}"
+  make_estate([path])
+  path
+}
+
+fn listed_files(estate: Estate) -> List<Text> {
+  estate.documents_to_check(false).map(document => estate.relative(document.path))
+}
+
+test "a labeled certificate is listed just if it covers no unit, or several" (
+  flats: [Bool; 5],
+  home: Flat,
+  label: Label,
+) {
+  path = make_labeled_file(flats, home, "gas flat {label.name} 2026-06-01")
+  estate = read_estate(unit_depth: 3)
+  covered = estate.duties().count(duty => not estate.evidence(duty).is_empty())
+  expect listed_files(estate) == if covered == 1 { [] } else { [path] }
+}
+
+test "a label gives no remark to a file that has another, or that names no kind" (
+  flats: [Bool; 5],
+  home: Flat,
+  label: Label,
+) {
+  name = sim.one_of(["gas", "gas bill 2026-06-01", "gas June 2026", "lease 2026-06-01"])
+  _ = make_labeled_file(flats, home, "{name} flat {label.name}")
+  estate = read_estate(unit_depth: 3)
+  expect estate.documents_to_check(true) == estate.documents
+}
+
+test "a file that's above one unit in each of two places is listed, if they're different units" {
+  make_estate(["mill/1/a/", "mill/certs/gas unit {each("a", "z")} 2026-06-01", "annex -> mill"])
+  expect listed_files(read_estate(unit_depth: 3)).is_empty()
+  make_estate(["shed/1/{each("a", "b")}/", "shed/certs -> ../mill/certs"])
+  expect listed_files(read_estate(unit_depth: 3)).size == 1
 }

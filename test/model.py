@@ -11,6 +11,7 @@ import subprocess
 from collections import Counter, defaultdict, namedtuple
 from datetime import date
 from functools import cache
+from itertools import combinations
 
 KINDS = "gas, cp12: 20 days\nfire: 1 month\nfire alarm: 3 weeks\nlift: 1 year\n"
 TERMS = {"gas": (20, 0), "fire": (0, 1), "fire alarm": (21, 0), "lift": (0, 12)}  # Days, months.
@@ -27,11 +28,14 @@ UNDATED = "in doubt: no period can be read from its name"
 VAGUE = "partly in doubt: its date could be more than one day"
 OTHER_LEVEL = "discounted: the link leads to another level of the estate"
 DOUBT = "in doubt: its name says that it may not be a valid certificate"
+UNMATCHED = "unmatched: its label fits no unit here, or several"
+MISFILED = "misfiled: it names another unit"
 
 # A day is an ordinal, and `sure` and `possible` are ranges of days.
 Fact = namedtuple("Fact", "kind sure possible remark label", defaults=[None])
 Options = namedtuple("Options", "since today ahead order depth filing")
 Place = namedtuple("Place", "name folder is_unit above discounted")
+Filing = namedtuple("Filing", "unit place path label counts")
 Line = namedtuple("Line", "place rule kinds days")
 calendar_date = date.fromordinal
 
@@ -300,7 +304,8 @@ def counts_for(unit, label, place, is_own, places, options):
     return len(named) != 1 or named == [unit]
 
 
-def documents_by_unit(places, facts, options):
+def filings(places, facts, options):
+    """Yields each way that a unit comes by a file, and whether the file counts for it that way."""
     # Only a folder that's outside the estate is a building or a floor because a link makes it one.
     divided = {
         place.folder
@@ -308,19 +313,37 @@ def documents_by_unit(places, facts, options):
         if not place.is_unit or place.discounted
         if place.folder == on_disk(place.name) or not is_within(place.folder, on_disk("."))
     }
-    return {
-        unit.name: {
-            os.path.realpath(entry)
-            for place in unit.above + [unit]
-            for folder, is_own in folders_of(place, divided, options)
-            for entry in os.scandir(folder)
-            if os.path.isfile(entry) and inode(entry) in facts
-            if entry.is_symlink()
-            or counts_for(unit, facts[inode(entry)].label, place, is_own, places, options)
-        }
-        for unit in places
-        if unit.is_unit
-    }
+    for unit in (place for place in places if place.is_unit):
+        for place in unit.above + [unit]:
+            for folder, is_own in folders_of(place, divided, options):
+                for entry in os.scandir(folder):
+                    if os.path.isfile(entry) and inode(entry) in facts:
+                        label = None if entry.is_symlink() else facts[inode(entry)].label
+                        counts = counts_for(unit, label, place, is_own, places, options)
+                        yield Filing(unit, place, entry.path, label, counts)
+
+
+def documents_by_unit(places, filed):
+    units = {place.name: set() for place in places if place.is_unit}
+    for filing in filed:
+        if filing.counts:
+            units[filing.unit.name].add(os.path.realpath(filing.path))
+    return units
+
+
+def remarks_on_labels(filed, facts):
+    """Returns the remark on each file that a unit loses, or several inherit despite its label."""
+    labeled = [one for one in filed if one.label and not facts[inode(one.path)].remark]
+    own = [one for one in labeled if one.place.is_unit]
+    kept = {(one.unit.name, one.path) for one in own if one.counts}
+    remarks = {one.path: MISFILED for one in own if (one.unit.name, one.path) not in kept}
+    heirs = [one for one in labeled if one.counts and not one.place.is_unit]
+    for one, other in combinations(heirs, 2):
+        # Two names for a building or a floor don't make two units of each that's in it.
+        is_alias = one.unit.folder == other.unit.folder and one.place.name != other.place.name
+        if one.path == other.path and not is_alias:
+            remarks[one.path] = UNMATCHED
+    return remarks
 
 
 def has_lost_a_building(places, options):
@@ -443,9 +466,9 @@ def check_documents(section, units, facts, options):
             assert os.path.islink(link) and os.path.exists(link)
 
 
-def check_report(places, units, facts, scope, options):
+def check_report(places, filed, facts, scope, options):
     """Runs the program, checks all that it says, and returns the run. `scope` may be None."""
-    today = options.today
+    today, units = options.today, documents_by_unit(places, filed)
     marks, expirations, new_needs, renewals = model(units, facts, scope, options)
 
     arguments = f"../kinds estate --full --since {text(options.since)} --today {text(today)}"
@@ -468,6 +491,9 @@ def check_report(places, units, facts, scope, options):
     assert list(expiring) == sorted(expiring, key=lambda certificate: certificate[0])
     listed = {on_disk(path): remark for path, remark in rows(sections[4]) if "in doubt" in remark}
     assert listed == remarks_on(facts)
+    strays = [(on_disk(path), remark) for path, remark in rows(sections[4])]
+    strays = [(path, remark) for path, remark in strays if remark in [UNMATCHED, MISFILED]]
+    assert sorted(strays) == sorted(remarks_on_labels(filed, facts).items())
     links = sorted(on_disk(path) for path, remark in rows(sections[4]) if remark == OTHER_LEVEL)
     assert links == sorted({link for place in places for link in place.discounted})
     check_documents(sections[5], units, facts, options)
@@ -496,9 +522,9 @@ def check(rng):
     )
     facts = make_estate(rng, options)
     places = list(places_from(".", os.path.abspath("estate"), [], options))
-    units = documents_by_unit(places, facts, options)
-    run = check_report(places, units, facts, None, options)
-    check_report(places, units, facts, draw_scope(rng, places, options), options)
+    filed = list(filings(places, facts, options))
+    run = check_report(places, filed, facts, None, options)
+    check_report(places, filed, facts, draw_scope(rng, places, options), options)
 
     add_leftovers(rng, options)
     again = subprocess.run(run.args, capture_output=True, text=True)
