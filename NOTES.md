@@ -1,12 +1,7 @@
 # Notes
 
 ## Open questions
-- What should a file count for if it's filed in one unit and names another, as
-  `Mill/1/A/gas unit B 2026-06-01.pdf` does? The ticket on labels gives it to B "wherever it's
-  filed", but SPEC.md says that a document filed under one unit covers another only through a link
-  (rule 4). That rule is kept, so B doesn't get it. Nor does A, since the ticket says "for no
-  other". Both show their gaps until the file is moved, renamed or linked. It isn't listed under
-  "Files to check" for this, since the ticket adds no remark. Should it be?
+None.
 
 ## Rules that must always hold
 1. Every required day is marked exactly once, as covered, uncovered or unknown. No other day is.
@@ -31,6 +26,8 @@
     without a warning.
 16. A certificate that names exactly one unit never covers another just by being filed above it.
 17. A file with no label counts for every unit that it's filed in, filed above or linked from.
+18. A file that names a required kind is always listed if its label takes it from the unit that it's
+    in, or if, despite its label, it covers several units by being filed above them.
 
 ## Other rules that a user would notice
 - Every kind is required of every unit on every day, unless `--scope` excuses it. The survey runs
@@ -75,6 +72,9 @@
   the folder. So it does with any link of its own, even one that has a `--filing` name or leads back
   to its own folders. But a link from within a building's or a floor's filing folder is part of that
   filing folder, so labels count in the folder that it leads to.
+- Links can file one folder above several places. A labeled file there is unmatched if it's inherited
+  by different units, but a second name for a building or a floor doesn't make its units different.
+  A file that's both unmatched and misfiled is listed once, as unmatched.
 - An entry that can't be examined has no label, since it may be a link (rule 2). Each name of a
   hard-linked file has its own label, and so does a shortcut that can't be followed.
 - A symbolic link's own name is read only if its target's names no required kind. Each name of a

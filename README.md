@@ -148,7 +148,12 @@ matters, so `gas Flat_2b, 2026-06-01.pdf` agrees with the folders `2B` and `Unit
 The label is looked for among the units of the nearest floor, building or top folder that holds the
 file. If exactly one has it, the file counts for no other. But only a link shares a document between
 units, so `Mill/1/A/gas unit B 2026-06-01.pdf` counts for neither A nor its neighbor B until it's
-moved or linked.
+moved or linked. It's listed under "Files to check" as misfiled.
+
+If no unit there has the label, or several do, the file counts for every unit that it's filed in or
+above. So `Mill/gas unit A 2026-06-01.pdf` covers all of Mill if two floors have an A, or if none
+has. If it's above two or more units, it's listed as unmatched, which doesn't change the exit code.
+Both remarks are only for files that name a required kind and have no other remark.
 
 Labels don't apply to a symbolic link to a file, whatever either name says, nor to anything that a
 unit reaches by its own link to a folder. A hard link is an ordinary file, with the label in its own
@@ -182,9 +187,8 @@ certificate that begins on that date.
 
 ## Limits
 
-- A file counts for every unit that it's filed in or above if it has no label, or if no unit there
-  has its label, or several do. So `Mill/gas unit A 2026-06-01.pdf` covers all of Mill if two floors
-  have an A, or if none has. `unit A and B` names only A.
+- A file with no label counts for every unit that it's filed in or above, and isn't listed for that.
+  `gas-flat-11` and `gas Flat11` have none. `unit A and B` names only A.
 - A doubting word in one of a file's names takes no cover from its other names. A link called
   `gas void 2026-10-01` to `gas 2026-06-01` counts as that certificate, and is listed as misnamed.
   A link called `gas 2026-06-01` to `failed.pdf` gives cover and isn't listed, and so does a hard
@@ -257,8 +261,7 @@ Proved of a name, given the words, the kinds and the dates that were found in it
   that it counts for.
 - A date that's called an end never starts a period: any sure cover stops there.
 - A file whose period is in doubt is among the files to check. So is any file, or link to one, whose
-  own name has a kind and a doubting word. But a label never puts a file there, even if it makes the
-  file count for no unit, or matches none.
+  own name has a kind and a doubting word.
 
 The compiler also checks that the program writes no file.
 

@@ -5,10 +5,11 @@ import ./kinds { Kind }
 import ./labels { Index }
 import ./names { Conventions, Cover, Reading }
 import ./places { Layout, Place, Plan, Source }
+import ./remarks { Remark }
 import ./routes
 import ./scope { Line, Scope }
 import ./timeline { Run, Validity }
-import ./tree { Entry, Folder, Tree }
+import ./tree { Entry, Folder, FolderId, Tree }
 
 pub type DocumentId = index of Estate.documents
 
@@ -24,6 +25,8 @@ pub type Estate {
   // below the place is held by that unit.
   held: Map<(Size, Size), List<Evidence>> = Map(),
   held_count: Size = 0,
+  // The files that a unit has lost, because they name a neighbor.
+  misfiled: Set<DocumentId> = Set(),
   pub readonly scope: Scope,
   layout: Layout,
   conventions: ProofOnly<Conventions>,
@@ -299,7 +302,13 @@ fn Estate.gather(edit self, plan: Plan, place: Size, by_folder: [List<DocumentId
   proved require plan.is_plan_of(@found, @layout), plan.places == @places, place < @places.size
   proved require by_folder.size == @found.folders.size
   proved require every at, ids in by_folder { @are_ids_in(ids, @found.folders[at]) }
-  claim identical(self, Estate { ..old self, held: @held, held_count: @held_count })
+  claim identical(self, Estate {
+    ..old self,
+    held: @held,
+    held_count: @held_count,
+    misfiled: @misfiled,
+  })
+
   claim @holds_no_less_than(old self), @holds_all_at(plan, place)
 
   sources = plan.sources(@found, plan.places[place])
@@ -343,7 +352,13 @@ fn Estate.hold(edit self, place: Size, source: Source, is_shared: Bool, ids: [Do
     not is_shared
   }
 
-  claim identical(self, Estate { ..old self, held: @held, held_count: @held_count })
+  claim identical(self, Estate {
+    ..old self,
+    held: @held,
+    held_count: @held_count,
+    misfiled: @misfiled,
+  })
+
   claim @holds_no_less_than(old self), @holds_all_from(place, [source])
 
   for done, id in ids {
@@ -355,7 +370,11 @@ fn Estate.hold(edit self, place: Size, source: Source, is_shared: Bool, ids: [Do
     }
 
     document = @documents[id]
-    holder = @holder(place, if is_shared { none } else { document.label }) else continue
+    holder = @holder(place, if is_shared { none } else { document.label }) else {
+      @misfiled.add(id)
+      continue
+    }
+
     spec before = self
     for added, cover in document.reading.covers {
       invariant @holds_only_genuine(), @holds_no_less_than(before)
@@ -531,8 +550,36 @@ pub fn Estate.validities(self, duty: Duty) -> List<Validity> {
   @evidence(duty).map(evidence => evidence.validity)
 }
 
-// Returns the documents that have a remark. Those that name no required kind are only listed in
-// full.
+// Returns the labeled files that several units inherit.
+fn Estate.unmatched(self) -> Set<DocumentId> {
+  only_units = places.only_units(@places)
+
+  // Links can file a document above several places. A unit with two names is still one folder.
+  var unmatched = Set<DocumentId>(), heirs = Map<DocumentId, FolderId>()
+  for (holder, _), held in @held {
+    heir = only_units[holder].map(unit => @places[unit].folder)
+    for evidence in held {
+      id = evidence.document
+      if not evidence.is_inherited or @documents[id].label is none { continue }
+      is_for_one = heir is some(folder) and heirs.get_or_insert(id, folder) == folder
+      if not is_for_one { unmatched.add(id) }
+    }
+  }
+
+  unmatched
+}
+
+// Returns those of the documents that have no remark of their own, with this one.
+fn Estate.remarked(self, ids: Set<DocumentId>, remark: Remark) -> List<Document> {
+  ids.keys().filter_map(id => {
+    document = @documents[id]
+    if document.reading.remark is not none { return none }
+    Document { ..document, reading: Reading { ..document.reading, remark } }
+  })
+}
+
+// Returns the documents that have a remark, or get one for their label. Those that name no required
+// kind are only listed in full.
 pub fn Estate.documents_to_check(self, is_full: Bool) -> List<Document> {
   // A document that's doubted or unclear, or in doubt for any other reason, is always listed.
   claim every document in @documents {
@@ -545,13 +592,23 @@ pub fn Estate.documents_to_check(self, is_full: Bool) -> List<Document> {
     if document.reading.is_worth_checking() { result.has(document) }
   }
 
-  claim every document in result {
-    @documents.has(document) and document.reading.remark is not none
+  // Nothing else is listed, and a label never takes the place of another remark.
+  claim every listed in result {
+    listed.reading.remark is some(remark)
+      and (@documents.has(listed)
+        or (remark is :unmatched | :misfiled and @documents.has(Document {
+          ..listed,
+          reading: Reading { ..listed.reading, remark: none },
+        })))
   }
 
-  @documents.filter(document => {
+  by_name = @documents.filter(document => {
     if is_full { document.reading.remark is not none } else { document.reading.is_worth_checking() }
   })
+
+  unmatched = @unmatched()
+  misfiled = @misfiled.filter(id => not unmatched.has(id))
+  by_name + @remarked(unmatched, :unmatched) + @remarked(misfiled, :misfiled)
 }
 
 pub fn Estate.unit_count(self) -> Int { @places.count(place => place.is_unit) }

@@ -84,6 +84,20 @@ pub spec fn Plan.is_plan_of(self, found: Tree, layout: Layout) -> Bool {
     }
 }
 
+// Returns the only unit that each place is or has, by their positions. It's none if it has several.
+pub fn only_units(places: [Place]) -> Map<Size, Size?> {
+  var only = Map<Size, Size?>()
+  for unit, place in places {
+    if not place.is_unit { continue }
+    for outer in place.above + [unit] {
+      edit kept = only.get_or_insert(outer, some(unit))
+      if kept != unit { kept = none }
+    }
+  }
+
+  only
+}
+
 pub fn Plan.new(found: Tree, layout: Layout) -> Plan {
   claim result.is_plan_of(found, layout)
 

@@ -1,4 +1,4 @@
-// Why a file counts for less than its name suggests.
+// Why a file may not count as its name suggests.
 
 pub table Remark    | message: Str {
   unrelated         | "ignored: it names no required kind"
@@ -14,4 +14,6 @@ pub table Remark    | message: Str {
   foreign_shortcut  | "in doubt: it's a shortcut that can't be followed here"
   unreadable        | "in doubt: it can't be examined"
   misnamed_link     | "misnamed: the link says one thing, but its target's name is what counts"
+  unmatched         | "unmatched: its label fits no unit here, or several"
+  misfiled          | "misfiled: it names another unit"
 }

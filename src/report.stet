@@ -130,8 +130,8 @@ fn files_to_check(estate: Estate, is_full: Bool) -> Text {
   }
 
   listing = section("Files to check", [:file, :remark], rows.sorted())
-  left_out = estate.documents.count(document => document.reading.remark is not none) - rows.size
-  if left_out == 0 { return listing }
+  left_out = estate.documents.count(document => document.reading.remark == :unrelated)
+  if is_full or left_out == 0 { return listing }
   listing
     + "Ignored {left_out.with_noun("file that names", "files that name")} no required kind (see --full).\n"
 }
