@@ -1044,3 +1044,64 @@ test "a file that names its neighbor is listed, unless it has another remark" wi
     """
   expect_report("gas: 12 months", files, 1, stdout)
 }
+
+test "a range before a month isn't an expiry" with scenarios {
+  files = [
+    "Mill/1/A/gas units 1 to 12, January 2027.pdf",
+    "Mill/1/B/gas 10th to 31st January 2027.pdf",
+    "Mill/1/C/gas 4 to 13.03.2025.pdf",
+  ]
+  stdout = """
+    Survey of 3 units, from 2026-01-08 to 2027-01-08:
+    KIND  COVERED TODAY  DAYS COVERED  UNCOVERED  UNKNOWN
+    gas          0 of 3             0          9    1,089
+
+    Gaps:
+    UNIT      KIND  MARK       FROM        TO          DAYS
+    Mill/1/A  gas   unknown    2026-01-08  today        366
+    Mill/1/B  gas   unknown    2026-01-08  today        366
+    Mill/1/C  gas   unknown    2026-01-08  2026-12-30   357
+    Mill/1/C  gas   uncovered  2026-12-31  today          9
+
+    Expirations by 2027-04-08: none
+
+    Renewals that would cover the most units: none
+
+    Files to check:
+    FILE                                          REMARK
+    Mill/1/A/gas units 1 to 12, January 2027.pdf  in doubt: no period can be read from its name
+    Mill/1/B/gas 10th to 31st January 2027.pdf    in doubt: no period can be read from its name
+    Mill/1/C/gas 4 to 13.03.2025.pdf              in doubt: no period can be read from its name
+
+    """
+  expect_report("gas: 12 months", files, 1, stdout)
+}
+
+test "a to still marks an end after a date or a word, or before a year" with scenarios {
+  files = [
+    "Mill/1/11/gas flat 11 to 2027-06-30.pdf",
+    "Mill/1/12/gas flat 12 valid to 30 June 2027.pdf",
+    "Mill/1/13/gas 1 April 2026 to 30 June 2027.pdf",
+    "Mill/1/14/gas units 1 to 14 2026-06-01.pdf",
+  ]
+  stdout = """
+    Survey of 4 units, from 2026-01-08 to 2027-01-08:
+    KIND  COVERED TODAY  DAYS COVERED  UNCOVERED  UNKNOWN
+    gas          4 of 4           889        575        0
+
+    Gaps:
+    UNIT       KIND  MARK       FROM        TO          DAYS
+    Mill/1/11  gas   uncovered  2026-01-08  2026-06-30   174
+    Mill/1/12  gas   uncovered  2026-01-08  2026-06-30   174
+    Mill/1/13  gas   uncovered  2026-01-08  2026-03-31    83
+    Mill/1/14  gas   uncovered  2026-01-08  2026-05-31   144
+
+    Expirations by 2027-04-08: none
+
+    Renewals that would cover the most units: none
+
+    Files to check: none
+
+    """
+  expect_report("gas: 12 months", files, 0, stdout)
+}
