@@ -244,17 +244,19 @@ spec fn is_called_end(name: [Word], date: WrittenDate) -> Bool {
 // The unclear names of README.md and NOTES.md. `written` has the dates that were found in `name`.
 spec fn is_unclear(name: [Word], written: List<WrittenDate>?) -> Bool {
   found = written else return true
-  has_stray_end_word(name, found) or match found {
-    [date] => name.get(date.start - 1) is some(word) and word.text is "end" | "renewal"
-    [one, other] if is_called_end(name, one) => {
-      is_called_end(name, other) or one.days.last < other.days.first
+  has_stray_end_word(name, found)
+    or found.any(date => may_end_range(name, found, date))
+    or match found {
+      [date] => name.get(date.start - 1) is some(word) and word.text is "end" | "renewal"
+      [one, other] if is_called_end(name, one) => {
+        is_called_end(name, other) or one.days.last < other.days.first
+      }
+      [one, other] => {
+        (not is_called_end(name, other) and one.end != other.start)
+          or other.days.last < one.days.first
+      }
+      else => true
     }
-    [one, other] => {
-      (not is_called_end(name, other) and one.end != other.start)
-        or other.days.last < one.days.first
-    }
-    else => true
-  }
 }
 
 spec fn has_stray_end_word(name: [Word], found: [WrittenDate]) -> Bool {
@@ -263,6 +265,17 @@ spec fn has_stray_end_word(name: [Word], found: [WrittenDate]) -> Bool {
       and not (is_in_range(name, at) and found.first() is some(first) and at < first.start)
       and every date in found { date.start != at + 1 }
   }
+}
+
+// The date begins with a number of one or two digits, after a "to" and a number that's in no date.
+spec fn may_end_range(name: [Word], found: [WrittenDate], date: WrittenDate) -> Bool {
+  name.get(date.start) is some(first)
+    and first.is_number()
+    and first.text.size <= 2
+    and name.get(date.start - 1)?.text == "to"
+    and name.get(date.start - 2) is some(number)
+    and number.is_number()
+    and every other in found { not (other.start <= date.start - 2 < other.end) }
 }
 
 // The word is a "to" with a number or a single letter on each side.

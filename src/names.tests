@@ -387,3 +387,33 @@ test "numbers aren't a short date if they're too few, too long, uneven or part o
     == "2025-03-14..2026-03-13"
   expect summary(each("gas 2025-03-14-1-2", "gas 1.2.14.03.2025")) == summary("gas 2025")
 }
+
+test "a to after a number ends a period only if the date can't be the end of a range" (
+  day: WrittenDay,
+  number: u8,
+) {
+  date = Date.from_day_number(day)
+  (month, year_only) = (time.month_names[date.month - 1], summary("alarm {date.year}"))
+  numeric = in_form(day, sim.one_of(["d m Y", "m d Y"]), sim.one_of([".", "-", "_"]))
+  for start in ["{number}", "units {number}", "flat G{number}", "the {number}th", "{date.year}"] {
+    for end in [
+      "{date.day}, {month} {date.year}",
+      "the {date.day}th of {month} {date.year}",
+      numeric,
+    ] {
+      expect summary("alarm {start} to {end}") == year_only
+      expect summary("alarm {date} ref {start} to {end}") == year_only
+      expect summary("alarm {start} valid to {end}") == summary("alarm expires {end}")
+    }
+
+    for end in ["{date}", in_form(day, "Y m d", ""), "{month} {date.day}, {date.year}"] {
+      expect summary("alarm {start} to {end}") == exactly(day - 6, day)
+    }
+  }
+}
+
+test "a number that's part of a date or a kind doesn't begin a range" {
+  expect summary(
+    each("gas 2025-03-14 to 13 March 2026", "gas 14 March 2025 to 13.03.2026", "cp12 to 13.03.2026")
+  ) == "2025-03-14..2026-03-13"
+}

@@ -4,9 +4,9 @@ import unicode
 // A run of letters, in lower case, or a run of digits. `separator` is what came just before it.
 pub data Word { text: Text, separator: Text }
 
-pub fn Word.is_number_or_letter(self) -> Bool {
-  @text.char_count() == 1 or (@text.get(0) is some(byte) and byte.is_digit())
-}
+pub fn Word.is_number(self) -> Bool { @text.get(0) is some(byte) and byte.is_digit() }
+
+pub fn Word.is_number_or_letter(self) -> Bool { @text.char_count() == 1 or @is_number() }
 
 type Class = digit | upper | lower | separator
 
