@@ -52,8 +52,7 @@ None.
   with the year first, so "gas 20122026" leaves every day unknown.
 - A name is unclear, like one with only a year, if it has half a period ("Jan-Dec 2025"), a period
   that runs backward, two dates with other words between them, or three dates. Numbers are half a
-  period only if two are punctuated like the date beside them, as in "01.10 to 31.12.2025". That
-  takes in "unit 1.04 to 31.12.2025".
+  period only if two are punctuated like the date beside them, as in "01.10 to 31.12.2025".
 - A full date keeps its numbers out of a short date only if it exists and can be told from its
   neighbors. A dash before a month's name parts it from a short date, so "1.4.25 - March 2026" has
   one, but "1.4.25 March 2026" begins on 25 March. A day may have its ending, as in "1st.4.25".

@@ -169,6 +169,9 @@ small letter begins a new word, so `GasCert` is two words, and so is `fAILED`, b
   `next`, `renew` and `renews`. Anywhere else they make the name unclear, except for a `to` before
   the dates that has a number or a single letter on each side, as in "units 1 to 4", "A to D" or
   "1A to 1D". So `insurance issued to Acme 2026-04-01` is unclear.
+- **A `to` makes a name unclear** between a number that's no part of a date, and a date that begins
+  with a number of one or two digits, as in `gas units 1 to 12, January 2027` or
+  `gas 10th to 31st January 2027`.
 - **These leave a date unclear,** just before a name's only date: `end` without `date`, `renewal`
   and `renewal date`. Anywhere else they mean nothing, as in `insurance West End House 2026-03-31`.
   A month's name or abbreviation that isn't part of a date also makes a name unclear. In
@@ -193,6 +196,11 @@ certificate that begins on that date.
   `gas void 2026-10-01` to `gas 2026-06-01` counts as that certificate, and is listed as misnamed.
   A link called `gas 2026-06-01` to `failed.pdf` gives cover and isn't listed, and so does a hard
   link of that name to `gas bill 2026-06-01`.
+- The rule for a `to` after a number also takes in real ends, so `gas flat 11 to 30 June 2027` and
+  `gas 4 to 13.03.2026` are unclear. Write `gas flat 11 to 2027-06-30` or
+  `gas flat 11 valid to 30 June 2027`. It misses a range that has a letter before the `to` or is
+  joined by another word, so `gas units 1A to 12, June 2026` and `gas 1 through 12 June 2026` end on
+  12 June.
 - `1-31 March 2026` begins on the 31st, since an inspection may take several days. Short dates
   aside, a two-digit year widens no doubt, so `gas 2025-27` is unknown only around 2025.
 - A link to an outside folder, from above the units, is a place unless `--filing` names it. So

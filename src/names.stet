@@ -214,6 +214,17 @@ fn joins_range(name: [Word], at: Size) -> Bool {
   word.text == "to" and before.is_number_or_letter() and after.is_number_or_letter()
 }
 
+// In "units 1 to 12, January 2027" or "10th to 31st January 2027", the "to" doesn't mark an end.
+fn follows_start_of_range(name: [Word], written: [WrittenDate], date: WrittenDate) -> Bool {
+  [.., number, joint] = name[..date.start] else return false
+  first = name[date.start]
+  joint.text == "to"
+    and number.is_number()
+    and first.is_number()
+    and first.text.size <= 2
+    and not written.any(other => other.start <= date.start - 2 < other.end)
+}
+
 // "Year end" gives a last day but "Mile End" doesn't, and a renewal date may be the first or the
 // last.
 fn may_mark_end(word: Str) -> Bool { word is "end" | "renewal" }
@@ -324,6 +335,8 @@ fn period_of(name: [Word], order: Order) -> Period {
     is_about_end = marks_end(word.text) and not (at < earliest.start and joins_range(name, at))
     if is_about_end and not written.any(date => date.start == at + 1) { return unclear }
   }
+
+  if written.any(date => follows_start_of_range(name, written, date)) { return unclear }
 
   is_end = written.map(date => date.start > 0 and marks_end(name[date.start - 1].text))
   (start, end) = match is_end {

@@ -293,12 +293,7 @@ test "a period in numbers covers no day outside it, whatever part of a date is l
 }
 
 test "a unit's number or a policy's years aren't half of a period" {
-  name = each(
-    "gas 1-2 2025-03-14",
-    "gas 2025-26 2025-03-14",
-    "gas 2025-2026 14-03-2025",
-    "gas 4 to 13.03.2026",
-  )
+  name = each("gas 1-2 2025-03-14", "gas 2025-26 2025-03-14", "gas 2025-2026 14-03-2025")
   expect summary(name) == "2025-03-14..2026-03-13"
 }
 
@@ -410,6 +405,10 @@ test "a to after a number ends a period only if the date can't be the end of a r
       expect summary("alarm {start} to {end}") == exactly(day - 6, day)
     }
   }
+}
+
+test "a day before a whole date is the start of a range" {
+  expect summary(each("gas 4 to 13.03.2026", "gas flat 11 to 30 June 2026")) == summary("gas 2026")
 }
 
 test "a number that's part of a date or a kind doesn't begin a range" {
