@@ -1105,3 +1105,59 @@ test "a to still marks an end after a date or a word, or before a year" with sce
     """
   expect_report("gas: 12 months", files, 0, stdout)
 }
+
+test "a unit's number isn't the day of the month" with scenarios {
+  files = ["Mill/1/G30/.keep", "Mill/gas flat G30 January 2026.pdf"]
+  stdout = """
+    Survey of 1 unit, from 2026-01-08 to 2027-01-08:
+    KIND  COVERED TODAY  DAYS COVERED  UNCOVERED  UNKNOWN
+    gas          0 of 1           335          0       31
+
+    Gaps:
+    UNIT        KIND  MARK     FROM        TO          DAYS
+    Mill/1/G30  gas   unknown  2026-01-08  2026-01-30    23
+    Mill/1/G30  gas   unknown  2027-01-01  today          8
+
+    Expirations by 2027-04-08: none
+
+    Renewals that would cover the most units:
+    LAST DAY    KIND  DOCUMENT                            UNITS  WHICH
+    2026-12-31  gas   Mill/gas flat G30 January 2026.pdf      1  Mill/1/G30
+
+    Files to check:
+    FILE                                REMARK
+    Mill/gas flat G30 January 2026.pdf  partly in doubt: its date could be more than one day
+
+    """
+  expect_report("gas: 12 months", files, 1, stdout)
+}
+
+test "a label is a whole date, or no part of one" with scenarios {
+  files = [
+    "Mill/1/30/gas_flat_30_01_2026.pdf",
+    "Mill/1/A/gas heating unit 2026-06-01.pdf",
+    "Mill/1/Suite 2010/gas suite 2010.pdf",
+  ]
+  stdout = """
+    Survey of 3 units, from 2026-01-08 to 2027-01-08:
+    KIND  COVERED TODAY  DAYS COVERED  UNCOVERED  UNKNOWN
+    gas          1 of 3           222        144      732
+
+    Gaps:
+    UNIT               KIND  MARK       FROM        TO          DAYS
+    Mill/1/30          gas   unknown    2026-01-08  today        366
+    Mill/1/A           gas   uncovered  2026-01-08  2026-05-31   144
+    Mill/1/Suite 2010  gas   unknown    2026-01-08  today        366
+
+    Expirations by 2027-04-08: none
+
+    Renewals that would cover the most units: none
+
+    Files to check:
+    FILE                                  REMARK
+    Mill/1/30/gas_flat_30_01_2026.pdf     in doubt: no period can be read from its name
+    Mill/1/Suite 2010/gas suite 2010.pdf  in doubt: no period can be read from its name
+
+    """
+  expect_report("gas: 12 months", files, 1, stdout)
+}
