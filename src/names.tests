@@ -416,3 +416,42 @@ test "a number that's part of a date or a kind doesn't begin a range" {
     each("gas 2025-03-14 to 13 March 2026", "gas 14 March 2025 to 13.03.2026", "cp12 to 13.03.2026")
   ) == "2025-03-14..2026-03-13"
 }
+
+test "a name reads the same whatever number its unit has" (day: WrittenDay, other: WrittenDay) {
+  date = Date.from_day_number(day)
+  (month, gap) = (time.month_names[date.month - 1], sim.one_of([" ", "_", ", "]))
+  before = sim.one_of(["gas unit", "Flat", "gas_2B,SUITE", "CP12 é flat"])
+  rests: List<Text> = [
+    "",
+    "{month} {date.year}",
+    "{month} {date.day}",
+    in_form(day, sim.one_of(["Y", "m Y", "m d", "d m Y", "Y m d"]), gap),
+    in_form(day, "d m Y", "."),
+    date_text(day),
+    "expires {date_text(day)}",
+  ]
+  for form in ["d", "Gd", "1.d", "2-d", "m.d", "Y", "AY", "Y-m", "m.Y", "d.m"] {
+    for rest in rests {
+      name = "{before}{gap}{in_form(other, form, "")}{gap}{rest} gas.pdf"
+      expect (name, summary(name)) == (name, summary("gas {rest}"))
+    }
+  }
+}
+
+test "a label that holds a whole date gives that date, and no part of another" (day: WrittenDay) {
+  date = in_form(day, sim.one_of(["Y-m-d", "Ymd", "d.m.Y"]), "")
+  expect summary("gas heating unit {date}{sim.one_of(["", ".pdf", " scan"])}")
+    == summary("gas {date}")
+  expect summary("gas unit 2025-01-01-30 June 2026") == summary("gas 2025-01-01 to June 2026")
+  expect summary("gas unit 2025-01-01-2026-06-30") == "2025-01-01..2026-06-30"
+  expect summary("gas unit 01.01-31.12.2025") == summary("gas 2025")
+}
+
+test "a date that's split after a unit word loses its first number" {
+  expect summary(each("gas_heating_unit_2026_06_01", "gas suite 2010.pdf")) == summary("gas")
+  expect summary("gas_flat_30_01_2026") == summary("gas 2026")
+}
+
+test "a short date still leaves every day unknown if a label has some of it, or all" {
+  expect summary("gas {each("unit 1.4.25", "unit_1_4_25")} - 31 March 2026") == summary("gas")
+}
