@@ -1,7 +1,9 @@
 # Notes
 
 ## Open questions
-None.
+- Should a label's number count toward a short date that's only partly in the label, as in
+  `gas_unit_1_4_25 - 31 March 2026`? The ticket's rule for a label's numbers says no, but that name
+  would then cover the year after it ended. Rule 11 is kept, so it leaves every day unknown.
 
 ## Rules that must always hold
 1. Every required day is marked exactly once, as covered, uncovered or unknown. No other day is.
@@ -28,6 +30,7 @@ None.
 17. A file with no label counts for every unit that it's filed in, filed above or linked from.
 18. A file that names a required kind is always listed if its label takes it from the unit that it's
     in, or if, despite its label, it covers several units by being filed above them.
+19. A unit's number never supplies just part of a certificate's date.
 
 ## Other rules that a user would notice
 - Every kind is required of every unit on every day, unless `--scope` excuses it. The survey runs
@@ -56,6 +59,9 @@ None.
 - A full date keeps its numbers out of a short date only if it exists and can be told from its
   neighbors. A dash before a month's name parts it from a short date, so "1.4.25 - March 2026" has
   one, but "1.4.25 March 2026" begins on 25 March. A day may have its ending, as in "1st.4.25".
+- A label's numbers aren't half a period either, so "unit 1.04 31.12.2025" begins on its date. But a
+  label that holds a full date is read as it stands, so "unit 01.10-31.12.2025" is unclear. These
+  rules for a label's numbers go for any name that's read, even a link's or its target's.
 - Words such as "the" and "th" are passed over in a range too, so "1st to 4th floor" is one. A time
   can look like the end of a range: "unit 4 to 12 noon 31 March 2026" begins on its date.
 - Kinds match whole words, whatever their case and punctuation, and "fire alarm" wins over "fire".

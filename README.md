@@ -155,6 +155,10 @@ above. So `Mill/gas unit A 2026-06-01.pdf` covers all of Mill if two floors have
 has. If it's above two or more units, it's listed as unmatched, which doesn't change the exit code.
 Both remarks are only for files that name a required kind and have no other remark.
 
+A label's numbers count toward a date only if the label holds that date's year, month and day. So
+`gas flat G30 January 2026` gives only a month, `gas suite 2010` has no date, and
+`gas heating unit 2026-06-01` keeps its date.
+
 Labels don't apply to a symbolic link to a file, whatever either name says, nor to anything that a
 unit reaches by its own link to a folder. A hard link is an ordinary file, with the label in its own
 name. A link that serves as a building, a floor or a filing folder acts as that folder.
@@ -201,6 +205,11 @@ certificate that begins on that date.
   `gas flat 11 valid to 30 June 2027`. It misses a range that has a letter before the `to` or is
   joined by another word, so `gas units 1A to 12, June 2026` and `gas 1 through 12 June 2026` end on
   12 June.
+- Whatever follows `unit`, `flat` or `suite` is taken for a label, even the first number of a date.
+  So `gas_heating_unit_2026_06_01` has no date, and `gas heating unit 2025-04 - 2026-03` begins in
+  March 2026. Join a full date by dashes or dots, or put a word before it. A unit's number that isn't
+  a label may still be taken for part of a date, as in `gas shop G30 January 2026` and
+  `gas flat-G30 January 2026`.
 - `1-31 March 2026` begins on the 31st, since an inspection may take several days. Short dates
   aside, a two-digit year widens no doubt, so `gas 2025-27` is unknown only around 2025.
 - A link to an outside folder, from above the units, is a place unless `--filing` names it. So

@@ -17,9 +17,10 @@ fn Candidate.overlaps(self, other: Candidate) -> Bool { @start < other.end and o
 
 // Returns the dates in order. It's none if one doesn't exist or is incomplete, or if they can't be
 // told apart.
-pub fn find(name: [Word], order: Order) -> List<WrittenDate>? {
+pub fn find(whole_name: [Word], order: Order) -> List<WrittenDate>? {
+  name = without_unit_number(whole_name)
   var found = try whole_dates(name, order)
-  for month in at_each_word(name, start => month_at(name, start)) {
+  for month in dates_in(name, start => month_at(name, start)) {
     if not found.any(date => date.overlaps(month)) { found.push(month) }
   }
 
@@ -36,7 +37,8 @@ pub fn find(name: [Word], order: Order) -> List<WrittenDate>? {
 
 // Returns the days from the first year that a name mentions through the last. It's none if there
 // are none, or if eight digits end with one, as 20122026 does, since those aren't read as a date.
-pub fn years_mentioned(name: [Word]) -> Span? {
+pub fn years_mentioned(whole_name: [Word]) -> Span? {
+  name = without_unit_number(whole_name)
   if name.any(word => word.text.size == 8 and year_of(word.text.last_bytes(4)) is not none) {
     return none
   }
@@ -45,13 +47,14 @@ pub fn years_mentioned(name: [Word]) -> Span? {
   Span { first: try day_on(try years.min(), 1, 1), last: try day_on(try years.max(), 12, 31) }
 }
 
-// Whether a name has numbers such as 1.4.25, none of which is part of a full date.
+// Whether a name has numbers such as 1.4.25, none of which is part of a full date. A label's
+// numbers count here, since a short date gives no day, and overlooking one could give false cover.
 pub fn has_short_date(name: [Word], order: Order) -> Bool {
   short = at_each_word(name, start => short_at(name, start))
   if short.is_empty() { return false }
 
   // Dates that can't be told apart, or that don't exist, account for none of their numbers.
-  full = (whole_dates(name, order) else []).filter(date => {
+  full = (whole_dates(without_unit_number(name), order) else []).filter(date => {
     not date.meanings.is_empty() and not is_split_by_dash(name[date.start..date.end])
   })
 
@@ -65,10 +68,22 @@ fn is_split_by_dash(date: [Word]) -> Bool {
   joint != year.separator and (joint.has('-') or joint.contains("–"))
 }
 
+// Clears the numbers in a name's label, unless it holds a whole date, as in "unit 2026-06-01".
+fn without_unit_number(name: [Word]) -> List<Word> {
+  var rest = copy name
+  if whole_dates(name.filter(word => word.is_in_label), :either) is some([]) {
+    for edit word in rest {
+      if word.is_in_label and word.is_number() { word.text.clear() }
+    }
+  }
+
+  rest
+}
+
 fn whole_dates(name: [Word], order: Order) -> List<Candidate>? {
-  compact = at_each_word(name, start => compact_at(name, start))
-  year_first = at_each_word(name, start => year_first_at(name, start))
-  year_last = at_each_word(name, start => year_last_at(name, start, order))
+  compact = dates_in(name, start => compact_at(name, start))
+  year_first = dates_in(name, start => year_first_at(name, start))
+  year_last = dates_in(name, start => year_last_at(name, start, order))
   if not year_first.any(one => year_last.any(other => one.overlaps(other))) {
     return compact + year_first + year_last
   }
@@ -125,6 +140,18 @@ fn is_part_of_date(pair: [Word], separator: Str) -> Bool {
       (none, some(month)) => 1 <= month <= 12 and year_of(first.text) is not none
       (none, none) => false
     }
+}
+
+// A date that takes a number from the label has to be all in the label.
+fn dates_in(name: [Word], read_at: fn(Size) -> Candidate?) -> List<Candidate> {
+  var found = at_each_word(name, read_at)
+  found.retain(date => {
+    written = name[date.start..date.end]
+    written.all(word => word.is_in_label)
+      or not written.any(word => word.is_in_label and word.is_number())
+  })
+
+  found
 }
 
 fn at_each_word(name: [Word], read_at: fn(Size) -> Candidate?) -> List<Candidate> {

@@ -2,6 +2,7 @@
 // finds that unit.
 import unicode
 import ./places { Place }
+import ./words { Word }
 
 const separators = ascii_set(" _,")
 
@@ -14,12 +15,23 @@ fn without_extension(name: Str) -> Str {
   if not ending.is_empty() and ending.chars.all(c => unicode.is_letter(c)) { stem } else { name }
 }
 
+// Marks those of a file's words that make up its label.
+pub fn mark_words(file_name: Str, edit name: [Word]) {
+  (before, label) = cut_at_label(without_extension(file_name)) else return
+  start = words.split(before).size
+  for edit word in name[start..start + words.split(label).size] { word.is_in_label = true }
+}
+
 // A label is returned as a key, so that case doesn't matter.
-fn find(name: Str) -> Text? {
-  var pieces = name.split_in(separators)
-  pieces.retain(piece => not piece.is_empty())
+fn find(name: Str) -> Text? { unicode.name_key((try cut_at_label(name)).1) }
+
+// Returns all that comes before the label, and the label.
+fn cut_at_label(name: Str) -> (Str, Str)? {
+  pieces = name.split_in(separators)
   if pieces.count(is_unit_word) != 1 { return none }
-  unicode.name_key(try pieces.get((try pieces.find_where(is_unit_word)) + 1))
+  next = (try pieces.find_where(is_unit_word)) + 1
+  at = next + try pieces[next..].find_where(piece => not piece.is_empty())
+  (name[..pieces[..at].sum(piece => piece.size + 1)], pieces[at])
 }
 
 fn is_unit_word(piece: Str) -> Bool {

@@ -2,6 +2,7 @@
 import ./calendar { Span }
 import ./dates { Order, WrittenDate }
 import ./kinds { Kind, Mention }
+import ./labels
 import ./remarks { Remark }
 import ./term { Term }
 import ./timeline { Validity }
@@ -139,6 +140,7 @@ fn Conventions.wording(self, file_name: Str) -> Wording {
   for mention in mentions { named.push_unique(mention.kind) }
   clear_kinds(edit name, mentions)
   is_doubted = name.any(word => casts_doubt(word.text))
+  labels.mark_words(file_name, edit name)
   join_end_date(edit name)
   Wording { kinds: named, is_doubted, dating: without_fillers(name) }
 }
@@ -189,7 +191,7 @@ fn without_fillers(name: [Word]) -> List<Word> {
     if is_filler(word.text) {
       separator += word.text
     } else {
-      kept.push(Word { text: word.text, separator: replace(edit separator, "") })
+      kept.push(Word { ..word, separator: replace(edit separator, "") })
     }
   }
 

@@ -442,7 +442,7 @@ test "a label that holds a whole date gives that date, and no part of another" (
   date = in_form(day, sim.one_of(["Y-m-d", "Ymd", "d.m.Y"]), "")
   expect summary("gas heating unit {date}{sim.one_of(["", ".pdf", " scan"])}")
     == summary("gas {date}")
-  expect summary("gas unit 2025-01-01-30 June 2026") == summary("gas 2025-01-01 to June 2026")
+  expect summary("gas unit 2025-01-01-30 June 2026") == summary("gas 2025-01-01 A June 2026")
   expect summary("gas unit 2025-01-01-2026-06-30") == "2025-01-01..2026-06-30"
   expect summary("gas unit 01.01-31.12.2025") == summary("gas 2025")
 }

@@ -2,7 +2,7 @@
 import unicode
 
 // A run of letters, in lower case, or a run of digits. `separator` is what came just before it.
-pub data Word { text: Text, separator: Text }
+pub data Word { text: Text, separator: Text, is_in_label: Bool = false }
 
 pub fn Word.is_number(self) -> Bool { @text.get(0) is some(byte) and byte.is_digit() }
 
