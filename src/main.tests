@@ -520,6 +520,17 @@ test "a scope that can't be used says why" with scenarios {
   })
 }
 
+test "a second scope is refused" with scenarios {
+  scenarios.run(main, autostart: false, () => {
+    write_file("kinds", "gas: 12 months\nlift: 6 months\n")
+    write_file("a", "Mill: needs lift\n")
+    write_file("b", ".: no lift\n")
+    write_file("estate/Mill/1/A/gas 2026-06-01.pdf", "%PDF")
+    expect run_command("kinds estate --today 2027-01-08 --scope a --scope b")
+      == refused("--scope can be given only once")
+  })
+}
+
 // Surveys an estate of just these files, on 2027-01-08 and with a scope.
 fn expect_scoped(listed: Str, lines: Str, files: [Str], outcome: CommandResult) {
   scenarios.run(main, autostart: false, () => {
