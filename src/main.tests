@@ -531,6 +531,25 @@ test "a second scope is refused" with scenarios {
   })
 }
 
+test "no scope is dropped, however it's written and wherever it is" with scenarios {
+  with_estate(() => {
+    write_file("a", "mill: needs gas")
+    write_file("b", ".: no gas")
+    var arguments: List<Text> = ["kinds", "estate", "--full"]
+    for _ in 0..each(2, 3) { arguments.insert(each(0, 2), each("--scope a", "--scope=b")) }
+
+    expect run_command(arguments.join(" ")) == refused("--scope can be given only once")
+  })
+}
+
+test "any other option that takes one value keeps its last" with scenarios {
+  with_estate(() => {
+    first = "--since 2020-01-01 --today 2021-01-01 --ahead 1 --depth 1 --dates month-first --full"
+    last = "--since 2026-01-01 --today 2027-01-08 --ahead 60 --depth 3 --dates day-first --full"
+    expect run_command("kinds estate {first} {last}") == run_command("kinds estate {last}")
+  })
+}
+
 // Surveys an estate of just these files, on 2027-01-08 and with a scope.
 fn expect_scoped(listed: Str, lines: Str, files: [Str], outcome: CommandResult) {
   scenarios.run(main, autostart: false, () => {
