@@ -60,7 +60,7 @@ couldn't be written. A closed pipe, as after `| head`, ends it quietly with 141.
 | `--depth N` | how many levels down the units are | 3: building/floor/unit |
 | `--filing NAME` | a folder such as `Certificates` that isn't a floor or a unit; may be repeated | none |
 | `--dates ORDER` | whether 03-04-2025 is `day-first` or `month-first` | `either` |
-| `--scope FILE` | where and when each kind is required | everywhere and always |
+| `--scope FILE` | where and when each kind is required; a second is refused | everywhere and always |
 | `--full` | shorten no list, and show each unit's documents and how they reach it | off |
 
 A kind lasts a number of days, weeks, months or years.

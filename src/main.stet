@@ -61,6 +61,13 @@ Options is cli.Cli {
 // Why a survey couldn't be made, in words for the user.
 type Refusal { message: Text }
 
+// cli.read keeps just the last of them, and with a List, --help would say that it can be repeated.
+fn has_second_scope() -> Bool {
+  arguments = Env.args()
+  options = arguments[..arguments.find_where(argument => argument == "--") else arguments.size]
+  options.count(option => option == "--scope" or option.starts_with("--scope=")) > 1
+}
+
 fn local_date() -> Date {
   here = zone.local(system.time_zone()) catch e { fail Refusal { message: "{e}" } }
   here.to_local(Clock.now()).date
@@ -117,6 +124,8 @@ fn make_survey(options: Options) -> Survey {
 
   // Only --scope can excuse a day.
   claim if succeeds and options.scope is none { result.estate.scope.lines.is_empty() }
+
+  if has_second_scope() { fail Refusal { message: "--scope can be given only once" } }
 
   surveyed = surveyed_days(options)
   coming = coming_days(surveyed.last, options.ahead)

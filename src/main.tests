@@ -542,6 +542,14 @@ test "no scope is dropped, however it's written and wherever it is" with scenari
   })
 }
 
+test "a name that looks like --scope isn't a second one" with scenarios {
+  with_estate(() => {
+    write_file("scope", ".: no gas, insurance")
+    write_file("--scope", "gas: 1 year\ninsurance: 1 year")
+    expect run_command("--scope scope --filing=--scope -- --scope estate").exit_code == 0
+  })
+}
+
 test "any other option that takes one value keeps its last" with scenarios {
   with_estate(() => {
     first = "--since 2020-01-01 --today 2021-01-01 --ahead 1 --depth 1 --dates month-first --full"
