@@ -1,4 +1,5 @@
 // These tests run the real main on a simulated machine.
+import file_details
 import server/scenarios { CommandResult, main_host, run_command, write_file }
 
 fn with_estate(scene: fn()) {
@@ -1198,4 +1199,68 @@ test "a label is a whole date, or no part of one" with scenarios {
 
     """
   expect_report("gas: 12 months", files, 1, stdout)
+}
+
+// Surveys Mill, which has this one certificate, and whose second floor can't be listed.
+fn expect_with_closed_floor(certificate: Str, stdout: Str) {
+  scenarios.run(main, autostart: false, () => {
+    write_file("kinds", "gas: 12 months")
+    for file in ["1/Flat 1/.keep", "1/Flat 2/.keep", "2/Flat 3/.keep", certificate] {
+      write_file("estate/Mill/{file}", "%PDF")
+    }
+
+    file_details.chmod("estate/Mill/2", 0)
+    expect run_command("kinds estate --today 2027-01-08") == CommandResult { exit_code: 1, stdout }
+  })
+}
+
+test "a closed floor isn't taken for the flat with its number" with scenarios {
+  stdout = """
+    Survey of 3 units, from 2026-01-08 to 2027-01-08:
+    KIND  COVERED TODAY  DAYS COVERED  UNCOVERED  UNKNOWN
+    gas          1 of 3           222        510      366
+
+    Gaps:
+    UNIT           KIND  MARK       FROM        TO          DAYS
+    Mill/1/Flat 1  gas   uncovered  2026-01-08  today        366
+    Mill/1/Flat 2  gas   uncovered  2026-01-08  2026-05-31   144
+    Mill/2         gas   unknown    2026-01-08  today        366
+
+    Expirations by 2027-04-08: none
+
+    Renewals that would cover the most units: none
+
+    Files to check:
+    FILE    REMARK
+    Mill/2  in doubt: it can't be examined (access is denied)
+
+    """
+  expect_with_closed_floor("gas flat 2 2026-06-01.pdf", stdout)
+}
+
+test "a certificate that may be for a flat on a closed floor covers no day" with scenarios {
+  stdout = """
+    Survey of 3 units, from 2026-01-08 to 2027-01-08:
+    KIND  COVERED TODAY  DAYS COVERED  UNCOVERED  UNKNOWN
+    gas          0 of 3             0        288      810
+
+    Gaps:
+    UNIT           KIND  MARK       FROM        TO          DAYS
+    Mill/1/Flat 1  gas   uncovered  2026-01-08  2026-05-31   144
+    Mill/1/Flat 1  gas   unknown    2026-06-01  today        222
+    Mill/1/Flat 2  gas   uncovered  2026-01-08  2026-05-31   144
+    Mill/1/Flat 2  gas   unknown    2026-06-01  today        222
+    Mill/2         gas   unknown    2026-01-08  today        366
+
+    Expirations by 2027-04-08: none
+
+    Renewals that would cover the most units: none
+
+    Files to check:
+    FILE                            REMARK
+    Mill/2                          in doubt: it can't be examined (access is denied)
+    Mill/gas flat 3 2026-06-01.pdf  unmatched: its label fits no unit here, or several
+
+    """
+  expect_with_closed_floor("gas flat 3 2026-06-01.pdf", stdout)
 }
