@@ -1,4 +1,5 @@
 import file_details
+import io
 import sim
 import system { FakeDisk }
 import ./helpers { make_estate, read_estate }
@@ -265,7 +266,13 @@ table Flat | path: Str {
   c        | "shed/1/c"
 }
 
-type Label = a | b | c | z
+table Label | text: Str {
+  a         | "a"
+  b         | "b"
+  c         | "c"
+  two       | "2"
+  z         | "z"
+}
 
 // Makes the chosen flats, with a file in any folder on the way to one of them, and returns its
 // path.
@@ -289,7 +296,7 @@ test "a labeled certificate is listed just if it covers no unit, or several" (
   home: Flat,
   label: Label,
 ) {
-  path = make_labeled_file(flats, home, "gas flat {label.name} 2026-06-01")
+  path = make_labeled_file(flats, home, "gas flat {label.text} 2026-06-01")
   estate = read_estate(unit_depth: 3)
   covered = estate.duties().count(duty => not estate.evidence(duty).is_empty())
   expect listed_files(estate) == if covered == 1 { [] } else { [path] }
@@ -301,7 +308,7 @@ test "a label gives no remark to a file that has another, or that names no kind"
   label: Label,
 ) {
   name = sim.one_of(["gas", "gas bill 2026-06-01", "gas June 2026", "lease 2026-06-01"])
-  _ = make_labeled_file(flats, home, "{name} flat {label.name}")
+  _ = make_labeled_file(flats, home, "{name} flat {label.text}")
   estate = read_estate(unit_depth: 3)
   expect estate.documents_to_check(true) == estate.documents
 }
@@ -311,4 +318,78 @@ test "a file that's above one unit in each of two places is listed, if they're d
   expect listed_files(read_estate(unit_depth: 3)).is_empty()
   make_estate(["shed/1/{each("a", "b")}/", "shed/certs -> ../mill/certs"])
   expect listed_files(read_estate(unit_depth: 3)).size == 1
+}
+
+// The units that have a document that's sure of some day.
+fn covered_units() -> List<Text> {
+  estate = read_estate(unit_depth: 3)
+  estate.duties()
+    .filter(duty => estate.validities(duty).any(validity => validity.sure is not none))
+    .map(duty => "{estate.unit_name(duty.unit)}")
+}
+
+type Closing = no_rights | names_only | behind_a_link
+
+fn close(folder: Str, closing: Closing) {
+  match closing {
+    :no_rights => file_details.chmod(helpers.in_estate(folder), 0)
+    :names_only => file_details.chmod(helpers.in_estate(folder), 0x124)
+    :behind_a_link => {
+      io.make_folders("locked")
+      io.rename(helpers.in_estate(folder), "locked/moved")
+      make_estate(["{folder} -> /here/locked/moved"])
+      file_details.chmod("locked", 0)
+    }
+  }
+}
+
+test "closing a folder never makes a labeled certificate cover another unit" (
+  flats: [Bool; 5],
+  home: Flat,
+  label: Label,
+  shut: Flat,
+  closing: Closing,
+) {
+  make_estate(["{shut.path}/"])
+  _ = make_labeled_file(flats, home, "gas flat {label.text} 2026-06-01")
+  estate = read_estate(unit_depth: 3)
+  units = estate.duties().map(duty => "{estate.unit_name(duty.unit)}")
+  before = covered_units()
+  close(shut.path.split('/').list()[..=Sim.below(3)].join("/"), closing)
+
+  // A closed building or floor stands for all the units in it.
+  for covered in covered_units() {
+    inside = units.filter(unit => covered == "." or "{unit}/".starts_with("{covered}/"))
+    expect inside.filter(unit => not before.has(unit)) == []
+  }
+}
+
+test "a closed folder takes no cover from a file whose unit is in reach, or that's elsewhere" {
+  make_units()
+  make_estate(["mill/gas unit b 2026-06-01", "shed/gas unit z 2026-06-01"])
+  close(each("mill/2", "mill/2/a"), each(Closing.all))
+  expect covered_units() == ["mill/1/b", "shed/1/c"]
+}
+
+test "a unit that can't be listed still has its label" {
+  make_units()
+  make_estate(["mill/gas unit b 2026-06-01"])
+  close("mill/1/b", :no_rights)
+  expect covered_units() == ["mill/1/b"]
+}
+
+test "a file that may be for a unit out of reach is listed, and a unit's own link still shares it" {
+  make_units()
+  make_estate(["mill/certs/gas unit z 2026-06-01", "mill/1/a/see -> ../../certs"])
+  close("mill/2", each(Closing.all))
+  expect covered_units() == ["mill/1/a"]
+  expect listed_files(read_estate(unit_depth: 3)).has("mill/certs/gas unit z 2026-06-01")
+}
+
+test "a file in a unit is in doubt if it may name a neighbor that's out of reach" {
+  make_units()
+  make_estate(["mill/1/a/gas unit b 2026-06-01"])
+  close("mill/1/b", :behind_a_link)
+  expect covered_units() == []
+  expect listed_files(read_estate(unit_depth: 3)).has("mill/1/a/gas unit b 2026-06-01")
 }
