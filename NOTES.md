@@ -4,6 +4,9 @@
 - Should a label's number count toward a short date that's only partly in the label, as in
   `gas_unit_1_4_25 - 31 March 2026`? The ticket's rule for a label's numbers says no, but that name
   would then cover the year after it ended. Rule 11 is kept, so it leaves every day unknown.
+- Should an entry that can't be examined be judged by its name, when a label is looked for? For rule
+  20 it's taken for a possible building, floor or unit, even if it's called `plan.pdf`. So one such
+  link on a floor leaves unknown the labeled files there that match no unit in reach.
 
 ## Rules that must always hold
 1. Every required day is marked exactly once, as covered, uncovered or unknown. No other day is.
@@ -31,6 +34,7 @@
 18. A file that names a required kind is always listed if its label takes it from the unit that it's
     in, or if, despite its label, it covers several units by being filed above them.
 19. A unit's number never supplies just part of a certificate's date.
+20. A folder that can't be listed never makes a labeled certificate cover another unit.
 
 ## Other rules that a user would notice
 - Every kind is required of every unit on every day, unless `--scope` excuses it. The survey runs
@@ -71,8 +75,13 @@
 - For a label, a run of spaces, underscores and commas is one split, and a folder's name has no
   extension to drop. Nothing else is evened out, so `04` isn't `4`, and `unit-4` has no label.
 - An undivided building or floor is a unit with a label, but it's also the nearest place that holds
-  its own files, so it keeps them all. A unit that needs nothing still has its label. Units that are
-  out of reach have none, so they don't make a label ambiguous.
+  its own files, so it keeps them all. A unit that needs nothing still has its label. So does a unit
+  that can't be listed, if it's at `--depth`. Units that are out of reach have none, so they don't
+  make a label ambiguous.
+- For labels, a building or a floor counts as one that can't be listed if an entry in it can't be
+  examined, unless that has a `--filing` name. It then has no label even if it's undivided, and a
+  labeled file that it holds or links to is in doubt unless a unit in reach has the label. So is one
+  in the own folders of a unit on such a floor. A dangling link hides no unit in this way.
 - A unit whose folder is itself a link has the link's name for its label, and keeps all that's in
   the folder. So it does with any link of its own, even one that has a `--filing` name or leads back
   to its own folders. But a link from within a building's or a floor's filing folder is part of that

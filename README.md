@@ -155,6 +155,10 @@ above. So `Mill/gas unit A 2026-06-01.pdf` covers all of Mill if two floors have
 has. If it's above two or more units, it's listed as unmatched, which doesn't change the exit code.
 Both remarks are only for files that name a required kind and have no other remark.
 
+A building or a floor that can't be listed has no label. If one is below a file whose label no unit in
+reach has, the file covers no day, leaves its period unknown for the units below it, and is listed
+as unmatched.
+
 A label's numbers count toward a date only if the label holds that date's year, month and day. So
 `gas flat G30 January 2026` gives only a month, `gas suite 2010` has no date, and
 `gas heating unit 2026-06-01` keeps its date.

@@ -316,7 +316,8 @@ fn Estate.gather(edit self, plan: Plan, place: Size, by_folder: [List<DocumentId
   for done, source in sources {
     invariant @holds_no_less_than(old self), @holds_all_from(place, sources[..done])
 
-    is_shared = @places[place].is_unit and (source.link is not none or linked.has(source.folder))
+    is_shared =
+      @places[place].is_known_unit() and (source.link is not none or linked.has(source.folder))
     @hold(place, source, is_shared, by_folder[Int(source.folder)])
   }
 }
@@ -336,6 +337,13 @@ fn Estate.holder(self, place: Size, label: Text?) -> Size? {
   if here.above.size < @layout.unit_depth { return place }
   floor = here.above.last() else return place
   if @named_unit(floor, label) is some(named) and named != place { none } else { place }
+}
+
+// Whether a file with this label that's filed at `place` may be for a unit that's out of reach.
+fn Estate.is_in_doubt(self, place: Size, label: Text?) -> Bool {
+  here = @places[place]
+  nearest = if here.above.size < @layout.unit_depth { place } else { here.above.last() else place }
+  @by_label.may_name_hidden_unit(nearest, label)
 }
 
 fn Estate.named_unit(self, outer: Size, label: Text?) -> Size? {
@@ -370,11 +378,13 @@ fn Estate.hold(edit self, place: Size, source: Source, is_shared: Bool, ids: [Do
     }
 
     document = @documents[id]
-    holder = @holder(place, if is_shared { none } else { document.label }) else {
+    label = if is_shared { none } else { document.label }
+    holder = @holder(place, label) else {
       @misfiled.add(id)
       continue
     }
 
+    is_in_doubt = @is_in_doubt(place, label)
     spec before = self
     for added, cover in document.reading.covers {
       invariant @holds_only_genuine(), @holds_no_less_than(before)
@@ -382,7 +392,7 @@ fn Estate.hold(edit self, place: Size, source: Source, is_shared: Bool, ids: [Do
 
       evidence = Evidence {
         document: id,
-        validity: cover.validity,
+        validity: if is_in_doubt { cover.validity.doubted() } else { cover.validity },
         link: source.link else document.link,
         is_inherited: not @places[place].is_unit,
         rank: @held_count,
@@ -550,7 +560,7 @@ pub fn Estate.validities(self, duty: Duty) -> List<Validity> {
   @evidence(duty).map(evidence => evidence.validity)
 }
 
-// Returns the labeled files that several units inherit.
+// Returns the labeled files that several units inherit, and those that are held in doubt.
 fn Estate.unmatched(self) -> Set<DocumentId> {
   only_units = places.only_units(@places)
 
@@ -560,7 +570,9 @@ fn Estate.unmatched(self) -> Set<DocumentId> {
     heir = only_units[holder].map(unit => @places[unit].folder)
     for evidence in held {
       id = evidence.document
-      if not evidence.is_inherited or @documents[id].label is none { continue }
+      if @documents[id].label is none { continue }
+      if evidence.validity.sure is none { unmatched.add(id) }
+      if not evidence.is_inherited { continue }
       is_for_one = heir is some(folder) and heirs.get_or_insert(id, folder) == folder
       if not is_for_one { unmatched.add(id) }
     }

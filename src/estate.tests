@@ -386,6 +386,13 @@ test "a file that may be for a unit out of reach is listed, and a unit's own lin
   expect listed_files(read_estate(unit_depth: 3)).has("mill/certs/gas unit z 2026-06-01")
 }
 
+test "a building whose floors are all out of reach isn't covered by one unit's certificate" {
+  make_estate(["mill/1/a/", "mill/1/b/", "../papers/", "mill/certs -> /here/papers"])
+  make_estate(["{each("mill", "../papers")}/gas unit {each("a", "mill")} 2026-06-01"])
+  close("mill/1", :behind_a_link)
+  expect covered_units() == []
+}
+
 test "a file in a unit is in doubt if it may name a neighbor that's out of reach" {
   make_units()
   make_estate(["mill/1/a/gas unit b 2026-06-01"])

@@ -42,7 +42,7 @@ fn of_unit(unit: Place) -> Text { of_folder(unit.name.cut_last('/').1 else unit.
 
 spec fn has_label(places: [Place], outer: Size, label: Str, unit: Int) -> Bool {
   places.get(unit) is some(place)
-    and place.is_unit
+    and place.is_known_unit()
     and place.above.has(outer)
     and of_unit(place) == label
 }
@@ -80,8 +80,8 @@ pub spec fn is_holder(
 }
 
 // The unit that has each label in a building, a floor or the top folder, by that place's position.
-// It's none if several do.
-pub type Index { units: Map<(Size, Text), Size?> = Map() }
+// It's none if several do. `hiding` has the places that may have units out of reach.
+pub type Index { units: Map<(Size, Text), Size?> = Map(), hiding: Set<Size> }
 
 pub spec fn Index.is_index_of(self, places: [Place]) -> Bool {
   opaque
@@ -98,7 +98,7 @@ spec fn Index.is_right(self, places: [Place]) -> Bool {
 }
 
 spec fn Index.has_seen(self, places: [Place], unit: Int, outers: [Size]) -> Bool {
-  if places.get(unit) is some(place) and place.is_unit {
+  if places.get(unit) is some(place) and place.is_known_unit() {
     every outer in outers {
       @units.get((outer, of_unit(place))) is some(only) and if only is some(kept) { kept == unit }
     }
@@ -108,12 +108,12 @@ spec fn Index.has_seen(self, places: [Place], unit: Int, outers: [Size]) -> Bool
 pub fn Index.new(places: [Place]) -> Index {
   claim result.is_index_of(places)
 
-  var index = Index {}
+  var index = Index { hiding: hiding_places(places) }
   for unit, place in places {
     invariant index.is_right(places)
     invariant every earlier in 0..unit { index.has_seen(places, earlier, places[earlier].above) }
 
-    if not place.is_unit { continue }
+    if not place.is_known_unit() { continue }
     label = of_unit(place)
     for done, outer in place.above {
       invariant index.is_right(places), index.has_seen(places, unit, place.above[..done])
@@ -125,6 +125,20 @@ pub fn Index.new(places: [Place]) -> Index {
   }
 
   index
+}
+
+fn hiding_places(places: [Place]) -> Set<Size> {
+  var hiding = Set<Size>()
+  for at, place in places {
+    if place.may_hide_units { hiding.extend(place.above + [at]) }
+  }
+
+  hiding
+}
+
+// Whether no unit in the place `outer` has the label, though one that's out of reach may.
+pub fn Index.may_name_hidden_unit(self, outer: Size, label: Text?) -> Bool {
+  @hiding.has(outer) and label is some(wanted) and not @units.has((outer, wanted))
 }
 
 // Returns the unit in the place `outer` that has the label, if exactly one does.

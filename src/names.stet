@@ -35,8 +35,7 @@ pub fn Reading.doubted(self, remark: Remark) -> Reading {
     cover.kind == @covers[at].kind and cover.validity.possible == @covers[at].validity.possible
   }
 
-  covers =
-    @covers.map(cover => Cover { ..cover, validity: Validity { ..cover.validity, sure: none } })
+  covers = @covers.map(cover => Cover { ..cover, validity: cover.validity.doubted() })
   Reading { covers, remark }
 }
 

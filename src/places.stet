@@ -1,7 +1,7 @@
 // Works out which folders are buildings, floors and units, and which folders hold their documents.
 import unicode
 import ./routes
-import ./tree { Entry, FolderId, Tree }
+import ./tree { Entry, Folder, FolderId, Tree }
 
 // Units are `unit_depth` levels below the top. A folder with one of the `filing_names` isn't a
 // building, a floor or a unit, but holds documents of the place that it's in.
@@ -9,7 +9,8 @@ pub data Layout { unit_depth: Size, filing_names: List<Text> }
 
 // The whole estate, a building, a floor or a unit. `above` has the positions of the places that
 // it's in, from the top down. `link` is set if the place's own folder is a link. `route` has the
-// entries that lead to it, and `is_linked` says whether any of them is a link.
+// entries that lead to it, and `is_linked` says whether any of them is a link. If it
+// `may_hide_units`, what it's divided into is out of reach, in whole or in part.
 pub data Place {
   name: Text,
   folder: FolderId,
@@ -17,6 +18,7 @@ pub data Place {
   above: List<Size>,
   is_unit: Bool = true,
   is_linked: Bool = false,
+  may_hide_units: Bool = false,
   route: ProofOnly<List<Entry>>,
 }
 
@@ -35,6 +37,16 @@ pub data Source { folder: FolderId, link: Text?, route: ProofOnly<List<Entry>> }
 pub fn Layout.is_filing(self, name: Str) -> Bool {
   @filing_names.any(filing => unicode.name_key(filing) == unicode.name_key(name))
 }
+
+// Whatever can't be examined above the units may be a building, a floor or a unit.
+pub fn Layout.may_hide_units(self, folder: Folder, level: Size) -> Bool {
+  level < @unit_depth
+    and (folder.failure is not none
+      or folder.entries.any(entry => entry.target is :unreadable(_) and not @is_filing(entry.name)))
+}
+
+// A building or a floor that can't be listed is surveyed as one unit, but may be several.
+pub fn Place.is_known_unit(self) -> Bool { @is_unit and not @may_hide_units }
 
 // The name that an entry in the place's own folder has, as a place.
 pub fn Place.name_of(self, entry: Entry) -> Text {
@@ -262,7 +274,8 @@ fn Plan.add(edit self, found: Tree, place: Place) {
 
   inner = @subdivisions(found, place)
   position = @places.size
-  @places.push(Place { ..place, is_unit: inner.is_empty() })
+  may_hide_units = @layout.may_hide_units(found.folders[place.folder], place.above.size)
+  @places.push(Place { ..place, is_unit: inner.is_empty(), may_hide_units })
 
   above = place.above + [position]
   for done, entry in inner {

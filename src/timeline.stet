@@ -4,6 +4,8 @@ import ./calendar { Day, Span }
 // The days that a document is sure to cover, and all the days that it might cover.
 pub data Validity { sure: Span?, possible: Span }
 
+pub fn Validity.doubted(self) -> Validity { Validity { ..self, sure: none } }
+
 // `not_required` stands for a day that has no mark.
 pub type Mark = covered | uncovered | unknown | not_required
 
