@@ -34,6 +34,7 @@ pub type Estate {
   claim every place in @places {
     place.is_on_route(@found, @layout, @places)
       and place.is_unit == routes.is_unit(@found, @layout, place.route)
+      and place.may_hide_units == routes.may_hide_units(@found, @layout, place.route)
   }
   claim @by_label.is_index_of(@places), @holds_only_genuine()
   claim every document in @documents { document.reading.explains_its_doubts() }
@@ -88,7 +89,8 @@ pub spec fn Estate.has_just(self, duties: [Duty]) -> Bool {
   }
 }
 
-// The evidence is a period of this kind, from a document in a folder that counts for its place.
+// The evidence is a period of this kind, from a document in a folder that counts for its place. It
+// may be in doubt where the document isn't.
 spec fn Evidence.is_genuine(
   self,
   kind: Size,
@@ -102,7 +104,9 @@ spec fn Evidence.is_genuine(
     and found.folders.get(routes.end_of(@route)) is some(folder)
     and registered.get(Int(@document)) is some(document)
     and documents.is_filed_in(folder, conventions, document)
-    and document.reading.covers.has(Cover { kind, validity: @validity })
+    and any cover in document.reading.covers {
+      cover.kind == kind and (@validity == cover.validity or @validity == cover.validity.doubted())
+    }
 }
 
 // What a unit has is held by that unit. What's filed above the units is held as its label says.
@@ -120,6 +124,9 @@ spec fn Evidence.belongs_at(
       holder == @filed_at
     } else {
       labels.is_holder(all, unit_depth, @filed_at, document.label, holder)
+        and if labels.is_in_doubt(all, unit_depth, @filed_at, document.label) {
+          @validity.sure is none
+        }
     }
 }
 
@@ -154,11 +161,16 @@ spec fn Estate.holds_all_from(self, place: Size, sources: [Source]) -> Bool {
   }
 }
 
-// A unit has all that it reaches by a link, whatever its label.
+// A unit has all that it reaches by a link, whatever its label. A period is only put in doubt if
+// the file may be for a unit that's out of reach.
 spec fn Estate.has_placed(self, place: Size, source: Source, label: Text?, cover: Cover) -> Bool {
-  is_shared = @places.get(place) is some(here) and here.is_unit and source.link is not none
+  is_shared = @places.get(place) is some(here) and here.is_known_unit() and source.link is not none
+  doubted = Cover { ..cover, validity: cover.validity.doubted() }
+  is_in_doubt = labels.is_in_doubt(@places, @layout.unit_depth, place, label)
   (if is_shared or label is none { @holds(place, cover) }) and every holder: Size {
-    if labels.is_holder(@places, @layout.unit_depth, place, label, holder) { @holds(holder, cover) }
+    if labels.is_holder(@places, @layout.unit_depth, place, label, holder) {
+      @holds(holder, cover) or (is_in_doubt and @holds(holder, doubted))
+    }
   }
 }
 
@@ -341,9 +353,12 @@ fn Estate.holder(self, place: Size, label: Text?) -> Size? {
 
 // Whether a file with this label that's filed at `place` may be for a unit that's out of reach.
 fn Estate.is_in_doubt(self, place: Size, label: Text?) -> Bool {
+  proved require place < @places.size
+  claim result == labels.is_in_doubt(@places, @layout.unit_depth, place, label)
+
   here = @places[place]
   nearest = if here.above.size < @layout.unit_depth { place } else { here.above.last() else place }
-  @by_label.may_name_hidden_unit(nearest, label)
+  @by_label.may_name_hidden_unit(proof_only(@places), nearest, label)
 }
 
 fn Estate.named_unit(self, outer: Size, label: Text?) -> Size? {
@@ -354,7 +369,7 @@ fn Estate.named_unit(self, outer: Size, label: Text?) -> Size? {
 fn Estate.hold(edit self, place: Size, source: Source, is_shared: Bool, ids: [DocumentId]) {
   proved require place < @places.size and source.is_on_route(@found, @layout, @places[place])
   proved require @found.folders.get(Int(source.folder)) is some(folder) and @are_ids_in(ids, folder)
-  proved require if @places[place].is_unit {
+  proved require if @places[place].is_known_unit() {
     is_shared or source.link is none
   } else {
     not is_shared
@@ -388,7 +403,16 @@ fn Estate.hold(edit self, place: Size, source: Source, is_shared: Bool, ids: [Do
     spec before = self
     for added, cover in document.reading.covers {
       invariant @holds_only_genuine(), @holds_no_less_than(before)
-      invariant every earlier in document.reading.covers[..added] { @holds(holder, earlier) }
+      invariant every earlier in document.reading.covers[..added] {
+        @holds(
+          holder,
+          if is_in_doubt {
+            Cover { ..earlier, validity: earlier.validity.doubted() }
+          } else {
+            earlier
+          },
+        )
+      }
 
       evidence = Evidence {
         document: id,
@@ -533,6 +557,33 @@ pub proof fn a_label_keeps_a_file_from_other_units(
   }
 }
 
+// Where units may be out of reach, a labeled file that's filed above the units covers no day,
+// unless a unit that's in reach there has its label.
+pub proof fn a_closed_floor_spreads_no_file(
+  estate: Estate,
+  duty: Duty,
+  evidence: Evidence,
+  closed: Place,
+) {
+  require estate.has_duty(duty), estate.evidence_for(duty).has(evidence)
+  require estate.places.get(evidence.filed_at) is some(filed) and not filed.is_unit
+  require estate.places.has(closed),
+    routes.may_hide_units(estate.found, estate.layout, closed.route)
+  require closed.above.has(evidence.filed_at) or closed == estate.places[evidence.filed_at]
+  require estate.documents.get(Int(evidence.document)) is some(document)
+    and document.label is some(label)
+    and every unit: Size {
+      not labels.has_label(estate.places, evidence.filed_at, label, unit)
+    }
+
+  claim evidence.validity.sure is none
+
+  unit = estate.places[duty.unit]
+  label = estate.documents[evidence.document].label
+  prove labels.is_in_doubt(estate.places, estate.layout.unit_depth, evidence.filed_at, label)
+  prove any holder in unit.above + [duty.unit] { estate.held_at(holder, duty.kind).has(evidence) }
+}
+
 // The survey calls a day covered only if a real file's name is sure of that day.
 pub proof fn cover_comes_from_a_name(estate: Estate, duty: Duty, day: Int) {
   require estate.has_duty(duty), timeline.is_covered(estate.validities_for(duty), day)
@@ -560,21 +611,87 @@ pub fn Estate.validities(self, duty: Duty) -> List<Validity> {
   @evidence(duty).map(evidence => evidence.validity)
 }
 
+spec fn Estate.inherits(self, duty: Duty, id: DocumentId) -> Bool {
+  @has_duty(duty)
+    and any evidence in @evidence_for(duty) { evidence.document == id and evidence.is_inherited }
+}
+
+// Units in different folders inherit the file, though it has a label.
+spec fn Estate.is_unmatched(self, id: DocumentId) -> Bool {
+  @documents.get(Int(id)) is some(document) and document.label is not none and any one: Duty {
+    any other: Duty {
+      @inherits(one, id)
+        and @inherits(other, id)
+        and @places[one.unit].folder != @places[other.unit].folder
+    }
+  }
+}
+
+// Each labeled file that's inherited is unmatched, or else this one unit is its heir.
+spec fn Estate.are_sorted_out(
+  self,
+  held: [Evidence],
+  unit: Size?,
+  unmatched: Set<DocumentId>,
+  heirs: Map<DocumentId, FolderId>,
+) -> Bool {
+  every evidence in held {
+    if evidence.is_inherited
+        and @documents.get(Int(evidence.document)) is some(document)
+        and document.label is not none {
+      unmatched.has(evidence.document)
+        or (unit is some(only)
+          and @places.get(only) is some(heir)
+          and heirs.get(evidence.document) == heir.folder)
+    }
+  }
+}
+
 // Returns the labeled files that several units inherit, and those that are held in doubt.
 fn Estate.unmatched(self) -> Set<DocumentId> {
+  claim every id: DocumentId {
+    if @is_unmatched(id) { result.has(id) }
+  }
+
   only_units = places.only_units(@places)
 
   // Links can file a document above several places. A unit with two names is still one folder.
   var unmatched = Set<DocumentId>(), heirs = Map<DocumentId, FolderId>()
   for (holder, _), held in @held {
+    invariant every key, earlier in @held {
+      _rest.has(key) or @are_sorted_out(earlier, only_units.get(key.0) else none, unmatched, heirs)
+    }
+
     heir = only_units[holder].map(unit => @places[unit].folder)
-    for evidence in held {
+    spec (unmatched_before, heirs_before) = (unmatched, heirs)
+    for done, evidence in held {
+      invariant every id in unmatched_before { unmatched.has(id) }
+      invariant every id, folder in heirs_before { heirs.get(id) == folder }
+      invariant @are_sorted_out(held[..done], only_units[holder], unmatched, heirs)
+
       id = evidence.document
       if @documents[id].label is none { continue }
       if evidence.validity.sure is none { unmatched.add(id) }
       if not evidence.is_inherited { continue }
       is_for_one = heir is some(folder) and heirs.get_or_insert(id, folder) == folder
       if not is_for_one { unmatched.add(id) }
+    }
+  }
+
+  // A unit inherits only what it or a place above it holds.
+  prove every duty: Duty {
+    every id: DocumentId {
+      if @inherits(duty, id)
+          and @documents.get(Int(id)) is some(document)
+          and document.label is not none {
+        unmatched.has(id) or heirs.get(id) == @places[duty.unit].folder
+      }
+    }
+  } by {
+    prove any holder in @places[duty.unit].above + [duty.unit] {
+      any evidence in @held_at(holder, duty.kind) {
+        evidence.document == id and evidence.is_inherited
+      }
     }
   }
 
@@ -602,6 +719,13 @@ pub fn Estate.documents_to_check(self, is_full: Bool) -> List<Document> {
 
   claim every document in @documents {
     if document.reading.is_worth_checking() { result.has(document) }
+  }
+
+  // One unit's certificate never covers others in silence.
+  claim every id: DocumentId {
+    if @is_unmatched(id) and @documents[id].reading.remark != :unrelated {
+      any listed in result { listed.path == @documents[id].path }
+    }
   }
 
   // Nothing else is listed, and a label never takes the place of another remark.

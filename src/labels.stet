@@ -40,7 +40,7 @@ fn is_unit_word(piece: Str) -> Bool {
 
 fn of_unit(unit: Place) -> Text { of_folder(unit.name.cut_last('/').1 else unit.name) }
 
-spec fn has_label(places: [Place], outer: Size, label: Str, unit: Int) -> Bool {
+pub spec fn has_label(places: [Place], outer: Size, label: Str, unit: Int) -> Bool {
   places.get(unit) is some(place)
     and place.is_known_unit()
     and place.above.has(outer)
@@ -79,20 +79,46 @@ pub spec fn is_holder(
     }
 }
 
+spec fn may_have_hidden_units(places: [Place], outer: Size) -> Bool {
+  any at, place in places {
+    place.may_hide_units and (at == outer or place.above.has(outer))
+  }
+}
+
+spec fn may_name_hidden_unit(places: [Place], outer: Size, label: Text?) -> Bool {
+  label is some(wanted)
+    and may_have_hidden_units(places, outer)
+    and every unit: Size { not has_label(places, outer, wanted, unit) }
+}
+
+// Whether a file with this label that's filed at `place` may be for a unit that's out of reach.
+pub spec fn is_in_doubt(places: [Place], unit_depth: Size, place: Size, label: Text?) -> Bool {
+  opaque
+  here = places.get(place) else return false
+  if here.above.size >= unit_depth and here.above.last() is some(floor) {
+    may_name_hidden_unit(places, floor, label)
+  } else {
+    may_name_hidden_unit(places, place, label)
+  }
+}
+
 // The unit that has each label in a building, a floor or the top folder, by that place's position.
 // It's none if several do. `hiding` has the places that may have units out of reach.
 pub type Index { units: Map<(Size, Text), Size?> = Map(), hiding: Set<Size> }
 
 pub spec fn Index.is_index_of(self, places: [Place]) -> Bool {
   opaque
-  @is_right(places) and every unit in 0..places.size { @has_seen(places, unit, places[unit].above) }
+  @is_right(places)
+    and (every outer: Size { @hiding.has(outer) == may_have_hidden_units(places, outer) })
+    and every unit in 0..places.size { @has_seen(places, unit, places[unit].above) }
 }
 
 spec fn Index.is_right(self, places: [Place]) -> Bool {
   every (outer, label), only in @units {
     match only {
       some(unit) => has_label(places, outer, label, unit)
-      none => every unit: Size { not names(places, outer, label, unit) }
+      none => (every unit: Size { not names(places, outer, label, unit) })
+        and any unit: Size { has_label(places, outer, label, unit) }
     }
   }
 }
@@ -128,6 +154,8 @@ pub fn Index.new(places: [Place]) -> Index {
 }
 
 fn hiding_places(places: [Place]) -> Set<Size> {
+  claim every outer: Size { result.has(outer) == may_have_hidden_units(places, outer) }
+
   var hiding = Set<Size>()
   for at, place in places {
     if place.may_hide_units { hiding.extend(place.above + [at]) }
@@ -137,7 +165,15 @@ fn hiding_places(places: [Place]) -> Set<Size> {
 }
 
 // Whether no unit in the place `outer` has the label, though one that's out of reach may.
-pub fn Index.may_name_hidden_unit(self, outer: Size, label: Text?) -> Bool {
+pub fn Index.may_name_hidden_unit(
+  self,
+  places: ProofOnly<[Place]>,
+  outer: Size,
+  label: Text?,
+) -> Bool {
+  proved require @is_index_of(places)
+  claim result == may_name_hidden_unit(places, outer, label)
+
   @hiding.has(outer) and label is some(wanted) and not @units.has((outer, wanted))
 }
 

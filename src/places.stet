@@ -70,6 +70,7 @@ pub spec fn Place.is_on_route(self, found: Tree, layout: Layout, places: [Place]
 // The place is a unit just if nothing divides it, and all that does is in the plan.
 pub spec fn Plan.has_divided(self, found: Tree, place: Place) -> Bool {
   place.is_unit == routes.is_unit(found, @layout, place.route)
+    and place.may_hide_units == routes.may_hide_units(found, @layout, place.route)
     and every entry in routes.entries_in(found, Int(place.folder)) {
       if routes.is_subdivision(found, @layout, place.route, place.route.size, entry) {
         any inner in @places { inner.route == place.route + [entry] }
@@ -98,6 +99,14 @@ pub spec fn Plan.is_plan_of(self, found: Tree, layout: Layout) -> Bool {
 
 // Returns the only unit that each place is or has, by their positions. It's none if it has several.
 pub fn only_units(places: [Place]) -> Map<Size, Size?> {
+  claim every unit, place in places {
+    every outer in place.above + [unit] {
+      if place.is_unit {
+        result.get(outer) is some(kept) and if kept is some(one) { one == unit }
+      }
+    }
+  }
+
   var only = Map<Size, Size?>()
   for unit, place in places {
     if not place.is_unit { continue }

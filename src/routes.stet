@@ -92,6 +92,15 @@ pub spec fn is_unit(found: Tree, layout: Layout, route: [Entry]) -> Bool {
   }
 }
 
+// Something that may be a building, a floor or a unit in this place is out of reach.
+pub spec fn may_hide_units(found: Tree, layout: Layout, route: [Entry]) -> Bool {
+  route.size < layout.unit_depth
+    and found.folders.get(end_of(route)) is some(folder)
+    and (folder.failure is not none or any entry in folder.entries {
+      entry.target is :unreadable(_) and not layout.is_filing(entry.name)
+    })
+}
+
 // Whether the folder at the end of `route` may hold a place's documents. It has to be reached from
 // the place's own folder. From a building or a floor, the way has to begin with a filing folder.
 // It never begins with a link that's discounted.
