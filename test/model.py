@@ -19,6 +19,7 @@ SPELLINGS = {"gas": ["gas", "CP12"], "fire alarm": ["fire alarm", "FireAlarm"]}
 FILING = ["Certs", "papers"]
 LABELED_FOLDERS = {"Flat A": "a", "Acme_suite_B,rear": "b"}
 LABELS = ["a", "ab", "b", "1", "mill", "old", "link0", "z"]
+DATE_LIKE_LABELS = ["g12", "1.12", "2010"]
 END_MARKS = ["expires", "until", "end date", "lapsed", "lapses", "til", "valid to the"]
 UNSETTLING = ["year end", "renewal", "renewal date", "up to and including", "to midnight"]
 DOUBTING = ["invoice", "bill", "meters", "receipt", "quotation", "claims", "cancellation", "drafts"]
@@ -107,7 +108,10 @@ def draw_dates(rng, kind, order):
         year = calendar_date(day).year
         first, last = day_of(f"{year}-01-01"), day_of(f"{year}-12-31")
         possible = span(term_start(kind, first), term_end(kind, last))
-        wording = rng.choice([f"{year}", f"{rng.choice(UNSETTLING)} {one}", f"{year}-02-30"])
+        ranges = ["units 1 to %-d, %B %Y", "1st to the %-dth of %b %Y", "4 to %d.%m.%Y"]
+        ranged = calendar_date(day).strftime(rng.choice(ranges))
+        unsettled = f"{rng.choice(UNSETTLING)} {one}"
+        wording = rng.choice([f"{year}", unsettled, f"{year}-02-30", ranged])
         return wording, Fact(kind, range(0), possible, UNDATED)
 
     if form == "from":
@@ -126,10 +130,10 @@ def draw_dates(rng, kind, order):
     return wording, Fact(kind, span(max(firsts), min(lasts)), span(min(firsts), max(lasts)), remark)
 
 
-def draw_name(rng, order):
+def draw_name(rng, order, before_dates=""):
     [kind] = rng.choices(list(TERMS), [4, 4, 2, 1])
     wording, fact = draw_dates(rng, kind, order)
-    name = f"{rng.choice(SPELLINGS.get(kind, [kind]))} {wording}"
+    name = f"{rng.choice(SPELLINGS.get(kind, [kind]))} {before_dates}{wording}"
     if rng.random() < 0.2:
         return f"{rng.choice(DOUBTING)} {name}", fact._replace(sure=range(0), remark=DOUBT)
     return name, fact
@@ -137,11 +141,12 @@ def draw_name(rng, order):
 
 def draw_label(rng):
     """Returns the part of a name that gives a label, or fails to, and the label."""
-    label = rng.choice(LABELS)
+    has_label = rng.random() < 0.5
+    label = rng.choice(LABELS + DATE_LIKE_LABELS if has_label else LABELS)
     word, gap = rng.choice(["unit", "Flat", "SUITE"]), rng.choice([" ", "_", ", "])
     wording = f"{word}{gap}{rng.choice([label, label.upper()])}{gap}"
     no_label = ["", f"units {label} ", f"unit-{label} ", f"{wording}and flat a "]
-    return (wording, label) if rng.random() < 0.5 else (rng.choice(no_label), None)
+    return (wording, label) if has_label else (rng.choice(no_label), None)
 
 
 def make_folders(rng):
@@ -171,9 +176,10 @@ def make_estate(rng, options):
     for number in range(rng.randrange(120)):
         folder = rng.choice(folders)
         [sort] = rng.choices(["document", "empty", "link", "hard link"], [30, 4, 10, 2])
-        name, fact = draw_name(rng, options.order)
         wording, label = draw_label(rng)
-        path = f"{folder}/{number}n {wording}the {name}.pdf"
+        first, before_dates = ("", wording) if label and rng.random() < 0.5 else (wording, "")
+        name, fact = draw_name(rng, options.order, before_dates)
+        path = f"{folder}/{number}n {first}the {name}.pdf"
         if sort == "link":
             os.symlink(os.path.relpath(rng.choice(paths + ["gone", path]), folder), path)
         elif sort == "hard link" and documents:
