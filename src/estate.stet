@@ -119,6 +119,7 @@ spec fn Evidence.belongs_at(
 ) -> Bool {
   all.get(@filed_at) is some(filed)
     and filed.route == @place
+    and @is_inherited != filed.is_unit
     and registered.get(Int(@document)) is some(document)
     and if filed.is_unit {
       holder == @filed_at
