@@ -86,9 +86,9 @@
   the folder. So it does with any link of its own, even one that has a `--filing` name or leads back
   to its own folders. But a link from within a building's or a floor's filing folder is part of that
   filing folder, so labels count in the folder that it leads to.
-- Links can file one folder above several places. A labeled file there is unmatched if it's inherited
-  by different units, but a second name for a building or a floor doesn't make its units different.
-  A file that's both unmatched and misfiled is listed once, as unmatched.
+- Links can file one folder above several places. A labeled file there is unmatched if it's
+  inherited by different units, but a second name for a building or a floor doesn't make its units
+  different. A file that's both unmatched and misfiled is listed once, as unmatched.
 - An entry that can't be examined has no label, since it may be a link (rule 2). Each name of a
   hard-linked file has its own label, and so does a shortcut that can't be followed.
 - A symbolic link's own name is read only if its target's names no required kind. Each name of a

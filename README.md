@@ -155,9 +155,9 @@ above. So `Mill/gas unit A 2026-06-01.pdf` covers all of Mill if two floors have
 has. If it's above two or more units, it's listed as unmatched, which doesn't change the exit code.
 Both remarks are only for files that name a required kind and have no other remark.
 
-A building or a floor that can't be listed has no label. If one is below a file whose label no unit in
-reach has, the file covers no day, leaves its period unknown for the units below it, and is listed
-as unmatched.
+A building or a floor that can't be listed has no label. If one is below a file whose label no unit
+in reach has, the file covers no day, leaves its period unknown for the units below it, and is
+listed as unmatched.
 
 A label's numbers count toward a date only if the label holds that date's year, month and day. So
 `gas flat G30 January 2026` gives only a month, `gas suite 2010` has no date, and
@@ -173,10 +173,10 @@ Only whole words count, in any case, and not those that spell the kind itself. A
 small letter begins a new word, so `GasCert` is two words, and so is `fAILED`, but `GASCert` is one.
 
 - **These mark an end,** just before a date: `to`, `until`, `till`, `til`, `through`, `thru`, `exp`,
-  any word that begins with `expir`, `end date`, `ends`, `ending`, `ended`, `lapsed`, `lapses`, `due`,
-  `next`, `renew` and `renews`. Anywhere else they make the name unclear, except for a `to` before
-  the dates that has a number or a single letter on each side, as in "units 1 to 4", "A to D" or
-  "1A to 1D". So `insurance issued to Acme 2026-04-01` is unclear.
+  any word that begins with `expir`, `end date`, `ends`, `ending`, `ended`, `lapsed`, `lapses`,
+  `due`, `next`, `renew` and `renews`. Anywhere else they make the name unclear, except for a `to`
+  before the dates that has a number or a single letter on each side, as in "units 1 to 4", "A to D"
+  or "1A to 1D". So `insurance issued to Acme 2026-04-01` is unclear.
 - **A `to` makes a name unclear** between a number that's no part of a date, and a date that begins
   with a number of one or two digits, as in `gas units 1 to 12, January 2027` or
   `gas 10th to 31st January 2027`.
@@ -187,7 +187,8 @@ small letter begins a new word, so `GasCert` is two words, and so is `fAILED`, b
   `room`, `floor`, `level`, `block`, `building` or `no`.
 - **These cast doubt,** anywhere in a name, and also with an "s" on the end: `bill`, `canceled`,
   `cancellation`, `cancelled`, `claim`, `draft`, `fail`, `failed`, `failure`, `invoice`, `meter`,
-  `proposal`, `quotation`, `quote`, `receipt`, `reminder`, `terminated`, `unsatisfactory` and `void`.
+  `proposal`, `quotation`, `quote`, `receipt`, `reminder`, `terminated`, `unsatisfactory` and
+  `void`.
 
 A word is still just before a date if only `on`, `by`, `of`, `the`, `date`, `st`, `nd`, `rd` or `th`
 comes between them. An unclear name counts like one with only a year. An unclear or doubted file
@@ -211,8 +212,8 @@ certificate that begins on that date.
   12 June.
 - Whatever follows `unit`, `flat` or `suite` is taken for a label, even the first number of a date.
   So `gas_heating_unit_2026_06_01` has no date, and `gas heating unit 2025-04 - 2026-03` begins in
-  March 2026. Join a full date by dashes or dots, or put a word before it. A unit's number that isn't
-  a label may still be taken for part of a date, as in `gas shop G30 January 2026` and
+  March 2026. Write it like `2026-06-01`, or else put a word before it. A unit's number that
+  isn't a label may still be taken for part of a date, as in `gas shop G30 January 2026` and
   `gas flat-G30 January 2026`.
 - `1-31 March 2026` begins on the 31st, since an inspection may take several days. Short dates
   aside, a two-digit year widens no doubt, so `gas 2025-27` is unknown only around 2025.
@@ -260,16 +261,22 @@ Proved of the folders:
 - So a document filed under one unit covers another only through a link that resolves. This assumes
   that, links aside, a folder is inside just one other. That the scan finds them so is only tested.
 - A unit gets the period of every document that it has or inherits, unless the file's label names
-  another unit. A symbolic link to a file has no label. A folder that can't be listed might hold any
-  kind on any day.
+  another unit. That period is put in doubt only if the label may name a unit that's out of reach.
+  A symbolic link to a file has no label. A folder that can't be listed might hold any kind on any
+  day.
 - A unit's link to a building or a floor shares that place's own documents. That it doesn't share
   its units' documents too is only tested. An outside folder is treated as a building or a floor
   everywhere, once any link makes it one, so other links may stop sharing its subfolders.
-- If a file is filed above the units, and exactly one unit below it has its label, it counts for
-  that unit. It gives no other unit a covered or an unknown day, unless a link also leads there.
-  If no unit below it has the label, or several do, it counts for them all.
-- Two rules for labels are only tested: that a unit keeps all that its own links to folders reach,
-  and that it loses a file in its own folders that names a neighbor.
+- If a file is filed above the units, and exactly one unit in reach below it has its label, it
+  counts for that unit. It gives no other unit a covered or an unknown day, unless a link also leads
+  there. If no unit below it has the label, or several do, it counts for them all. But if none has,
+  and a building or a floor there can't be listed, it gives them no covered day from that place.
+- A labeled certificate that's inherited by units in different folders is among the files to check.
+  A label's remark goes only on a file that has no other.
+- These rules for labels are only tested: that a unit keeps all that its own links to folders reach,
+  that it loses a file in its own folders that names a neighbor, and that such a file is in doubt if
+  the neighbor may be out of reach. So are which of the two remarks a file gets, and that it's
+  listed just in the cases described above.
 - A day is covered only by a period that's read from the name of a file that isn't empty, or from a
   link's name if the file's has no kind. An empty file, a dangling link or a shortcut that can't be
   followed covers nothing.
@@ -281,25 +288,27 @@ Proved of a name, given the words, the kinds and the dates that were found in it
 - One with a short date leaves unknown every required day that nothing else covers, in each unit
   that it counts for.
 - A date that's called an end never starts a period: any sure cover stops there.
-- A file whose period is in doubt is among the files to check. So is any file, or link to one, whose
-  own name has a kind and a doubting word.
+- A file whose name leaves its period in doubt is among the files to check. So is any file, or link
+  to one, whose own name has a kind and a doubting word.
 
 The compiler also checks that the program writes no file.
 
 Only tested: splitting a name into words, telling a number or a single letter from another word,
-finding a name's kinds, dates, short dates and label, passing over words such as "on" and "the",
-joining "end date", adding a term to a date, reading the list of kinds, reading and refusing a
-scope's lines, matching a `--filing` name, listing folders, skipping names and resolving links, the
-default dates, handing `--depth`, `--filing`, `--dates` and a scope's lines to the proved code, and
-printing the report, with its names, its routes and its shortened lists.
+finding a name's kinds, dates, short dates and label, keeping a label's numbers out of its dates,
+passing over words such as "on" and "the", joining "end date", adding a term to a date, reading the
+list of kinds, reading and refusing a scope's lines, refusing a second `--scope`, matching a
+`--filing` name, listing folders, skipping names and resolving links, the default dates, handing
+`--depth`, `--filing`, `--dates` and a scope's lines to the proved code, and printing the report,
+with its names, its routes and its shortened lists.
 
 test/model.py compares the built program with a day-by-day model on 300 random estates on the real
 disk. They have uneven floors, filing folders, symbolic and hard links, labels, exact, vague,
 unclear and short dates, and terms in days, weeks, months and years. It varies `--since`, `--today`,
 `--ahead`, `--depth`, `--filing` and `--dates`. It compares the exit code, the summary, the gaps,
-the expirations, the renewals, the files in doubt, the links to other levels and each unit's
-documents. It does that again with a random scope, and also compares what's newly required. Then it
-adds names that are skipped, and expects the same report as at first.
+the expirations, the renewals, the files in doubt, unmatched or misfiled, the links to other levels
+and each unit's documents. It does that again with a random scope, and also compares what's newly
+required. Then it adds names that are skipped, and expects the same report as at first. It closes no
+folder, so closed ones are tested only on a simulated disk.
 
 test/large.py surveys 10,000 units with 152,000 files, which takes about 2.5 s and 170 MB, with or
 without a line of scope for each unit. Lines that all of its units share cost more: about 2 s for
