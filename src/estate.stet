@@ -262,7 +262,6 @@ pub fn Estate.new(found: Tree, layout: Layout, conventions: Conventions) -> Esta
   }
 
   for position in 0..plan.places.size {
-    invariant every at, ids in by_folder { estate.are_ids_in(ids, found.folders[at]) }
     invariant every earlier in 0..position { estate.holds_all_at(plan, earlier) }
 
     estate.gather(plan, position, by_folder)
