@@ -86,6 +86,9 @@ table Piece    | text: Str {
   space        | " "
   to           | " to "
   kind         | " alarm "
+  unit         | " unit "
+  accent       | "\u{301}"
+  extension    | ".é"
 }
 
 test "any name can be read, and its sure days are among its possible ones" (
