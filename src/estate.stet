@@ -324,13 +324,10 @@ fn Estate.gather(edit self, plan: Plan, place: Size, by_folder: [List<DocumentId
   claim @holds_no_less_than(old self), @holds_all_at(plan, place)
 
   sources = plan.sources(@found, plan.places[place])
-  linked = plan.linked_folders(@found, plan.places[place], sources)
   for done, source in sources {
     invariant @holds_no_less_than(old self), @holds_all_from(place, sources[..done])
 
-    is_shared =
-      @places[place].is_known_unit() and (source.link is not none or linked.has(source.folder))
-    @hold(place, source, is_shared, by_folder[Int(source.folder)])
+    @hold(place, source, by_folder[Int(source.folder)])
   }
 }
 
@@ -365,14 +362,14 @@ fn Estate.named_unit(self, outer: Size, label: Text?) -> Size? {
   @by_label.named_unit(proof_only(@places), outer, label)
 }
 
-// If a unit reaches the source by a link of its own, it `is_shared`, and labels don't count there.
-fn Estate.hold(edit self, place: Size, source: Source, is_shared: Bool, ids: [DocumentId]) {
+// Labels don't count in a folder that's shared.
+fn Estate.hold(edit self, place: Size, source: Source, ids: [DocumentId]) {
   proved require place < @places.size and source.is_on_route(@found, @layout, @places[place])
   proved require @found.folders.get(Int(source.folder)) is some(folder) and @are_ids_in(ids, folder)
   proved require if @places[place].is_known_unit() {
-    is_shared or source.link is none
+    source.is_shared or source.link is none
   } else {
-    not is_shared
+    not source.is_shared
   }
 
   claim identical(self, Estate {
@@ -393,7 +390,7 @@ fn Estate.hold(edit self, place: Size, source: Source, is_shared: Bool, ids: [Do
     }
 
     document = @documents[id]
-    label = if is_shared { none } else { document.label }
+    label = if source.is_shared { none } else { document.label }
     holder = @holder(place, label) else {
       @misfiled.add(id)
       continue
