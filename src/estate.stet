@@ -2,12 +2,13 @@
 import ./calendar { Day, Span }
 import ./documents { Document, Offer }
 import ./kinds { Kind }
-import ./labels { Index }
 import ./names { Conventions, Cover, Reading }
+import ./placement { Index }
 import ./places { Layout, Place, Plan, Source }
 import ./remarks { Remark }
 import ./routes
 import ./scope { Line, Scope }
+import ./tally { Tally }
 import ./timeline { Run, Validity }
 import ./tree { Entry, Folder, FolderId, Tree }
 
@@ -124,8 +125,8 @@ spec fn Evidence.belongs_at(
     and if filed.is_unit {
       holder == @filed_at
     } else {
-      labels.is_holder(all, unit_depth, @filed_at, document.label, holder)
-        and if labels.is_in_doubt(all, unit_depth, @filed_at, document.label) {
+      placement.is_holder(all, unit_depth, @filed_at, document.label, holder)
+        and if placement.is_in_doubt(all, unit_depth, @filed_at, document.label) {
           @validity.sure is none
         }
     }
@@ -167,9 +168,9 @@ spec fn Estate.holds_all_from(self, place: Size, sources: [Source]) -> Bool {
 spec fn Estate.has_placed(self, place: Size, source: Source, label: Text?, cover: Cover) -> Bool {
   is_shared = @places.get(place) is some(here) and here.is_known_unit() and source.link is not none
   doubted = Cover { ..cover, validity: cover.validity.doubted() }
-  is_in_doubt = labels.is_in_doubt(@places, @layout.unit_depth, place, label)
+  is_in_doubt = placement.is_in_doubt(@places, @layout.unit_depth, place, label)
   (if is_shared or label is none { @holds(place, cover) }) and every holder: Size {
-    if labels.is_holder(@places, @layout.unit_depth, place, label, holder) {
+    if placement.is_holder(@places, @layout.unit_depth, place, label, holder) {
       @holds(holder, cover) or (is_in_doubt and @holds(holder, doubted))
     }
   }
@@ -331,37 +332,6 @@ fn Estate.gather(edit self, plan: Plan, place: Size, by_folder: [List<DocumentId
   }
 }
 
-// Returns the place that holds a file with this label that's filed at `place`. It's none for one
-// that's filed in a unit and names another, since only a link shares a document between units.
-fn Estate.holder(self, place: Size, label: Text?) -> Size? {
-  proved require place < @places.size
-  claim every holder: Size {
-    (result == holder) == labels.is_holder(@places, @layout.unit_depth, place, label, holder)
-  }
-
-  here = @places[place]
-  if not here.is_unit { return @named_unit(place, label) else place }
-
-  // A building or a floor that isn't divided is itself the nearest place that holds its files.
-  if here.above.size < @layout.unit_depth { return place }
-  floor = here.above.last() else return place
-  if @named_unit(floor, label) is some(named) and named != place { none } else { place }
-}
-
-// Whether a file with this label that's filed at `place` may be for a unit that's out of reach.
-fn Estate.is_in_doubt(self, place: Size, label: Text?) -> Bool {
-  proved require place < @places.size
-  claim result == labels.is_in_doubt(@places, @layout.unit_depth, place, label)
-
-  here = @places[place]
-  nearest = if here.above.size < @layout.unit_depth { place } else { here.above.last() else place }
-  @by_label.may_name_hidden_unit(proof_only(@places), nearest, label)
-}
-
-fn Estate.named_unit(self, outer: Size, label: Text?) -> Size? {
-  @by_label.named_unit(proof_only(@places), outer, label)
-}
-
 // Labels don't count in a folder that's shared.
 fn Estate.hold(edit self, place: Size, source: Source, ids: [DocumentId]) {
   proved require place < @places.size and source.is_on_route(@found, @layout, @places[place])
@@ -391,12 +361,13 @@ fn Estate.hold(edit self, place: Size, source: Source, ids: [DocumentId]) {
 
     document = @documents[id]
     label = if source.is_shared { none } else { document.label }
-    holder = @holder(place, label) else {
+    placed = @by_label.place_file(@places, @layout.unit_depth, place, label)
+    holder = placed.holder() else {
       @misfiled.add(id)
       continue
     }
 
-    is_in_doubt = @is_in_doubt(place, label)
+    is_in_doubt = placed is :held_in_doubt(_)
     spec before = self
     for added, cover in document.reading.covers {
       invariant @holds_only_genuine(), @holds_no_less_than(before)
@@ -534,7 +505,7 @@ pub proof fn a_label_keeps_a_file_from_other_units(
   require estate.places.get(evidence.filed_at) is some(filed) and not filed.is_unit
   require estate.documents.get(Int(evidence.document)) is some(document)
     and document.label is some(label)
-    and labels.names(estate.places, evidence.filed_at, label, named)
+    and placement.names(estate.places, evidence.filed_at, label, named)
   claim duty.unit == named
 
   // Only the named unit holds it, and a unit is above no other.
@@ -570,14 +541,14 @@ pub proof fn a_closed_floor_spreads_no_file(
   require estate.documents.get(Int(evidence.document)) is some(document)
     and document.label is some(label)
     and every unit: Size {
-      not labels.has_label(estate.places, evidence.filed_at, label, unit)
+      not placement.has_label(estate.places, evidence.filed_at, label, unit)
     }
 
   claim evidence.validity.sure is none
 
   unit = estate.places[duty.unit]
   label = estate.documents[evidence.document].label
-  prove labels.is_in_doubt(estate.places, estate.layout.unit_depth, evidence.filed_at, label)
+  prove placement.is_in_doubt(estate.places, estate.layout.unit_depth, evidence.filed_at, label)
   prove any holder in unit.above + [duty.unit] { estate.held_at(holder, duty.kind).has(evidence) }
 }
 
@@ -628,7 +599,7 @@ spec fn Estate.is_unmatched(self, id: DocumentId) -> Bool {
 spec fn Estate.are_sorted_out(
   self,
   held: [Evidence],
-  unit: Size?,
+  units: Tally<Size>,
   unmatched: Set<DocumentId>,
   heirs: Map<DocumentId, FolderId>,
 ) -> Bool {
@@ -637,7 +608,7 @@ spec fn Estate.are_sorted_out(
         and @documents.get(Int(evidence.document)) is some(document)
         and document.label is not none {
       unmatched.has(evidence.document)
-        or (unit is some(only)
+        or (units is :one(only)
           and @places.get(only) is some(heir)
           and heirs.get(evidence.document) == heir.folder)
     }
@@ -650,16 +621,17 @@ fn Estate.unmatched(self) -> Set<DocumentId> {
     if @is_unmatched(id) { result.has(id) }
   }
 
-  only_units = places.only_units(@places)
+  only_units = places.tally_units(@places)
 
   // Links can file a document above several places. A unit with two names is still one folder.
   var unmatched = Set<DocumentId>(), heirs = Map<DocumentId, FolderId>()
   for (holder, _), held in @held {
     invariant every key, earlier in @held {
-      _rest.has(key) or @are_sorted_out(earlier, only_units.get(key.0) else none, unmatched, heirs)
+      _rest.has(key)
+        or @are_sorted_out(earlier, only_units.get(key.0) else :several, unmatched, heirs)
     }
 
-    heir = only_units[holder].map(unit => @places[unit].folder)
+    heir: FolderId? = if only_units[holder] is :one(unit) { @places[unit].folder } else { none }
     spec (unmatched_before, heirs_before) = (unmatched, heirs)
     for done, evidence in held {
       invariant every id in unmatched_before { unmatched.has(id) }

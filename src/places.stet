@@ -1,6 +1,7 @@
 // Works out which folders are buildings, floors and units, and which folders hold their documents.
 import unicode
 import ./routes
+import ./tally { Tally }
 import ./tree { Entry, Folder, FolderId, Tree }
 
 // Units are `unit_depth` levels below the top. A folder with one of the `filing_names` isn't a
@@ -104,26 +105,23 @@ pub spec fn Plan.is_plan_of(self, found: Tree, layout: Layout) -> Bool {
     }
 }
 
-// Returns the only unit that each place is or has, by their positions. It's none if it has several.
-pub fn only_units(places: [Place]) -> Map<Size, Size?> {
+// Returns the units that each place is or has, by their positions.
+pub fn tally_units(places: [Place]) -> Map<Size, Tally<Size>> {
   claim every unit, place in places {
     every outer in place.above + [unit] {
       if place.is_unit {
-        result.get(outer) is some(kept) and if kept is some(one) { one == unit }
+        result.get(outer) is some(kept) and if kept is :one(one) { one == unit }
       }
     }
   }
 
-  var only = Map<Size, Size?>()
+  var units = Map<Size, Tally<Size>>()
   for unit, place in places {
     if not place.is_unit { continue }
-    for outer in place.above + [unit] {
-      edit kept = only.get_or_insert(outer, some(unit))
-      if kept != unit { kept = none }
-    }
+    for outer in place.above + [unit] { tally.add(edit units, outer, unit) }
   }
 
-  only
+  units
 }
 
 pub fn Plan.new(found: Tree, layout: Layout) -> Plan {
