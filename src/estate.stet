@@ -2,13 +2,13 @@
 import ./calendar { Day, Span }
 import ./documents { Document, Offer }
 import ./kinds { Kind }
+import ./label_remarks { Filing }
 import ./names { Conventions, Cover, Reading }
-import ./placement { Index }
+import ./placement { Index, Placement }
 import ./places { Layout, Place, Plan, Source }
 import ./remarks { Remark }
 import ./routes
 import ./scope { Line, Scope }
-import ./tally { Tally }
 import ./timeline { Run, Validity }
 import ./tree { Entry, Folder, FolderId, Tree }
 
@@ -26,8 +26,8 @@ pub type Estate {
   // below the place is held by that unit.
   held: Map<(Size, Size), List<Evidence>> = Map(),
   held_count: Size = 0,
-  // The files that a unit has lost, because they name a neighbor.
-  misfiled: Set<DocumentId> = Set(),
+  // What became of each labeled file, wherever its label counts.
+  filings: List<Filing> = [],
   pub readonly scope: Scope,
   layout: Layout,
   conventions: ProofOnly<Conventions>,
@@ -37,7 +37,7 @@ pub type Estate {
       and place.is_unit == routes.is_unit(@found, @layout, place.route)
       and place.may_hide_units == routes.may_hide_units(@found, @layout, place.route)
   }
-  claim @by_label.is_index_of(@places), @holds_only_genuine()
+  claim @by_label.is_index_of(@places), @holds_only_genuine(), @has_all_filings()
   claim every document in @documents { document.reading.explains_its_doubts() }
 
 // One unit's duty to have one kind of certificate, on the days when that's required. Both are
@@ -140,6 +140,25 @@ spec fn Estate.holds_only_genuine(self) -> Bool {
         and evidence.belongs_at(place, @documents, @places, @layout.unit_depth)
         and evidence.is_genuine(kind, @documents, @found, @layout, @conventions)
     }
+  }
+}
+
+// There's a filing for each labeled file that's inherited, and it says which place holds the file.
+spec fn Estate.has_all_filings(self) -> Bool {
+  every (holder, _), held in @held {
+    every evidence in held {
+      if evidence.is_inherited
+          and @documents.get(Int(evidence.document)) is some(document)
+          and document.label is not none {
+        @has_filing(evidence.document, holder)
+      }
+    }
+  }
+}
+
+spec fn Estate.has_filing(self, id: DocumentId, holder: Size) -> Bool {
+  any filing in @filings {
+    filing.document == id and filing.is_inherited and filing.placement.holder() == holder
   }
 }
 
@@ -319,7 +338,7 @@ fn Estate.gather(edit self, plan: Plan, place: Size, by_folder: [List<DocumentId
     ..old self,
     held: @held,
     held_count: @held_count,
-    misfiled: @misfiled,
+    filings: @filings,
   })
 
   claim @holds_no_less_than(old self), @holds_all_at(plan, place)
@@ -332,71 +351,91 @@ fn Estate.gather(edit self, plan: Plan, place: Size, by_folder: [List<DocumentId
   }
 }
 
-// Labels don't count in a folder that's shared.
 fn Estate.hold(edit self, place: Size, source: Source, ids: [DocumentId]) {
   proved require place < @places.size and source.is_on_route(@found, @layout, @places[place])
   proved require @found.folders.get(Int(source.folder)) is some(folder) and @are_ids_in(ids, folder)
-  proved require if @places[place].is_known_unit() {
-    source.is_shared or source.link is none
-  } else {
-    not source.is_shared
-  }
-
+  proved require source.is_shared_rightly(@places[place])
   claim identical(self, Estate {
     ..old self,
     held: @held,
     held_count: @held_count,
-    misfiled: @misfiled,
+    filings: @filings,
   })
 
   claim @holds_no_less_than(old self), @holds_all_from(place, [source])
 
   for done, id in ids {
-    invariant @holds_only_genuine(), @holds_no_less_than(old self)
+    invariant @holds_no_less_than(old self)
     invariant every earlier in ids[..done] {
       every cover in @documents[earlier].reading.covers {
         @has_placed(place, source, @documents[earlier].label, cover)
       }
     }
 
-    document = @documents[id]
-    label = if source.is_shared { none } else { document.label }
-    placed = @by_label.place_file(@places, @layout.unit_depth, place, label)
-    holder = placed.holder() else {
-      @misfiled.add(id)
-      continue
+    @hold_document(place, source, id)
+  }
+}
+
+// Gives the document's periods to the place that its label sends it to, if there is one.
+fn Estate.hold_document(edit self, place: Size, source: Source, id: DocumentId) {
+  proved require place < @places.size and source.is_on_route(@found, @layout, @places[place])
+  proved require @found.folders.get(Int(source.folder)) is some(folder)
+    and @documents.get(Int(id)) is some(document)
+    and documents.is_filed_in(folder, @conventions, document)
+  proved require source.is_shared_rightly(@places[place])
+  claim identical(self, Estate {
+    ..old self,
+    held: @held,
+    held_count: @held_count,
+    filings: @filings,
+  })
+
+  claim @holds_no_less_than(old self)
+  claim every cover in @documents[id].reading.covers {
+    @has_placed(place, source, @documents[id].label, cover)
+  }
+
+  document = @documents[id]
+  is_inherited = not @places[place].is_unit
+
+  // Labels don't count in a folder that a unit's own link shares.
+  label = if source.is_shared { none } else { document.label }
+  placed = @by_label.place_file(@places, @layout.unit_depth, place, label)
+  if label is not none {
+    @filings.push(Filing { document: id, placement: placed, is_inherited })
+  }
+
+  holder = placed.holder() else return
+  is_in_doubt = placed is :held_in_doubt(_)
+  for added, cover in document.reading.covers {
+    invariant @holds_only_genuine(), @has_all_filings(), @holds_no_less_than(old self)
+    invariant every earlier in document.reading.covers[..added] {
+      @holds(
+        holder,
+        if is_in_doubt {
+          Cover { ..earlier, validity: earlier.validity.doubted() }
+        } else {
+          earlier
+        },
+      )
     }
 
-    is_in_doubt = placed is :held_in_doubt(_)
-    spec before = self
-    for added, cover in document.reading.covers {
-      invariant @holds_only_genuine(), @holds_no_less_than(before)
-      invariant every earlier in document.reading.covers[..added] {
-        @holds(
-          holder,
-          if is_in_doubt {
-            Cover { ..earlier, validity: earlier.validity.doubted() }
-          } else {
-            earlier
-          },
-        )
-      }
-
-      evidence = Evidence {
-        document: id,
-        validity: if is_in_doubt { cover.validity.doubted() } else { cover.validity },
-        link: source.link else document.link,
-        is_inherited: not @places[place].is_unit,
-        rank: @held_count,
-        filed_at: proof_only(place),
-        place: @places[place].route,
-        route: source.route,
-      }
-
-      prove evidence.is_genuine(cover.kind, @documents, @found, @layout, @conventions)
-      @held.get_or_insert((holder, cover.kind), []).push(evidence)
-      @held_count += 1
+    evidence = Evidence {
+      document: id,
+      validity: if is_in_doubt { cover.validity.doubted() } else { cover.validity },
+      link: source.link else document.link,
+      is_inherited,
+      rank: @held_count,
+      filed_at: proof_only(place),
+      place: @places[place].route,
+      route: source.route,
     }
+
+    prove evidence.is_genuine(cover.kind, @documents, @found, @layout, @conventions)
+    prove evidence.belongs_at(holder, @documents, @places, @layout.unit_depth)
+    prove holder < @places.size and evidence.place.is_prefix_of(@places[holder].route)
+    @held.get_or_insert((holder, cover.kind), []).push(evidence)
+    @held_count += 1
   }
 }
 
@@ -595,56 +634,19 @@ spec fn Estate.is_unmatched(self, id: DocumentId) -> Bool {
   }
 }
 
-// Each labeled file that's inherited is unmatched, or else this one unit is its heir.
-spec fn Estate.are_sorted_out(
-  self,
-  held: [Evidence],
-  units: Tally<Size>,
-  unmatched: Set<DocumentId>,
-  heirs: Map<DocumentId, FolderId>,
-) -> Bool {
-  every evidence in held {
-    if evidence.is_inherited
-        and @documents.get(Int(evidence.document)) is some(document)
-        and document.label is not none {
-      unmatched.has(evidence.document)
-        or (units is :one(only)
-          and @places.get(only) is some(heir)
-          and heirs.get(evidence.document) == heir.folder)
-    }
-  }
+// Returns the documents that get a remark for their label, which are never those that have another.
+fn Estate.remarked_for_label(self) -> List<Document> {
+  @label_remarks().entry_list().filter_map(entry => {
+    document = @documents[entry.key]
+    if document.reading.remark is not none { return none }
+    Document { ..document, reading: Reading { ..document.reading, remark: entry.value } }
+  })
 }
 
-// Returns the labeled files that several units inherit, and those that are held in doubt.
-fn Estate.unmatched(self) -> Set<DocumentId> {
+fn Estate.label_remarks(self) -> Map<DocumentId, Remark> {
+  claim every _, remark in result { remark is :unmatched | :misfiled }
   claim every id: DocumentId {
-    if @is_unmatched(id) { result.has(id) }
-  }
-
-  only_units = places.tally_units(@places)
-
-  // Links can file a document above several places. A unit with two names is still one folder.
-  var unmatched = Set<DocumentId>(), heirs = Map<DocumentId, FolderId>()
-  for (holder, _), held in @held {
-    invariant every key, earlier in @held {
-      _rest.has(key)
-        or @are_sorted_out(earlier, only_units.get(key.0) else :several, unmatched, heirs)
-    }
-
-    heir: FolderId? = if only_units[holder] is :one(unit) { @places[unit].folder } else { none }
-    spec (unmatched_before, heirs_before) = (unmatched, heirs)
-    for done, evidence in held {
-      invariant every id in unmatched_before { unmatched.has(id) }
-      invariant every id, folder in heirs_before { heirs.get(id) == folder }
-      invariant @are_sorted_out(held[..done], only_units[holder], unmatched, heirs)
-
-      id = evidence.document
-      if @documents[id].label is none { continue }
-      if evidence.validity.sure is none { unmatched.add(id) }
-      if not evidence.is_inherited { continue }
-      is_for_one = heir is some(folder) and heirs.get_or_insert(id, folder) == folder
-      if not is_for_one { unmatched.add(id) }
-    }
+    if @is_unmatched(id) { result.get(id) == :unmatched }
   }
 
   // A unit inherits only what it or a place above it holds.
@@ -653,7 +655,7 @@ fn Estate.unmatched(self) -> Set<DocumentId> {
       if @inherits(duty, id)
           and @documents.get(Int(id)) is some(document)
           and document.label is not none {
-        unmatched.has(id) or heirs.get(id) == @places[duty.unit].folder
+        any holder in @places[duty.unit].above + [duty.unit] { @has_filing(id, holder) }
       }
     }
   } by {
@@ -664,16 +666,7 @@ fn Estate.unmatched(self) -> Set<DocumentId> {
     }
   }
 
-  unmatched
-}
-
-// Returns those of the documents that have no remark of their own, with this one.
-fn Estate.remarked(self, ids: Set<DocumentId>, remark: Remark) -> List<Document> {
-  ids.keys().filter_map(id => {
-    document = @documents[id]
-    if document.reading.remark is not none { return none }
-    Document { ..document, reading: Reading { ..document.reading, remark } }
-  })
+  label_remarks.of(@filings, @places)
 }
 
 // Returns the documents that have a remark, or get one for their label. Those that name no required
@@ -711,9 +704,7 @@ pub fn Estate.documents_to_check(self, is_full: Bool) -> List<Document> {
     if is_full { document.reading.remark is not none } else { document.reading.is_worth_checking() }
   })
 
-  unmatched = @unmatched()
-  misfiled = @misfiled.filter(id => not unmatched.has(id))
-  by_name + @remarked(unmatched, :unmatched) + @remarked(misfiled, :misfiled)
+  by_name + @remarked_for_label()
 }
 
 pub fn Estate.unit_count(self) -> Int { @places.count(place => place.is_unit) }

@@ -1,7 +1,6 @@
 // Works out which folders are buildings, floors and units, and which folders hold their documents.
 import unicode
 import ./routes
-import ./tally { Tally }
 import ./tree { Entry, Folder, FolderId, Tree }
 
 // Units are `unit_depth` levels below the top. A folder with one of the `filing_names` isn't a
@@ -103,25 +102,6 @@ pub spec fn Plan.is_plan_of(self, found: Tree, layout: Layout) -> Bool {
     and every place in @places {
       place.is_on_route(found, layout, @places) and @has_divided(found, place)
     }
-}
-
-// Returns the units that each place is or has, by their positions.
-pub fn tally_units(places: [Place]) -> Map<Size, Tally<Size>> {
-  claim every unit, place in places {
-    every outer in place.above + [unit] {
-      if place.is_unit {
-        result.get(outer) is some(kept) and if kept is :one(one) { one == unit }
-      }
-    }
-  }
-
-  var units = Map<Size, Tally<Size>>()
-  for unit, place in places {
-    if not place.is_unit { continue }
-    for outer in place.above + [unit] { tally.add(edit units, outer, unit) }
-  }
-
-  units
 }
 
 pub fn Plan.new(found: Tree, layout: Layout) -> Plan {
@@ -394,15 +374,7 @@ pub fn Plan.sources(self, found: Tree, place: Place) -> List<Source> {
   proved require are_levels(@levels, found, @layout)
   claim every source in result { source.is_on_route(found, @layout, place) }
   claim @leaves_out_no_folder(found, place, result)
-
-  // All that a unit reaches by a link is shared, and nothing of a building's or a floor's is.
-  claim every source in result {
-    if place.is_known_unit() {
-      source.is_shared or source.link is none
-    } else {
-      not source.is_shared
-    }
-  }
+  claim every source in result { source.is_shared_rightly(place) }
 
   own = @own_folders(found, place)
   linked = @linked_from(found, place, own)
@@ -462,6 +434,11 @@ fn Plan.linked_from(self, found: Tree, place: Place, own: Walk) -> Walk {
 
 pub spec fn Source.is_on_route(self, found: Tree, layout: Layout, place: Place) -> Bool {
   Int(@folder) == routes.end_of(@route) and routes.is_source(found, layout, place.route, @route)
+}
+
+// All that a unit reaches by a link is shared, and nothing of a building's or a floor's is.
+pub spec fn Source.is_shared_rightly(self, place: Place) -> Bool {
+  if place.is_known_unit() { @is_shared or @link is none } else { not @is_shared }
 }
 
 // The sources have the place's own folder and all that they share, and a unit's own subfolders
