@@ -3,9 +3,11 @@ import ./calendar { Day, Span }
 import ./documents { Document, Offer }
 import ./kinds { Kind }
 import ./label_remarks { Filing }
+import ./lost_places
 import ./names { Conventions, Cover, Reading }
 import ./placement { Index, Placement }
 import ./places { Layout, Place, Plan, Source }
+import ./register { Register }
 import ./remarks { Remark }
 import ./routes
 import ./scope { Line, Scope }
@@ -17,9 +19,9 @@ pub type DocumentId = index of Estate.documents
 pub type Estate {
   found: Tree,
   pub readonly kinds: List<Kind>,
-  pub readonly documents: List<Document> = [],
+  pub readonly documents: List<Document>,
   // Something is out of reach, and may be a whole unit that's missing from the survey.
-  pub readonly may_be_incomplete: Bool = false,
+  pub readonly may_be_incomplete: Bool,
   places: List<Place>,
   by_label: Index,
   // What's filed at each place or linked from it, by place and kind. But a file that names a unit
@@ -247,38 +249,20 @@ pub fn Estate.new(found: Tree, layout: Layout, conventions: Conventions) -> Esta
   }
 
   plan = Plan(found, layout)
+  Register { documents: listed, by_folder } =
+    Register(found, plan.discounted_links(found), conventions)
+  may_be_incomplete = listed.any(document => document.failure is not none)
+    or lost_places.are_possible(found, plan.places, layout, conventions)
   var estate = Estate {
     found,
     kinds: conventions.kinds,
+    documents: listed,
+    may_be_incomplete,
     places: plan.places,
     by_label: Index(plan.places),
     scope: Scope([]),
     layout,
     conventions: proof_only(conventions),
-  }
-
-  var by_folder = List<List<DocumentId>>()
-  for done, folder in found.folders {
-    invariant every at, ids in by_folder { estate.are_ids_in(ids, found.folders[at]) }
-
-    // The folders that are done have all their documents registered.
-    invariant every earlier in found.folders[..done] {
-      documents.has_all_in(estate.documents, earlier, conventions)
-    }
-
-    by_folder.push(estate.register(folder, conventions))
-  }
-
-  discounted = plan.discounted_links(found).keys()
-  for done, path in discounted {
-    invariant every at, ids in by_folder { estate.are_ids_in(ids, found.folders[at]) }
-
-    // The links that are done have their remark.
-    invariant every earlier in discounted[..done] {
-      estate.documents.has(Document { path: earlier, reading: Reading { remark: :other_level } })
-    }
-
-    estate.documents.push(Document { path, reading: Reading { remark: :other_level } })
   }
 
   for position in 0..plan.places.size {
@@ -287,53 +271,16 @@ pub fn Estate.new(found: Tree, layout: Layout, conventions: Conventions) -> Esta
     estate.gather(plan, position, by_folder)
   }
 
-  estate.may_be_incomplete = estate.documents.any(document => document.failure is not none)
-    or plan.places.any(place => {
-      place.above.size < layout.unit_depth
-        and found.folders[place.folder].entries.any(entry => may_be_lost_place(entry, conventions))
-    })
-
   estate
-}
-
-// These documents are all in the folder, and have all of its periods.
-spec fn Estate.are_ids_in(self, ids: [DocumentId], folder: Folder) -> Bool {
-  (every id in ids {
-    @documents.get(Int(id)) is some(document)
-      and documents.is_filed_in(folder, @conventions, document)
-  })
-    and every offer: Offer {
-      if documents.offers(folder, @conventions, offer) {
-        any id in ids { @documents[id].makes(offer) }
-      }
-    }
-}
-
-// A dangling link that isn't named like a certificate may be to a building on an unmounted disk.
-// A kind alone isn't enough, since a building may be called "Gas Street".
-fn may_be_lost_place(entry: Entry, conventions: Conventions) -> Bool {
-  if entry.target is not :nothing { return false }
-  cover = conventions.read(entry.name).covers.first() else return true
-  has_year = cover.validity.possible != calendar.all_time or conventions.mentions_year(entry.name)
-  has_extension = entry.name.cut_last('.').1 is some(ending) and not ending.has(' ')
-  not has_year and not has_extension
-}
-
-fn Estate.register(edit self, folder: Folder, conventions: Conventions) -> List<DocumentId> {
-  proved require conventions == @conventions
-  claim identical(self, Estate { ..old self, documents: @documents })
-  claim (old @documents).is_prefix_of(@documents)
-  claim @are_ids_in(result, folder), documents.has_all_in(@documents, folder, conventions)
-
-  start = @documents.size
-  @documents.append(documents.in_folder(folder, conventions))
-  List.filled_by(@documents.size - start, offset => DocumentId.at(@documents, start + offset))
 }
 
 fn Estate.gather(edit self, plan: Plan, place: Size, by_folder: [List<DocumentId>]) {
   proved require plan.is_plan_of(@found, @layout), plan.places == @places, place < @places.size
   proved require by_folder.size == @found.folders.size
-  proved require every at, ids in by_folder { @are_ids_in(ids, @found.folders[at]) }
+  proved require every at, ids in by_folder {
+    register.are_ids_in(@documents, ids, @found.folders[at], @conventions)
+  }
+
   claim identical(self, Estate {
     ..old self,
     held: @held,
@@ -353,7 +300,8 @@ fn Estate.gather(edit self, plan: Plan, place: Size, by_folder: [List<DocumentId
 
 fn Estate.hold(edit self, place: Size, source: Source, ids: [DocumentId]) {
   proved require place < @places.size and source.is_on_route(@found, @layout, @places[place])
-  proved require @found.folders.get(Int(source.folder)) is some(folder) and @are_ids_in(ids, folder)
+  proved require @found.folders.get(Int(source.folder)) is some(folder)
+    and register.are_ids_in(@documents, ids, folder, @conventions)
   proved require source.is_shared_rightly(@places[place])
   claim identical(self, Estate {
     ..old self,

@@ -3,9 +3,7 @@
 pub type Tally<T> = one(T) | several
 
 // The same value counts only once, however often it's added.
-pub fn add<K: Key + Copy, T: Equal + Copy>(edit tallies: Map<K, Tally<T>>, take key: K, value: T) {
-  from value
-
+pub fn add<K: Key + Copy, T: Equal + Plain>(edit tallies: Map<K, Tally<T>>, take key: K, value: T) {
   edit tally = tallies.get_or_insert(key, :one(value))
   if tally != :one(value) { tally = :several }
 }
