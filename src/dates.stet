@@ -18,7 +18,7 @@ fn Candidate.overlaps(self, other: Candidate) -> Bool { @start < other.end and o
 // Returns the dates in order. It's none if one doesn't exist or is incomplete, or if they can't be
 // told apart.
 pub fn find(whole_name: [Word], order: Order) -> List<WrittenDate>? {
-  name = without_unit_number(whole_name)
+  name = with_label_blanked(whole_name)
   var found = try whole_dates(name, order)
   for month in dates_in(name, start => month_at(name, start)) {
     if not found.any(date => date.overlaps(month)) { found.push(month) }
@@ -38,7 +38,7 @@ pub fn find(whole_name: [Word], order: Order) -> List<WrittenDate>? {
 // Returns the days from the first year that a name mentions through the last. It's none if there
 // are none, or if eight digits end with one, as 20122026 does, since those aren't read as a date.
 pub fn years_mentioned(whole_name: [Word]) -> Span? {
-  name = without_unit_number(whole_name)
+  name = with_label_blanked(whole_name)
   if name.any(word => word.text.size == 8 and year_of(word.text.last_bytes(4)) is not none) {
     return none
   }
@@ -54,7 +54,7 @@ pub fn has_short_date(name: [Word], order: Order) -> Bool {
   if short.is_empty() { return false }
 
   // Dates that can't be told apart, or that don't exist, account for none of their numbers.
-  full = (whole_dates(without_unit_number(name), order) else []).filter(date => {
+  full = (whole_dates(with_label_blanked(name), order) else []).filter(date => {
     not date.meanings.is_empty() and not is_split_by_dash(name[date.start..date.end])
   })
 
@@ -68,16 +68,33 @@ fn is_split_by_dash(date: [Word]) -> Bool {
   joint != year.separator and (joint.has('-') or joint.contains("–"))
 }
 
-// Clears the numbers in a name's label, unless it holds a whole date, as in "unit 2026-06-01".
-fn without_unit_number(name: [Word]) -> List<Word> {
+// A label's numbers are kept out of dates in two steps, and neither can do the other's job.
+//
+// This is the first. Most labels hold no date, and their numbers are blanked. That also hides them
+// from what looks at single words, so "suite 2010" mentions no year, and the 1.04 in
+// "unit 1.04 31.12.2025" isn't half a period. A label that holds a whole date, as in
+// "unit 2026-06-01", has to keep its numbers.
+fn with_label_blanked(name: [Word]) -> List<Word> {
   var rest = copy name
   if whole_dates(name.filter(word => word.is_in_label), :either) is some([]) {
     for edit word in rest {
-      if word.is_in_label and word.is_number() { word.text.clear() }
+      if word.is_in_label and word.is_number() { word.blank() }
     }
   }
 
   rest
+}
+
+// This is the second, for a label that kept its numbers. It may have one to spare, like the 30 in
+// "unit 2025-01-01-30 June 2026", which mustn't make a date with the words outside the label.
+fn takes_part_from_label(date: [Word]) -> Bool {
+  date.any(word => word.is_in_label and word.is_number()) and date.any(word => not word.is_in_label)
+}
+
+fn dates_in(name: [Word], read_at: fn(Size) -> Candidate?) -> List<Candidate> {
+  var found = at_each_word(name, read_at)
+  found.retain(date => not takes_part_from_label(name[date.start..date.end]))
+  found
 }
 
 fn whole_dates(name: [Word], order: Order) -> List<Candidate>? {
@@ -97,7 +114,7 @@ fn whole_dates(name: [Word], order: Order) -> List<Candidate>? {
 fn has_incomplete_date(name: [Word], found: [Candidate]) -> Bool {
   var rest = copy name
   for date in found {
-    for at in date.start..date.end { rest[at].text.clear() }
+    for at in date.start..date.end { rest[at].blank() }
   }
 
   if rest.any(word => named_month(word.text) is not none) { return true }
@@ -142,18 +159,6 @@ fn is_part_of_date(pair: [Word], separator: Str) -> Bool {
     }
 }
 
-// A date that takes a number from the label has to be all in the label.
-fn dates_in(name: [Word], read_at: fn(Size) -> Candidate?) -> List<Candidate> {
-  var found = at_each_word(name, read_at)
-  found.retain(date => {
-    written = name[date.start..date.end]
-    written.all(word => word.is_in_label)
-      or not written.any(word => word.is_in_label and word.is_number())
-  })
-
-  found
-}
-
 fn at_each_word(name: [Word], read_at: fn(Size) -> Candidate?) -> List<Candidate> {
   var found = List<Candidate>()
   for start in 0..name.size {
@@ -192,7 +197,7 @@ fn year_last_at(name: [Word], start: Size, order: Order) -> Candidate? {
   if named_month(first.text) is some(month) {
     months_and_days.push((month, try small_number(second.text)))
   } else if named_month(second.text) is some(month) {
-    if start > 0 and is_label(name[start - 1].text) { return none }
+    if start > 0 and is_numbered_place(name[start - 1].text) { return none }
     months_and_days.push((month, try small_number(first.text)))
   } else {
     if not are_even(separator_after_day(second), third.separator) { return none }
@@ -235,8 +240,9 @@ fn whole_month(start: Size, year: Int, month: Int) -> Candidate? {
   }
 }
 
-// In "unit 4 March 2025", the 4 may not be a day.
-fn is_label(word: Str) -> Bool {
+// In "shop 4 March 2025", the 4 may not be a day. These words give no label by being here, so the
+// list is longer than the one in labels.stet, and goes for "unit-4" too.
+fn is_numbered_place(word: Str) -> Bool {
   word is "unit" | "suite" | "flat" | "shop" | "room" | "floor" | "level" | "block" | "building"
     | "no"
 }

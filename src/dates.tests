@@ -23,9 +23,9 @@ test "a month is any of its days" {
   expect found(each("Feb 2024", "2024-02", "unit 4 February 2024")) == "2024-02-01..2024-02-29"
 }
 
-test "a number after a label isn't taken for the day" {
-  label = each("unit", "suite", "flat", "shop", "room", "floor", "level", "block", "building", "no")
-  expect found("{label} 4 March 2025") == "2025-03-01..2025-03-31"
+test "a place's number isn't taken for the day" {
+  place = each("unit", "suite", "flat", "shop", "room", "floor", "level", "block", "building", "no")
+  expect found("{place} 4 March 2025") == "2025-03-01..2025-03-31"
 }
 
 test "years and short numbers aren't dates" {

@@ -137,7 +137,7 @@ fn Conventions.wording(self, file_name: Str) -> Wording {
   var name = words.split(file_name), named = List<Size>()
   mentions = kinds.mentions(@kinds, name)
   for mention in mentions { named.push_unique(mention.kind) }
-  clear_kinds(edit name, mentions)
+  blank_kinds(edit name, mentions)
   is_doubted = name.any(word => casts_doubt(word.text))
   labels.mark_words(file_name, edit name)
   join_end_date(edit name)
@@ -145,13 +145,13 @@ fn Conventions.wording(self, file_name: Str) -> Wording {
 }
 
 // A kind's own words, as in "cp12" or "due diligence", say nothing about dates and cast no doubt.
-fn clear_kinds(edit name: [Word], mentions: [Mention]) {
+fn blank_kinds(edit name: [Word], mentions: [Mention]) {
   claim every at, word in name {
     word.text == if spells_a_kind(mentions, at) { "" } else { (old name)[at].text }
   }
 
   for at, edit word in name {
-    if mentions.any(mention => mention.start <= at < mention.end) { word.text.clear() }
+    if mentions.any(mention => mention.start <= at < mention.end) { word.blank() }
   }
 }
 

@@ -2,7 +2,13 @@
 import unicode
 
 // A run of letters, in lower case, or a run of digits. `separator` is what came just before it.
+// `text` is empty only if the word has been blanked.
 pub data Word { text: Text, separator: Text, is_in_label: Bool = false }
+
+// Takes a word out of play, once it's known to mean something else. A blank word is no number and
+// is in no list of words. It isn't removed, so that positions in the name stay right, and so that
+// its neighbors aren't read as if they were side by side.
+pub fn Word.blank(edit self) { @text.clear() }
 
 pub fn Word.is_number(self) -> Bool { @text.get(0) is some(byte) and byte.is_digit() }
 
