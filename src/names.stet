@@ -3,6 +3,7 @@ import ./calendar { Span }
 import ./dates { Order, WrittenDate }
 import ./kinds { Kind, Mention }
 import ./labels
+import ./name_spec
 import ./remarks { Remark }
 import ./term { Term }
 import ./timeline { Validity }
@@ -56,12 +57,12 @@ pub fn Conventions.read(self, file_name: Str) -> Reading {
   }
 
   // A required kind and a doubting word cover no day, and get the remark that says so.
-  claim if not mentions.is_empty() and has_doubting_word(name, mentions) {
+  claim if not mentions.is_empty() and name_spec.has_doubting_word(name, mentions) {
     result.is_sure_of_no_day() and result.remark == :not_a_certificate
   }
 
   // Nothing else gets that remark.
-  claim if result.remark == :not_a_certificate { has_doubting_word(name, mentions) }
+  claim if result.remark == :not_a_certificate { name_spec.has_doubting_word(name, mentions) }
 
   // A name with two kinds covers neither.
   claim if result.covers.size > 1 { result.is_sure_of_no_day() }
@@ -74,20 +75,23 @@ pub fn Conventions.read(self, file_name: Str) -> Reading {
   }
 
   // An unclear name covers no day. No other is called undated, unless it has a short date.
-  claim if is_unclear(dating, written) { result.is_sure_of_no_day() and result.remark is not none }
-  claim if result.remark == :undated { is_unclear(dating, written) or has_short_date }
+  claim if name_spec.is_unclear(dating, written) {
+    result.is_sure_of_no_day() and result.remark is not none
+  }
+
+  claim if result.remark == :undated { name_spec.is_unclear(dating, written) or has_short_date }
 
   // A date that's called an end never starts a period: the cover stops there.
   claim every date in written else [] {
     every cover in result.covers {
-      if is_called_end(dating, date) and cover.validity.sure is some(sure) {
+      if name_spec.is_called_end(dating, date) and cover.validity.sure is some(sure) {
         sure.last == date.days.first
       }
     }
   }
 
   // A name's only date starts the cover if it isn't called an end.
-  claim if written is some([date]) and not is_called_end(dating, date) {
+  claim if written is some([date]) and not name_spec.is_called_end(dating, date) {
     every cover in result.covers {
       if cover.validity.sure is some(sure) { sure.first == date.days.last }
     }
@@ -132,7 +136,7 @@ fn Conventions.wording(self, file_name: Str) -> Wording {
     any mention in mentioned { mention.kind == kind }
   }
 
-  claim result.is_doubted == has_doubting_word(written, mentioned)
+  claim result.is_doubted == name_spec.has_doubting_word(written, mentioned)
 
   var name = words.split(file_name), named = List<Size>()
   mentions = kinds.mentions(@kinds, name)
@@ -147,32 +151,12 @@ fn Conventions.wording(self, file_name: Str) -> Wording {
 // A kind's own words, as in "cp12" or "due diligence", say nothing about dates and cast no doubt.
 fn blank_kinds(edit name: [Word], mentions: [Mention]) {
   claim every at, word in name {
-    word.text == if spells_a_kind(mentions, at) { "" } else { (old name)[at].text }
+    word.text == if name_spec.spells_a_kind(mentions, at) { "" } else { (old name)[at].text }
   }
 
   for at, edit word in name {
     if mentions.any(mention => mention.start <= at < mention.end) { word.blank() }
   }
-}
-
-spec fn spells_a_kind(mentions: [Mention], at: Int) -> Bool {
-  any mention in mentions { mention.start <= at < mention.end }
-}
-
-pub spec fn has_doubting_word(name: [Word], mentions: [Mention]) -> Bool {
-  any at, word in name {
-    is_doubting_word(word.text) and not spells_a_kind(mentions, at)
-  }
-}
-
-// This is README.md's list, written out so that it doesn't share a slip with casts_doubt.
-spec fn is_doubting_word(word: Str) -> Bool {
-  word is "bill" | "bills" | "canceled" | "canceleds" | "cancellation" | "cancellations"
-    | "cancelled" | "cancelleds" | "claim" | "claims" | "draft" | "drafts" | "fail" | "fails"
-    | "failed" | "faileds" | "failure" | "failures" | "invoice" | "invoices" | "meter" | "meters"
-    | "proposal" | "proposals" | "quotation" | "quotations" | "quote" | "quotes" | "receipt"
-    | "receipts" | "reminder" | "reminders" | "terminated" | "terminateds" | "unsatisfactory"
-    | "unsatisfactorys" | "void" | "voids"
 }
 
 // Makes "end date" one word, since "end" alone says less, and "date" is dropped as a filler.
@@ -202,6 +186,8 @@ fn is_filler(word: Str) -> Bool {
 }
 
 fn marks_end(word: Str) -> Bool {
+  claim result == name_spec.marks_end(word)
+
   word.starts_with("expir")
     or word is "to" | "exp" | "until" | "till" | "til" | "through" | "thru"
     or word is "ends" | "ending" | "ended" | "end date" | "lapsed" | "lapses"
@@ -210,13 +196,17 @@ fn marks_end(word: Str) -> Bool {
 
 // As in "units 1 to 4", "A to D" or "1A to 1D".
 fn joins_range(name: [Word], at: Size) -> Bool {
+  claim result == name_spec.joins_range(name, at)
+
   [.., before] = name[..at] else return false
   [word, after, ..] = name[at..] else return false
   word.text == "to" and before.is_number_or_letter() and after.is_number_or_letter()
 }
 
 // In "units 1 to 12, January 2027" or "10th to 31st January 2027", the "to" doesn't mark an end.
-fn follows_start_of_range(name: [Word], written: [WrittenDate], date: WrittenDate) -> Bool {
+fn may_end_range(name: [Word], written: [WrittenDate], date: WrittenDate) -> Bool {
+  claim result == name_spec.may_end_range(name, written, date)
+
   [.., number, joint] = name[..date.start] else return false
   first = name[date.start]
   joint.text == "to"
@@ -231,7 +221,7 @@ fn follows_start_of_range(name: [Word], written: [WrittenDate], date: WrittenDat
 fn may_mark_end(word: Str) -> Bool { word is "end" | "renewal" }
 
 fn casts_doubt(word: Str) -> Bool {
-  claim result == is_doubting_word(word)
+  claim result == name_spec.casts_doubt(word)
 
   singular = word.trim_suffix("s")
   singular is "draft" | "quote" | "quotation" | "proposal"
@@ -242,60 +232,6 @@ fn casts_doubt(word: Str) -> Bool {
 
 // What a name says. Each Span holds the days that one of its dates could be.
 type Period = from(Span) | until(Span) | between(Span, Span) | unclear(years: Span?)
-
-spec fn is_end_word(word: Str) -> Bool {
-  word.starts_with("expir")
-    or word is "to" | "until" | "till" | "til" | "through" | "thru" | "exp" | "end date" | "ends"
-      | "ending" | "ended" | "lapsed" | "lapses" | "due" | "next" | "renew" | "renews"
-}
-
-spec fn is_called_end(name: [Word], date: WrittenDate) -> Bool {
-  name.get(date.start - 1) is some(word) and is_end_word(word.text)
-}
-
-// The unclear names of README.md and NOTES.md. `written` has the dates that were found in `name`.
-spec fn is_unclear(name: [Word], written: List<WrittenDate>?) -> Bool {
-  found = written else return true
-  has_stray_end_word(name, found)
-    or found.any(date => may_end_range(name, found, date))
-    or match found {
-      [date] => name.get(date.start - 1) is some(word) and word.text is "end" | "renewal"
-      [one, other] if is_called_end(name, one) => {
-        is_called_end(name, other) or one.days.last < other.days.first
-      }
-      [one, other] => {
-        (not is_called_end(name, other) and one.end != other.start)
-          or other.days.last < one.days.first
-      }
-      else => true
-    }
-}
-
-spec fn has_stray_end_word(name: [Word], found: [WrittenDate]) -> Bool {
-  any at, word in name {
-    is_end_word(word.text)
-      and not (is_in_range(name, at) and found.first() is some(first) and at < first.start)
-      and every date in found { date.start != at + 1 }
-  }
-}
-
-// The date begins with a number of one or two digits, after a "to" and a number that's in no date.
-spec fn may_end_range(name: [Word], found: [WrittenDate], date: WrittenDate) -> Bool {
-  name.get(date.start) is some(first)
-    and first.is_number()
-    and first.text.size <= 2
-    and name.get(date.start - 1)?.text == "to"
-    and name.get(date.start - 2) is some(number)
-    and number.is_number()
-    and every other in found { not (other.start <= date.start - 2 < other.end) }
-}
-
-// The word is a "to" with a number or a single letter on each side.
-spec fn is_in_range(name: [Word], at: Int) -> Bool {
-  name.get(at)?.text == "to" and every side in [at - 1, at + 1] {
-    name.get(side) is some(word) and word.is_number_or_letter()
-  }
-}
 
 // What's true of a validity that comes from this period, whatever the term.
 spec fn Period.allows(self, validity: Validity) -> Bool {
@@ -312,15 +248,17 @@ spec fn Period.allows(self, validity: Validity) -> Bool {
 fn period_of(name: [Word], order: Order) -> Period {
   spec found = dates.find(name, order)
   spec has_short_date = dates.has_short_date(name, order)
-  claim (result is :unclear(_)) == (has_short_date or is_unclear(name, found))
+  claim (result is :unclear(_)) == (has_short_date or name_spec.is_unclear(name, found))
   claim if has_short_date { result == :unclear(none) }
   claim every date in found else [] {
-    if is_called_end(name, date) and result is not :unclear(_) {
+    if name_spec.is_called_end(name, date) and result is not :unclear(_) {
       result is :until(end) | :between(_, end) and end == date.days
     }
   }
 
-  claim if found is some([date]) and not is_called_end(name, date) and result is not :unclear(_) {
+  claim if found is some([date])
+      and not name_spec.is_called_end(name, date)
+      and result is not :unclear(_) {
     result == :from(date.days)
   }
 
@@ -337,7 +275,7 @@ fn period_of(name: [Word], order: Order) -> Period {
     if is_about_end and not written.any(date => date.start == at + 1) { return unclear }
   }
 
-  if written.any(date => follows_start_of_range(name, written, date)) { return unclear }
+  if written.any(date => may_end_range(name, written, date)) { return unclear }
 
   is_end = written.map(date => date.start > 0 and marks_end(name[date.start - 1].text))
   (start, end) = match is_end {
