@@ -1,11 +1,11 @@
 // Works out from a file's name which kind of certificate it is, and when it's valid.
-import ./calendar { Span }
-import ./dates { Order, WrittenDate }
+import ./calendar
+import ./dates { Order }
 import ./kinds { Kind, Mention }
 import ./labels
 import ./name_spec
+import ./periods { Period, period_of }
 import ./remarks { Remark }
-import ./term { Term }
 import ./timeline { Validity }
 import ./words { Word }
 
@@ -185,41 +185,6 @@ fn is_filler(word: Str) -> Bool {
   word is "st" | "nd" | "rd" | "th" | "of" | "on" | "by" | "the" | "date"
 }
 
-fn marks_end(word: Str) -> Bool {
-  claim result == name_spec.marks_end(word)
-
-  word.starts_with("expir")
-    or word is "to" | "exp" | "until" | "till" | "til" | "through" | "thru"
-    or word is "ends" | "ending" | "ended" | "end date" | "lapsed" | "lapses"
-    or word is "due" | "next" | "renew" | "renews"
-}
-
-// As in "units 1 to 4", "A to D" or "1A to 1D".
-fn joins_range(name: [Word], at: Size) -> Bool {
-  claim result == name_spec.joins_range(name, at)
-
-  [.., before] = name[..at] else return false
-  [word, after, ..] = name[at..] else return false
-  word.text == "to" and before.is_number_or_letter() and after.is_number_or_letter()
-}
-
-// In "units 1 to 12, January 2027" or "10th to 31st January 2027", the "to" doesn't mark an end.
-fn may_end_range(name: [Word], written: [WrittenDate], date: WrittenDate) -> Bool {
-  claim result == name_spec.may_end_range(name, written, date)
-
-  [.., number, joint] = name[..date.start] else return false
-  first = name[date.start]
-  joint.text == "to"
-    and number.is_number()
-    and first.is_number()
-    and first.text.size <= 2
-    and not written.any(other => other.start <= date.start - 2 < other.end)
-}
-
-// "Year end" gives a last day but "Mile End" doesn't, and a renewal date may be the first or the
-// last.
-fn may_mark_end(word: Str) -> Bool { word is "end" | "renewal" }
-
 fn casts_doubt(word: Str) -> Bool {
   claim result == name_spec.casts_doubt(word)
 
@@ -228,115 +193,4 @@ fn casts_doubt(word: Str) -> Bool {
     or singular is "invoice" | "bill" | "receipt" | "reminder" | "meter" | "claim"
     or singular is "void" | "canceled" | "cancelled" | "cancellation" | "terminated"
     or singular is "fail" | "failed" | "failure" | "unsatisfactory"
-}
-
-// What a name says. Each Span holds the days that one of its dates could be.
-type Period = from(Span) | until(Span) | between(Span, Span) | unclear(years: Span?)
-
-// What's true of a validity that comes from this period, whatever the term.
-spec fn Period.allows(self, validity: Validity) -> Bool {
-  if self is :unclear(none) and validity.possible != calendar.all_time { return false }
-  sure = validity.sure else return @remark() is not none
-  (@remark() is not none or sure == validity.possible) and match self {
-    :from(start) => sure.first == start.last
-    :until(end) => sure.last == end.first
-    :between(start, end) => sure.first == start.last and sure.last == end.first
-    :unclear(_) => false
-  }
-}
-
-fn period_of(name: [Word], order: Order) -> Period {
-  spec found = dates.find(name, order)
-  spec has_short_date = dates.has_short_date(name, order)
-  claim (result is :unclear(_)) == (has_short_date or name_spec.is_unclear(name, found))
-  claim if has_short_date { result == :unclear(none) }
-  claim every date in found else [] {
-    if name_spec.is_called_end(name, date) and result is not :unclear(_) {
-      result is :until(end) | :between(_, end) and end == date.days
-    }
-  }
-
-  claim if found is some([date])
-      and not name_spec.is_called_end(name, date)
-      and result is not :unclear(_) {
-    result == :from(date.days)
-  }
-
-  if dates.has_short_date(name, order) { return :unclear(none) }
-
-  unclear = Period.unclear(dates.years_mentioned(name))
-  written = dates.find(name, order) else return unclear
-  earliest = written.first() else return unclear
-
-  // Such a word is about a date that wasn't understood, or may be about one that isn't beside it.
-  // But a range that comes before the dates is ordinary.
-  for at, word in name {
-    is_about_end = marks_end(word.text) and not (at < earliest.start and joins_range(name, at))
-    if is_about_end and not written.any(date => date.start == at + 1) { return unclear }
-  }
-
-  if written.any(date => may_end_range(name, written, date)) { return unclear }
-
-  is_end = written.map(date => date.start > 0 and marks_end(name[date.start - 1].text))
-  (start, end) = match is_end {
-    [false] if earliest.start > 0 and may_mark_end(name[earliest.start - 1].text) => return unclear
-    [false] => return :from(written[0].days)
-    [true] => return :until(written[0].days)
-    [false, true] => (written[0].days, written[1].days)
-    [true, false] => (written[1].days, written[0].days)
-    [false, false] if written[0].end == written[1].start => (written[0].days, written[1].days)
-    else => return unclear
-  }
-
-  if start.first <= end.last { :between(start, end) } else { unclear }
-}
-
-fn Period.validity(self, lasts: Term) -> Validity {
-  claim @allows(result)
-
-  match self {
-    :from(start) => validity_between(start, Span {
-      first: lasts.last_day(start.first),
-      last: lasts.last_day(start.last),
-    })
-    :until(end) => validity_between(
-      Span { first: lasts.first_day(end.first), last: lasts.first_day(end.last) },
-      end,
-    )
-    :between(start, end) => validity_between(start, end)
-    // A year by itself may be when the certificate began or when it ended.
-    :unclear(some(years)) => Validity {
-      sure: none,
-      possible: Span { first: lasts.first_day(years.first), last: lasts.last_day(years.last) },
-    }
-    :unclear(none) => Validity { sure: none, possible: calendar.all_time }
-  }
-}
-
-fn validity_between(start: Span, end: Span) -> Validity {
-  require start.first <= end.last
-
-  // Whichever days the certificate really begins and ends on, it's valid on all of the sure days,
-  // and only on possible ones.
-  claim every first in start.first..=start.last {
-    every last in end.first..=end.last {
-      (result.possible.first <= first and last <= result.possible.last)
-        and if result.sure is some(sure) { first <= sure.first and sure.last <= last }
-    }
-  }
-
-  Validity {
-    sure: if start.last <= end.first { Span { first: start.last, last: end.first } } else { none },
-    possible: Span { first: start.first, last: end.last },
-  }
-}
-
-fn Period.remark(self) -> Remark? {
-  is_exact = match self {
-    :from(date) | :until(date) => date.day_count() == 1
-    :between(start, end) => start.day_count() == 1 and end.day_count() == 1
-    :unclear(_) => return :undated
-  }
-
-  if is_exact { none } else { :vague_date }
 }

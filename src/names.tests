@@ -1,6 +1,6 @@
 import sim
 import time { Date }
-import ./calendar { Day }
+import ./calendar { Day, Span }
 import ./helpers { span_text }
 
 fn reading_of(name: Str) -> Reading {
