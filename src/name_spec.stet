@@ -34,23 +34,29 @@ pub spec fn is_called_end(name: [Word], date: WrittenDate) -> Bool {
   name.get(date.start - 1) is some(word) and marks_end(word.text)
 }
 
+pub spec fn may_be_called_end(name: [Word], date: WrittenDate) -> Bool {
+  name.get(date.start - 1) is some(word) and word.text is "end" | "renewal"
+}
+
 // The unclear names, which `period_of` claims to find. `written` has the dates that were found in
 // `name`.
 pub spec fn is_unclear(name: [Word], written: List<WrittenDate>?) -> Bool {
   found = written else return true
-  has_stray_end_word(name, found)
-    or found.any(date => may_end_range(name, found, date))
-    or match found {
-      [date] => name.get(date.start - 1) is some(word) and word.text is "end" | "renewal"
-      [one, other] if is_called_end(name, one) => {
-        is_called_end(name, other) or one.days.last < other.days.first
-      }
-      [one, other] => {
-        (not is_called_end(name, other) and one.end != other.start)
-          or other.days.last < one.days.first
-      }
-      else => true
+  not are_end_words_clear(name, found) or match found {
+    [date] => may_be_called_end(name, date)
+    [one, other] if is_called_end(name, one) => {
+      is_called_end(name, other) or one.days.last < other.days.first
     }
+    [one, other] => {
+      (not is_called_end(name, other) and one.end != other.start)
+        or other.days.last < one.days.first
+    }
+    else => true
+  }
+}
+
+pub spec fn are_end_words_clear(name: [Word], found: [WrittenDate]) -> Bool {
+  not has_stray_end_word(name, found) and not found.any(date => may_end_range(name, found, date))
 }
 
 spec fn has_stray_end_word(name: [Word], found: [WrittenDate]) -> Bool {

@@ -31,29 +31,56 @@ pub fn period_of(name: [Word], order: Order) -> Period {
 
   unclear = Period.unclear(dates.years_mentioned(name))
   written = dates.find(name, order) else return unclear
-  earliest = written.first() else return unclear
+  if written.is_empty() or not are_end_words_clear(name, written) { return unclear }
 
-  // Such a word is about a date that wasn't understood, or may be about one that isn't beside it.
-  // But a range that comes before the dates is ordinary.
-  for at, word in name {
-    is_about_end = marks_end(word.text) and not (at < earliest.start and joins_range(name, at))
-    if is_about_end and not written.any(date => date.start == at + 1) { return unclear }
-  }
-
-  if written.any(date => may_end_range(name, written, date)) { return unclear }
-
-  is_end = written.map(date => date.start > 0 and marks_end(name[date.start - 1].text))
-  (start, end) = match is_end {
-    [false] if earliest.start > 0 and may_mark_end(name[earliest.start - 1].text) => return unclear
-    [false] => return :from(written[0].days)
-    [true] => return :until(written[0].days)
-    [false, true] => (written[0].days, written[1].days)
-    [true, false] => (written[1].days, written[0].days)
-    [false, false] if written[0].end == written[1].start => (written[0].days, written[1].days)
+  (start, end) = match written[..] {
+    [date] if is_called_end(name, date) => return :until(date.days)
+    [date] => return if may_be_called_end(name, date) { unclear } else { :from(date.days) }
+    [one, other] => match (is_called_end(name, one), is_called_end(name, other)) {
+      (false, true) => (one.days, other.days)
+      (true, false) => (other.days, one.days)
+      (false, false) if one.end == other.start => (one.days, other.days)
+      else => return unclear
+    }
     else => return unclear
   }
 
   if start.first <= end.last { :between(start, end) } else { unclear }
+}
+
+// All the rules for where a word such as "to" or "expires" may stand. Just before a date, it ends
+// the period, unless it may end a range there. Anywhere else it may be about a date that wasn't
+// understood, or one that isn't beside it, unless it joins a range that comes before the dates.
+fn are_end_words_clear(name: [Word], written: [WrittenDate]) -> Bool {
+  require not written.is_empty()
+  claim result == name_spec.are_end_words_clear(name, written)
+
+  for at, word in name {
+    if not marks_end(word.text) { continue }
+    is_clear = if written.first_where(date => date.start == at + 1) is some(next) {
+      not may_end_range(name, written, next)
+    } else {
+      at < written[0].start and joins_range(name, at)
+    }
+
+    if not is_clear { return false }
+  }
+
+  true
+}
+
+fn is_called_end(name: [Word], date: WrittenDate) -> Bool {
+  claim result == name_spec.is_called_end(name, date)
+
+  date.start > 0 and marks_end(name[date.start - 1].text)
+}
+
+// "Year end" gives a last day but "Mile End" doesn't, and a renewal date may be the first or the
+// last.
+fn may_be_called_end(name: [Word], date: WrittenDate) -> Bool {
+  claim result == name_spec.may_be_called_end(name, date)
+
+  date.start > 0 and name[date.start - 1].text is "end" | "renewal"
 }
 
 fn marks_end(word: Str) -> Bool {
@@ -86,10 +113,6 @@ fn may_end_range(name: [Word], written: [WrittenDate], date: WrittenDate) -> Boo
     and first.text.size <= 2
     and not written.any(other => other.start <= date.start - 2 < other.end)
 }
-
-// "Year end" gives a last day but "Mile End" doesn't, and a renewal date may be the first or the
-// last.
-fn may_mark_end(word: Str) -> Bool { word is "end" | "renewal" }
 
 // What's true of a validity that comes from this period, whatever the term.
 pub spec fn Period.allows(self, validity: Validity) -> Bool {
