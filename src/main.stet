@@ -58,15 +58,17 @@ Options is cli.Cli {
   scope as "--scope FILE"
 }
 
-// Why a survey couldn't be made, in words for the user.
-type Refusal { message: Text }
-
-// cli.read keeps just the last of them, and with a List, --help would say that it can be repeated.
+// cli.read keeps only the last --scope, which would drop the others' lines without a word.
+// Declaring the option as a List would show them all, but then --help would say that it can be
+// repeated.
 fn has_second_scope() -> Bool {
   arguments = Env.args()
   options = arguments[..arguments.find_where(argument => argument == "--") else arguments.size]
   options.count(option => option == "--scope" or option.starts_with("--scope=")) > 1
 }
+
+// Why a survey couldn't be made, in words for the user.
+type Refusal { message: Text }
 
 fn local_date() -> Date {
   here = zone.local(system.time_zone()) catch e { fail Refusal { message: "{e}" } }
@@ -125,8 +127,6 @@ fn make_survey(options: Options) -> Survey {
   // Only --scope can excuse a day.
   claim if succeeds and options.scope is none { result.estate.scope.lines.is_empty() }
 
-  if has_second_scope() { fail Refusal { message: "--scope can be given only once" } }
-
   surveyed = surveyed_days(options)
   coming = coming_days(surveyed.last, options.ahead)
   estate = read_estate(options) catch io.Error(e) { fail Refusal { message: e.unquoted() } }
@@ -149,8 +149,11 @@ fn main() -> u8 {
   }
 
   claim if make_survey(_) called and not make_survey(_) returned _ { result == 2 }
+  claim if has_second_scope() returned true { result == 2 and make_survey never called }
 
   options = cli.read<Options>("certgaps") catch e { return cli.report(e) }
+  if has_second_scope() { return report_error(2, "--scope can be given only once") }
+
   findings = make_survey(options) catch refusal { return report_error(2, refusal.message) }
   is_scoped = options.scope is not none
   io.with_stdout(print => print(report.text(findings, options.full, is_scoped))) catch e {
