@@ -1,17 +1,50 @@
 // These tests run the real main on a simulated machine.
 import file_details
 import server/scenarios { CommandResult, main_host, run_command, write_file }
+import ./helpers { make_estate }
 
-fn with_estate(scene: fn()) {
+// Plays a scene with this list in the file "kinds", and an estate as `make_estate` describes it.
+pub fn with_estate(listed: Str, files: [Str], scene: fn()) {
   scenarios.run(main, autostart: false, () => {
-    write_file("kinds", "gas: 1 year\ninsurance: 1 year\n")
-    write_file("estate/mill/insurance 2025-01-01 to 2027-01-31.pdf", "%PDF")
-    write_file("estate/mill/1/a/gas 2025-03-01.pdf", "%PDF")
-    write_file("estate/mill/1/a/gas 2026-03-11.pdf", "%PDF")
-    write_file("estate/mill/1/b/gas 2025-12.pdf", "%PDF")
-    write_file("estate/mill/1/b/gas 2026-12-01.pdf", "")
+    write_file("kinds", listed)
+    make_estate(files)
     scene()
   })
+}
+
+pub fn with_sample_estate(scene: fn()) {
+  files = [
+    "mill/insurance 2025-01-01 to 2027-01-31.pdf",
+    "mill/1/a/gas 2025-03-01.pdf",
+    "mill/1/a/gas 2026-03-11.pdf",
+    "mill/1/b/gas 2025-12.pdf",
+    "mill/1/b/gas 2026-12-01.pdf (empty)",
+  ]
+  with_estate("gas: 1 year\ninsurance: 1 year\n", files, scene)
+}
+
+// Surveys the scene's estate on 2027-01-08. `scope` has the lines for --scope, if it's given.
+pub fn run_survey(options: Str = "", scope: Str? = none) -> CommandResult {
+  command = "kinds estate --today 2027-01-08 {options}"
+  write_file("scope", scope else return run_command(command))
+  run_command("{command} --scope scope")
+}
+
+pub fn expect_report(
+  listed: Str,
+  files: [Str],
+  exit_code: u8,
+  stdout: Str,
+  options: Str = "",
+  scope: Str? = none,
+) {
+  with_estate(listed, files, () => {
+    expect run_survey(options, scope) == CommandResult { exit_code, stdout }
+  })
+}
+
+pub fn refused(message: Str) -> CommandResult {
+  CommandResult { exit_code: 2, stderr: "certgaps: {message}\n" }
 }
 
 test "the whole report" with scenarios {
@@ -44,9 +77,8 @@ test "the whole report" with scenarios {
     mill/1/b/gas 2026-12-01.pdf  discounted: the file is empty
 
     """
-  with_estate(() => {
-    expect run_command("kinds estate --today 2027-01-08")
-      == CommandResult { exit_code: 1, stdout: expected }
+  with_sample_estate(() => {
+    expect run_survey() == CommandResult { exit_code: 1, stdout: expected }
   })
 }
 
@@ -60,7 +92,7 @@ test "a full report shows the ignored files, and the documents that aren't too o
     mill/1/a  gas        2026-03-11 to 2027-03-10  mill/1/a/gas 2026-03-11.pdf                  filed here
     mill/1/a  insurance  2025-01-01 to 2027-01-31  mill/insurance 2025-01-01 to 2027-01-31.pdf  inherited
     """
-  with_estate(() => {
+  with_sample_estate(() => {
     write_file("estate/mill/lease.pdf", "%PDF")
     expect run_command("kinds estate").stdout.contains("Ignored 1 file that names no required kind")
     expect run_command("kinds estate --since 2026-03-01 --full").stdout.contains(expected)
@@ -68,20 +100,20 @@ test "a full report shows the ignored files, and the documents that aren't too o
 }
 
 test "a shortened list says how much it leaves out" with scenarios {
-  with_estate(() => {
+  with_sample_estate(() => {
     for unit in 0..9 {
       write_file("estate/mill/2/{unit}/gas 2020-01-01.pdf", "%PDF")
     }
 
-    short = run_command("kinds estate --today 2027-01-08").stdout
+    short = run_survey().stdout
     expect short.contains("most units (10 of 12):") and short.contains("mill/2/0 and 8 more\n")
-    full = run_command("kinds estate --today 2027-01-08 --full").stdout
+    full = run_survey("--full").stdout
     expect full.contains("most units:") and full.contains("mill/2/7, mill/2/8\n")
   })
 }
 
 test "a floor that can't be examined is never all clear" with scenarios {
-  with_estate(() => {
+  with_sample_estate(() => {
     write_file("estate/mill/2/c/gas 2026-01-01.pdf", "%PDF")
     expect run_command("kinds estate --today 2026-11-30").exit_code == 0
     main_host().edit_disk(disk => { disk.denied = ["estate/mill/2"] })
@@ -92,25 +124,21 @@ test "a floor that can't be examined is never all clear" with scenarios {
 }
 
 test "past gaps don't change the exit code, but a doubt about today does" with scenarios {
-  with_estate(() => {
+  with_sample_estate(() => {
     expect run_command("kinds estate --today 2026-11-30").exit_code == 0
     expect run_command("kinds estate --today 2026-12-01").exit_code == 1
   })
 }
 
 test "today is the local date" with scenarios {
-  with_estate(() => {
+  with_sample_estate(() => {
     expect run_command("TZ=UTC kinds estate").stdout.contains("from 2026-03-01 to 2027-03-01")
     expect run_command("TZ=HST10 kinds estate").stdout.contains("from 2026-02-28 to 2027-02-28")
   })
 }
 
-fn refused(message: Str) -> CommandResult {
-  CommandResult { exit_code: 2, stderr: "certgaps: {message}\n" }
-}
-
 test "a survey that can't be made says why" with scenarios {
-  with_estate(() => {
+  with_sample_estate(() => {
     expect run_command("kinds nowhere") == refused("nowhere: no such file or folder")
     expect run_command("nothing estate") == refused("nothing: no such file or folder")
     expect run_command("kinds estate --today 0000-06-01") == refused("--today is too early")
@@ -120,16 +148,6 @@ test "a survey that can't be made says why" with scenarios {
     write_file("kinds", "gas: 1 year\ngas: 2 years\n")
     expect run_command("kinds estate")
       == refused("kinds: line 2: an earlier kind has the same name")
-  })
-}
-
-// Surveys an estate of just these files, on 2027-01-08.
-fn expect_report(kind: Str, files: [Str], exit_code: u8, stdout: Str, options: Str = "") {
-  scenarios.run(main, autostart: false, () => {
-    write_file("kinds", kind)
-    for file in files { write_file("estate/{file}", "%PDF") }
-    expect run_command("kinds estate --today 2027-01-08 {options}")
-      == CommandResult { exit_code, stdout }
   })
 }
 
@@ -468,11 +486,6 @@ test "a Mac's alias is a shortcut that can't be followed" with scenarios {
   expect_report("gas: 1 year", files, 1, expected)
 }
 
-fn run_with_scope(lines: Str) -> CommandResult {
-  write_file("scope", lines)
-  run_command("kinds estate --today 2027-01-08 --scope scope")
-}
-
 test "a day that isn't required is only counted as that, and splits a gap" with scenarios {
   expected = """
     Survey of 2 units, from 2026-01-08 to 2027-01-08:
@@ -488,8 +501,8 @@ test "a day that isn't required is only counted as that, and splits a gap" with 
     mill/1/b  gas   uncovered  2026-12-31  2027-01-07     8
 
     """
-  with_estate(() => {
-    outcome = run_with_scope("""
+  with_sample_estate(() => {
+    outcome = run_survey(scope: """
       mill/1/a: no gas from 2026-03-04 to 2026-03-05
       mill/1/b: no gas from 2027-01-08
       mill: owned to 2026-12-09
@@ -500,40 +513,37 @@ test "a day that isn't required is only counted as that, and splits a gap" with 
 }
 
 test "a line may be for a place out of reach, which is never all clear" with scenarios {
-  with_estate(() => {
+  with_sample_estate(() => {
     write_file("estate/mill/2/c/gas 2026-01-01.pdf", "%PDF")
     main_host().edit_disk(disk => { disk.denied = ["estate/mill/2"] })
-    nothing_needed = run_with_scope(".: no gas, insurance")
+    nothing_needed = run_survey(scope: ".: no gas, insurance")
     expect nothing_needed.exit_code == 1
-    expect run_with_scope(".: no gas, insurance\nmill/2/c: needs gas") == nothing_needed
-    expect run_with_scope("mill/2c: owned").exit_code == 2
+    expect run_survey(scope: ".: no gas, insurance\nmill/2/c: needs gas") == nothing_needed
+    expect run_survey(scope: "mill/2c: owned").exit_code == 2
   })
 }
 
 test "a scope that can't be used says why" with scenarios {
-  with_estate(() => {
+  with_sample_estate(() => {
     expect run_command("kinds estate --scope gone") == refused("gone: no such file or folder")
-    expect run_with_scope(".: no gas\nMill: needs gas")
+    expect run_survey(scope: ".: no gas\nMill: needs gas")
       == refused("scope: line 2: no building, floor or unit has this name")
-    expect run_with_scope(
-      "# The boiler was out.\n\nmill: no gas from 2026-09-01 to 2026-03-01\nmill: no lift"
+    expect run_survey(
+      scope: "# The boiler was out.\n\nmill: no gas from 2026-09-01 to 2026-03-01\nmill: no lift"
     ) == refused("scope: line 3: the period ends before it begins")
   })
 }
 
 test "a second scope is refused" with scenarios {
-  scenarios.run(main, autostart: false, () => {
-    write_file("kinds", "gas: 12 months\nlift: 6 months\n")
+  with_estate("gas: 12 months\nlift: 6 months\n", ["Mill/1/A/gas 2026-06-01.pdf"], () => {
     write_file("a", "Mill: needs lift\n")
     write_file("b", ".: no lift\n")
-    write_file("estate/Mill/1/A/gas 2026-06-01.pdf", "%PDF")
-    expect run_command("kinds estate --today 2027-01-08 --scope a --scope b")
-      == refused("--scope can be given only once")
+    expect run_survey("--scope a --scope b") == refused("--scope can be given only once")
   })
 }
 
 test "no scope is dropped, however it's written and wherever it is" with scenarios {
-  with_estate(() => {
+  with_sample_estate(() => {
     write_file("a", "mill: needs gas")
     write_file("b", ".: no gas")
     var arguments: List<Text> = ["kinds", "estate", "--full"]
@@ -544,7 +554,7 @@ test "no scope is dropped, however it's written and wherever it is" with scenari
 }
 
 test "a name that looks like --scope isn't a second one" with scenarios {
-  with_estate(() => {
+  with_sample_estate(() => {
     write_file("scope", ".: no gas, insurance")
     write_file("--scope", "gas: 1 year\ninsurance: 1 year")
     expect run_command("--scope scope --filing=--scope -- --scope estate").exit_code == 0
@@ -552,19 +562,10 @@ test "a name that looks like --scope isn't a second one" with scenarios {
 }
 
 test "any other option that takes one value keeps its last" with scenarios {
-  with_estate(() => {
+  with_sample_estate(() => {
     first = "--since 2020-01-01 --today 2021-01-01 --ahead 1 --depth 1 --dates month-first --full"
     last = "--since 2026-01-01 --today 2027-01-08 --ahead 60 --depth 3 --dates day-first --full"
     expect run_command("kinds estate {first} {last}") == run_command("kinds estate {last}")
-  })
-}
-
-// Surveys an estate of just these files, on 2027-01-08 and with a scope.
-fn expect_scoped(listed: Str, lines: Str, files: [Str], outcome: CommandResult) {
-  scenarios.run(main, autostart: false, () => {
-    write_file("kinds", listed)
-    for file in files { write_file("estate/{file}", "%PDF") }
-    expect run_with_scope(lines) == outcome
   })
 }
 
@@ -599,7 +600,7 @@ test "a deeper needs overrides the estate's no" with scenarios {
 
     """
   listed = "gas safety, gas, cp12: 12 months\nlift: 6 months"
-  expect_scoped(listed, lines, files, CommandResult { exit_code: 0, stdout })
+  expect_report(listed, files, 0, stdout, scope: lines)
 }
 
 test "a building needs nothing before it's bought or after it's sold" with scenarios {
@@ -636,7 +637,7 @@ test "a building needs nothing before it's bought or after it's sold" with scena
 
     """
   listed = "insurance: 1 year"
-  expect_scoped(listed, lines, files, CommandResult { exit_code: 0, stdout })
+  expect_report(listed, files, 0, stdout, scope: lines)
 }
 
 test "needs wins over no at one place, whatever the kind is called" with scenarios {
@@ -671,7 +672,7 @@ test "needs wins over no at one place, whatever the kind is called" with scenari
 
     """
   listed = "gas safety, gas, cp12: 12 months"
-  expect_scoped(listed, lines, files, CommandResult { exit_code: 1, stdout })
+  expect_report(listed, files, 1, stdout, scope: lines)
 }
 
 test "an expiration matters only where the next day is required" with scenarios {
@@ -710,7 +711,7 @@ test "an expiration matters only where the next day is required" with scenarios 
 
     """
   listed = "insurance: 1 year"
-  expect_scoped(listed, lines, files, CommandResult { exit_code: 0, stdout })
+  expect_report(listed, files, 0, stdout, scope: lines)
 }
 
 test "a building that's about to be bought is warned of" with scenarios {
@@ -750,7 +751,7 @@ test "a building that's about to be bought is warned of" with scenarios {
 
     """
   listed = "insurance: 1 year\ngas safety, gas, cp12: 12 months\nlift: 6 months"
-  expect_scoped(listed, lines, files, CommandResult { exit_code: 0, stdout })
+  expect_report(listed, files, 0, stdout, scope: lines)
 }
 
 test "a unit's own owned lines replace its building's" with scenarios {
@@ -791,7 +792,7 @@ test "a unit's own owned lines replace its building's" with scenarios {
 
     """
   listed = "permit to operate: 1 year"
-  expect_scoped(listed, lines, files, CommandResult { exit_code: 1, stdout })
+  expect_report(listed, files, 1, stdout, scope: lines)
 }
 
 test "a certificate in a building counts just for the unit that it names" with scenarios {
@@ -1008,7 +1009,7 @@ test "a unit's documents leave out those that name another" with scenarios {
 
 test "documents that begin on one day are listed from the top down, label or not" with scenarios {
   files = ["gas unit A", "Mill/gas 1 unit A", "Mill/gas 2", "Mill/1/gas", "Mill/1/A/gas"]
-  with_estate(() => {
+  with_sample_estate(() => {
     for file in files { write_file("other/{file}", "%PDF") }
     report = run_command("kinds other --full").stdout
     rows = (report.cut_text("Documents:\n").1 else "").lines()
@@ -1203,14 +1204,10 @@ test "a label is a whole date, or no part of one" with scenarios {
 
 // Surveys Mill, which has this one certificate, and whose second floor can't be listed.
 fn expect_with_closed_floor(certificate: Str, stdout: Str) {
-  scenarios.run(main, autostart: false, () => {
-    write_file("kinds", "gas: 12 months")
-    for file in ["1/Flat 1/.keep", "1/Flat 2/.keep", "2/Flat 3/.keep", certificate] {
-      write_file("estate/Mill/{file}", "%PDF")
-    }
-
+  files = ["Mill/1/Flat 1/.keep", "Mill/1/Flat 2/.keep", "Mill/2/Flat 3/.keep", certificate]
+  with_estate("gas: 12 months", files, () => {
     file_details.chmod("estate/Mill/2", 0)
-    expect run_command("kinds estate --today 2027-01-08") == CommandResult { exit_code: 1, stdout }
+    expect run_survey() == CommandResult { exit_code: 1, stdout }
   })
 }
 
@@ -1235,7 +1232,7 @@ test "a closed floor isn't taken for the flat with its number" with scenarios {
     Mill/2  in doubt: it can't be examined (access is denied)
 
     """
-  expect_with_closed_floor("gas flat 2 2026-06-01.pdf", stdout)
+  expect_with_closed_floor("Mill/gas flat 2 2026-06-01.pdf", stdout)
 }
 
 test "a certificate that may be for a flat on a closed floor covers no day" with scenarios {
@@ -1262,5 +1259,5 @@ test "a certificate that may be for a flat on a closed floor covers no day" with
     Mill/gas flat 3 2026-06-01.pdf  unmatched: its label fits no unit here, or several
 
     """
-  expect_with_closed_floor("gas flat 3 2026-06-01.pdf", stdout)
+  expect_with_closed_floor("Mill/gas flat 3 2026-06-01.pdf", stdout)
 }
