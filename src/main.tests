@@ -68,6 +68,14 @@ test "a survey that can't be made says why" with scenarios {
   })
 }
 
+test "a kind's name can't be repeated in another spelling, and a comment counts as a line"
+    with scenarios {
+  listed = "gas safety, cp12: 12 months\n# Boilers\nCP-12: 1 year\n"
+  with_estate(listed, ["Mill/1/A/gas safety 2026-06-01.pdf"], () => {
+    expect run_survey() == refused("kinds: line 3: an earlier kind has the same name")
+  })
+}
+
 test "a second scope is refused" with scenarios {
   with_estate("gas: 12 months\nlift: 6 months\n", ["Mill/1/A/gas 2026-06-01.pdf"], () => {
     write_file("a", "Mill: needs lift\n")

@@ -294,3 +294,51 @@ test "a label is a whole date, or no part of one" with scenarios {
     """
   expect_report("gas: 12 months", files, 1, stdout)
 }
+
+test "a date that can be read in two orders covers the days that both readings do" with scenarios {
+  files = ["Mill/1/A/gas 05-06-2026.pdf"]
+  stdout = """
+    Survey of 1 unit, from 2026-01-08 to 2027-01-08:
+    KIND  COVERED TODAY  DAYS COVERED  UNCOVERED  UNKNOWN
+    gas          1 of 1           218        118       30
+
+    Gaps:
+    UNIT      KIND  MARK       FROM        TO          DAYS
+    Mill/1/A  gas   uncovered  2026-01-08  2026-05-05   118
+    Mill/1/A  gas   unknown    2026-05-06  2026-06-04    30
+
+    Expirations by 2027-04-08: none
+
+    Renewals that would cover the most units: none
+
+    Files to check:
+    FILE                         REMARK
+    Mill/1/A/gas 05-06-2026.pdf  partly in doubt: its date could be more than one day
+
+    """
+  expect_report("gas: 12 months", files, 0, stdout)
+}
+
+test "a date that doesn't exist in the given order is unclear" with scenarios {
+  files = ["Mill/1/A/gas 05-06-2026.pdf", "Mill/1/B/gas 14-06-2026.pdf"]
+  stdout = """
+    Survey of 2 units, from 2026-01-08 to 2027-01-08:
+    KIND  COVERED TODAY  DAYS COVERED  UNCOVERED  UNKNOWN
+    gas          1 of 2           248        118      366
+
+    Gaps:
+    UNIT      KIND  MARK       FROM        TO          DAYS
+    Mill/1/A  gas   uncovered  2026-01-08  2026-05-05   118
+    Mill/1/B  gas   unknown    2026-01-08  today        366
+
+    Expirations by 2027-04-08: none
+
+    Renewals that would cover the most units: none
+
+    Files to check:
+    FILE                         REMARK
+    Mill/1/B/gas 14-06-2026.pdf  in doubt: no period can be read from its name
+
+    """
+  expect_report("gas: 12 months", files, 1, stdout, "--dates month-first")
+}

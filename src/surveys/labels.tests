@@ -280,3 +280,36 @@ test "a file that names its neighbor is listed, unless it has another remark" wi
     """
   expect_report("gas: 12 months", files, 1, stdout)
 }
+
+test "an undivided place has a label and keeps its files, and a label can begin a short date"
+    with scenarios {
+  files = [
+    "Barn/gas unit A 2026-06-01.pdf",
+    "Mill/1/1/gas_unit_1_4_25 - 31 March 2026.pdf",
+    "Mill/1/A/.keep",
+    "Mill/3/.keep",
+    "Mill/gas unit 3 2026-06-01.pdf",
+  ]
+  stdout = """
+    Survey of 4 units, from 2026-01-08 to 2027-01-08:
+    KIND  COVERED TODAY  DAYS COVERED  UNCOVERED  UNKNOWN
+    gas          2 of 4           444        654      366
+
+    Gaps:
+    UNIT      KIND  MARK       FROM        TO          DAYS
+    Barn      gas   uncovered  2026-01-08  2026-05-31   144
+    Mill/1/1  gas   unknown    2026-01-08  today        366
+    Mill/1/A  gas   uncovered  2026-01-08  today        366
+    Mill/3    gas   uncovered  2026-01-08  2026-05-31   144
+
+    Expirations by 2027-04-08: none
+
+    Renewals that would cover the most units: none
+
+    Files to check:
+    FILE                                          REMARK
+    Mill/1/1/gas_unit_1_4_25 - 31 March 2026.pdf  in doubt: no period can be read from its name
+
+    """
+  expect_report("gas: 12 months", files, 1, stdout)
+}

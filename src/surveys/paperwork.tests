@@ -160,3 +160,40 @@ test "a Mac's alias is a shortcut that can't be followed" with scenarios {
   files = ["Mill/1/A/gas 2026-06-01.pdf alias", "Mill/1/B/gas Alias Ltd 2026-06-01.pdf"]
   expect_report("gas: 1 year", files, 1, expected)
 }
+
+test "a name with two kinds is in doubt for both, and one with none is only counted"
+    with scenarios {
+  files = [
+    "Mill/1/A/fire alarm 2026-06-01.pdf",
+    "Mill/1/A/lease 2026-06-01.pdf",
+    "Mill/1/B/fire and fire alarm 2026-06-01.pdf",
+    "Mill/fire 2026-01-01.pdf (empty)",
+  ]
+  stdout = """
+    Survey of 2 units, from 2026-01-08 to 2027-01-08:
+    KIND        COVERED TODAY  DAYS COVERED  UNCOVERED  UNKNOWN
+    fire               0 of 2             0        510      222
+    fire alarm         1 of 2           222        288      222
+
+    Gaps:
+    UNIT      KIND        MARK       FROM        TO          DAYS
+    Mill/1/A  fire        uncovered  2026-01-08  today        366
+    Mill/1/A  fire alarm  uncovered  2026-01-08  2026-05-31   144
+    Mill/1/B  fire        uncovered  2026-01-08  2026-05-31   144
+    Mill/1/B  fire        unknown    2026-06-01  today        222
+    Mill/1/B  fire alarm  uncovered  2026-01-08  2026-05-31   144
+    Mill/1/B  fire alarm  unknown    2026-06-01  today        222
+
+    Expirations by 2027-04-08: none
+
+    Renewals that would cover the most units: none
+
+    Files to check:
+    FILE                                         REMARK
+    Mill/1/B/fire and fire alarm 2026-06-01.pdf  in doubt: it names more than one kind
+    Mill/fire 2026-01-01.pdf                     discounted: the file is empty
+    Ignored 1 file that names no required kind (see --full).
+
+    """
+  expect_report("fire: 1 year\nfire alarm: 1 year", files, 1, stdout)
+}

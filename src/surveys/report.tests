@@ -1,6 +1,6 @@
 // The report's sections, and the exit code.
 import server/scenarios { CommandResult, run_command, write_file }
-import /src/main { run_survey, with_sample_estate }
+import /src/main { expect_report, run_survey, with_estate, with_sample_estate }
 
 test "the whole report" with scenarios {
   expected = """
@@ -83,4 +83,98 @@ test "past gaps don't change the exit code, but a doubt about today does" with s
     expect run_command("kinds estate --today 2026-11-30").exit_code == 0
     expect run_command("kinds estate --today 2026-12-01").exit_code == 1
   })
+}
+
+test "the options set the days and the depth, for terms in days, weeks and months" with scenarios {
+  files = [
+    "Mill/alarm 2027-02-21.pdf",
+    "Mill/A/old/lift 2027-01-31.pdf",
+    "Mill/A/water expires 2027-03-07.pdf",
+  ]
+  stdout = """
+    Survey of 1 unit, from 2027-02-01 to 2027-03-01:
+    KIND   COVERED TODAY  DAYS COVERED  UNCOVERED  UNKNOWN
+    alarm         1 of 1             9         20        0
+    lift          0 of 1            28          1        0
+    water         1 of 1            24          5        0
+
+    Gaps:
+    UNIT    KIND   MARK       FROM        TO          DAYS
+    Mill/A  alarm  uncovered  2027-02-01  2027-02-20    20
+    Mill/A  lift   uncovered  2027-03-01  today          1
+    Mill/A  water  uncovered  2027-02-01  2027-02-05     5
+
+    Expirations by 2027-03-06:
+    LAST DAY    KIND   DOCUMENT                   UNITS  WHICH
+    2027-03-06  alarm  Mill/alarm 2027-02-21.pdf      1  Mill/A
+
+    Renewals that would cover the most units:
+    LAST DAY    KIND   DOCUMENT                        UNITS  WHICH
+    2027-02-28  lift   Mill/A/old/lift 2027-01-31.pdf      1  Mill/A
+    2027-03-06  alarm  Mill/alarm 2027-02-21.pdf           1  Mill/A
+
+    Files to check: none
+
+    """
+  with_estate("alarm: 2 weeks\nlift: 1 month\nwater: 30 days", files, () => {
+    expect run_command("kinds estate --today 2027-03-01 --since 2027-02-01 --ahead 5 --depth 2")
+      == CommandResult { exit_code: 1, stdout }
+  })
+}
+
+test "ten renewals are shown, and the one for the most units is first" with scenarios {
+  files = [
+    "Mill/1/A/gas 2026-01-01 to 2027-02-01.pdf",
+    "Mill/1/B/gas 2026-01-01 to 2027-02-02.pdf",
+    "Mill/1/C/gas 2026-01-01 to 2027-02-03.pdf",
+    "Mill/1/D/gas 2026-01-01 to 2027-02-04.pdf",
+    "Mill/1/E/gas 2026-01-01 to 2027-02-05.pdf",
+    "Mill/1/F/gas 2026-01-01 to 2027-02-06.pdf",
+    "Mill/1/G/gas 2026-01-01 to 2027-02-07.pdf",
+    "Mill/1/H/gas 2026-01-01 to 2027-02-08.pdf",
+    "Mill/1/I/gas 2026-01-01 to 2027-02-09.pdf",
+    "Mill/1/J/gas 2026-01-01 to 2027-02-10.pdf",
+    "Mill/1/K/gas 2026-01-01 to 2027-02-11.pdf",
+    "Mill/insurance 2026-01-01 to 2027-03-31.pdf",
+  ]
+  stdout = """
+    Survey of 11 units, from 2026-01-08 to 2027-01-08:
+    KIND       COVERED TODAY  DAYS COVERED  UNCOVERED  UNKNOWN
+    gas             11 of 11         4,026          0        0
+    insurance       11 of 11         4,026          0        0
+
+    Gaps: none
+
+    Expirations by 2027-04-08:
+    LAST DAY    KIND       DOCUMENT                                     UNITS  WHICH
+    2027-02-01  gas        Mill/1/A/gas 2026-01-01 to 2027-02-01.pdf        1  Mill/1/A
+    2027-02-02  gas        Mill/1/B/gas 2026-01-01 to 2027-02-02.pdf        1  Mill/1/B
+    2027-02-03  gas        Mill/1/C/gas 2026-01-01 to 2027-02-03.pdf        1  Mill/1/C
+    2027-02-04  gas        Mill/1/D/gas 2026-01-01 to 2027-02-04.pdf        1  Mill/1/D
+    2027-02-05  gas        Mill/1/E/gas 2026-01-01 to 2027-02-05.pdf        1  Mill/1/E
+    2027-02-06  gas        Mill/1/F/gas 2026-01-01 to 2027-02-06.pdf        1  Mill/1/F
+    2027-02-07  gas        Mill/1/G/gas 2026-01-01 to 2027-02-07.pdf        1  Mill/1/G
+    2027-02-08  gas        Mill/1/H/gas 2026-01-01 to 2027-02-08.pdf        1  Mill/1/H
+    2027-02-09  gas        Mill/1/I/gas 2026-01-01 to 2027-02-09.pdf        1  Mill/1/I
+    2027-02-10  gas        Mill/1/J/gas 2026-01-01 to 2027-02-10.pdf        1  Mill/1/J
+    2027-02-11  gas        Mill/1/K/gas 2026-01-01 to 2027-02-11.pdf        1  Mill/1/K
+    2027-03-31  insurance  Mill/insurance 2026-01-01 to 2027-03-31.pdf     11  Mill/1/A, Mill/1/B, Mill/1/C and 8 more
+
+    Renewals that would cover the most units (10 of 12):
+    LAST DAY    KIND       DOCUMENT                                     UNITS  WHICH
+    2027-03-31  insurance  Mill/insurance 2026-01-01 to 2027-03-31.pdf     11  Mill/1/A, Mill/1/B, Mill/1/C and 8 more
+    2027-02-01  gas        Mill/1/A/gas 2026-01-01 to 2027-02-01.pdf        1  Mill/1/A
+    2027-02-02  gas        Mill/1/B/gas 2026-01-01 to 2027-02-02.pdf        1  Mill/1/B
+    2027-02-03  gas        Mill/1/C/gas 2026-01-01 to 2027-02-03.pdf        1  Mill/1/C
+    2027-02-04  gas        Mill/1/D/gas 2026-01-01 to 2027-02-04.pdf        1  Mill/1/D
+    2027-02-05  gas        Mill/1/E/gas 2026-01-01 to 2027-02-05.pdf        1  Mill/1/E
+    2027-02-06  gas        Mill/1/F/gas 2026-01-01 to 2027-02-06.pdf        1  Mill/1/F
+    2027-02-07  gas        Mill/1/G/gas 2026-01-01 to 2027-02-07.pdf        1  Mill/1/G
+    2027-02-08  gas        Mill/1/H/gas 2026-01-01 to 2027-02-08.pdf        1  Mill/1/H
+    2027-02-09  gas        Mill/1/I/gas 2026-01-01 to 2027-02-09.pdf        1  Mill/1/I
+
+    Files to check: none
+
+    """
+  expect_report("gas: 12 months\ninsurance: 1 year", files, 0, stdout)
 }
