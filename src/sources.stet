@@ -103,7 +103,8 @@ spec fn Plan.has_walked(self, found: Tree, place: Place, sources: [Source], step
   }
 }
 
-// The folders that this source shares by such steps are among `sources`.
+// The folders that this source shares by such steps are among `sources`. It doesn't ask
+// `Steps.allow`, so that it doesn't share a slip with the walk.
 spec fn Plan.has_entered(
   self,
   found: Tree,
@@ -114,7 +115,7 @@ spec fn Plan.has_entered(
 ) -> Bool {
   every entry in routes.entries_in(found, Int(source.folder)) {
     if entry.target is :folder(inner)
-        and steps.allow(entry)
+        and steps != if entry.is_link { :subfolders } else { :links }
         and @shares(found, place, source, entry) {
       any other in sources { other.folder == inner }
     }
