@@ -52,9 +52,7 @@
   can look like the end of a range: "unit 4 to 12 noon 31 March 2026" begins on its date.
 
 ### Places and links
-- A building or a floor that isn't divided is surveyed as one unit, so that it can't go unnoticed.
 - A link may lead out of the surveyed folder, so long as it resolves.
-- Only a file's name is read, and not its folder's. A name with two kinds leaves its period unknown.
 - A symbolic link's own name is read only if its target's names no required kind. Each name of a
   hard-linked file is read by itself, but they count as one renewal if they agree.
 - A link to a building or a floor shares its own documents and not its units'. A link to a folder

@@ -1,14 +1,29 @@
 # certgaps
 
-Surveys a landlord's folders on Linux, reads validity periods from file names, and finds the days
-when a unit lacked a required certificate. It reports past gaps, coming expirations, and the single
-renewals that would cover the most units.
+certgaps finds the days when a landlord's units lacked a required certificate, such as a gas safety
+record or an insurance policy. It looks through folders of buildings, floors and units on Linux, and
+reads each certificate's kind and dates from its file name. It reports the gaps, the coming
+expirations, and the single renewals that would cover the most units. It never opens a certificate,
+and it changes nothing on the disk.
 
-Build it with `stet build -o tmp/certgaps`, and put that file on your PATH.
+A manager needs the first four sections. The exact rules come after them, followed by the
+[limits](#limits) and by [what's proved and what's only tested](#whats-proved).
 
-## An example
+## Running a survey
+
+Build the program in this project's folder, and put it on your PATH:
 
 ```sh
+stet build -o tmp/certgaps
+export PATH="$PWD/tmp:$PATH"
+```
+
+A survey needs a list of the required kinds, and a folder that's laid out as building/floor/unit.
+Each kind lasts a number of days, weeks, months or years. These commands make a small estate in a
+temporary folder, and survey it:
+
+```sh
+cd "$(mktemp -d)"
 cat > kinds.txt <<END
 # The kind, any other names for it: how long it lasts
 gas safety, gas, cp12: 12 months
@@ -48,10 +63,6 @@ FILE                          REMARK
 Mill/1/C/CP12 2026-02-01.pdf  discounted: the file is empty
 ```
 
-The exit code is 0 if every unit is covered today for each kind that it needs, and 1 if one isn't or
-if part of the estate was out of reach. It's 2 if no survey could be made, and 3 if the report
-couldn't be written. A closed pipe, as after `| head`, ends it quietly with 141.
-
 | Option | Meaning | Default |
 |-|-|-|
 | `--since DATE` | the first day of the survey | a year before today |
@@ -63,42 +74,71 @@ couldn't be written. A closed pipe, as after `| head`, ends it quietly with 141.
 | `--scope FILE` | where and when each kind is required; a second is refused | everywhere and always |
 | `--full` | shorten no list, and show each unit's documents and how they reach it | off |
 
-A kind lasts a number of days, weeks, months or years.
+## Naming and filing certificates
 
-## Where and when a kind is required
+Give each file one kind from your list and the day that it begins, as in `gas 2026-03-11.pdf`. If
+you know only the last day, write `gas expires 2027-03-10.pdf`. Kinds and dates come only from the
+file's name, and never from its folder's name or its modification time. A name with two kinds leaves
+its period unknown for both.
 
-Every unit needs every kind on every day, unless `--scope` names a file with lines like these:
+| A file named | Covers |
+|-|-|
+| `gas 2025-03-14`, `gas_20250314`, `Gas 14.03.2025`, `gas 14th March 2025` | the kind's term, from that day |
+| `gas expires 2026-03-13`, `gas end date 2026-03-13` | the kind's term, through that day |
+| `gas 2025-01-01 to 2026-06-30` | just that period |
+| `gas March 2025`, `gas 03-04-2025` | the days that every reading covers; the edges are unknown |
+| `gas 2025`, `gas 2025-02-30`, `gas year end 2025-03-31` | nothing; that year and a term on each side are unknown |
+| `gas bill 2025-03-14`, `gas 2025-03-14.pdf alias` | nothing; the period that it would have had is unknown |
+| `gas`, `gas 1.4.25 - 31 March 2026`, `gas 2025-03-14 10.30.00` | nothing; every day is unknown |
 
-```text
-# Only the tower has a lift.
-.: no lift
-Tower: needs lift, fire alarm
-Mill/1/C: no gas from 2026-07-01
-Shed: owned from 2019-03-01 to 2026-09-30
-```
+Put a certificate in its unit's folder, or in a floor's or a building's folder if it's for all the
+units there. To share one unit's certificate with another, make a link to it. You can also keep a
+unit's certificate higher up if you label it with `unit`, `flat` or `suite`, as in
+`Mill/gas flat 11 2026-06-01.pdf`. It then counts only for that unit, so long as just one unit there
+has that label.
 
-Before a line's last colon is a building, a floor or a unit, spelled as in the report's unit names,
-or `.` for the whole estate. The line applies to the units at or under that name, and never follows
-a link to another name. Then comes `owned`, or else `no` or `needs` and kinds, by any of their
-names. Last may come `from YYYY-MM-DD`, `to YYYY-MM-DD` or both, which are inclusive. Blank lines
-are skipped, as are those that begin with `#` and a space. The order of the lines never matters.
+A name that's misread can give a false all clear, so look through the [limits](#limits) once.
 
-1. Of a unit's places that have an `owned` line, only the deepest counts. Outside its periods, the
-   unit needs nothing.
-2. Otherwise the deepest place with a `no` or `needs` line for that kind and day decides. If it has
-   both, `needs` wins.
-3. With no such line, the kind is required.
+## Reading the report
 
-A day that isn't required has no mark and is in no gap, and the summary counts it under
-`NOT REQUIRED`. `COVERED TODAY` counts only the units that need the kind today. An expiration lists
-only the units that need it on the next day, and a renewal goes by the first required day without
-sure cover. Another section, `Newly required`, lists each day from tomorrow through `--ahead` on
-which a unit begins to need a kind and has no sure cover. Documents reach units as they do without a
-scope, even from a unit that needs nothing.
+Each required day gets one mark for each unit and kind. It's **covered** if any document is sure to
+cover it. Otherwise it's **unknown** if a document might cover it or a folder couldn't be read, and
+**uncovered** if not.
 
-A malformed line, an unknown kind or place, an impossible date or a backward period gives exit code
-2, and the message names the first such line. But a line for a place inside a folder that can't be
-listed just does nothing.
+- The **summary** says how many units have each kind today, and counts the days with each mark. A
+  building or a floor that isn't divided is surveyed as one unit.
+- **Gaps** lists each run of days that were uncovered or unknown.
+- **Expirations** lists the certificates that run out within `--ahead`, with the units that each
+  would leave without cover.
+- **Renewals** ranks the certificates by how many units a new one would help.
+- **Files to check** lists the files that may not count as their names suggest.
+
+The exit code is 0 if every unit is covered today for each kind that it needs, and 1 if one isn't or
+if part of the estate was out of reach. It's 2 if no survey could be made, and 3 if the report
+couldn't be written. A closed pipe, as after `| head`, ends it quietly with 141.
+
+## Acting on a remark
+
+A discounted file counts for nothing. A file that's in doubt covers no day, and leaves unknown the
+days that it might cover.
+
+| Remark | What to do |
+|-|-|
+| discounted: the file is empty | Scan or copy the certificate again. |
+| discounted: the link leads nowhere | Restore what it led to, or remove it. Check that it wasn't a building, a floor or a unit, since their units would be missing from the survey. |
+| discounted: the link leads to a folder that it's in | Remove the link, or point it at the documents that you meant to share. |
+| discounted: the link leads to another level of the estate | Nothing is needed if it's only a shortcut. To share documents, put the link in a unit or a filing folder. |
+| discounted: it isn't a regular file | Replace the pipe, socket or device with the certificate. |
+| in doubt: no period can be read from its name | Rename it with a full date, as in `gas 2026-03-11`, or with two that are joined by `to`. |
+| partly in doubt: its date could be more than one day | Add the day and put the year first, or give the order with `--dates`. |
+| in doubt: it names more than one kind | Keep one copy for each kind, and name each for that kind alone. |
+| in doubt: its name says that it may not be a valid certificate | If it's a real certificate, take out the [doubting word](#the-words-that-count-in-a-name). If it isn't, move it out of the estate. |
+| in doubt: it's a shortcut that can't be followed here | Replace the Windows, Mac or desktop shortcut with a symbolic link or a copy. |
+| in doubt: it can't be examined | Mend the cause, which is given in brackets, and run the survey again. |
+| misnamed: the link says one thing, but its target's name is what counts | Point the link at the right certificate, or correct whichever name is wrong. |
+| unmatched: its label fits no unit here, or several | Correct the label, or move the file into its unit. Until then it may be covering units that it isn't for. If a folder can't be examined, mend that first. |
+| misfiled: it names another unit | Move it to the unit that it names, or correct its label. Until then it counts for neither unit. |
+| ignored: it names no required kind | If it's a certificate, put its kind in its name, or add its spelling to your list. Only `--full` lists these files. |
 
 ## Which documents cover a unit
 
@@ -114,26 +154,6 @@ Some names are skipped at any level, with all that's in them, unless a link lead
 begin with `.` or `~$`, and `lost+found`. So are these, whatever their case: `#recycle`,
 `#snapshot`, `@eaDir`, `@Recycle`, `$RECYCLE.BIN`, `System Volume Information`, and any name that
 ends in `Zone.Identifier`.
-
-| A file named | Covers |
-|-|-|
-| `gas 2025-03-14`, `gas_20250314`, `Gas 14.03.2025`, `gas 14th March 2025` | the kind's term, from that day |
-| `gas expires 2026-03-13`, `gas end date 2026-03-13` | the kind's term, through that day |
-| `gas 2025-01-01 to 2026-06-30` | just that period |
-| `gas March 2025`, `gas 03-04-2025` | the days that every reading covers; the edges are unknown |
-| `gas 2025`, `gas 2025-02-30`, `gas year end 2025-03-31` | nothing; that year and a term on each side are unknown |
-| `gas bill 2025-03-14`, `gas 2025-03-14.pdf alias` | nothing; the period that it would have had is unknown |
-| `gas`, `gas 1.4.25 - 31 March 2026`, `gas 2025-03-14 10.30.00` | nothing; every day is unknown |
-
-A name with a short date counts like one with no date, whatever other dates it has. A short date is
-three numbers of one or two digits, joined twice by the same dot, dash or underscore, none of which
-is part of a full date.
-
-A file is a shortcut that can't be followed if its name ends in `.lnk`, `.url`, `.webloc` or
-`.desktop`, or in a space and `alias`, in any case. It leaves its period unknown.
-
-A required day is covered if any document covers it. Otherwise it's unknown if one might, or if a
-folder couldn't be read, and else uncovered.
 
 ## A certificate that names its unit
 
@@ -190,6 +210,13 @@ small letter begins a new word, so `GasCert` is two words, and so is `fAILED`, b
   `proposal`, `quotation`, `quote`, `receipt`, `reminder`, `terminated`, `unsatisfactory` and
   `void`.
 
+A name with a short date counts like one with no date, whatever other dates it has. A short date is
+three numbers of one or two digits, joined twice by the same dot, dash or underscore, none of which
+is part of a full date.
+
+A file is a shortcut that can't be followed if its name ends in `.lnk`, `.url`, `.webloc` or
+`.desktop`, or in a space and `alias`, in any case. It leaves its period unknown.
+
 A word is still just before a date if only `on`, `by`, `of`, `the`, `date`, `st`, `nd`, `rd` or `th`
 comes between them. An unclear name counts like one with only a year. An unclear or doubted file
 covers no day, takes none from a good certificate, and is listed under "Files to check".
@@ -197,14 +224,48 @@ covers no day, takes none from a good certificate, and is listed under "Files to
 **Any other word is passed over,** so a name with one kind and one date is otherwise taken for a
 certificate that begins on that date.
 
+## Where and when a kind is required
+
+Every unit needs every kind on every day, unless `--scope` names a file with lines like these:
+
+```text
+# Only the tower has a lift.
+.: no lift
+Tower: needs lift, fire alarm
+Mill/1/C: no gas from 2026-07-01
+Shed: owned from 2019-03-01 to 2026-09-30
+```
+
+Before a line's last colon is a building, a floor or a unit, spelled as in the report's unit names,
+or `.` for the whole estate. The line applies to the units at or under that name, and never follows
+a link to another name. Then comes `owned`, or else `no` or `needs` and kinds, by any of their
+names. Last may come `from YYYY-MM-DD`, `to YYYY-MM-DD` or both, which are inclusive. Blank lines
+are skipped, as are those that begin with `#` and a space. The order of the lines never matters.
+
+1. Of a unit's places that have an `owned` line, only the deepest counts. Outside its periods, the
+   unit needs nothing.
+2. Otherwise the deepest place with a `no` or `needs` line for that kind and day decides. If it has
+   both, `needs` wins.
+3. With no such line, the kind is required.
+
+A day that isn't required has no mark and is in no gap, and the summary counts it under
+`NOT REQUIRED`. `COVERED TODAY` counts only the units that need the kind today. An expiration lists
+only the units that need it on the next day, and a renewal goes by the first required day without
+sure cover. Another section, `Newly required`, lists each day from tomorrow through `--ahead` on
+which a unit begins to need a kind and has no sure cover. Documents reach units as they do without a
+scope, even from a unit that needs nothing.
+
+A malformed line, an unknown kind or place, an impossible date or a backward period gives exit code
+2, and the message names the first such line. But a line for a place inside a folder that can't be
+listed just does nothing.
+
 ## Limits
 
-- A file with no label counts for every unit that it's filed in or above, and isn't listed for that.
-  `gas-flat-11` and `gas Flat11` have none. `unit A and B` names only A.
-- A doubting word in one of a file's names takes no cover from its other names. A link called
-  `gas void 2026-10-01` to `gas 2026-06-01` counts as that certificate, and is listed as misnamed.
-  A link called `gas 2026-06-01` to `failed.pdf` gives cover and isn't listed, and so does a hard
-  link of that name to `gas bill 2026-06-01`.
+Most of these can mislead you with no remark in the report.
+
+**Dates and words**
+- A stray year or a start that can't be read is passed over. So `gas 2019 scanned 2026-12-01` begins
+  a term on 1 December 2026, and `gas 2025 - 31 March 2026` begins one on 31 March 2026.
 - The rule for a `to` after a number also takes in real ends, so `gas flat 11 to 30 June 2027` and
   `gas 4 to 13.03.2026` are unclear. Write `gas flat 11 to 2027-06-30` or
   `gas flat 11 valid to 30 June 2027`. It misses a range that has a letter before the `to` or is
@@ -217,30 +278,56 @@ certificate that begins on that date.
   `gas flat-G30 January 2026`.
 - `1-31 March 2026` begins on the 31st, since an inspection may take several days. Short dates
   aside, a two-digit year widens no doubt, so `gas 2025-27` is unknown only around 2025.
+
+**Labels**
+- A file with no label counts for every unit that it's filed in or above, and isn't listed for that.
+  `gas-flat-11`, `gas Flat11` and `gas (flat 11)` have none. `unit A and B` names only A.
+
+**Files and links**
+- An unfinished download that ends in `.part` counts in full, and so does a file in a unit's
+  `Drafts/` folder.
+- A shortcut with no kind in its name, such as `Tower - Shortcut.lnk`, is just ignored, even if it
+  stands for a whole building.
+- A dangling link to a lost building is taken for a lost certificate if it's called something like
+  `Gas St.` or `2000 Gas Street`. It's listed, but the exit code can be 0.
+- A doubting word in one of a file's names takes no cover from its other names. A link called
+  `gas void 2026-10-01` to `gas 2026-06-01` counts as that certificate, and is listed as misnamed.
+  A link called `gas 2026-06-01` to `failed.pdf` gives cover and isn't listed, and so does a hard
+  link of that name to `gas bill 2026-06-01`.
 - A link to an outside folder, from above the units, is a place unless `--filing` names it. So
   `Mill/policies -> /shared/policies` adds a unit, and covers no real one.
 
-## What's proved, and what's tested
+**The list of kinds and the scope**
+- If the lines of the list of kinds end in just a carriage return, all that follows a comment is
+  lost.
+- A scope's line for `Mill `, with a space, applies to `Mill` if both exist.
+- A scope's line for `# 4 High St` is taken for a comment.
+
+**Time and memory**
+- A top filing folder of 100,000 labeled files takes minutes if flat numbers repeat across
+  buildings. If no two units have the same label, 100,000 such files take about 1 s and 120 MB.
+- A survey of 10,000 units with 152,000 files takes up to about 2.5 s and 170 MB, with or without a
+  line of scope for each unit. Lines that all of those units share cost about 2 s for each 1,000.
+  With `--full`, the report has 5 million lines, and takes 9 s and 2.4 GB.
+
+## What's proved
 
 The proofs begin with the folders as they were scanned and the scope's lines as they were read, and
-end with the report's figures. They're about runs that finish, and don't rule out a crash. They take
-the kinds, dates and labels in names as they were read. Reading those is only tested, so a name
-that's misread can still give a false all clear.
+end with the report's figures. They take the words, kinds, dates and label of each name as they were
+read. They're about runs that finish, and don't rule out a crash. What they leave out is in the next
+section.
 
-Proved of the figures:
-- A kind is required of a unit on just the days that the three rules above give, and on every day
-  without `--scope`. A day is excused only by a line for that unit or a place above it. Finding the
-  place, the kinds and the dates that a line names is only tested.
+**The figures**
+- A kind is required of a unit on just the days that the scope's three rules give, and on every day
+  without `--scope`. A day is excused only by a line for that unit or a place above it.
 - Each required day is marked exactly once, with the mark that the unit's documents give it, which
   is the one that it has without `--scope`.
 - The summary's counts are the counts of those marks, and of the days that aren't required. A
   required day that isn't covered is in exactly one gap, which has its mark, and no other day is in
   any.
 - Once a survey is made and printed, the exit code is 0 just when every unit has all that it needs
-  today and nothing was out of reach. A folder or a file that couldn't be examined is always out of
-  reach. So is a dangling link where a building, a floor or a unit could be, if its name has no
-  kind. If it has one, as "Gas Street" does, the program guesses whether a place or a certificate
-  was lost. That guess is only tested, and a wrong one can give exit code 0.
+  today and nothing was out of reach. Whatever couldn't be examined is out of reach. So is a
+  dangling link with no kind in its name, wherever a building, a floor or a unit could be.
 - Each day on which a unit's cover runs out, from today through `--ahead`, is among the expirations
   if the next day is required. They're in order of date, and each has just the units that it leaves
   without sure cover on a required day.
@@ -251,67 +338,73 @@ Proved of the figures:
 - Each renewal has just the units that it would help, and those that help the most come first. One
   is left out only for another that's no older and helps the same units.
 
-Proved of the folders:
+**The folders**
 - The units are the folders that `--depth` and `--filing` describe, and none is left out.
 - A link to one of the estate's own places at another level never adds a place or a unit, and is
-  among the files to check. The place that it's in gets no document straight through it. That a
-  unit doesn't get any through it either, by linking to that place, is only tested.
+  among the files to check. The place that it's in gets no document straight through it.
 - A unit's documents come only from its own folders, from the places above it and their filing
   folders, and from where those lead by links that resolve.
-- So a document filed under one unit covers another only through a link that resolves. This assumes
-  that, links aside, a folder is inside just one other. That the scan finds them so is only tested.
+- So a document filed under one unit covers another only through a link that resolves, given that,
+  links aside, each folder is inside just one other.
 - A unit gets the period of every document that it has or inherits, unless the file's label names
   another unit. That period is put in doubt only if the label may name a unit that's out of reach.
   A symbolic link to a file has no label. A folder that can't be listed might hold any kind on any
   day.
-- A unit's link to a building or a floor shares that place's own documents. That it doesn't share
-  its units' documents too is only tested. An outside folder is treated as a building or a floor
-  everywhere, once any link makes it one, so other links may stop sharing its subfolders.
-- If a file is filed above the units, and exactly one unit in reach below it has its label, it
-  counts for that unit. It gives no other unit a covered or an unknown day, unless a link also leads
-  there. If no unit below it has the label, or several do, it counts for them all. But if none has,
-  and a building or a floor there can't be listed, it gives them no covered day from that place.
-- A labeled certificate that's inherited by units in different folders is among the files to check.
-  A label's remark goes only on a file that has no other.
-- These rules for labels are only tested: that a unit keeps all that its own links to folders reach,
-  that it loses a file in its own folders that names a neighbor, and that such a file is in doubt if
-  the neighbor may be out of reach. So are which of the two remarks a file gets, and that it's
-  listed just in the cases described above.
+- A unit's link to a building or a floor shares that place's own documents. An outside folder counts
+  as a building or a floor here once any link makes it one.
 - A day is covered only by a period that's read from the name of a file that isn't empty, or from a
   link's name if the file's has no kind. An empty file, a dangling link or a shortcut that can't be
   followed covers nothing.
 - No file's modification time can reach the survey. The two calls that ask about a file are proved
   to drop it, and the compiler checks that there's no other way to ask.
 
-Proved of a name, given the words, the kinds and the dates that were found in it:
-- One with a doubting word, one with two kinds and an unclear one are each sure of no day.
-- One with a short date leaves unknown every required day that nothing else covers, in each unit
-  that it counts for.
+**Labels**
+- If a file is filed above the units, and exactly one unit in reach below it has its label, it
+  counts for that unit. It gives no other unit a covered or an unknown day, unless a link also leads
+  there. If no unit below it has the label, or several do, it counts for them all. But if none has,
+  and a building or a floor there can't be listed, it gives them no covered day from that place.
+- A labeled certificate that's inherited by units in different folders is among the files to check.
+  A label's remark goes only on a file that has no other.
+
+**Names**
+- A name is sure of no day if it has a doubting word, has two kinds or is unclear.
+- A name with a short date leaves unknown every required day that nothing else covers, in each unit
+  that its file counts for.
 - A date that's called an end never starts a period: any sure cover stops there.
 - A file whose name leaves its period in doubt is among the files to check. So is any file, or link
   to one, whose own name has a kind and a doubting word.
 
 The compiler also checks that the program writes no file.
 
-Only tested: splitting a name into words, telling a number or a single letter from another word,
-finding a name's kinds, dates, short dates and label, keeping a label's numbers out of its dates,
-passing over words such as "on" and "the", joining "end date", adding a term to a date, reading the
-list of kinds, reading and refusing a scope's lines, refusing a second `--scope`, matching a
-`--filing` name, listing folders, skipping names and resolving links, the default dates, handing
-`--depth`, `--filing`, `--dates` and a scope's lines to the proved code, and printing the report,
-with its names, its routes and its shortened lists.
+## What's only tested
 
-test/model.py compares the built program with a day-by-day model on 300 random estates on the real
-disk. They have uneven floors, filing folders, symbolic and hard links, labels, exact, vague,
-unclear and short dates, and terms in days, weeks, months and years. It varies `--since`, `--today`,
-`--ahead`, `--depth`, `--filing` and `--dates`. It compares the exit code, the summary, the gaps,
-the expirations, the renewals, the files in doubt, unmatched or misfiled, the links to other levels
-and each unit's documents. It does that again with a random scope, and also compares what's newly
-required. Then it adds names that are skipped, and expects the same report as at first. It closes no
-folder, so closed ones are tested only on a simulated disk.
+- **Reading a name** is only tested. That includes splitting it into words, telling a number or a
+  single letter from another word, and finding its kinds, dates, short dates and label. It also
+  includes keeping a label's numbers out of dates, passing over words such as "on" and "the",
+  joining "end date", and adding a term to a date.
+- **Reading the options and lists** is only tested. That includes the list of kinds, the place,
+  kinds and dates in a scope's line, refusing a bad line, noticing a second `--scope`, and the
+  default dates. So is handing `--depth`, `--filing`, `--dates` and a scope's lines to the proved
+  code.
+- **Scanning the disk** is only tested. That includes listing folders, skipping names, resolving
+  links, matching a `--filing` name, and finding each folder inside just one other.
+- **The guess about a dangling link** that has a kind in its name, such as "Gas Street", is only
+  tested. The program guesses whether a place or a certificate was lost, and a wrong guess can give
+  exit code 0.
+- **Two rules for links** are only tested. A link to a building or a floor doesn't share its units'
+  documents. A unit that links to a place gets nothing through that place's links to other levels.
+- **Some rules for labels** are only tested. A unit keeps all that its own links to folders reach.
+  It loses a file in its own folders that names a neighbor, and such a file is in doubt if the
+  neighbor may be out of reach. A file gets the right one of the two remarks, and gets it just in
+  the cases described above.
+- **Printing the report** is only tested, with its names, its routes and its shortened lists.
 
-test/large.py surveys 10,000 units with 152,000 files, which takes about 2.5 s and 170 MB, with or
-without a line of scope for each unit. Lines that all of its units share cost more: about 2 s for
-each 1,000. With `--full`, that estate's report has 5 million lines, and takes 9 s and 2.4 GB. It
-also surveys one building of 10,000 units, with 100,000 labeled certificates filed under the
-building, which takes about 1 s and 120 MB. No two of those units have the same label.
+`stet prove --thorough` checks the proofs, and `stet test --thorough --scripts` runs all the tests.
+Those in src/surveys/ run the whole program on a simulated disk, which is the only place where
+closed folders are tested. test/run.sh tries real links, pipes and file times, and test/large.py
+surveys estates of 10,000 units.
+
+test/model.py compares the built program's exit code and report with a day-by-day model, on 300
+random estates on the real disk. They have uneven floors, filing folders, symbolic and hard links,
+labels, every sort of date and term, and varied options. Each is surveyed again with a random scope,
+and once more with names that should be skipped.
