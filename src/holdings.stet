@@ -56,7 +56,6 @@ fn Estate.hold_folder(edit self, place: Size, source: Source, ids: [DocumentId])
   claim @holds_no_less_than(old self), @holds_all_from(place, [source])
 
   for done, id in ids {
-    invariant @holds_no_less_than(old self)
     invariant every earlier in ids[..done] {
       every cover in @documents[earlier].reading.covers {
         @has_placed(place, source, @documents[earlier].label, cover)

@@ -64,13 +64,7 @@ fn Plan.linked_from(self, found: Tree, place: Place, own: Walk) -> Walk {
   claim @has_walked(found, place, result.sources, :both)
 
   var linked = Walk {}
-  for done, source in own.sources {
-    invariant every earlier in own.sources[..done] {
-      @has_entered(found, place, earlier, linked.sources, :links)
-    }
-
-    @enter(found, place, source, :links, edit linked)
-  }
+  for source in own.sources { @enter(found, place, source, :links, edit linked) }
 
   @spread(found, place, :both, edit linked)
   linked
@@ -183,14 +177,9 @@ fn Plan.spread(self, found: Tree, place: Place, steps: Steps, edit walk: Walk) {
 
   var next = 0
   while next < walk.sources.size {
-    invariant 0 <= next <= walk.sources.size, (old walk.sources).is_prefix_of(walk.sources)
     invariant every source in walk.sources { source.is_on_route(found, @layout, place) }
     invariant every at in 0..next {
       @has_entered(found, place, walk.sources[at], walk.sources, steps)
-    }
-
-    invariant every source in walk.sources {
-      (if is_own { source.link == place.link }) and if is_linked { source.link is not none }
     }
 
     @enter(found, place, walk.sources[next], steps, edit walk)
